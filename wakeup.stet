@@ -1,0 +1,3 @@
+// A low-power link layer that learns when each sleeping neighbor will next listen.
+
+pub module
