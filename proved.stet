@@ -1,0 +1,109 @@
+// The package's laws. This file is only here for its proofs, and users can't import it.
+
+import ./src/drift { Ppm, slip }
+import ./src/rhythm { Period, Rhythm, Uptime, Window, sweep }
+
+// The most that one period can differ between two clocks, rounded up to a whole microsecond.
+spec fn leeway(period: Period, ppm: Ppm) -> Int { (period.micros() * ppm + 999_999) / 1_000_000 }
+
+// Whether a neighbor's listening moments, in microseconds on our clock, keep to the bound on drift.
+// Each gap may be anything in range, so the clock can wander.
+spec fn keeps_time(moments: [Int], period: Int, most: Int) -> Bool {
+  every i in 1..moments.size {
+    period - most <= moments[i] - moments[i - 1] <= period + most
+  }
+}
+
+spec fn has_one_between(moments: [Int], from: Int, until: Int) -> Bool {
+  any i in 0..moments.size { from <= moments[i] <= until }
+}
+
+spec fn spans(window: Window, moments: [Int]) -> Bool {
+  has_one_between(moments, window.from.micros(), window.until.micros())
+}
+
+// The moments start before the call and go on after it, which is to say that the neighbor is
+// running.
+pub proof fn a_sweep_spans_a_moment(now: Uptime, period: Period, ppm: Ppm, moments: [Int]) {
+  require keeps_time(moments, period.micros(), leeway(period, ppm))
+  require moments.size > 0 and moments[0] <= now.micros() <= moments[moments.size - 1]
+
+  claim spans(sweep(now, period, ppm), moments)
+
+  prove slip(period, ppm).micros() == leeway(period, ppm)
+
+  no_gap_is_longer(moments, period.micros(), leeway(period, ppm), now.micros(), moments.size - 1)
+}
+
+// The moments start with the one that was measured, and go on until after the call.
+pub proof fn a_call_spans_a_moment(rhythm: Rhythm, now: Uptime, moments: [Int]) {
+  require keeps_time(moments, rhythm.period.micros(), leeway(rhythm.period, rhythm.ppm))
+  require moments.size > 0 and moments[0] <= now.micros()
+  require (moments[0] - rhythm.woke_at.micros()).abs() <= rhythm.uncertainty.micros()
+  require moments[moments.size - 1] > rhythm.window(now).until.micros()
+
+  claim spans(rhythm.window(now), moments)
+
+  if rhythm.window(now).is_aimed {
+    an_aimed_call_is_tight(rhythm, now)
+    at = min(rhythm.periods_until(now), moments.size - 1)
+    drift_adds_up(moments, rhythm.period.micros(), leeway(rhythm.period, rhythm.ppm), at)
+    prove at == rhythm.periods_until(now)
+    prove rhythm.window(now).from.micros() <= moments[at] <= rhythm.window(now).until.micros()
+  } else {
+    a_sweep_spans_a_moment(now, rhythm.period, rhythm.ppm, moments)
+  }
+}
+
+// An aimed call starts just when the fastest clock within the bound would listen, and ends just
+// when the slowest would, so it can't be cut at either end. It's also shorter than a sweep.
+pub proof fn an_aimed_call_is_tight(rhythm: Rhythm, now: Uptime) {
+  require rhythm.window(now).is_aimed
+
+  spec window = rhythm.window(now)
+  spec periods = rhythm.periods_until(now)
+  spec period = rhythm.period.micros()
+  spec most = leeway(rhythm.period, rhythm.ppm)
+  spec woke_at = rhythm.woke_at.micros()
+  spec uncertainty = rhythm.uncertainty.micros()
+
+  claim periods >= 0
+  claim window.from.micros() == woke_at - uncertainty + periods * (period - most)
+  claim window.until.micros() == woke_at + uncertainty + periods * (period + most)
+  claim window.until.micros() - window.from.micros() < period + most
+
+  prove slip(rhythm.period, rhythm.ppm).micros() == most
+}
+
+// A station that knows a rhythm only sweeps once the doubt about the next moment fills a period.
+pub proof fn a_sweep_is_a_last_resort(rhythm: Rhythm, now: Uptime) {
+  require not rhythm.window(now).is_aimed
+
+  spec most = leeway(rhythm.period, rhythm.ppm)
+  spec doubt = 2 * (rhythm.uncertainty.micros() + rhythm.periods_until(now) * most)
+
+  claim doubt >= rhythm.period.micros() + most
+
+  prove slip(rhythm.period, rhythm.ppm).micros() == most
+}
+
+proof fn drift_adds_up(moments: [Int], period: Int, most: Int, at: Int) {
+  require keeps_time(moments, period, most), 0 <= at < moments.size
+
+  claim at * (period - most) <= moments[at] - moments[0] <= at * (period + most)
+
+  if at > 0 { drift_adds_up(moments, period, most, at - 1) }
+}
+
+proof fn no_gap_is_longer(moments: [Int], period: Int, most: Int, from: Int, at: Int) {
+  require keeps_time(moments, period, most), period + most >= 0
+  require 0 <= at < moments.size, moments[0] <= from <= moments[at]
+
+  claim has_one_between(moments, from, from + period + most)
+
+  if at > 0 and moments[at - 1] >= from {
+    no_gap_is_longer(moments, period, most, from, at - 1)
+  } else {
+    prove from <= moments[at] <= from + period + most
+  }
+}

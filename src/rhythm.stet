@@ -1,0 +1,54 @@
+// Works out when a call has to start and end, so that a sleeping neighbor is sure to hear it.
+
+import ./drift { Ppm, slip }
+
+// A reading of the station's own clock. The limit of about 1,000 years keeps all sums exact.
+pub type Uptime = Duration where 0s <= it <= 8_760_000h
+
+// The time from one of a station's listening moments to the next, by its own clock. It has to fit
+// in the 32 bits of microseconds that an answer has for it.
+pub type Period = Duration where 1ms <= it <= 1h
+
+// How far out a measured moment may be.
+pub type Uncertainty = Duration where 0s <= it <= 1h
+
+// A stretch of time, including both ends, that holds one of a neighbor's listening moments.
+pub data Window { from: Duration, until: Duration, is_aimed: Bool }
+
+// What a station knows of a neighbor, by its own clock.
+pub data Rhythm {
+  // One of the neighbor's listening moments, give or take the uncertainty.
+  woke_at: Uptime,
+  uncertainty: Uncertainty,
+  period: Period,
+  // The bound on drift at the harshest temperature since that moment.
+  ppm: Ppm,
+}
+
+// A window of one whole period, which needs no knowledge of when the neighbor last listened.
+pub fn sweep(now: Uptime, period: Period, ppm: Ppm) -> Window {
+  Window { from: now, until: now + period + slip(period, ppm), is_aimed: false }
+}
+
+// The first aimed window that hasn't begun yet, or a sweep if drift has made that just as short.
+pub fn Rhythm.window(self, now: Uptime) -> Window {
+  // It's never in the past, and less than a period away unless the moment itself is yet to come.
+  claim now <= result.from
+  claim if @woke_at <= now { result.from < now + @period }
+  claim result.from <= result.until <= result.from + @period + slip(@period, @ppm)
+
+  periods = @periods_until(now)
+  expected = @woke_at + @period * periods
+  margin = @uncertainty + slip(@period, @ppm) * periods
+  whole = sweep(now, @period, @ppm)
+  if margin * 2 >= whole.until - whole.from { return whole }
+  Window { from: expected - margin, until: expected + margin, is_aimed: true }
+}
+
+// Counts from woke_at to the first listening moment that can't have come before now, even if the
+// neighbor's clock has run as fast as it may.
+pub fn Rhythm.periods_until(self, now: Uptime) -> Int {
+  shortest_period = @period - slip(@period, @ppm)
+  behind = max(now - (@woke_at - @uncertainty), 0s)
+  behind.micros().ceil_div(shortest_period.micros())
+}
