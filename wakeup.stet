@@ -3,7 +3,14 @@
 pub module
 
 import ./src/drift
+import ./src/meter
+import ./src/rhythm
 
 pub type Celsius = drift.Celsius
 pub type Drift = drift.Drift
 pub type Ppm = drift.Ppm
+pub type Uptime = rhythm.Uptime
+
+pub type Meter = meter.Meter
+pub type Mode = meter.Mode
+pub type Power = meter.Power

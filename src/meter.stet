@@ -1,0 +1,66 @@
+// Accounts for every microsecond of the radio's time, and turns that into energy.
+
+import ./rhythm { Uptime }
+
+pub type Mode = sleeping | listening | sending
+
+pub type Meter {
+  pub readonly started_at: Uptime,
+  // The meter has counted up to this time, and the radio has been in this mode since.
+  pub readonly now: Uptime,
+  pub readonly mode: Mode = :sleeping,
+  pub readonly sleeping: Duration = 0s,
+  pub readonly listening: Duration = 0s,
+  pub readonly sending: Duration = 0s,
+}
+  claim @sleeping >= 0s and @listening >= 0s and @sending >= 0s
+  claim @sleeping.micros() + @listening.micros() + @sending.micros()
+    == @now.micros() - @started_at.micros()
+
+pub fn Meter.new(now: Uptime) -> Meter { Meter { started_at: now, now } }
+
+pub fn Meter.elapsed(self) -> Duration {
+  claim result == @sleeping + @listening + @sending
+
+  @now - @started_at
+}
+
+// Charges the time since the last change to the mode that the radio was in, and starts a new one.
+pub fn Meter.switch(edit self, now: Uptime, mode: Mode) {
+  require now >= @now
+
+  spec spent = now - old @now
+  claim @now == now and @mode == mode and @started_at == old @started_at
+  claim @sleeping == old @sleeping + if old @mode == :sleeping { spent } else { 0s }
+  claim @listening == old @listening + if old @mode == :listening { spent } else { 0s }
+  claim @sending == old @sending + if old @mode == :sending { spent } else { 0s }
+
+  match @mode {
+    :sleeping => @sleeping += now - @now
+    :listening => @listening += now - @now
+    :sending => @sending += now - @now
+  }
+
+  @now = now
+  @mode = mode
+}
+
+// What the radio draws in each mode. The defaults are typical of a sub-GHz radio at +14 dBm.
+pub data Power {
+  sleeping_nanoamps: u32 = 1_500,
+  listening_microamps: u32 = 6_000,
+  sending_microamps: u32 = 25_000,
+  millivolts: u16 = 3_600,
+}
+
+pub fn Meter.milliamp_hours(self, power: Power = Power {}) -> F64 { @coulombs(power) / 3.6 }
+
+pub fn Meter.joules(self, power: Power = Power {}) -> F64 {
+  @coulombs(power) * F64(power.millivolts) / 1e3
+}
+
+fn Meter.coulombs(self, power: Power) -> F64 {
+  @sleeping.float_seconds() * F64(power.sleeping_nanoamps) / 1e9
+    + @listening.float_seconds() * F64(power.listening_microamps) / 1e6
+    + @sending.float_seconds() * F64(power.sending_microamps) / 1e6
+}
