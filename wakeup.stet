@@ -3,7 +3,9 @@
 pub module
 
 import ./src/drift
+import ./src/frame
 import ./src/meter
+import ./src/reading
 import ./src/rhythm
 
 pub type Celsius = drift.Celsius
@@ -14,3 +16,8 @@ pub type Uptime = rhythm.Uptime
 pub type Meter = meter.Meter
 pub type Mode = meter.Mode
 pub type Power = meter.Power
+
+pub type Address = reading.Address
+pub type Batch = reading.Batch
+pub type Frame = frame.Frame
+pub type Reading = reading.Reading

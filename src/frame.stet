@@ -1,0 +1,129 @@
+// The frames that stations send. Numbers are big-endian, and the radio adds its own checksum.
+//
+//   every frame   kind (1), to (2), from (2), and then
+//   1: call       nothing
+//   2: answer     period in µs (4), µs since the listening moment (4)
+//   3: batch      sequence (1), more follows (1), and 1 to 10 readings
+//   4: receipt    sequence (1)
+//   a reading     station (2), sensor (1), is urgent (1), taken at (4), value (4)
+
+must not panic
+
+import ./reading { Address, Batch, Reading, max_batch }
+import ./rhythm { Period }
+
+pub const call_size = 5
+pub const answer_size = 13
+pub const receipt_size = 6
+const batch_header_size = 7
+const reading_size = 12
+pub const max_frame_size = batch_header_size + max_batch * reading_size
+
+pub data Answer { period: Period, since_wake: Duration } where 0s <= since_wake < period
+pub data Delivery { sequence: u8, has_more: Bool, batch: Batch } where batch.size > 0
+pub type Body = call | answer(Answer) | batch(Delivery) | receipt(u8)
+pub data Message { to: Address, from: Address, body: Body }
+
+pub type Frame { buffer: [u8; max_frame_size], pub readonly size: Size }
+  where size <= max_frame_size
+
+// What to give the radio.
+pub fn Frame.bytes(self) -> [u8] { @buffer[..@size] }
+
+pub fn encode(message: Message) -> Frame {
+  var buffer = [u8(0); max_frame_size]
+  buffer.store_be16(1, message.to)
+  buffer.store_be16(3, message.from)
+  size = match message.body {
+    :call => {
+      buffer[0] = 1
+      call_size
+    }
+    :answer(answer) => {
+      buffer[0] = 2
+      buffer.store_be32(5, u32(answer.period.micros()))
+      buffer.store_be32(9, u32(answer.since_wake.micros()))
+      answer_size
+    }
+    :batch(delivery) => {
+      buffer[0] = 3
+      buffer[5] = delivery.sequence
+      buffer[6] = u8(Int(delivery.has_more))
+      for index, reading in delivery.batch.readings() {
+        at = batch_header_size + index * reading_size
+        encode_reading(edit buffer[at..at + reading_size], reading)
+      }
+
+      batch_header_size + delivery.batch.size * reading_size
+    }
+    :receipt(sequence) => {
+      buffer[0] = 4
+      buffer[5] = sequence
+      receipt_size
+    }
+  }
+
+  Frame { buffer, size }
+}
+
+fn encode_reading(edit bytes: [u8], reading: Reading) {
+  require bytes.size == reading_size
+
+  bytes.store_be16(0, reading.station)
+  bytes[2] = reading.sensor
+  bytes[3] = u8(Int(reading.is_urgent))
+  bytes.store_be32(4, reading.taken_at)
+  bytes.store_be32(8, u32.wrap(reading.value))
+}
+
+// Returns none for anything that encode couldn't have written, such as another network's frame.
+pub fn decode(bytes: [u8]) -> Message? {
+  if bytes.size < call_size { return none }
+  body: Body = match bytes[0] {
+    1 if bytes.size == call_size => :call
+    2 if bytes.size == answer_size => :answer(try decode_answer(bytes))
+    3 => :batch(try decode_delivery(bytes))
+    4 if bytes.size == receipt_size => :receipt(bytes[5])
+    else => return none
+  }
+
+  Message { to: bytes.load_be16(1), from: bytes.load_be16(3), body }
+}
+
+fn decode_answer(bytes: [u8]) -> Answer? {
+  period = try Period.of(Int(try bytes.be32(5)) * 1us)
+  since_wake = Int(try bytes.be32(9)) * 1us
+  if since_wake < period { Answer { period, since_wake } } else { none }
+}
+
+fn decode_delivery(bytes: [u8]) -> Delivery? {
+  count = (bytes.size - batch_header_size) / reading_size
+  if not 1 <= count <= max_batch { return none }
+  if bytes.size != batch_header_size + count * reading_size { return none }
+
+  var batch = Batch.new()
+  for index in 0..count {
+    invariant batch.size == index
+
+    at = batch_header_size + index * reading_size
+    batch.push(try decode_reading(bytes[at..at + reading_size]))
+  }
+
+  Delivery { sequence: bytes[5], has_more: try decode_flag(bytes[6]), batch }
+}
+
+fn decode_reading(bytes: [u8]) -> Reading? {
+  require bytes.size == reading_size
+
+  Reading {
+    station: bytes.load_be16(0),
+    sensor: bytes[2],
+    is_urgent: try decode_flag(bytes[3]),
+    taken_at: bytes.load_be32(4),
+    value: i32.wrap(bytes.load_be32(8)),
+  }
+}
+
+fn decode_flag(byte: u8) -> Bool? {
+  if byte <= 1 { byte == 1 } else { none }
+}

@@ -1,0 +1,37 @@
+// What stations send each other.
+
+// A station's address on the air.
+pub type Address = u16
+
+// The link layer only looks at is_urgent. The other fields mean whatever the network agrees on.
+pub data Reading {
+  // Where it was measured, which needn't be the station that passes it on.
+  station: Address,
+  sensor: u8,
+  taken_at: u32,
+  value: i32,
+  is_urgent: Bool = false,
+}
+
+// As many readings as fit in one frame.
+pub const max_batch = 10
+
+// Fills the unused places of an array.
+pub const blank = Reading { station: 0, sensor: 0, taken_at: 0, value: 0 }
+
+// The readings of one frame. They're held inline, so that no frame needs the heap.
+pub type Batch { places: [Reading; max_batch] = [blank; max_batch], pub readonly size: Size = 0 }
+  where size <= max_batch
+
+pub fn Batch.new() -> Batch { Batch {} }
+
+pub fn Batch.readings(self) -> [Reading] { @places[..@size] }
+
+internal fn Batch.push(edit self, reading: Reading) {
+  require @size < max_batch
+
+  claim @readings() == (old self).readings() + [reading]
+
+  @places[@size] = reading
+  @size += 1
+}
