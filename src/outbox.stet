@@ -1,0 +1,74 @@
+// The readings that wait for one neighbor, and the rule for when they're worth a wake-up.
+
+import ./queue { Capacity, Entry, Queue }
+import ./reading { Batch, Reading, max_batch }
+import ./rhythm { Uptime }
+
+// Urgent readings have a queue of their own, so that a backlog can neither delay nor exclude them.
+pub type Outbox { pub readonly urgent: Queue, pub readonly routine: Queue }
+
+// How many of each queue's oldest readings are in a batch. Readings that are queued while the batch
+// is on the air go behind them, so this still says what to drop when the receipt comes.
+pub data Portion { urgent: Size, routine: Size }
+
+pub fn Outbox.new(capacity: Capacity) -> Outbox {
+  Outbox { urgent: Queue.new(capacity), routine: Queue.new(capacity) }
+}
+
+pub fn Outbox.size(self) -> Int { @urgent.size + @routine.size }
+
+pub fn Outbox.has_urgent(self) -> Bool { @urgent.size > 0 }
+
+// Returns false if there's no room.
+pub fn Outbox.push(edit self, now: Uptime, reading: Reading) -> Bool {
+  claim if reading.is_urgent { result == (old @urgent.size < @urgent.capacity()) }
+  claim if reading.is_urgent and result { @urgent.at(old @urgent.size).reading == reading }
+  claim @size() == (old self).size() + Int(result)
+
+  edit lane = if reading.is_urgent { @urgent } else { @routine }
+  lane.push(Entry { reading, queued_at: now })
+}
+
+// When to stop waiting for more readings, or none if there's nothing to send. A queue that's half
+// full goes at once, which leaves the other half for what's queued before the neighbor wakes.
+pub fn Outbox.due(self, hold: Duration) -> Duration? {
+  claim (result is none) == (@size() == 0)
+  claim if @has_urgent() { result == 0s }
+
+  if @has_urgent() or @routine.size * 2 >= @routine.capacity() { return 0s }
+  if @routine.size == 0 { return none }
+  @routine.at(0).queued_at + hold
+}
+
+// What the next frame carries: the urgent readings first, and routine ones in the room that's left.
+pub fn Outbox.portion(self) -> Portion {
+  claim result.urgent <= @urgent.size and result.routine <= @routine.size
+  claim result.urgent + result.routine == min(@size(), max_batch)
+  claim result.routine == 0 or result.urgent == @urgent.size
+
+  urgent = min(@urgent.size, max_batch)
+  Portion { urgent, routine: min(@routine.size, max_batch - urgent) }
+}
+
+pub fn Outbox.batch(self) -> Batch {
+  spec counts = @portion()
+  claim result.size == counts.urgent + counts.routine
+  claim every i in 0..counts.urgent { result.readings()[i] == @urgent.at(i).reading }
+  claim every i in 0..counts.routine {
+    result.readings()[counts.urgent + i] == @routine.at(i).reading
+  }
+
+  portion = @portion()
+  var batch = Batch.new()
+  for index in 0..portion.urgent { batch.push(@urgent.at(index).reading) }
+  for index in 0..portion.routine { batch.push(@routine.at(index).reading) }
+  batch
+}
+
+// Forgets readings that have arrived.
+pub fn Outbox.drop(edit self, portion: Portion) {
+  require portion.urgent <= @urgent.size, portion.routine <= @routine.size
+
+  @urgent.drop_oldest(portion.urgent)
+  @routine.drop_oldest(portion.routine)
+}
