@@ -5,19 +5,32 @@ pub module
 import ./src/drift
 import ./src/frame
 import ./src/meter
+import ./src/radio
 import ./src/reading
 import ./src/rhythm
+import ./src/settings
+import ./src/station
 
-pub type Celsius = drift.Celsius
-pub type Drift = drift.Drift
-pub type Ppm = drift.Ppm
+pub type Station = station.Station
+pub type Action = station.Action
+pub type SetupError = station.SetupError
 pub type Uptime = rhythm.Uptime
-
-pub type Meter = meter.Meter
-pub type Mode = meter.Mode
-pub type Power = meter.Power
 
 pub type Address = reading.Address
 pub type Batch = reading.Batch
 pub type Frame = frame.Frame
 pub type Reading = reading.Reading
+
+pub type Settings = settings.Settings
+pub type Celsius = drift.Celsius
+pub type Drift = drift.Drift
+pub type Ppm = drift.Ppm
+pub type Period = rhythm.Period
+pub type Radio = radio.Radio
+pub type BitRate = radio.BitRate
+pub type FrameSize = radio.FrameSize
+pub type Latency = radio.Latency
+
+pub type Meter = meter.Meter
+pub type Mode = meter.Mode
+pub type Power = meter.Power

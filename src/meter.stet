@@ -17,7 +17,7 @@ pub type Meter {
   claim @sleeping.micros() + @listening.micros() + @sending.micros()
     == @now.micros() - @started_at.micros()
 
-pub fn Meter.new(now: Uptime) -> Meter { Meter { started_at: now, now } }
+internal fn Meter.new(now: Uptime) -> Meter { Meter { started_at: now, now } }
 
 pub fn Meter.elapsed(self) -> Duration {
   claim result == @sleeping + @listening + @sending
@@ -26,7 +26,7 @@ pub fn Meter.elapsed(self) -> Duration {
 }
 
 // Charges the time since the last change to the mode that the radio was in, and starts a new one.
-pub fn Meter.switch(edit self, now: Uptime, mode: Mode) {
+internal fn Meter.switch(edit self, now: Uptime, mode: Mode) {
   require now >= @now
 
   spec spent = now - old @now

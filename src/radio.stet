@@ -1,0 +1,60 @@
+// How long frames take on the air, and the waits that follow from that.
+
+import ./drift { Ppm, Span, slip }
+import ./frame { answer_size, call_size, max_frame_size, receipt_size }
+
+// These ranges keep every wait within minutes. Real radios are far inside them.
+pub type BitRate = u32 where it >= 100
+pub type Latency = Duration where 0s <= it <= 1s
+
+pub type FrameSize = Int where 0 <= it <= max_frame_size
+internal type Wait = Duration where 0s < it <= 10m
+
+// All the stations of a network have to agree on these.
+pub data Radio {
+  bits_per_second: BitRate = 100_000,
+  // What the radio adds to each frame: its preamble, length and checksum.
+  overhead_bytes: u8 = 8,
+  // The most time from an alarm, or the end of a frame, until the radio is doing the next thing.
+  latency: Latency = 200us,
+}
+
+pub fn Radio.airtime(self, size: FrameSize) -> Duration {
+  claim 0s <= result <= 31s
+
+  ((size + @overhead_bytes) * 8_000_000).ceil_div(@bits_per_second) * 1us
+}
+
+// The first three run from the start of a frame until its reply must have come.
+internal data Waits {
+  for_answer: Wait,
+  for_batch: Wait,
+  for_receipt: Wait,
+  // How long to listen after each listening moment.
+  for_call: Wait,
+}
+
+internal fn Radio.waits(self, ppm: Ppm) -> Waits {
+  // A call that starts as late as it can after the listening moment is still heard whole.
+  claim result.for_call > result.for_answer + @latency + @airtime(call_size)
+
+  for_answer = @exchange(call_size, answer_size, ppm)
+  Waits {
+    for_answer,
+    for_batch: @exchange(answer_size, max_frame_size, ppm),
+    for_receipt: @exchange(max_frame_size, receipt_size, ppm),
+    for_call: padded(for_answer + @latency + @airtime(call_size), ppm),
+  }
+}
+
+fn Radio.exchange(self, sent: FrameSize, reply: FrameSize, ppm: Ppm) -> Wait {
+  claim result <= 2m
+
+  padded(@latency + @airtime(sent) + @latency + @airtime(reply), ppm)
+}
+
+// Two clocks each round to a microsecond.
+internal const rounding = 2us
+
+// Lengthens a wait so that it's long enough by the other station's clock too.
+fn padded(span: Span, ppm: Ppm) -> Duration { span + slip(span, ppm) + rounding }
