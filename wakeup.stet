@@ -5,6 +5,7 @@ pub module
 import ./src/drift
 import ./src/frame
 import ./src/meter
+import ./src/queue
 import ./src/radio
 import ./src/reading
 import ./src/rhythm
@@ -22,6 +23,7 @@ pub type Frame = frame.Frame
 pub type Reading = reading.Reading
 
 pub type Settings = settings.Settings
+pub type Capacity = queue.Capacity
 pub type Celsius = drift.Celsius
 pub type Drift = drift.Drift
 pub type Ppm = drift.Ppm

@@ -9,6 +9,9 @@ pub type Uptime = Duration where 0s <= it <= 8_760_000h
 // in the 32 bits of microseconds that an answer has for it.
 pub type Period = Duration where 1ms <= it <= 1h
 
+// A neighbor's listening moment, which may be from just before the station's clock started.
+pub type Sighting = Duration where -2h <= it <= 8_760_000h
+
 // How far out a measured moment may be.
 pub type Uncertainty = Duration where 0s <= it <= 1h
 
@@ -18,7 +21,7 @@ pub data Window { from: Duration, until: Duration, is_aimed: Bool }
 // What a station knows of a neighbor, by its own clock.
 pub data Rhythm {
   // One of the neighbor's listening moments, give or take the uncertainty.
-  woke_at: Uptime,
+  woke_at: Sighting,
   uncertainty: Uncertainty,
   period: Period,
   // The bound on drift at the harshest temperature since that moment.

@@ -1,12 +1,23 @@
 // What a station is told when it starts.
 
 import ./drift { Drift }
+import ./queue { Capacity }
 import ./radio { Radio }
-import ./rhythm { Period }
+import ./rhythm { Period, Uptime }
 
 pub data Settings {
   // How often this station listens.
   period: Period = 4s,
+  // The longest period in the network, which a call has to last if the rhythm is unknown.
+  longest_period: Period = 4s,
+  // How long a routine reading waits for others to share its wake-up.
+  hold: Uptime = 30m,
+  // How many routine readings can wait for each neighbor, and how many urgent ones beside them.
+  capacity: Capacity = 256,
+  // The longest time between tries to reach a neighbor that doesn't respond.
+  longest_pause: Uptime = 2h,
+  // The same, while an urgent reading is waiting for it.
+  longest_urgent_pause: Uptime = 10m,
   drift: Drift = Drift {},
   radio: Radio = Radio {},
 }

@@ -1,0 +1,109 @@
+// All that a station keeps about one neighbor: its rhythm, what's waiting for it, and when to call.
+
+import random { Rng }
+import ./drift { Ppm, slip }
+import ./frame { Answer, Delivery, answer_size }
+import ./outbox { Outbox, Portion }
+import ./queue { Capacity }
+import ./radio { rounding }
+import ./reading { Address, Reading }
+import ./rhythm { Rhythm, Uptime, Window, sweep }
+import ./settings { Settings }
+
+// One missed call is most likely noise. After this many in a row, the neighbor may have restarted
+// or drifted beyond the bound, so its rhythm is no longer trusted.
+const misses_to_forget = 3
+
+pub type Link {
+  pub readonly address: Address,
+  pub readonly outbox: Outbox,
+  pub readonly rhythm: Rhythm? = none,
+  // The calls in a row that went unanswered.
+  misses: Int where 0 <= it <= misses_to_forget = 0,
+  // The longest that the last pause could have been. It's zero unless the last try failed.
+  backoff: Uptime = 0s,
+  pub readonly paused_until: Duration = 0s,
+  // The batch that was sent last, until its receipt comes.
+  pub readonly unconfirmed: Portion = Portion { urgent: 0, routine: 0 },
+  pub readonly sequence: u8 = 0,
+} where unconfirmed.urgent <= outbox.urgent.size and unconfirmed.routine <= outbox.routine.size
+
+pub fn Link.new(address: Address, capacity: Capacity) -> Link {
+  Link { address, outbox: Outbox.new(capacity) }
+}
+
+// Returns false if there's no room.
+pub fn Link.queue(edit self, now: Uptime, reading: Reading) -> Bool {
+  is_first_urgent = reading.is_urgent and not @outbox.has_urgent()
+  if not @outbox.push(now, reading) { return false }
+
+  // Later ones leave the pause alone, or a stream of them would jam a busy neighbor for good.
+  if is_first_urgent {
+    @backoff = 0s
+    @paused_until = 0s
+  }
+
+  true
+}
+
+// When the neighbor should be called, or none if there's nothing to send.
+pub fn Link.due(self, hold: Duration) -> Duration? {
+  claim if @outbox.has_urgent() { result == max(@paused_until, 0s) }
+
+  max(try @outbox.due(hold), @paused_until)
+}
+
+// When to call, given the bound on drift at the present temperature.
+pub fn Link.window(self, now: Uptime, ppm: Ppm, settings: Settings) -> Window {
+  rhythm = @rhythm else return sweep(now, settings.longest_period, ppm)
+  rhythm.window(now)
+}
+
+// Learns the rhythm from an answer that ended now, or up to one latency ago.
+pub fn Link.learn(edit self, now: Uptime, answer: Answer, ppm: Ppm, settings: Settings) {
+  // The answer may also have begun one latency after it was written, so this is the middle.
+  latency = settings.radio.latency
+  ago = answer.since_wake + settings.radio.airtime(answer_size) + latency
+  uncertainty = latency + slip(ago + latency, ppm) + rounding
+  @rhythm = Rhythm { woke_at: now - ago, uncertainty, period: answer.period, ppm }
+  @misses = 0
+}
+
+// Drift that a cold spell has caused stays when it gets milder, so only an answer lowers the bound.
+pub fn Link.widen(edit self, ppm: Ppm) {
+  if edit @rhythm is some(rhythm) { rhythm.ppm = max(rhythm.ppm, ppm) }
+}
+
+// Fills the next frame. Its readings stay in the outbox until confirm is called.
+pub fn Link.start_batch(edit self) -> Delivery {
+  require @outbox.size() > 0
+
+  @unconfirmed = @outbox.portion()
+  @sequence = @sequence +% 1
+  batch = @outbox.batch()
+  Delivery { sequence: @sequence, has_more: @outbox.size() > batch.size, batch }
+}
+
+pub fn Link.confirm(edit self) {
+  @outbox.drop(replace(edit @unconfirmed, Portion { urgent: 0, routine: 0 }))
+  @backoff = 0s
+}
+
+pub fn Link.count_miss(edit self) {
+  @misses = min(@misses + 1, misses_to_forget)
+  if @misses == misses_to_forget { @rhythm = none }
+}
+
+// Pauses after a failed try, for up to twice as long each time, so that a neighbor who is gone
+// doesn't drain the battery. The length is random, so that callers who collided come apart.
+pub fn Link.pause(edit self, now: Uptime, settings: Settings, edit rng: Rng) {
+  longest = if @outbox.has_urgent() {
+    settings.longest_urgent_pause
+  } else {
+    settings.longest_pause
+  }
+
+  period = @rhythm?.period else settings.longest_period
+  @backoff = min(max(@backoff, period) * 2, longest)
+  @paused_until = now + rng.below(@backoff.micros() + 1) * 1us
+}
