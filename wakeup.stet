@@ -14,6 +14,8 @@ import ./src/station
 
 pub type Station = station.Station
 pub type Action = station.Action
+pub type Calls = station.Calls
+pub type QueueError = station.QueueError
 pub type SetupError = station.SetupError
 pub type Uptime = rhythm.Uptime
 

@@ -7,7 +7,7 @@ import ./outbox { Outbox, Portion }
 import ./queue { Capacity }
 import ./radio { rounding }
 import ./reading { Address, Reading }
-import ./rhythm { Rhythm, Uptime, Window, sweep }
+import ./rhythm { Period, Rhythm, Uptime, Window, sweep }
 import ./settings { Settings }
 
 // One missed call is most likely noise. After this many in a row, the neighbor may have restarted
@@ -53,11 +53,21 @@ pub fn Link.due(self, hold: Duration) -> Duration? {
   max(try @outbox.due(hold), @paused_until)
 }
 
+pub fn Link.is_due(self, now: Uptime, hold: Duration) -> Bool {
+  @due(hold) is some(due) and due <= now
+}
+
 // When to call, given the bound on drift at the present temperature.
 pub fn Link.window(self, now: Uptime, ppm: Ppm, settings: Settings) -> Window {
-  rhythm = @rhythm else return sweep(now, settings.longest_period, ppm)
+  rhythm = @rhythm else return @sweep(now, ppm, settings)
   rhythm.window(now)
 }
+
+pub fn Link.sweep(self, now: Uptime, ppm: Ppm, settings: Settings) -> Window {
+  sweep(now, @period(settings), ppm)
+}
+
+fn Link.period(self, settings: Settings) -> Period { @rhythm?.period else settings.longest_period }
 
 // Learns the rhythm from an answer that ended now, or up to one latency ago.
 pub fn Link.learn(edit self, now: Uptime, answer: Answer, ppm: Ppm, settings: Settings) {
@@ -103,7 +113,6 @@ pub fn Link.pause(edit self, now: Uptime, settings: Settings, edit rng: Rng) {
     settings.longest_pause
   }
 
-  period = @rhythm?.period else settings.longest_period
-  @backoff = min(max(@backoff, period) * 2, longest)
+  @backoff = min(max(@backoff, @period(settings)) * 2, longest)
   @paused_until = now + rng.below(@backoff.micros() + 1) * 1us
 }

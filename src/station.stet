@@ -4,11 +4,16 @@
 //   caller    call  call  call          batch           batch
 //   callee          (wakes)     answer         receipt         receipt
 
+part calling
+
+import random { Rng }
+import ./drift { Celsius, Ppm }
 import ./frame { Answer, Body, Frame, Message, decode, encode }
+import ./link { Link }
 import ./meter { Meter, Mode }
 import ./radio { Waits }
-import ./reading { Address, Batch }
-import ./rhythm { Uptime }
+import ./reading { Address, Batch, Reading }
+import ./rhythm { Uptime, Window }
 import ./settings { Settings }
 
 // What the radio should do. A time is when to stop, by the station's clock.
@@ -22,37 +27,115 @@ pub fn Action.mode(self) -> Mode {
   }
 }
 
-pub type SetupError = period_too_short
+// Ends a sleep or a listen no later than this.
+fn Action.ending_by(self, time: Duration) -> Action {
+  match self {
+    :sleep(until) => :sleep(min(until, time))
+    :listen(until) => :listen(min(until, time))
+    :send(_) => self
+  }
+}
+
+pub type SetupError = period_too_short | period_too_long | repeated_address(Address)
 
 SetupError is Shown {
   fn text(self) -> Text {
     match self {
       :period_too_short => "the period leaves this radio no time to sleep"
+      :period_too_long => "the period is longer than the setting longest_period"
+      :repeated_address(address) => "two stations have the address {address}"
     }
   }
 }
 
-type Phase = idle | owes_answer(Address) | awaits_batch(Expected) | owes_receipt(Received)
+pub type QueueError = unknown_neighbor | full
+
+QueueError is Shown {
+  fn text(self) -> Text {
+    match self {
+      :unknown_neighbor => "that address isn't one of the station's neighbors"
+      :full => "as many readings are waiting for that neighbor as the setting capacity allows"
+    }
+  }
+}
+
+type Phase =
+  | idle
+  | owes_answer(Address)
+  | awaits_batch(Expected)
+  | owes_receipt(Received)
+  | calls(Call)
+  | owes_batch
+  | awaits_receipt(Sent)
 
 data Expected { caller: Address, until: Duration }
 data Received { caller: Address, sequence: u8, has_more: Bool }
+data Call { window: Window, repeated_at: Uptime }
+data Sent { has_more: Bool, until: Duration }
+
+// The calls that a station has made. Each counts once, however often its frame was repeated.
+pub data Calls { aimed: Int = 0, sweeps: Int = 0, unanswered: Int = 0 }
 
 pub type Station {
   pub readonly address: Address,
   pub readonly settings: Settings,
   pub readonly meter: Meter,
+  pub readonly calls: Calls = Calls {},
   waits: Waits,
   phase: Phase = :idle,
   // The listening moments are whole periods after the start. This one is under way or the next.
   moment: Duration,
+  // The bound on drift at the temperature that was reported last.
+  ppm: Ppm,
+  links: List<Link>,
+  // The link that's being called, or was called last.
+  callee: Size = 0,
+  // The start of the window that the station is waiting for.
+  aimed_at: Duration? = none,
+  rng: Rng,
 }
 
-// The station's first listening moment is now.
-pub fn Station.new(address: Address, now: Uptime, settings: Settings = Settings {}) -> Station
-    fails SetupError {
+// The neighbors are those that this station may send to. It answers anyone. Its first listening
+// moment is now, and this is the only call that allocates.
+pub fn Station.new(
+  address: Address,
+  neighbors: [Address],
+  now: Uptime,
+  celsius: Celsius,
+  settings: Settings = Settings {},
+) -> Station fails SetupError {
   waits = settings.radio.waits(settings.drift.worst())
   if settings.radio.latency + waits.for_call >= settings.period { fail :period_too_short }
-  Station { address, settings, meter: Meter.new(now), waits, moment: now }
+  if settings.period > settings.longest_period { fail :period_too_long }
+  for index, neighbor in neighbors {
+    if neighbor == address or neighbors[..index].has(neighbor) { fail :repeated_address(neighbor) }
+  }
+
+  Station {
+    address,
+    settings,
+    meter: Meter.new(now),
+    waits,
+    moment: now,
+    ppm: settings.drift.at(celsius),
+    links: neighbors.map(neighbor => Link.new(neighbor, settings.capacity)),
+    rng: random.new(address),
+  }
+}
+
+// Keeps a reading until the neighbor has confirmed it. One that's refused is still the caller's.
+pub fn Station.queue(edit self, now: Uptime, to: Address, reading: Reading) fails QueueError {
+  index = @links.find_where(link => link.address == to) else fail :unknown_neighbor
+  if not @links[index].queue(now, reading) { fail :full }
+}
+
+// How many readings no neighbor has confirmed yet.
+pub fn Station.waiting(self) -> Int { @links.sum(link => link.outbox.size()) }
+
+// Call this with each new measurement, so that calls allow for the drift that cold causes.
+pub fn Station.set_temperature(edit self, celsius: Celsius) {
+  @ppm = @settings.drift.at(celsius)
+  for edit link in @links { link.widen(@ppm) }
 }
 
 // Says what the radio should do now. Call it when the last action ends, and after any other call.
@@ -63,7 +146,7 @@ pub fn Station.next(edit self, now: Uptime) -> Action {
   claim @meter.now == now and @meter.mode == result.mode()
   claim @meter.started_at == old @meter.started_at
 
-  action = @continue_exchange(now) else @rest(now)
+  action = @continue_exchange(now) else @plan(now)
   @meter.switch(now, action.mode())
   action
 }
@@ -87,6 +170,14 @@ pub fn Station.hear(edit self, now: Uptime, bytes: [u8]) -> Batch {
 
       return delivery.batch
     }
+    (:calls(_), :answer(answer)) if message.from == @links[@callee].address => {
+      @links[@callee].learn(now, answer, @ppm, @settings)
+      @phase = :owes_batch
+    }
+    (:awaits_receipt(sent), :receipt(sequence)) if @is_awaited(message.from, sequence) => {
+      @links[@callee].confirm()
+      @phase = if sent.has_more { :owes_batch } else { :idle }
+    }
     else => {}
   }
 
@@ -107,6 +198,12 @@ fn Station.continue_exchange(edit self, now: Uptime) -> Action? {
       expected = Expected { caller: received.caller, until: now + @waits.for_batch }
       @phase = if received.has_more { :awaits_batch(expected) } else { :idle }
       return @send(received.caller, :receipt(received.sequence))
+    }
+    :calls(call) => return @continue_call(now, call)
+    :owes_batch => return @send_batch(now)
+    :awaits_receipt(sent) => {
+      if now < sent.until { return :listen(sent.until) }
+      @links[@callee].pause(now, @settings, edit @rng)
     }
   }
 

@@ -23,7 +23,7 @@ fn delivery_of(readings: [Reading], sequence: u8, has_more: Bool = false) -> Bod
 }
 
 test "a station that's left alone listens briefly once a period" {
-  var station = Station.new(us, 1s)
+  var station = Station.new(us, [], 1s, 25)
   expect station.next(1s) is :listen(until) and until == 1s + 4369us
   expect station.next(1s + 4369us) is :sleep(until) and until == 5s - 200us
   expect station.next(5s - 200us) is :listen(until) and until == 5s + 4369us
@@ -31,12 +31,12 @@ test "a station that's left alone listens briefly once a period" {
 }
 
 test "a station keeps its rhythm when its host is away for a while" {
-  var station = Station.new(us, 1s)
+  var station = Station.new(us, [], 1s, 25)
   expect station.next(1h) is :sleep(until) and until == 1h + 1s - 200us
 }
 
 test "a call is answered with the rhythm, and each batch with a receipt" {
-  var station = Station.new(us, 0s)
+  var station = Station.new(us, [], 0s, 25)
   expect station.hear_from(8s + 2ms, them, :call) == []
   answer = Body.answer(Answer { period: 4s, since_wake: 2ms })
   expect station.next(8s + 2ms).message() == Message { to: them, from: us, body: answer }
@@ -50,7 +50,7 @@ test "a call is answered with the rhythm, and each batch with a receipt" {
 }
 
 test "a caller that missed the answer gets another, and one that goes quiet is given up" {
-  var station = Station.new(us, 0s)
+  var station = Station.new(us, [], 0s, 25)
   for now in [2ms, 6ms] {
     _ = station.hear_from(now, them, :call)
     expect station.next(now).body() is some(:answer(_))
@@ -61,7 +61,7 @@ test "a caller that missed the answer gets another, and one that goes quiet is g
 }
 
 test "noise, calls to others and uninvited batches are ignored" {
-  var station = Station.new(us, 0s)
+  var station = Station.new(us, [], 0s, 25)
   expect station.hear(1ms, "noise").size == 0
   _ = station.hear(2ms, encode(Message { to: 3, from: them, body: :call }).bytes())
   expect station.hear_from(3ms, them, delivery_of([depth], 0)) == []
@@ -72,7 +72,128 @@ test "noise, calls to others and uninvited batches are ignored" {
   expect station.hear_from(7ms, 3, delivery_of([depth], 0)) == []
 }
 
-test "a period with no time to sleep is refused" {
+test "settings that can't work are refused" {
   slow = Settings { period: 100ms, radio: Radio { bits_per_second: 1200 } }
-  expect Station.new(us, 0s, slow) fails :period_too_short
+  expect Station.new(us, [], 0s, 25, slow) fails :period_too_short
+  expect Station.new(us, [], 0s, 25, Settings { period: 5s }) fails :period_too_long
+  expect Station.new(us, [2, 3, 2], 0s, 25) fails :repeated_address(2)
+  expect Station.new(us, [us], 0s, 25) fails :repeated_address(1)
+}
+
+const slide = Reading { ..depth, sensor: 1, is_urgent: true }
+
+// Does as the station says, hearing nothing, until it sends a frame.
+fn Station.next_frame(edit self) -> (Uptime, Message) {
+  var now = @meter.now
+  loop {
+    match @next(now) {
+      :sleep(until) | :listen(until) => now = until
+      :send(frame) => return (now, decode(frame.bytes()) else panic("it sent a bad frame"))
+    }
+  }
+}
+
+// Answers the call that was just sent. The neighbor's listening moment was 2080us before the call.
+fn Station.answer(edit self, from: Address = them) {
+  _ = @hear_from(@meter.now + 3ms, from, :answer(Answer { period: 4s, since_wake: 3200us }))
+}
+
+// Confirms the next frame, which has to be a batch.
+fn Station.take_batch(edit self) -> List<Reading> {
+  (now, message) = @next_frame()
+  :batch(delivery) = message.body else panic("it should send a batch")
+  _ = @hear_from(now + 12ms, message.to, :receipt(delivery.sequence))
+  copy delivery.batch.readings()
+}
+
+// A station that has learned that its neighbor listens at 1s, 5s, 9s and so on.
+fn acquainted(neighbors: [Address] = [them]) -> Station {
+  var station = Station.new(us, neighbors, 0s, 25)
+  station.queue(1s, them, slide)
+  _ = station.next(1s + 2080us)
+  station.answer()
+  _ = station.take_batch()
+  station
+}
+
+test "an unanswered call is repeated until a whole period has passed" {
+  var station = Station.new(us, [them], 0s, 25)
+  station.queue(0s, them, slide)
+  var times = List<Duration>()
+  while station.calls.unanswered == 0 {
+    (now, message) = station.next_frame()
+    expect message == Message { to: them, from: us, body: :call }
+    if station.calls.unanswered == 0 { times.push(now) }
+  }
+
+  expect times[0] == 0s and times[times.size - 2] < 4s + 240us <= times[times.size - 1]
+  expect station.waiting() == 1
+}
+
+test "routine readings share one aimed call, once the oldest has been held" {
+  var station = acquainted()
+  for _ in 0..12 { station.queue(10m, them, depth) }
+
+  // 600 periods at 60 ppm are 144 ms, and the rest allows for the radio's latency.
+  expect station.next_frame().0 == 40m + 1s - 144ms - 403us
+  station.answer()
+  expect station.take_batch().size == 10 and station.take_batch().size == 2
+  expect station.calls == Calls { aimed: 1, sweeps: 1 } and station.waiting() == 0
+}
+
+test "cold makes the call start earlier" {
+  var station = acquainted()
+  station.queue(10m, them, depth)
+  station.set_temperature(-25)
+  expect station.next_frame().0 == 40m + 1s - 288ms - 403us
+}
+
+test "an urgent reading takes the next listening moment, and the held ones go with it" {
+  var station = acquainted()
+  station.queue(2s, them, depth)
+  station.queue(2s, them, slide)
+  expect station.next_frame().0 == 5s - 240us - 403us
+  station.answer()
+  expect station.take_batch() == [slide, depth]
+}
+
+test "a host that oversleeps the aim sweeps at once" {
+  var station = acquainted()
+  station.queue(4500ms, them, slide)
+  expect station.next(4500ms) is :sleep(until) and until < 5s
+  expect station.next(5s).body() == :call
+  expect station.calls == Calls { sweeps: 2 }
+}
+
+test "a batch is sent again unless the right receipt comes" {
+  var station = acquainted()
+  station.queue(2s, them, slide)
+  _ = station.next_frame()
+  station.answer()
+  (now, _) = station.next_frame()
+  (from, sequence) = each((them, u8(1)), (Address(3), u8(2)))
+  _ = station.hear_from(now + 5ms, from, :receipt(sequence))
+  expect station.next_frame().1.body == :call
+  station.answer()
+  expect station.take_batch() == [slide]
+}
+
+test "neighbors take turns, but urgent readings go first" {
+  var station = Station.new(us, [2, 3, 4], 0s, 25, Settings { hold: 0s })
+  station.queue(0s, 2, depth)
+  station.queue(0s, 3, slide)
+  station.queue(0s, 4, depth)
+  for neighbor in [Address(3), 4, 2] {
+    expect station.next_frame().1.to == neighbor
+    station.answer(neighbor)
+    _ = station.take_batch()
+  }
+}
+
+test "a reading that can't be kept is refused" {
+  var station = Station.new(us, [them], 0s, 25, Settings { capacity: 1 })
+  expect station.queue(0s, 3, depth) fails :unknown_neighbor
+  station.queue(0s, them, depth)
+  expect station.queue(0s, them, depth) fails :full
+  expect station.waiting() == 1
 }

@@ -1,0 +1,80 @@
+// The caller's side of an exchange: whom to call, when, and for how long.
+
+part of station
+
+// With no exchange under way, starts a call if it's time to, and otherwise rests until it is.
+fn Station.plan(edit self, now: Uptime) -> Action {
+  // If it aimed again, a host that's always late would never call at all.
+  has_overslept = @aimed_at.take() is some(from) and from < now
+  index = @choose(now) else {
+    var action = @rest(now)
+    for link in @links {
+      if link.due(@settings.hold) is some(due) { action = action.ending_by(due) }
+    }
+
+    return action
+  }
+
+  window = if has_overslept {
+    @links[index].sweep(now, @ppm, @settings)
+  } else {
+    @links[index].window(now, @ppm, @settings)
+  }
+
+  start = window.from - @settings.radio.latency
+  if now < start {
+    @aimed_at = window.from
+    return @rest(now).ending_by(start)
+  }
+
+  if window.is_aimed { @calls.aimed.increment_capped() } else { @calls.sweeps.increment_capped() }
+  @callee = index
+  @repeat_call(now, window)
+}
+
+// Picks among the links that are due: one with urgent readings if there is one, and in turn.
+fn Station.choose(self, now: Uptime) -> Size? {
+  var best: Size? = none
+  for index, link in @links {
+    if not link.is_due(now, @settings.hold) { continue }
+    if best is some(other) and @rank(other) <= @rank(index) { continue }
+    best = index
+  }
+
+  best
+}
+
+fn Station.rank(self, index: Size) -> Int {
+  require index < @links.size
+
+  (if @links[index].outbox.has_urgent() { 0 } else { 2 }) + Int(index <= @callee)
+}
+
+// The last frame starts at the window's end or after it, since one that began before the neighbor
+// woke wouldn't be heard.
+fn Station.continue_call(edit self, now: Uptime, call: Call) -> Action? {
+  answer_by = call.repeated_at + @waits.for_answer
+  if now < answer_by { return :listen(answer_by) }
+  if call.repeated_at < call.window.until { return @repeat_call(now, call.window) }
+
+  @calls.unanswered.increment_capped()
+  @links[@callee].count_miss()
+  @links[@callee].pause(now, @settings, edit @rng)
+  @phase = :idle
+  none
+}
+
+fn Station.repeat_call(edit self, now: Uptime, window: Window) -> Action {
+  @phase = :calls(Call { window, repeated_at: now })
+  @send(@links[@callee].address, :call)
+}
+
+fn Station.send_batch(edit self, now: Uptime) -> Action {
+  delivery = @links[@callee].start_batch()
+  @phase = :awaits_receipt(Sent { has_more: delivery.has_more, until: now + @waits.for_receipt })
+  @send(@links[@callee].address, :batch(delivery))
+}
+
+fn Station.is_awaited(self, from: Address, sequence: u8) -> Bool {
+  from == @links[@callee].address and sequence == @links[@callee].sequence
+}
