@@ -50,6 +50,10 @@ fn Station.rank(self, index: Size) -> Int {
   (if @links[index].outbox.has_urgent() { 0 } else { 2 }) + Int(index <= @callee)
 }
 
+fn Station.is_urgent_due(self, now: Uptime) -> Bool {
+  @links.any(link => link.outbox.has_urgent() and link.is_due(now, @settings.hold))
+}
+
 // The last frame starts at the window's end or after it, since one that began before the neighbor
 // woke wouldn't be heard.
 fn Station.continue_call(edit self, now: Uptime, call: Call) -> Action? {

@@ -69,7 +69,7 @@ type Phase =
   | awaits_receipt(Sent)
 
 data Expected { caller: Address, until: Duration }
-data Received { caller: Address, sequence: u8, has_more: Bool }
+data Received { caller: Address, sequence: u8, has_more: Bool, is_all_urgent: Bool }
 data Call { window: Window, repeated_at: Uptime }
 data Sent { has_more: Bool, until: Duration }
 
@@ -166,6 +166,7 @@ pub fn Station.hear(edit self, now: Uptime, bytes: [u8]) -> Batch {
         caller: message.from,
         sequence: delivery.sequence,
         has_more: delivery.has_more,
+        is_all_urgent: delivery.batch.readings().all(reading => reading.is_urgent),
       })
 
       return delivery.batch
@@ -176,7 +177,8 @@ pub fn Station.hear(edit self, now: Uptime, bytes: [u8]) -> Batch {
     }
     (:awaits_receipt(sent), :receipt(sequence)) if @is_awaited(message.from, sequence) => {
       @links[@callee].confirm()
-      @phase = if sent.has_more { :owes_batch } else { :idle }
+      goes_on = sent.has_more and (@links[@callee].outbox.has_urgent() or not @is_urgent_due(now))
+      @phase = if goes_on { :owes_batch } else { :idle }
     }
     else => {}
   }
@@ -196,7 +198,10 @@ fn Station.continue_exchange(edit self, now: Uptime) -> Action? {
     :awaits_batch(expected) => if now < expected.until { return :listen(expected.until) }
     :owes_receipt(received) => {
       expected = Expected { caller: received.caller, until: now + @waits.for_batch }
-      @phase = if received.has_more { :awaits_batch(expected) } else { :idle }
+
+      // Urgent readings come first, so after a routine one, the rest can wait for ours.
+      goes_on = received.has_more and (received.is_all_urgent or not @is_urgent_due(now))
+      @phase = if goes_on { :awaits_batch(expected) } else { :idle }
       return @send(received.caller, :receipt(received.sequence))
     }
     :calls(call) => return @continue_call(now, call)

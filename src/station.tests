@@ -197,3 +197,28 @@ test "a reading that can't be kept is refused" {
   expect station.queue(0s, them, depth) fails :full
   expect station.waiting() == 1
 }
+
+test "a long routine delivery stops for another neighbor's urgent reading" {
+  var station = Station.new(us, [them, 3], 0s, 25, Settings { hold: 0s })
+  for _ in 0..25 { station.queue(0s, them, depth) }
+  _ = station.next_frame()
+  station.answer()
+  station.queue(3ms, 3, slide)
+  expect station.take_batch().size == 10
+  for (neighbor, size) in [(Address(3), 1), (them, 10)] {
+    expect station.next_frame().1 == Message { to: neighbor, from: us, body: :call }
+    station.answer(neighbor)
+    expect station.take_batch().size == size
+  }
+}
+
+test "a relay with an urgent reading only stays for more urgent ones" {
+  var station = Station.new(us, [3], 0s, 25)
+  _ = station.hear_from(2ms, them, :call)
+  _ = station.next(2ms)
+  last = each(depth, slide)
+  _ = station.hear_from(8ms, them, delivery_of([slide, last], 1, true))
+  station.queue(8ms, 3, slide)
+  expect station.next(8ms).body() == :receipt(1)
+  expect station.next(10ms).mode() == if last.is_urgent { :listening } else { :sending }
+}
