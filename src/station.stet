@@ -68,6 +68,8 @@ type Phase =
   | owes_batch
   | awaits_receipt(Sent)
 
+fn Phase.owes_reply(self) -> Bool { self is :owes_answer(_) | :owes_receipt(_) | :owes_batch }
+
 data Expected { caller: Address, until: Duration }
 data Received { caller: Address, sequence: u8, has_more: Bool, is_all_urgent: Bool }
 data Call { window: Window, repeated_at: Uptime }
@@ -83,6 +85,8 @@ pub type Station {
   pub readonly calls: Calls = Calls {},
   waits: Waits,
   phase: Phase = :idle,
+  // When the reply that's owed may be sent.
+  reply_at: Duration = 0s,
   // The listening moments are whole periods after the start. This one is under way or the next.
   moment: Duration,
   // The bound on drift at the temperature that was reported last.
@@ -157,7 +161,8 @@ pub fn Station.hear(edit self, now: Uptime, bytes: [u8]) -> Batch {
 
   @meter.switch(now, @meter.mode)
   message = decode(bytes) else return Batch.new()
-  if message.to != @address { return Batch.new() }
+  if message.to != @address or @phase.owes_reply() { return Batch.new() }
+  @reply_at = now + @waits.to_reply
   match (@phase, message.body) {
     // A caller that missed the answer calls again.
     (:idle | :awaits_batch(_), :call) => @phase = :owes_answer(message.from)
@@ -188,6 +193,7 @@ pub fn Station.hear(edit self, now: Uptime, bytes: [u8]) -> Batch {
 
 // Returns none if there's no exchange, or it has just ended.
 fn Station.continue_exchange(edit self, now: Uptime) -> Action? {
+  if @phase.owes_reply() and now < @reply_at { return :listen(@reply_at) }
   match @phase {
     :idle => return none
     :owes_answer(caller) => {

@@ -24,10 +24,10 @@ fn delivery_of(readings: [Reading], sequence: u8, has_more: Bool = false) -> Bod
 
 test "a station that's left alone listens briefly once a period" {
   var station = Station.new(us, [], 1s, 25)
-  expect station.next(1s) is :listen(until) and until == 1s + 4369us
-  expect station.next(1s + 4369us) is :sleep(until) and until == 5s - 200us
-  expect station.next(5s - 200us) is :listen(until) and until == 5s + 4369us
-  expect station.meter.listening == 4369us
+  expect station.next(1s) is :listen(until) and until == 1s + 4773us
+  expect station.next(1s + 4773us) is :sleep(until) and until == 5s - 200us
+  expect station.next(5s - 200us) is :listen(until) and until == 5s + 4773us
+  expect station.meter.listening == 4773us
 }
 
 test "a station keeps its rhythm when its host is away for a while" {
@@ -38,22 +38,29 @@ test "a station keeps its rhythm when its host is away for a while" {
 test "a call is answered with the rhythm, and each batch with a receipt" {
   var station = Station.new(us, [], 0s, 25)
   expect station.hear_from(8s + 2ms, them, :call) == []
-  answer = Body.answer(Answer { period: 4s, since_wake: 2ms })
-  expect station.next(8s + 2ms).message() == Message { to: them, from: us, body: answer }
-  expect station.next(8s + 4ms) is :listen(_)
+  answer = Body.answer(Answer { period: 4s, since_wake: 3ms })
+  expect station.next(8s + 3ms).message() == Message { to: them, from: us, body: answer }
+  expect station.next(8s + 5ms) is :listen(_)
   expect station.hear_from(8s + 7ms, them, delivery_of([depth], 5, true)) == [depth]
-  expect station.next(8s + 7ms).body() == :receipt(5)
-  expect station.next(8s + 9ms) is :listen(_)
+  expect station.next(8s + 8ms).body() == :receipt(5)
+  expect station.next(8s + 10ms) is :listen(_)
   expect station.hear_from(8s + 12ms, them, delivery_of([depth, depth], 6)) == [depth, depth]
-  expect station.next(8s + 12ms).body() == :receipt(6)
-  expect station.next(8s + 14ms) is :sleep(_)
+  expect station.next(8s + 13ms).body() == :receipt(6)
+  expect station.next(8s + 15ms) is :sleep(_)
+}
+
+test "a reply waits until the caller's radio has had time to start listening" {
+  var station = Station.new(us, [], 0s, 25)
+  _ = station.hear_from(2ms, them, :call)
+  expect station.next(2ms) is :listen(until) and until == 2203us
+  expect station.next(2203us).body() is some(:answer(_))
 }
 
 test "a caller that missed the answer gets another, and one that goes quiet is given up" {
   var station = Station.new(us, [], 0s, 25)
   for now in [2ms, 6ms] {
     _ = station.hear_from(now, them, :call)
-    expect station.next(now).body() is some(:answer(_))
+    expect station.next(now + 300us).body() is some(:answer(_))
   }
 
   :listen(until) = station.next(8ms) else panic("it should wait for a batch")
@@ -68,7 +75,7 @@ test "noise, calls to others and uninvited batches are ignored" {
   expect station.next(3ms) is :listen(_)
 
   _ = station.hear_from(4ms, them, :call)
-  _ = station.next(4ms)
+  expect station.next(5ms).body() is some(:answer(_))
   expect station.hear_from(7ms, 3, delivery_of([depth], 0)) == []
 }
 
@@ -215,10 +222,10 @@ test "a long routine delivery stops for another neighbor's urgent reading" {
 test "a relay with an urgent reading only stays for more urgent ones" {
   var station = Station.new(us, [3], 0s, 25)
   _ = station.hear_from(2ms, them, :call)
-  _ = station.next(2ms)
+  _ = station.next(3ms)
   last = each(depth, slide)
   _ = station.hear_from(8ms, them, delivery_of([slide, last], 1, true))
   station.queue(8ms, 3, slide)
-  expect station.next(8ms).body() == :receipt(1)
-  expect station.next(10ms).mode() == if last.is_urgent { :listening } else { :sending }
+  expect station.next(9ms).body() == :receipt(1)
+  expect station.next(11ms).mode() == if last.is_urgent { :listening } else { :sending }
 }
