@@ -1,0 +1,197 @@
+// Runs real Stations against simulated clocks and radios, passing the bytes of each frame.
+// A true time is an Int of microseconds, and a Duration is by some station's own clock.
+
+import random { Rng }
+import ../wakeup { Action, Frame, Reading, SetupError, Station }
+import ./crystal { StationClock }
+import ./scenario { Report, Scenario, Site, SiteReport, Tally }
+
+// A radio that's turning is between two actions, and hears nothing.
+type Activity = sleeping | turning | listening(Stretch) | sending(Transmission)
+
+data Stretch { from: Int, until: Int }
+data Transmission { frame: Frame, from: Int, is_garbled: Bool }
+
+type Node {
+  site: Site,
+  station: Station,
+  clock: StationClock,
+  activity: Activity = :sleeping,
+  // When the host reads its clock for the next step. The radio follows at the node's alarm.
+  looks_at: Int = 0,
+  samples_at: Int,
+}
+
+data Taken { time: Int, is_collected: Bool = false }
+
+type Network {
+  scenario: Scenario,
+  nodes: List<Node>,
+  // When each node has something to do. They're kept apart from the nodes for a quick search.
+  alarms: List<Int>,
+  rng: Rng,
+  // A reading's taken_at is its position here.
+  taken: List<Taken> = [],
+  routine: Tally = Tally {},
+  urgent: Tally = Tally {},
+}
+
+pub fn run(scenario: Scenario) -> Report fails SetupError {
+  var network = Network.new(scenario)
+  while network.alarms.find_min_by(alarm => alarm) is some(index) {
+    time = network.alarms[index]
+    if time >= scenario.length.micros() { break }
+    if network.nodes[index].activity is :sending(sent) {
+      network.end_frame(index, time, sent)
+    } else {
+      network.step(index, time)
+    }
+  }
+
+  sites = network.nodes.map(node => SiteReport {
+    address: node.site.address,
+    meter: node.station.meter,
+    calls: node.station.calls,
+    waiting: node.station.waiting(),
+  })
+
+  Report { sites, routine: network.routine, urgent: network.urgent }
+}
+
+fn Network.new(scenario: Scenario) -> Network {
+  var rng = random.new(scenario.seed), nodes = List<Node>()
+  for site in scenario.sites {
+    if nodes.any(node => node.site.address == site.address) {
+      fail SetupError.repeated_address(site.address)
+    }
+
+    // Each was switched on at some point in the last period, so that their rhythms differ.
+    var clock = StationClock.new(site.crystal, -rng.below(site.settings.period.micros()))
+    celsius = temperature(scenario, site, 0)
+    clock.set_temperature(0, celsius)
+    neighbors = [site.sends_to].filter_map(neighbor => neighbor)
+    station = Station.new(site.address, neighbors, 0s, thermometer(celsius), site.settings)
+    nodes.push(Node { site, station, clock, samples_at: site.first_sample.micros() })
+  }
+
+  Network { scenario, alarms: List.filled(nodes.size, 0), nodes, rng }
+}
+
+// Asks a station what to do next, and starts its radio on that.
+fn Network.step(edit self, index: Size, time: Int) {
+  while @nodes[index].looks_at >= @nodes[index].samples_at { @sample(index) }
+  edit node = @nodes[index]
+  match node.station.next(node.clock.reading(node.looks_at)) {
+    :sleep(until) => {
+      node.activity = :sleeping
+      @follow(index, min(node.clock.time_of(until), node.samples_at), time)
+    }
+    :listen(until) => {
+      stretch = Stretch { from: time, until: node.clock.time_of(until) }
+      node.activity = :listening(stretch)
+      @follow(index, stretch.until, time)
+    }
+    :send(frame) => @start_frame(index, time, frame)
+  }
+}
+
+// Schedules a node's reaction to an event. Its radio is late by any amount up to its latency, and
+// the clock is read either at the event or at the last moment.
+fn Network.follow(edit self, index: Size, event: Int, time: Int) {
+  edit node = @nodes[index]
+  alarm = max(event + @rng.below(node.site.settings.radio.latency.micros() + 1), time)
+  node.looks_at = if alarm % 2 == 0 { event } else { alarm }
+  @alarms[index] = alarm
+}
+
+fn Network.start_frame(edit self, index: Size, time: Int, frame: Frame) {
+  var is_garbled = false
+  for edit other in @nodes {
+    if edit other.activity is :sending(sent) {
+      sent.is_garbled = true
+      is_garbled = true
+    }
+  }
+
+  @nodes[index].activity = :sending(Transmission { frame, from: time, is_garbled })
+  @alarms[index] = time + @nodes[index].site.settings.radio.airtime(frame.size).micros()
+}
+
+// A frame is only heard by a radio that was listening from its first bit to its last.
+fn Network.end_frame(edit self, sender: Size, time: Int, sent: Transmission) {
+  @nodes[sender].activity = :turning
+  @follow(sender, time, time)
+  if sent.is_garbled or is_buried(@nodes[sender].site, time) { return }
+  for index in 0..@nodes.size {
+    :listening(stretch) = @nodes[index].activity else continue
+    if sent.from < stretch.from or stretch.until < time { continue }
+    if is_buried(@nodes[index].site, time) or @rng.chance(@scenario.loss) { continue }
+
+    @follow(index, time, time)
+    edit node = @nodes[index]
+    node.activity = :turning
+    batch = node.station.hear(node.clock.reading(node.looks_at), sent.frame.bytes())
+    for reading in batch.readings() { @pass_on(index, time, reading) }
+  }
+}
+
+fn Network.sample(edit self, index: Size) {
+  edit node = @nodes[index]
+  time = node.looks_at
+  node.samples_at += @scenario.sample_every.micros()
+  celsius = temperature(@scenario, node.site, time)
+  node.clock.set_temperature(time, celsius)
+  node.station.set_temperature(thermometer(celsius))
+  if node.site.sends_to is none { return }
+
+  reading = Reading {
+    station: node.site.address,
+    sensor: 0,
+    taken_at: u32(@taken.size),
+    value: thermometer(celsius),
+    is_urgent: @rng.chance(@scenario.urgent_share),
+  }
+
+  @taken.push(Taken { time })
+  @tally(reading).taken += 1
+  @pass_on(index, time, reading)
+}
+
+fn Network.pass_on(edit self, index: Size, time: Int, reading: Reading) {
+  edit node = @nodes[index]
+  neighbor = node.site.sends_to else return @collect(time, reading)
+  node.station.queue(node.clock.reading(node.looks_at), neighbor, reading) catch problem {
+    match problem {
+      :full => @tally(reading).refused += 1
+      :unknown_neighbor => panic("each station is made with the neighbor that it sends to")
+    }
+  }
+}
+
+fn Network.collect(edit self, time: Int, reading: Reading) {
+  delay = (time - @taken[reading.taken_at].time) * 1us
+  is_repeat = replace(edit @taken[reading.taken_at].is_collected, true)
+  edit tally = @tally(reading)
+  if is_repeat {
+    tally.repeats += 1
+  } else {
+    tally.collected += 1
+    tally.total_delay += delay
+    tally.longest_delay = max(tally.longest_delay, delay)
+  }
+}
+
+fn Network.tally(self, reading: Reading) -> edit Tally {
+  if reading.is_urgent { @urgent } else { @routine }
+}
+
+fn temperature(scenario: Scenario, site: Site, time: Int) -> F64 {
+  scenario.weather.celsius(time * 1us) + F64(site.warmer_by)
+}
+
+// Like a real one, it reads whole degrees and stops at the ends of its scale.
+fn thermometer(celsius: F64) -> i8 { i8(celsius.round().to_int_clamped(-128, 127)) }
+
+fn is_buried(site: Site, time: Int) -> Bool {
+  site.outage is some(outage) and outage.from <= time * 1us < outage.until
+}
