@@ -23,3 +23,98 @@ test "within the bound, no call goes unanswered" (seed: u16, is_sender_slow: Boo
   expect report.sites[0].calls is Calls { sweeps: 1, unanswered: 0, aimed } and aimed >= 2
   expect report.routine.longest_delay <= 30m + 9s and report.routine.repeats == 0
 }
+
+// With these, the errors that a watch crystal would take a winter to show come within minutes.
+test "the aim holds for other radios, periods and much worse clocks" (seed: u16, is_fast: Bool) {
+  radio = each(
+    Radio { latency: 0s },
+    Radio { bits_per_second: 2_000_000, latency: 3ms },
+    Radio { bits_per_second: 9_600, overhead_bytes: 20, latency: 50us },
+  )
+
+  drift = Drift { base_ppm: 10_000, curve_ppb: 0 }
+  settings = Settings { period: 1s, longest_period: 3s, hold: 0s, radio, drift }
+  crystal = Crystal { error_ppm: if is_fast { 9_890 } else { -9_890 }, curve_ppb: 0 }
+  sites = [
+    Site { address: 1, sends_to: 2, settings, crystal },
+    Site {
+      address: 2,
+      settings: Settings { ..settings, period: 3s },
+      crystal: Crystal { curve_ppb: 0 },
+    },
+  ]
+
+  report = run(Scenario { sites, length: 10m, sample_every: 20s, loss: 0.0, seed })
+  expect report.sites[0].calls == Calls { aimed: 29, sweeps: 1, unanswered: 0 }
+}
+
+test "beyond the bound, calls are missed but readings still arrive" {
+  sites = pair(true, Settings { drift: Drift { base_ppm: 1, curve_ppb: 0 } })
+  report = run(Scenario { sites, length: 5h, urgent_share: 0.0, loss: 0.0 })
+  expect report.sites[0].calls.unanswered > 0
+  expect report.routine.collected == 28 and report.routine.longest_delay < 32m
+}
+
+test "an urgent reading arrives within a period and a call" (seed: u16, is_sender_slow: Bool) {
+  report =
+    run(Scenario { sites: pair(is_sender_slow), length: 2h, urgent_share: 0.5, loss: 0.0, seed })
+  expect report.urgent.collected == report.urgent.taken
+  expect report.urgent.longest_delay < 5s
+}
+
+fn buried_relay(length: Length, loss: Probability, seed: Int) -> Report {
+  sites = [
+    Site { address: 1, sends_to: 2 },
+    Site { address: 2, sends_to: 3, outage: Outage { from: 1h, until: 2h } },
+    Site { address: 3 },
+  ]
+
+  run(Scenario { sites, length, urgent_share: 0.1, loss, seed })
+}
+
+test "nothing is lost on a bad link with a relay that's buried for a while" (seed: u16) {
+  report = buried_relay(6h, 0.1, seed)
+  taken = report.routine.taken + report.urgent.taken
+  collected = report.routine.collected + report.urgent.collected
+  expect taken == 72 and taken - collected <= report.sites.sum(site => site.waiting)
+}
+
+// Frames can be lost any number of times in a row, so only a clear link has a deadline.
+test "readings catch up within the longest pause once a relay is dug out" (seed: u16) {
+  report = buried_relay(6h, 0.0, seed)
+  expect report.routine.collected + report.urgent.collected >= 60
+}
+
+test "eight stations that all raise an alarm at once all get through" (seed: u16) {
+  var sites: List<Site> = [Site { address: 0 }]
+  for address in 1..=8 { sites.push(Site { address: u16(address), sends_to: 0 }) }
+  report = run(Scenario { sites, length: 1h, sample_every: 30m, urgent_share: 1.0, seed })
+  expect report.urgent.taken == 16 and report.urgent.collected == 16
+}
+
+test "two stations that call each other at the same time come apart" (seed: u16) {
+  sites = [Site { address: 1, sends_to: 2 }, Site { address: 2, sends_to: 1 }]
+  report = run(Scenario { sites, length: 5m, urgent_share: 1.0, seed })
+  expect report.sites.all(site => site.calls.aimed > 0)
+}
+
+test "each station's times add up to the time that passed" (seed: u16) {
+  for site in run(Scenario { sites: pair(true), length: 1h, seed }).sites {
+    meter = site.meter
+    expect meter.sleeping + meter.listening + meter.sending == meter.now - meter.started_at
+    expect (meter.elapsed() - 1h).abs() < 5s and 0s < meter.sending < meter.listening < 20s
+  }
+}
+
+test "a full queue refuses readings, and the report says so" {
+  sites = [Site { address: 1, sends_to: 2, settings: Settings { capacity: 4 } }]
+  report = run(Scenario { sites, length: 1h, urgent_share: 0.0 })
+  expect report.routine == Tally { taken: 6, refused: 2 } and report.sites[0].waiting == 4
+}
+
+test "a scenario needs distinct addresses, but no sites" {
+  expect run(Scenario { sites: [] }).sites.is_empty()
+  expect run(Scenario {
+    sites: [Site { address: 1 }, Site { address: 1 }],
+  }) fails :repeated_address(1)
+}

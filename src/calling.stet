@@ -21,7 +21,7 @@ fn Station.plan(edit self, now: Uptime) -> Action {
     @links[index].window(now, @ppm, @settings)
   }
 
-  start = window.from - @settings.radio.latency
+  start = window.from - @waits.for_radio
   if now < start {
     @aimed_at = window.from
     return @rest(now).ending_by(start)

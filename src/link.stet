@@ -77,6 +77,9 @@ pub fn Link.learn(edit self, now: Uptime, answer: Answer, ppm: Ppm, settings: Se
   uncertainty = latency + slip(ago + latency, ppm) + rounding
   @rhythm = Rhythm { woke_at: now - ago, uncertainty, period: answer.period, ppm }
   @misses = 0
+
+  // The neighbor is back, so a batch that's lost now is worth trying again soon.
+  @backoff = min(@backoff, answer.period * 4)
 }
 
 // Drift that a cold spell has caused stays when it gets milder, so only an answer lowers the bound.

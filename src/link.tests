@@ -83,3 +83,12 @@ test "the first urgent reading ends a pause, but a second one doesn't" {
   expect link.queue(1h, slide)
   expect link.due(30m) is some(due) and 1h < due <= 1h + 4s
 }
+
+test "an answer shortens the pauses that an outage has built up" (seed: u16) {
+  var link = answered_link(), rng = random.new(seed)
+  expect link.queue(11s, depth)
+  for _ in 0..20 { link.pause(1h, defaults, edit rng) }
+  link.learn(3h, Answer { period: 2s, since_wake: 2ms }, 100, defaults)
+  link.pause(3h, defaults, edit rng)
+  expect link.due(0s) is some(due) and due <= 3h + 16s
+}

@@ -32,9 +32,8 @@ internal data Waits {
   for_receipt: Wait,
   // How long to listen after each listening moment.
   for_call: Wait,
-  // From hearing a frame until replying, so that its sender's radio has had time to start
-  // listening.
-  to_reply: Wait,
+  // The radio's latency, by either station's clock.
+  for_radio: Wait,
 }
 
 internal fn Radio.waits(self, ppm: Ppm) -> Waits {
@@ -47,7 +46,7 @@ internal fn Radio.waits(self, ppm: Ppm) -> Waits {
     for_batch: @exchange(answer_size, max_frame_size, ppm),
     for_receipt: @exchange(max_frame_size, receipt_size, ppm),
     for_call: padded(for_answer + @latency + @airtime(call_size), ppm),
-    to_reply: padded(@latency, ppm),
+    for_radio: padded(@latency, ppm),
   }
 }
 
@@ -55,8 +54,8 @@ fn Radio.exchange(self, sent: FrameSize, reply: FrameSize, ppm: Ppm) -> Wait {
   claim result <= 2m
 
   // The frame may start late and be heard late, and the wait to reply may end late.
-  to_reply = padded(@latency, ppm)
-  padded(@airtime(sent) + to_reply + @airtime(reply) + @latency * 3, ppm)
+  for_radio = padded(@latency, ppm)
+  padded(@airtime(sent) + for_radio + @airtime(reply) + @latency * 3, ppm)
 }
 
 // Two clocks each round to a microsecond.

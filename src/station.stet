@@ -85,7 +85,7 @@ pub type Station {
   pub readonly calls: Calls = Calls {},
   waits: Waits,
   phase: Phase = :idle,
-  // When the reply that's owed may be sent.
+  // When the reply that's owed may be sent. Any sooner, and the other radio may not be listening.
   reply_at: Duration = 0s,
   // The listening moments are whole periods after the start. This one is under way or the next.
   moment: Duration,
@@ -109,7 +109,7 @@ pub fn Station.new(
   settings: Settings = Settings {},
 ) -> Station fails SetupError {
   waits = settings.radio.waits(settings.drift.worst())
-  if settings.radio.latency + waits.for_call >= settings.period { fail :period_too_short }
+  if waits.for_radio + waits.for_call >= settings.period { fail :period_too_short }
   if settings.period > settings.longest_period { fail :period_too_long }
   for index, neighbor in neighbors {
     if neighbor == address or neighbors[..index].has(neighbor) { fail :repeated_address(neighbor) }
@@ -162,7 +162,7 @@ pub fn Station.hear(edit self, now: Uptime, bytes: [u8]) -> Batch {
   @meter.switch(now, @meter.mode)
   message = decode(bytes) else return Batch.new()
   if message.to != @address or @phase.owes_reply() { return Batch.new() }
-  @reply_at = now + @waits.to_reply
+  @reply_at = now + @waits.for_radio
   match (@phase, message.body) {
     // A caller that missed the answer calls again.
     (:idle | :awaits_batch(_), :call) => @phase = :owes_answer(message.from)
@@ -230,7 +230,7 @@ fn Station.rest(edit self, now: Uptime) -> Action {
   }
 
   // The radio may be late, and has to be listening by the moment itself.
-  wake_at = @moment - @settings.radio.latency
+  wake_at = @moment - @waits.for_radio
   if now < wake_at { :sleep(wake_at) } else { :listen(@moment + @waits.for_call) }
 }
 

@@ -25,14 +25,14 @@ fn delivery_of(readings: [Reading], sequence: u8, has_more: Bool = false) -> Bod
 test "a station that's left alone listens briefly once a period" {
   var station = Station.new(us, [], 1s, 25)
   expect station.next(1s) is :listen(until) and until == 1s + 4773us
-  expect station.next(1s + 4773us) is :sleep(until) and until == 5s - 200us
-  expect station.next(5s - 200us) is :listen(until) and until == 5s + 4773us
+  expect station.next(1s + 4773us) is :sleep(until) and until == 5s - 203us
+  expect station.next(5s - 203us) is :listen(until) and until == 5s + 4773us
   expect station.meter.listening == 4773us
 }
 
 test "a station keeps its rhythm when its host is away for a while" {
   var station = Station.new(us, [], 1s, 25)
-  expect station.next(1h) is :sleep(until) and until == 1h + 1s - 200us
+  expect station.next(1h) is :sleep(until) and until == 1h + 1s - 203us
 }
 
 test "a call is answered with the rhythm, and each batch with a receipt" {
@@ -142,7 +142,7 @@ test "routine readings share one aimed call, once the oldest has been held" {
   for _ in 0..12 { station.queue(10m, them, depth) }
 
   // 600 periods at 60 ppm are 144 ms, and the rest allows for the radio's latency.
-  expect station.next_frame().0 == 40m + 1s - 144ms - 403us
+  expect station.next_frame().0 == 40m + 1s - 144ms - 406us
   station.answer()
   expect station.take_batch().size == 10 and station.take_batch().size == 2
   expect station.calls == Calls { aimed: 1, sweeps: 1 } and station.waiting() == 0
@@ -152,14 +152,14 @@ test "cold makes the call start earlier" {
   var station = acquainted()
   station.queue(10m, them, depth)
   station.set_temperature(-25)
-  expect station.next_frame().0 == 40m + 1s - 288ms - 403us
+  expect station.next_frame().0 == 40m + 1s - 288ms - 406us
 }
 
 test "an urgent reading takes the next listening moment, and the held ones go with it" {
   var station = acquainted()
   station.queue(2s, them, depth)
   station.queue(2s, them, slide)
-  expect station.next_frame().0 == 5s - 240us - 403us
+  expect station.next_frame().0 == 5s - 240us - 406us
   station.answer()
   expect station.take_batch() == [slide, depth]
 }
@@ -170,6 +170,14 @@ test "a host that oversleeps the aim sweeps at once" {
   expect station.next(4500ms) is :sleep(until) and until < 5s
   expect station.next(5s).body() == :call
   expect station.calls == Calls { sweeps: 2 }
+}
+
+test "a wake-up that's a whole latency late by a fast clock still makes the aim" {
+  var station = acquainted()
+  station.queue(4500ms, them, slide)
+  :sleep(until) = station.next(4500ms) else panic("it should sleep until the call")
+  expect station.next(until + 201us).body() == :call
+  expect station.calls == Calls { aimed: 1, sweeps: 1 }
 }
 
 test "a batch is sent again unless the right receipt comes" {
