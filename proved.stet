@@ -1,7 +1,7 @@
 // The package's laws. This file is only here for its proofs, and users can't import it.
 
 import ./src/drift { Ppm, slip }
-import ./src/rhythm { Period, Rhythm, Uptime, Window, sweep }
+import ./src/rhythm { Instant, Period, Rhythm, Window, sweep }
 
 // The most that one period can differ between two clocks, rounded up to a whole microsecond.
 spec fn leeway(period: Period, ppm: Ppm) -> Int { (period.micros() * ppm + 999_999) / 1_000_000 }
@@ -24,7 +24,7 @@ spec fn spans(window: Window, moments: [Int]) -> Bool {
 
 // The moments start before the call and go on after it, which is to say that the neighbor is
 // running.
-pub proof fn a_sweep_spans_a_moment(now: Uptime, period: Period, ppm: Ppm, moments: [Int]) {
+pub proof fn a_sweep_spans_a_moment(now: Instant, period: Period, ppm: Ppm, moments: [Int]) {
   require keeps_time(moments, period.micros(), leeway(period, ppm))
   require moments.size > 0 and moments[0] <= now.micros() <= moments[moments.size - 1]
 
@@ -36,7 +36,7 @@ pub proof fn a_sweep_spans_a_moment(now: Uptime, period: Period, ppm: Ppm, momen
 }
 
 // The moments start with the one that was measured, and go on until after the call.
-pub proof fn a_call_spans_a_moment(rhythm: Rhythm, now: Uptime, moments: [Int]) {
+pub proof fn a_call_spans_a_moment(rhythm: Rhythm, now: Instant, moments: [Int]) {
   require keeps_time(moments, rhythm.period.micros(), leeway(rhythm.period, rhythm.ppm))
   require moments.size > 0 and moments[0] <= now.micros()
   require (moments[0] - rhythm.woke_at.micros()).abs() <= rhythm.uncertainty.micros()
@@ -57,7 +57,7 @@ pub proof fn a_call_spans_a_moment(rhythm: Rhythm, now: Uptime, moments: [Int]) 
 
 // An aimed call starts just when the fastest clock within the bound would listen, and ends just
 // when the slowest would, so it can't be cut at either end. It's also shorter than a sweep.
-pub proof fn an_aimed_call_is_tight(rhythm: Rhythm, now: Uptime) {
+pub proof fn an_aimed_call_is_tight(rhythm: Rhythm, now: Instant) {
   require rhythm.window(now).is_aimed
 
   spec window = rhythm.window(now)
@@ -76,7 +76,7 @@ pub proof fn an_aimed_call_is_tight(rhythm: Rhythm, now: Uptime) {
 }
 
 // A station that knows a rhythm only sweeps once the doubt about the next moment fills a period.
-pub proof fn a_sweep_is_a_last_resort(rhythm: Rhythm, now: Uptime) {
+pub proof fn a_sweep_is_a_last_resort(rhythm: Rhythm, now: Instant) {
   require not rhythm.window(now).is_aimed
 
   spec most = leeway(rhythm.period, rhythm.ppm)

@@ -121,7 +121,8 @@ fn Network.start_frame(edit self, index: Size, time: Int, frame: Frame) {
 fn Network.end_frame(edit self, sender: Size, time: Int, sent: Transmission) {
   @nodes[sender].activity = :turning
   @follow(sender, time, time)
-  if sent.is_garbled or is_buried(@nodes[sender].site, time) { return }
+  if is_buried(@nodes[sender].site, time) { return }
+  bytes = sent.frame.bytes()[..if sent.is_garbled { 0 } else { sent.frame.size }]
   for index in 0..@nodes.size {
     :listening(stretch) = @nodes[index].activity else continue
     if sent.from < stretch.from or stretch.until < time { continue }
@@ -130,7 +131,7 @@ fn Network.end_frame(edit self, sender: Size, time: Int, sent: Transmission) {
     @follow(index, time, time)
     edit node = @nodes[index]
     node.activity = :turning
-    batch = node.station.hear(node.clock.reading(node.looks_at), sent.frame.bytes())
+    batch = node.station.hear(node.clock.reading(node.looks_at), bytes)
     for reading in batch.readings() { @pass_on(index, time, reading) }
   }
 }

@@ -5,7 +5,7 @@ part of station
 // With no exchange under way, starts a call if it's time to, and otherwise rests until it is.
 fn Station.plan(edit self, now: Uptime) -> Action {
   // If it aimed again, a host that's always late would never call at all.
-  has_overslept = @aimed_at.take() is some(from) and from < now
+  has_overslept = @begin_by.take() is some(time) and time < now
   index = @choose(now) else {
     var action = @rest(now)
     for link in @links {
@@ -15,20 +15,32 @@ fn Station.plan(edit self, now: Uptime) -> Action {
     return action
   }
 
+  lead = @waits.for_quiet + @waits.for_radio
   window = if has_overslept {
-    @links[index].sweep(now, @ppm, @settings)
+    @links[index].sweep(now + lead, @ppm, @settings)
   } else {
-    @links[index].window(now, @ppm, @settings)
+    @links[index].window(now + lead, @ppm, @settings)
   }
 
-  start = window.from - @waits.for_radio
-  if now < start {
-    @aimed_at = window.from
-    return @rest(now).ending_by(start)
+  begin_by = window.from - lead
+  if now < begin_by - @waits.for_radio {
+    @begin_by = begin_by
+    return @rest(now).ending_by(begin_by - @waits.for_radio)
   }
 
-  if window.is_aimed { @calls.aimed.increment_capped() } else { @calls.sweeps.increment_capped() }
+  // Stations that sample on the same schedule aim at the same moment, so each listens first.
   @callee = index
+  @phase = :awaits_quiet(Check { window, until: now + @waits.for_quiet })
+  :listen(now + @waits.for_quiet)
+}
+
+fn Station.start_call(edit self, now: Uptime, check: Check) -> Action {
+  if now < check.until { return :listen(check.until) }
+
+  // A host that's too late for the window gets one that starts now.
+  is_in_time = now <= check.window.from
+  window = if is_in_time { check.window } else { @links[@callee].sweep(now, @ppm, @settings) }
+  if window.is_aimed { @calls.aimed.increment_capped() } else { @calls.sweeps.increment_capped() }
   @repeat_call(now, window)
 }
 

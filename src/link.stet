@@ -7,7 +7,7 @@ import ./outbox { Outbox, Portion }
 import ./queue { Capacity }
 import ./radio { rounding }
 import ./reading { Address, Reading }
-import ./rhythm { Period, Rhythm, Uptime, Window, sweep }
+import ./rhythm { Instant, Period, Rhythm, Uptime, Window, sweep }
 import ./settings { Settings }
 
 // One missed call is most likely noise. After this many in a row, the neighbor may have restarted
@@ -58,12 +58,12 @@ pub fn Link.is_due(self, now: Uptime, hold: Duration) -> Bool {
 }
 
 // When to call, given the bound on drift at the present temperature.
-pub fn Link.window(self, now: Uptime, ppm: Ppm, settings: Settings) -> Window {
+pub fn Link.window(self, now: Instant, ppm: Ppm, settings: Settings) -> Window {
   rhythm = @rhythm else return @sweep(now, ppm, settings)
   rhythm.window(now)
 }
 
-pub fn Link.sweep(self, now: Uptime, ppm: Ppm, settings: Settings) -> Window {
+pub fn Link.sweep(self, now: Instant, ppm: Ppm, settings: Settings) -> Window {
   sweep(now, @period(settings), ppm)
 }
 
@@ -118,4 +118,9 @@ pub fn Link.pause(edit self, now: Uptime, settings: Settings, edit rng: Rng) {
 
   @backoff = min(max(@backoff, @period(settings)) * 2, longest)
   @paused_until = now + rng.below(@backoff.micros() + 1) * 1us
+}
+
+// Gives way to another station that's on the air. That's no failure, so the pauses don't grow.
+pub fn Link.give_way(edit self, now: Uptime, settings: Settings, edit rng: Rng) {
+  @paused_until = now + rng.below(@period(settings).micros() + 1) * 1us
 }

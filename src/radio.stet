@@ -32,6 +32,8 @@ internal data Waits {
   for_receipt: Wait,
   // How long to listen after each listening moment.
   for_call: Wait,
+  // How long to listen before a call, to be sure of hearing one that's already on the air.
+  for_quiet: Wait,
   // The radio's latency, by either station's clock.
   for_radio: Wait,
 }
@@ -41,12 +43,15 @@ internal fn Radio.waits(self, ppm: Ppm) -> Waits {
   claim result.for_call > result.for_answer + @latency + @airtime(call_size)
 
   for_answer = @exchange(call_size, answer_size, ppm)
+  for_call = padded(for_answer + @latency + @airtime(call_size), ppm)
+  for_radio = padded(@latency, ppm)
   Waits {
     for_answer,
     for_batch: @exchange(answer_size, max_frame_size, ppm),
     for_receipt: @exchange(max_frame_size, receipt_size, ppm),
-    for_call: padded(for_answer + @latency + @airtime(call_size), ppm),
-    for_radio: padded(@latency, ppm),
+    for_call,
+    for_quiet: for_radio + for_call,
+    for_radio,
   }
 }
 

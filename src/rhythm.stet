@@ -9,8 +9,8 @@ pub type Uptime = Duration where 0s <= it <= 8_760_000h
 // in the 32 bits of microseconds that an answer has for it.
 pub type Period = Duration where 1ms <= it <= 1h
 
-// A neighbor's listening moment, which may be from just before the station's clock started.
-pub type Sighting = Duration where -2h <= it <= 8_760_000h
+// A time that's worked out from a reading of the clock, and so may be a little outside its range.
+pub type Instant = Duration where -2h <= it <= 8_760_001h
 
 // How far out a measured moment may be.
 pub type Uncertainty = Duration where 0s <= it <= 1h
@@ -21,7 +21,7 @@ pub data Window { from: Duration, until: Duration, is_aimed: Bool }
 // What a station knows of a neighbor, by its own clock.
 pub data Rhythm {
   // One of the neighbor's listening moments, give or take the uncertainty.
-  woke_at: Sighting,
+  woke_at: Instant,
   uncertainty: Uncertainty,
   period: Period,
   // The bound on drift at the harshest temperature since that moment.
@@ -29,12 +29,12 @@ pub data Rhythm {
 }
 
 // A window of one whole period, which needs no knowledge of when the neighbor last listened.
-pub fn sweep(now: Uptime, period: Period, ppm: Ppm) -> Window {
+pub fn sweep(now: Instant, period: Period, ppm: Ppm) -> Window {
   Window { from: now, until: now + period + slip(period, ppm), is_aimed: false }
 }
 
 // The first aimed window that hasn't begun yet, or a sweep if drift has made that just as short.
-pub fn Rhythm.window(self, now: Uptime) -> Window {
+pub fn Rhythm.window(self, now: Instant) -> Window {
   // It's never in the past, and less than a period away unless the moment itself is yet to come.
   claim now <= result.from
   claim if @woke_at <= now { result.from < now + @period }
@@ -50,7 +50,7 @@ pub fn Rhythm.window(self, now: Uptime) -> Window {
 
 // Counts from woke_at to the first listening moment that can't have come before now, even if the
 // neighbor's clock has run as fast as it may.
-pub fn Rhythm.periods_until(self, now: Uptime) -> Int {
+pub fn Rhythm.periods_until(self, now: Instant) -> Int {
   shortest_period = @period - slip(@period, @ppm)
   behind = max(now - (@woke_at - @uncertainty), 0s)
   behind.micros().ceil_div(shortest_period.micros())

@@ -1,8 +1,8 @@
 // One station's link layer. It has no clock or radio of its own: the host tells it the time and
 // what was heard, and it says what the radio should do next.
 //
-//   caller    call  call  call          batch           batch
-//   callee          (wakes)     answer         receipt         receipt
+//   caller   (listens)  call  call  call          batch           batch
+//   callee                    (wakes)     answer         receipt         receipt
 
 part calling
 
@@ -64,6 +64,7 @@ type Phase =
   | owes_answer(Address)
   | awaits_batch(Expected)
   | owes_receipt(Received)
+  | awaits_quiet(Check)
   | calls(Call)
   | owes_batch
   | awaits_receipt(Sent)
@@ -72,6 +73,7 @@ fn Phase.owes_reply(self) -> Bool { self is :owes_answer(_) | :owes_receipt(_) |
 
 data Expected { caller: Address, until: Duration }
 data Received { caller: Address, sequence: u8, has_more: Bool, is_all_urgent: Bool }
+data Check { window: Window, until: Duration }
 data Call { window: Window, repeated_at: Uptime }
 data Sent { has_more: Bool, until: Duration }
 
@@ -94,8 +96,8 @@ pub type Station {
   links: List<Link>,
   // The link that's being called, or was called last.
   callee: Size = 0,
-  // The start of the window that the station is waiting for.
-  aimed_at: Duration? = none,
+  // The last moment to begin the call that the station is waiting to make.
+  begin_by: Duration? = none,
   rng: Rng,
 }
 
@@ -156,10 +158,16 @@ pub fn Station.next(edit self, now: Uptime) -> Action {
 }
 
 // Takes a frame that has just ended, and returns the readings in it that are for this station.
+// Pass a damaged frame as no bytes, since it still shows that the channel is busy.
 pub fn Station.hear(edit self, now: Uptime, bytes: [u8]) -> Batch {
   require now >= @meter.now
 
   @meter.switch(now, @meter.mode)
+  if @phase is :awaits_quiet(_) {
+    @links[@callee].give_way(now, @settings, edit @rng)
+    @phase = :idle
+  }
+
   message = decode(bytes) else return Batch.new()
   if message.to != @address or @phase.owes_reply() { return Batch.new() }
   @reply_at = now + @waits.for_radio
@@ -210,6 +218,7 @@ fn Station.continue_exchange(edit self, now: Uptime) -> Action? {
       @phase = if goes_on { :awaits_batch(expected) } else { :idle }
       return @send(received.caller, :receipt(received.sequence))
     }
+    :awaits_quiet(check) => return @start_call(now, check)
     :calls(call) => return @continue_call(now, call)
     :owes_batch => return @send_batch(now)
     :awaits_receipt(sent) => {

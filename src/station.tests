@@ -87,6 +87,9 @@ test "settings that can't work are refused" {
   expect Station.new(us, [us], 0s, 25) fails :repeated_address(1)
 }
 
+// How long a station listens before it calls.
+const quiet = 4976us
+
 const slide = Reading { ..depth, sensor: 1, is_urgent: true }
 
 // Does as the station says, hearing nothing, until it sends a frame.
@@ -117,7 +120,8 @@ fn Station.take_batch(edit self) -> List<Reading> {
 fn acquainted(neighbors: [Address] = [them]) -> Station {
   var station = Station.new(us, neighbors, 0s, 25)
   station.queue(1s, them, slide)
-  _ = station.next(1s + 2080us)
+  _ = station.next(1s + 2080us - quiet)
+  _ = station.next_frame()
   station.answer()
   _ = station.take_batch()
   station
@@ -133,7 +137,8 @@ test "an unanswered call is repeated until a whole period has passed" {
     if station.calls.unanswered == 0 { times.push(now) }
   }
 
-  expect times[0] == 0s and times[times.size - 2] < 4s + 240us <= times[times.size - 1]
+  expect times[0] == quiet
+  expect times[times.size - 2] < quiet + 203us + 4s + 240us <= times[times.size - 1]
   expect station.waiting() == 1
 }
 
@@ -142,7 +147,7 @@ test "routine readings share one aimed call, once the oldest has been held" {
   for _ in 0..12 { station.queue(10m, them, depth) }
 
   // 600 periods at 60 ppm are 144 ms, and the rest allows for the radio's latency.
-  expect station.next_frame().0 == 40m + 1s - 144ms - 406us
+  expect station.next_frame().0 == 40m + 1s - 144ms - 609us
   station.answer()
   expect station.take_batch().size == 10 and station.take_batch().size == 2
   expect station.calls == Calls { aimed: 1, sweeps: 1 } and station.waiting() == 0
@@ -152,14 +157,14 @@ test "cold makes the call start earlier" {
   var station = acquainted()
   station.queue(10m, them, depth)
   station.set_temperature(-25)
-  expect station.next_frame().0 == 40m + 1s - 288ms - 406us
+  expect station.next_frame().0 == 40m + 1s - 288ms - 609us
 }
 
 test "an urgent reading takes the next listening moment, and the held ones go with it" {
   var station = acquainted()
   station.queue(2s, them, depth)
   station.queue(2s, them, slide)
-  expect station.next_frame().0 == 5s - 240us - 406us
+  expect station.next_frame().0 == 5s - 240us - 609us
   station.answer()
   expect station.take_batch() == [slide, depth]
 }
@@ -168,7 +173,8 @@ test "a host that oversleeps the aim sweeps at once" {
   var station = acquainted()
   station.queue(4500ms, them, slide)
   expect station.next(4500ms) is :sleep(until) and until < 5s
-  expect station.next(5s).body() == :call
+  expect station.next(5s - each(0s, 1ms)) is :listen(_)
+  expect station.next_frame().0 <= 5s + quiet
   expect station.calls == Calls { sweeps: 2 }
 }
 
@@ -176,7 +182,8 @@ test "a wake-up that's a whole latency late by a fast clock still makes the aim"
   var station = acquainted()
   station.queue(4500ms, them, slide)
   :sleep(until) = station.next(4500ms) else panic("it should sleep until the call")
-  expect station.next(until + 201us).body() == :call
+  :listen(checked) = station.next(until + 201us) else panic("it should listen first")
+  expect station.next(checked + 201us).body() == :call
   expect station.calls == Calls { aimed: 1, sweeps: 1 }
 }
 
@@ -235,5 +242,26 @@ test "a relay with an urgent reading only stays for more urgent ones" {
   _ = station.hear_from(8ms, them, delivery_of([slide, last], 1, true))
   station.queue(8ms, 3, slide)
   expect station.next(9ms).body() == :receipt(1)
-  expect station.next(11ms).mode() == if last.is_urgent { :listening } else { :sending }
+  _ = station.next(11ms)
+  expect (station.phase is :awaits_batch(_)) == last.is_urgent
+  expect station.next_frame().1 == Message { to: 3, from: us, body: :call }
+}
+
+test "a host that oversleeps the check for quiet sweeps too" {
+  var station = acquainted()
+  station.queue(4500ms, them, slide)
+  :sleep(until) = station.next(4500ms) else panic("it should sleep until the call")
+  expect station.next(until) is :listen(_)
+  expect station.next(5s).body() == :call
+  expect station.calls == Calls { sweeps: 2 }
+}
+
+test "a station that hears anything before its call leaves that moment to the other" {
+  var station = acquainted()
+  station.queue(4500ms, them, slide)
+  :sleep(until) = station.next(4500ms) else panic("it should sleep until the call")
+  expect station.next(until) is :listen(_)
+  _ = station.hear(until + 1ms, "")
+  expect 8900ms < station.next_frame().0 < 9s
+  expect station.calls == Calls { aimed: 1, sweeps: 1 }
 }
