@@ -52,7 +52,7 @@ test "beyond the bound, calls are missed but readings still arrive" {
   sites = pair(true, Settings { drift: Drift { base_ppm: 1, curve_ppb: 0 } })
   report = run(Scenario { sites, length: 5h, urgent_share: 0.0, loss: 0.0 })
   expect report.sites[0].calls.unanswered > 0
-  expect report.routine.collected == 28 and report.routine.longest_delay < 32m
+  expect report.routine.collected == 29 and report.routine.longest_delay < 32m
 }
 
 test "an urgent reading arrives within a period and a call" (seed: u16, is_sender_slow: Bool) {
@@ -90,6 +90,14 @@ test "eight stations that all raise an alarm at once all get through" (seed: u16
   for address in 1..=8 { sites.push(Site { address: u16(address), sends_to: 0 }) }
   report = run(Scenario { sites, length: 1h, sample_every: 30m, urgent_share: 1.0, seed })
   expect report.urgent.taken == 16 and report.urgent.collected == 16
+}
+
+test "stations that sample on the same schedule seldom collide" {
+  var sites: List<Site> = [Site { address: 0 }]
+  for address in 1..=4 { sites.push(Site { address: u16(address), sends_to: 0 }) }
+  report = run(Scenario { sites, length: 24h, urgent_share: 0.0, loss: 0.0 })
+  expect report.sites.sum(site => site.calls.unanswered) * 4
+    < report.sites.sum(site => site.calls.aimed)
 }
 
 test "two stations that call each other at the same time come apart" (seed: u16) {

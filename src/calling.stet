@@ -9,7 +9,7 @@ fn Station.plan(edit self, now: Uptime) -> Action {
   index = @choose(now) else {
     var action = @rest(now)
     for link in @links {
-      if link.due(@settings.hold) is some(due) { action = action.ending_by(due) }
+      if link.due(@hold) is some(due) { action = action.ending_by(due) }
     }
 
     return action
@@ -28,7 +28,7 @@ fn Station.plan(edit self, now: Uptime) -> Action {
     return @rest(now).ending_by(begin_by - @waits.for_radio)
   }
 
-  // Stations that sample on the same schedule aim at the same moment, so each listens first.
+  // Another station may be aiming at the same moment, so this one listens first.
   @callee = index
   @phase = :awaits_quiet(Check { window, until: now + @waits.for_quiet })
   :listen(now + @waits.for_quiet)
@@ -44,11 +44,19 @@ fn Station.start_call(edit self, now: Uptime, check: Check) -> Action {
   @repeat_call(now, window)
 }
 
+// Stations that sample on the same schedule would always call together if they held for the same
+// time, so each hold is cut by up to a sixteenth.
+fn draw_hold(longest: Uptime, edit rng: Rng) -> Duration {
+  claim 0s <= result <= longest
+
+  longest - rng.below(longest.micros() / 16 + 1) * 1us
+}
+
 // Picks among the links that are due: one with urgent readings if there is one, and in turn.
 fn Station.choose(self, now: Uptime) -> Size? {
   var best: Size? = none
   for index, link in @links {
-    if not link.is_due(now, @settings.hold) { continue }
+    if not link.is_due(now, @hold) { continue }
     if best is some(other) and @rank(other) <= @rank(index) { continue }
     best = index
   }
@@ -63,7 +71,7 @@ fn Station.rank(self, index: Size) -> Int {
 }
 
 fn Station.is_urgent_due(self, now: Uptime) -> Bool {
-  @links.any(link => link.outbox.has_urgent() and link.is_due(now, @settings.hold))
+  @links.any(link => link.outbox.has_urgent() and link.is_due(now, @hold))
 }
 
 // The last frame starts at the window's end or after it, since one that began before the neighbor

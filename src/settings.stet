@@ -10,7 +10,7 @@ pub data Settings {
   period: Period = 4s,
   // The longest period in the network, which a call has to last if the rhythm is unknown.
   longest_period: Period = 4s,
-  // How long a routine reading waits for others to share its wake-up.
+  // The longest that a routine reading waits for others to share its wake-up.
   hold: Uptime = 30m,
   // How many routine readings can wait for each neighbor, and how many urgent ones beside them.
   capacity: Capacity = 256,

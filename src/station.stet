@@ -98,6 +98,8 @@ pub type Station {
   callee: Size = 0,
   // The last moment to begin the call that the station is waiting to make.
   begin_by: Duration? = none,
+  // How long routine readings are held until the next delivery.
+  hold: Duration,
   rng: Rng,
 }
 
@@ -117,6 +119,7 @@ pub fn Station.new(
     if neighbor == address or neighbors[..index].has(neighbor) { fail :repeated_address(neighbor) }
   }
 
+  var rng = random.new(address)
   Station {
     address,
     settings,
@@ -125,7 +128,8 @@ pub fn Station.new(
     moment: now,
     ppm: settings.drift.at(celsius),
     links: neighbors.map(neighbor => Link.new(neighbor, settings.capacity)),
-    rng: random.new(address),
+    hold: draw_hold(settings.hold, edit rng),
+    rng,
   }
 }
 
@@ -190,6 +194,7 @@ pub fn Station.hear(edit self, now: Uptime, bytes: [u8]) -> Batch {
     }
     (:awaits_receipt(sent), :receipt(sequence)) if @is_awaited(message.from, sequence) => {
       @links[@callee].confirm()
+      @hold = draw_hold(@settings.hold, edit @rng)
       goes_on = sent.has_more and (@links[@callee].outbox.has_urgent() or not @is_urgent_due(now))
       @phase = if goes_on { :owes_batch } else { :idle }
     }

@@ -116,14 +116,16 @@ fn Station.take_batch(edit self) -> List<Reading> {
   copy delivery.batch.readings()
 }
 
-// A station that has learned that its neighbor listens at 1s, 5s, 9s and so on.
-fn acquainted(neighbors: [Address] = [them]) -> Station {
-  var station = Station.new(us, neighbors, 0s, 25)
+// A station that has learned that its neighbor listens at 1s, 5s, 9s and so on, and that has
+// drawn the longest hold.
+fn acquainted() -> Station {
+  var station = Station.new(us, [them], 0s, 25)
   station.queue(1s, them, slide)
   _ = station.next(1s + 2080us - quiet)
   _ = station.next_frame()
   station.answer()
   _ = station.take_batch()
+  station.hold = 30m
   station
 }
 
