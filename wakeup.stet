@@ -2,6 +2,9 @@
 
 pub module
 
+// Nobody can climb up and restart a station in winter.
+must not panic
+
 import ./src/drift
 import ./src/frame
 import ./src/meter

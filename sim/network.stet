@@ -22,6 +22,11 @@ type Node {
   samples_at: Int,
 }
 
+fn Node.waiting(self) -> Int {
+  neighbor = @site.sends_to else return 0
+  @station.waiting(neighbor) else panic("each station is made with the neighbor that it sends to")
+}
+
 data Taken { time: Int, is_collected: Bool = false }
 
 type Network {
@@ -52,7 +57,7 @@ pub fn run(scenario: Scenario) -> Report fails SetupError {
     address: node.site.address,
     meter: node.station.meter,
     calls: node.station.calls,
-    waiting: node.station.waiting(),
+    waiting: node.waiting(),
   })
 
   Report { sites, routine: network.routine, urgent: network.urgent }

@@ -35,6 +35,8 @@ fn Station.plan(edit self, now: Uptime) -> Action {
 }
 
 fn Station.start_call(edit self, now: Uptime, check: Check) -> Action {
+  proved require @has_batch_for_callee()
+
   if now < check.until { return :listen(check.until) }
 
   // A host that's too late for the window gets one that starts now.
@@ -54,6 +56,8 @@ fn draw_hold(longest: Uptime, edit rng: Rng) -> Duration {
 
 // Picks among the links that are due: one with urgent readings if there is one, and in turn.
 fn Station.choose(self, now: Uptime) -> Size? {
+  claim if result is some(index) { index < @links.size and @links[index].is_due(now, @hold) }
+
   var best: Size? = none
   for index, link in @links {
     if not link.is_due(now, @hold) { continue }
@@ -77,6 +81,8 @@ fn Station.is_urgent_due(self, now: Uptime) -> Bool {
 // The last frame starts at the window's end or after it, since one that began before the neighbor
 // woke wouldn't be heard.
 fn Station.continue_call(edit self, now: Uptime, call: Call) -> Action? {
+  proved require @has_batch_for_callee()
+
   answer_by = call.repeated_at + @waits.for_answer
   if now < answer_by { return :listen(answer_by) }
   if call.repeated_at < call.window.until { return @repeat_call(now, call.window) }
@@ -89,16 +95,22 @@ fn Station.continue_call(edit self, now: Uptime, call: Call) -> Action? {
 }
 
 fn Station.repeat_call(edit self, now: Uptime, window: Window) -> Action {
+  proved require @has_batch_for_callee()
+
   @phase = :calls(Call { window, repeated_at: now })
   @send(@links[@callee].address, :call)
 }
 
 fn Station.send_batch(edit self, now: Uptime) -> Action {
+  proved require @has_batch_for_callee()
+
   delivery = @links[@callee].start_batch()
   @phase = :awaits_receipt(Sent { has_more: delivery.has_more, until: now + @waits.for_receipt })
   @send(@links[@callee].address, :batch(delivery))
 }
 
 fn Station.is_awaited(self, from: Address, sequence: u8) -> Bool {
+  require @callee < @links.size
+
   from == @links[@callee].address and sequence == @links[@callee].sequence
 }

@@ -7,8 +7,6 @@
 //   4: receipt    sequence (1)
 //   a reading     station (2), sensor (1), is urgent (1), taken at (4), value (4)
 
-must not panic
-
 import ./reading { Address, Batch, Reading, max_batch }
 import ./rhythm { Period }
 

@@ -93,9 +93,11 @@ pub fn Link.start_batch(edit self) -> Delivery {
 
   @unconfirmed = @outbox.portion()
   @sequence = @sequence +% 1
-  batch = @outbox.batch()
-  Delivery { sequence: @sequence, has_more: @outbox.size() > batch.size, batch }
+  Delivery { sequence: @sequence, has_more: @has_more(), batch: @outbox.batch() }
 }
+
+// Whether any readings would be left once the last batch is confirmed.
+pub fn Link.has_more(self) -> Bool { @outbox.size() > @unconfirmed.urgent + @unconfirmed.routine }
 
 pub fn Link.confirm(edit self) {
   @outbox.drop(replace(edit @unconfirmed, Portion { urgent: 0, routine: 0 }))

@@ -71,6 +71,8 @@ type Phase =
 
 fn Phase.owes_reply(self) -> Bool { self is :owes_answer(_) | :owes_receipt(_) | :owes_batch }
 
+spec fn Phase.has_batch_to_send(self) -> Bool { self is :awaits_quiet(_) | :calls(_) | :owes_batch }
+
 data Expected { caller: Address, until: Duration }
 data Received { caller: Address, sequence: u8, has_more: Bool, is_all_urgent: Bool }
 data Check { window: Window, until: Duration }
@@ -101,6 +103,18 @@ pub type Station {
   // How long routine readings are held until the next delivery.
   hold: Duration,
   rng: Rng,
+}
+  claim if @phase.has_batch_to_send() {
+    @callee < @links.size and @links[@callee].outbox.size() > 0
+  }
+  claim if @phase is :awaits_receipt(_) { @callee < @links.size }
+
+  claim if @phase is :awaits_receipt(sent) and sent.has_more {
+    @callee < @links.size and @links[@callee].has_more()
+  }
+
+spec fn Station.has_batch_for_callee(self) -> Bool {
+  @callee < @links.size and @links[@callee].outbox.size() > 0
 }
 
 // The neighbors are those that this station may send to. It answers anyone. Its first listening
@@ -135,15 +149,21 @@ pub fn Station.new(
 
 // Keeps a reading until the neighbor has confirmed it. One that's refused is still the caller's.
 pub fn Station.queue(edit self, now: Uptime, to: Address, reading: Reading) fails QueueError {
+  claim never allocates
+
   index = @links.find_where(link => link.address == to) else fail :unknown_neighbor
   if not @links[index].queue(now, reading) { fail :full }
 }
 
-// How many readings no neighbor has confirmed yet.
-pub fn Station.waiting(self) -> Int { @links.sum(link => link.outbox.size()) }
+// How many readings a neighbor has yet to confirm, or none if it isn't one.
+pub fn Station.waiting(self, neighbor: Address) -> Int? {
+  (try @links.first_where(link => link.address == neighbor)).outbox.size()
+}
 
 // Call this with each new measurement, so that calls allow for the drift that cold causes.
 pub fn Station.set_temperature(edit self, celsius: Celsius) {
+  claim never allocates
+
   @ppm = @settings.drift.at(celsius)
   for edit link in @links { link.widen(@ppm) }
 }
@@ -155,6 +175,8 @@ pub fn Station.next(edit self, now: Uptime) -> Action {
 
   claim @meter.now == now and @meter.mode == result.mode()
   claim @meter.started_at == old @meter.started_at
+  claim never allocates
+  claim terminates
 
   action = @continue_exchange(now) else @plan(now)
   @meter.switch(now, action.mode())
@@ -165,6 +187,9 @@ pub fn Station.next(edit self, now: Uptime) -> Action {
 // Pass a damaged frame as no bytes, since it still shows that the channel is busy.
 pub fn Station.hear(edit self, now: Uptime, bytes: [u8]) -> Batch {
   require now >= @meter.now
+
+  claim never allocates
+  claim terminates
 
   @meter.switch(now, @meter.mode)
   if @phase is :awaits_quiet(_) {
@@ -206,6 +231,8 @@ pub fn Station.hear(edit self, now: Uptime, bytes: [u8]) -> Batch {
 
 // Returns none if there's no exchange, or it has just ended.
 fn Station.continue_exchange(edit self, now: Uptime) -> Action? {
+  proved require now >= @meter.now
+
   if @phase.owes_reply() and now < @reply_at { return :listen(@reply_at) }
   match @phase {
     :idle => return none

@@ -141,7 +141,7 @@ test "an unanswered call is repeated until a whole period has passed" {
 
   expect times[0] == quiet
   expect times[times.size - 2] < quiet + 203us + 4s + 240us <= times[times.size - 1]
-  expect station.waiting() == 1
+  expect station.waiting(them) == 1
 }
 
 test "routine readings share one aimed call, once the oldest has been held" {
@@ -152,7 +152,7 @@ test "routine readings share one aimed call, once the oldest has been held" {
   expect station.next_frame().0 == 40m + 1s - 144ms - 609us
   station.answer()
   expect station.take_batch().size == 10 and station.take_batch().size == 2
-  expect station.calls == Calls { aimed: 1, sweeps: 1 } and station.waiting() == 0
+  expect station.calls == Calls { aimed: 1, sweeps: 1 } and station.waiting(them) == 0
 }
 
 test "cold makes the call start earlier" {
@@ -219,7 +219,7 @@ test "a reading that can't be kept is refused" {
   expect station.queue(0s, 3, depth) fails :unknown_neighbor
   station.queue(0s, them, depth)
   expect station.queue(0s, them, depth) fails :full
-  expect station.waiting() == 1
+  expect station.waiting(them) == 1 and station.waiting(3) is none
 }
 
 test "a long routine delivery stops for another neighbor's urgent reading" {
