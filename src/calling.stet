@@ -4,6 +4,28 @@ part of station
 
 // With no exchange under way, starts a call if it's time to, and otherwise rests until it is.
 fn Station.plan(edit self, now: Uptime) -> Action {
+  proved require @phase is :idle
+
+  // While an urgent reading is ready, the station is either about to call for one, or wakes in time
+  // for such a call's first window. No hold comes into it.
+  claim if (old self).is_urgent_ready(now) {
+    if @phase is :awaits_quiet(_) {
+      @links[@callee].outbox.has_urgent()
+    } else {
+      any link in @links {
+        link.outbox.has_urgent()
+          and result is :sleep(until) | :listen(until)
+          and until < link.window(now + @lead(), @ppm, @settings).from - @lead()
+      }
+    }
+  }
+
+  // The window is one of those that proved.stet is about.
+  claim if @phase is :awaits_quiet(check) {
+    check.window == @links[@callee].window(now + @lead(), @ppm, @settings)
+      or check.window == @links[@callee].sweep(now + @lead(), @ppm, @settings)
+  }
+
   // If it aimed again, a host that's always late would never call at all.
   has_overslept = @begin_by.take() is some(time) and time < now
   index = @choose(now) else {
@@ -15,7 +37,7 @@ fn Station.plan(edit self, now: Uptime) -> Action {
     return action
   }
 
-  lead = @waits.for_quiet + @waits.for_radio
+  lead = @lead()
   window = if has_overslept {
     @links[index].sweep(now + lead, @ppm, @settings)
   } else {
@@ -34,8 +56,17 @@ fn Station.plan(edit self, now: Uptime) -> Action {
   :listen(now + @waits.for_quiet)
 }
 
+// How long before its window a station has to begin a call, by listening for quiet.
+fn Station.lead(self) -> Duration { @waits.for_quiet + @waits.for_radio }
+
 fn Station.start_call(edit self, now: Uptime, check: Check) -> Action {
   proved require @has_batch_for_callee()
+
+  claim if now >= check.until {
+    @phase is :calls(call)
+      and (call.window == check.window
+        or call.window == @links[@callee].sweep(now, @ppm, @settings))
+  }
 
   if now < check.until { return :listen(check.until) }
 
@@ -57,6 +88,7 @@ fn draw_hold(longest: Uptime, edit rng: Rng) -> Duration {
 // Picks among the links that are due: one with urgent readings if there is one, and in turn.
 fn Station.choose(self, now: Uptime) -> Size? {
   claim if result is some(index) { index < @links.size and @links[index].is_due(now, @hold) }
+  claim if @is_urgent_ready(now) { result is some(index) and @links[index].outbox.has_urgent() }
 
   var best: Size? = none
   for index, link in @links {
@@ -74,7 +106,14 @@ fn Station.rank(self, index: Size) -> Int {
   (if @links[index].outbox.has_urgent() { 0 } else { 2 }) + Int(index <= @callee)
 }
 
+// Whether an urgent reading is waiting, for a neighbor whose link isn't paused.
+spec fn Station.is_urgent_ready(self, now: Uptime) -> Bool {
+  any link in @links { link.outbox.urgent.size > 0 and link.paused_until <= now }
+}
+
 fn Station.is_urgent_due(self, now: Uptime) -> Bool {
+  claim result == @is_urgent_ready(now)
+
   @links.any(link => link.outbox.has_urgent() and link.is_due(now, @hold))
 }
 

@@ -3,7 +3,7 @@
 import random { Rng }
 import ./drift { Ppm, slip }
 import ./frame { Answer, Delivery, answer_size }
-import ./outbox { Outbox, Portion }
+import ./outbox { Outbox, Portion, nothing }
 import ./queue { Capacity }
 import ./radio { rounding }
 import ./reading { Address, Reading }
@@ -24,7 +24,7 @@ pub type Link {
   backoff: Uptime = 0s,
   pub readonly paused_until: Duration = 0s,
   // The batch that was sent last, until its receipt comes.
-  pub readonly unconfirmed: Portion = Portion { urgent: 0, routine: 0 },
+  pub readonly unconfirmed: Portion = nothing,
   pub readonly sequence: u8 = 0,
 } where unconfirmed.urgent <= outbox.urgent.size and unconfirmed.routine <= outbox.routine.size
 
@@ -34,6 +34,11 @@ pub fn Link.new(address: Address, capacity: Capacity) -> Link {
 
 // Returns false if there's no room.
 pub fn Link.queue(edit self, now: Uptime, reading: Reading) -> Bool {
+  claim @outbox.keeps(old @outbox, nothing) and @unconfirmed == old @unconfirmed
+  claim @outbox.size() == (old @outbox).size() + Int(result)
+  claim if result and reading.is_urgent { @outbox.has_urgent() }
+  claim if result and reading.is_urgent and not (old @outbox).has_urgent() { @paused_until == 0s }
+
   is_first_urgent = reading.is_urgent and not @outbox.has_urgent()
   if not @outbox.push(now, reading) { return false }
 
@@ -91,6 +96,9 @@ pub fn Link.widen(edit self, ppm: Ppm) {
 pub fn Link.start_batch(edit self) -> Delivery {
   require @outbox.size() > 0
 
+  claim result.batch == @outbox.batch() and @unconfirmed == @outbox.portion()
+  claim result.sequence == @sequence and @sequence != old @sequence
+
   @unconfirmed = @outbox.portion()
   @sequence = @sequence +% 1
   Delivery { sequence: @sequence, has_more: @has_more(), batch: @outbox.batch() }
@@ -100,7 +108,9 @@ pub fn Link.start_batch(edit self) -> Delivery {
 pub fn Link.has_more(self) -> Bool { @outbox.size() > @unconfirmed.urgent + @unconfirmed.routine }
 
 pub fn Link.confirm(edit self) {
-  @outbox.drop(replace(edit @unconfirmed, Portion { urgent: 0, routine: 0 }))
+  claim @outbox.keeps(old @outbox, old @unconfirmed)
+
+  @outbox.drop(replace(edit @unconfirmed, nothing))
   @backoff = 0s
 }
 

@@ -11,6 +11,8 @@ pub type Outbox { pub readonly urgent: Queue, pub readonly routine: Queue }
 // is on the air go behind them, so this still says what to drop when the receipt comes.
 pub data Portion { urgent: Size, routine: Size }
 
+pub const nothing = Portion { urgent: 0, routine: 0 }
+
 pub fn Outbox.new(capacity: Capacity) -> Outbox {
   Outbox { urgent: Queue.new(capacity), routine: Queue.new(capacity) }
 }
@@ -23,7 +25,10 @@ pub fn Outbox.has_urgent(self) -> Bool { @urgent.size > 0 }
 pub fn Outbox.push(edit self, now: Uptime, reading: Reading) -> Bool {
   claim if reading.is_urgent { result == (old @urgent.size < @urgent.capacity()) }
   claim if reading.is_urgent and result { @urgent.at(old @urgent.size).reading == reading }
+  claim if not reading.is_urgent { result == (old @routine.size < @routine.capacity()) }
+  claim if not reading.is_urgent and result { @routine.at(old @routine.size).reading == reading }
   claim @size() == (old self).size() + Int(result)
+  claim @keeps(old self, nothing)
 
   edit lane = if reading.is_urgent { @urgent } else { @routine }
   lane.push(Entry { reading, queued_at: now })
@@ -69,6 +74,20 @@ pub fn Outbox.batch(self) -> Batch {
 pub fn Outbox.drop(edit self, portion: Portion) {
   require portion.urgent <= @urgent.size, portion.routine <= @routine.size
 
+  claim @keeps(old self, portion)
+    and @size() == (old self).size() - portion.urgent - portion.routine
+
   @urgent.drop_oldest(portion.urgent)
   @routine.drop_oldest(portion.routine)
+}
+
+// Whether this outbox starts with all that an earlier one held, in order, apart from a portion.
+pub spec fn Outbox.keeps(self, before: Outbox, gone: Portion) -> Bool {
+  continues(@urgent, before.urgent, gone.urgent)
+    and continues(@routine, before.routine, gone.routine)
+}
+
+spec fn continues(after: Queue, before: Queue, gone: Size) -> Bool {
+  after.size >= before.size - gone
+    and every index in 0..before.size - gone { after.at(index) == before.at(index + gone) }
 }

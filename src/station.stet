@@ -11,6 +11,7 @@ import ./drift { Celsius, Ppm }
 import ./frame { Answer, Body, Frame, Message, decode, encode }
 import ./link { Link }
 import ./meter { Meter, Mode }
+import ./outbox { nothing }
 import ./radio { Waits }
 import ./reading { Address, Batch, Reading }
 import ./rhythm { Uptime, Window }
@@ -113,6 +114,11 @@ pub type Station {
     @callee < @links.size and @links[@callee].has_more()
   }
 
+spec fn Station.has_outboxes_of(self, before: Station) -> Bool {
+  @links.size == before.links.size
+    and every i, link in @links { identical(link.outbox, before.links[i].outbox) }
+}
+
 spec fn Station.has_batch_for_callee(self) -> Bool {
   @callee < @links.size and @links[@callee].outbox.size() > 0
 }
@@ -149,6 +155,8 @@ pub fn Station.new(
 
 // Keeps a reading until the neighbor has confirmed it. One that's refused is still the caller's.
 pub fn Station.queue(edit self, now: Uptime, to: Address, reading: Reading) fails QueueError {
+  claim @links.size == old @links.size
+  claim every i, link in @links { link.outbox.keeps((old @links)[i].outbox, nothing) }
   claim never allocates
 
   index = @links.find_where(link => link.address == to) else fail :unknown_neighbor
@@ -162,6 +170,11 @@ pub fn Station.waiting(self, neighbor: Address) -> Int? {
 
 // Call this with each new measurement, so that calls allow for the drift that cold causes.
 pub fn Station.set_temperature(edit self, celsius: Celsius) {
+  claim @has_outboxes_of(old self) and @ppm == @settings.drift.at(celsius)
+  claim every i, link in old @links {
+    link.rhythm is none or @links[i].rhythm?.ppm == link.rhythm.map(rhythm => max(rhythm.ppm, @ppm))
+  }
+
   claim never allocates
 
   @ppm = @settings.drift.at(celsius)
@@ -175,6 +188,22 @@ pub fn Station.next(edit self, now: Uptime) -> Action {
 
   claim @meter.now == now and @meter.mode == result.mode()
   claim @meter.started_at == old @meter.started_at
+  claim @has_outboxes_of(old self)
+
+  // A call goes on, frame after frame, until one has been sent at its window's end or later.
+  claim if old @phase is :calls(call) and call.repeated_at < call.window.until {
+    if now < call.repeated_at + @waits.for_answer {
+      @phase == old @phase and result == :listen(call.repeated_at + @waits.for_answer)
+    } else {
+      @phase == :calls(Call { ..call, repeated_at: now }) and result is :send(_)
+    }
+  }
+
+  // Its first frame is sent no later than its window's start.
+  claim if @phase is :calls(call) and old @phase is not :calls(_) {
+    result is :send(_) and now <= call.window.from
+  }
+
   claim never allocates
   claim terminates
 
@@ -187,6 +216,15 @@ pub fn Station.next(edit self, now: Uptime) -> Action {
 // Pass a damaged frame as no bytes, since it still shows that the channel is busy.
 pub fn Station.hear(edit self, now: Uptime, bytes: [u8]) -> Batch {
   require now >= @meter.now
+
+  // Readings only leave on the receipt for the batch that they were in.
+  claim @links.size == old @links.size
+  claim every i, link in old @links {
+    identical(@links[i].outbox, link.outbox)
+      or (decode(bytes)
+          == Message { to: @address, from: link.address, body: :receipt(link.sequence) }
+        and @links[i].outbox.keeps(link.outbox, link.unconfirmed))
+  }
 
   claim never allocates
   claim terminates
