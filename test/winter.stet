@@ -1,0 +1,56 @@
+// Runs whole winters, which are too long for the ordinary tests, and holds them to the budget.
+
+import ../simulation { Crystal, Outage, Scenario, Site, SiteReport, Weather }
+
+const budget_mah = 100.0
+const battery_mah = 2400.0
+
+fn check(holds: Bool, rule: Str) {
+  if not holds { panic("broken: {rule}") }
+}
+
+fn adds_up(site: SiteReport) -> Bool {
+  meter = site.meter
+  meter.sleeping + meter.listening + meter.sending == meter.now - meter.started_at
+    and (meter.elapsed() - 24h * 180).abs() < 1h
+}
+
+fn hardest_crystals_never_miss() {
+  sites = [
+    Site { address: 0, crystal: Crystal { error_ppm: -20, curve_ppb: 40 }, warmer_by: -10 },
+    Site { address: 1, sends_to: 0, crystal: Crystal { error_ppm: 20, curve_ppb: 28 } },
+  ]
+
+  report = simulation.run(Scenario { sites, weather: Weather { mean_celsius: -20 }, loss: 0.0 })
+  calls = report.sites[1].calls
+  check(calls.unanswered == 0 and calls.sweeps == 1, "each call but the first is aimed and heard")
+  check(report.urgent.collected == report.urgent.taken, "every urgent reading arrives")
+  check(report.urgent.longest_delay < 5s, "an urgent reading takes the next listening moment")
+  check(report.sites.all(adds_up), "the times add up")
+}
+
+fn a_lossy_network_stays_in_budget() {
+  var sites: List<Site> = [Site { address: 0 }, Site { address: 1, sends_to: 0 }]
+  for address in 2..=4 { sites.push(Site { address: u16(address), sends_to: 1 }) }
+  report = simulation.run(Scenario { sites })
+  taken = report.routine.taken + report.urgent.taken
+  missing = taken - report.routine.collected - report.urgent.collected
+  check(taken == 4 * 180 * 144, "each station takes a reading every 10 minutes")
+  check(missing <= report.sites.sum(site => site.waiting) <= 30, "no reading is lost")
+  check(report.sites.all(site => site.meter.milliamp_hours() < budget_mah), "energy stays small")
+  check(report.sites.all(adds_up), "the times add up")
+}
+
+fn a_buried_neighbor_spares_the_battery() {
+  outage = Outage { from: 24h, until: 24h * 180 }
+  sites = [Site { address: 0, outage }, Site { address: 1, sends_to: 0 }]
+  used = simulation.run(Scenario { sites }).sites[1].meter.milliamp_hours()
+  check(used < battery_mah / 3.0, "calls to a lost neighbor leave most of the battery")
+  Console.print("With its neighbor buried all winter, a station used {used.to_fixed(0)} mAh.")
+}
+
+fn main() {
+  hardest_crystals_never_miss()
+  a_lossy_network_stays_in_budget()
+  a_buried_neighbor_spares_the_battery()
+}
