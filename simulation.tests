@@ -126,3 +126,16 @@ test "a scenario needs distinct addresses, but no sites" {
     sites: [Site { address: 1 }, Site { address: 1 }],
   }) fails :repeated_address(1)
 }
+
+test "any sites in any weather are simulated or refused" (a: Site, b: Site, weather: Weather) {
+  settings = Settings { ..a.settings, longest_period: max(a.settings.period, b.settings.period) }
+  sites = [Site { ..a, address: 1, sends_to: 2, settings }, Site { ..b, address: 2 }]
+  scenario = Scenario { sites, length: 5s, weather, sample_every: 1s, urgent_share: 0.5 }
+  report = run(scenario) catch :period_too_short | :period_too_long | :repeated_address(_) {
+    return
+  }
+
+  missing =
+    [report.routine, report.urgent].sum(tally => tally.taken - tally.collected - tally.refused)
+  expect missing <= report.sites[0].waiting
+}

@@ -267,3 +267,20 @@ test "a station that hears anything before its call leaves that moment to the ot
   expect 8900ms < station.next_frame().0 < 9s
   expect station.calls == Calls { aimed: 1, sweeps: 1 }
 }
+
+test "the largest queues empty in one wake-up, near the end of the clock's range" {
+  set_time_limit(120s)
+  start = 8_759_999h
+  var station = Station.new(us, [them], start, -128, Settings { capacity: 65_535 })
+  for _ in 0..65_535 {
+    station.queue(start, them, depth)
+    station.queue(start, them, slide)
+  }
+
+  _ = station.next_frame()
+  station.answer()
+  var arrived = List<Reading>()
+  while station.waiting(them) != 0 { arrived.append(station.take_batch()) }
+  expect arrived == List.filled(65_535, slide) + List.filled(65_535, depth)
+  expect station.calls == Calls { sweeps: 1 }
+}
