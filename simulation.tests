@@ -137,5 +137,5 @@ test "any sites in any weather are simulated or refused" (a: Site, b: Site, weat
 
   missing =
     [report.routine, report.urgent].sum(tally => tally.taken - tally.collected - tally.refused)
-  expect missing <= report.sites[0].waiting
+  expect missing <= report.sites.sum(site => site.waiting)
 }
