@@ -143,6 +143,14 @@ fn Station.repeat_call(edit self, now: Uptime, window: Window) -> Action {
 fn Station.send_batch(edit self, now: Uptime) -> Action {
   proved require @has_batch_for_callee()
 
+  // The frame holds just the readings that its receipt will drop.
+  claim @links[@callee].unconfirmed == @links[@callee].outbox.portion()
+  claim result == @send(@links[@callee].address, :batch(Delivery {
+    sequence: @links[@callee].sequence,
+    has_more: @links[@callee].has_more(),
+    batch: @links[@callee].outbox.batch(),
+  }))
+
   delivery = @links[@callee].start_batch()
   @phase = :awaits_receipt(Sent { has_more: delivery.has_more, until: now + @waits.for_receipt })
   @send(@links[@callee].address, :batch(delivery))

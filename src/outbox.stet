@@ -24,9 +24,8 @@ pub fn Outbox.has_urgent(self) -> Bool { @urgent.size > 0 }
 // Returns false if there's no room.
 pub fn Outbox.push(edit self, now: Uptime, reading: Reading) -> Bool {
   claim if reading.is_urgent { result == (old @urgent.size < @urgent.capacity()) }
-  claim if reading.is_urgent and result { @urgent.at(old @urgent.size).reading == reading }
   claim if not reading.is_urgent { result == (old @routine.size < @routine.capacity()) }
-  claim if not reading.is_urgent and result { @routine.at(old @routine.size).reading == reading }
+  claim if result { @ends_with(reading) }
   claim @size() == (old self).size() + Int(result)
   claim @keeps(old self, nothing)
 
@@ -79,6 +78,12 @@ pub fn Outbox.drop(edit self, portion: Portion) {
 
   @urgent.drop_oldest(portion.urgent)
   @routine.drop_oldest(portion.routine)
+}
+
+// Whether a reading is the newest in the queue for its kind.
+pub spec fn Outbox.ends_with(self, reading: Reading) -> Bool {
+  lane = if reading.is_urgent { @urgent } else { @routine }
+  lane.size > 0 and lane.at(lane.size - 1).reading == reading
 }
 
 // Whether this outbox starts with all that an earlier one held, in order, apart from a portion.

@@ -8,7 +8,7 @@ part calling
 
 import random { Rng }
 import ./drift { Celsius, Ppm }
-import ./frame { Answer, Body, Frame, Message, decode, encode }
+import ./frame { Answer, Body, Delivery, Frame, Message, decode, encode }
 import ./link { Link }
 import ./meter { Meter, Mode }
 import ./outbox { nothing }
@@ -155,6 +155,10 @@ pub fn Station.new(
 
 // Keeps a reading until the neighbor has confirmed it. One that's refused is still the caller's.
 pub fn Station.queue(edit self, now: Uptime, to: Address, reading: Reading) fails QueueError {
+  claim if succeeds {
+    any link in @links { link.address == to and link.outbox.ends_with(reading) }
+  }
+
   claim @links.size == old @links.size
   claim every i, link in @links { link.outbox.keeps((old @links)[i].outbox, nothing) }
   claim never allocates
@@ -216,6 +220,14 @@ pub fn Station.next(edit self, now: Uptime) -> Action {
 // Pass a damaged frame as no bytes, since it still shows that the channel is busy.
 pub fn Station.hear(edit self, now: Uptime, bytes: [u8]) -> Batch {
   require now >= @meter.now
+
+  claim @meter.now == now and @meter.mode == old @meter.mode
+
+  // Only the callee's answer ends a call early.
+  claim if old @phase is :calls(_) and @phase != old @phase {
+    decode(bytes) is some(Message { from, body: :answer(_), .. })
+      and from == @links[@callee].address
+  }
 
   // Readings only leave on the receipt for the batch that they were in.
   claim @links.size == old @links.size
