@@ -6,12 +6,36 @@
   watch crystals in stations up to 10 °C apart.
 - **How small is "small" energy use?** Taken as under 100 mAh for a station's radio over a winter of
   180 days, which is about 4% of one lithium AA cell.
+- **How hard should an urgent reading try a neighbor that's gone?** It pauses for at most 10 minutes
+  between tries (`longest_urgent_pause`). If the neighbor is gone all winter, that costs about
+  720 mAh, which is over the budget but within the battery.
+- **May an urgent reading wait for anything but batching?** It waits for the neighbor to wake, for an
+  exchange that's under way and for a busy channel. If eight stations raise an alarm to one neighbor
+  in the same instant, they take about 40 seconds on average, and at worst a few minutes.
 
 ## Rules that must always hold
 1. While drift stays within its stated bound, a call spans the neighbor's listening moment.
-2. A call is no longer than drift makes it have to be.
+2. An aimed call is no longer than drift makes it have to be.
 3. An urgent reading is never held back for batching.
 4. A reading that was accepted is kept until the neighbor says that it has arrived.
 5. Sleeping, listening and sending times add up exactly to the elapsed time.
 6. One battery lasts the winter.
 7. Nothing that's heard on the air can crash a station.
+
+## Other rules
+- The aim uses the harshest temperature since the neighbor last answered, even if it's milder now.
+  Heat above 25 °C widens it as cold does.
+- A call sweeps a whole period if the rhythm is unknown, if drift has made aiming no shorter, or if
+  the station was too late for its aim. Three unanswered calls in a row forget a rhythm.
+- Routine readings are due once the oldest has waited the hold, less a random part of up to a
+  sixteenth, or at once when their queue is half full. They also go along with any urgent reading.
+- Each neighbor has one queue for urgent readings and one for routine ones. A full queue refuses the
+  new reading, and never drops an old one. Readings of one kind are sent in order.
+- A failed try is followed by a random pause. Its limit starts at two periods and doubles, up to
+  2 hours by default. An answer shortens the limit, and a receipt resets it.
+- An urgent reading ends a pause if it's the only urgent one waiting for that neighbor.
+- A station listens before each call. If it hears anything, it pauses for up to a period.
+- Neighbors that are due take turns, those with urgent readings first.
+- A station that's making a call doesn't answer others. Otherwise it answers any address.
+- A batch is confirmed as soon as `hear` has returned it, so from then on it's the host's to keep.
+- Queues and rhythms are only in memory, so a restart loses them.

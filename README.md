@@ -1,4 +1,94 @@
 # wakeup
 
-A low-power link layer for snow stations. It learns when each sleeping neighbor will next listen,
-and shortens its wake-up calls as far as clock drift allows.
+A low-power link layer for snow stations that have to last a winter on one battery. Each station
+listens for about 5 ms every 4 seconds. A sender repeats a short call until its neighbor answers,
+learns the neighbor's rhythm from the answer, and aims the next call just ahead of it. The aim widens
+with elapsed time and with cold. Routine readings share one wake-up, and urgent ones go at once.
+
+    caller   (listens)  call  call  call          batch           batch
+    callee                    (wakes)     answer         receipt         receipt
+
+## Try it
+`stet build demo/main.stet -o tmp/demo && tmp/demo` simulates 180 days in four ways, which takes
+about 20 seconds. Ridge and Gully report through Saddle to Valley, with a reading every 10 minutes.
+It ends with what each radio used:
+
+    mAh                        Valley     Saddle      Ridge      Gully
+    aimed and batched            39.1       42.5       45.8       47.1
+    not aimed                    42.8      103.0      102.0      100.9
+    not batched                  40.3       45.8       46.8       47.9
+    neither                      47.3      621.9      552.7      553.0
+
+## Use it
+Add the package to your program with `stet add PATH snow/wakeup`, where PATH is this folder.
+
+```stet
+import snow/wakeup { Reading, Station }
+import snow/wakeup/simulation { Scenario, Site }
+
+fn main() {
+  // Station 7 sends to station 1. Its clock reads 0s, and it's -10 °C.
+  var station = Station.new(7, [1], 0s, -10)
+  slide = Reading { station: 7, sensor: 2, taken_at: 0, value: 1, is_urgent: true }
+  station.queue(0s, 1, slide)
+  match station.next(0s) {
+    :sleep(until) => Console.print("turn the radio off until {until}")
+    :listen(until) => Console.print("listen until {until}")
+    :send(frame) => Console.print("send {frame.bytes().size} bytes")
+  }
+
+  // What would that station use in a week?
+  sites = [Site { address: 7, sends_to: 1 }, Site { address: 1 }]
+  report = simulation.run(Scenario { sites, length: 24h * 7 })
+  Console.print("{report.sites[0].meter.milliamp_hours().to_fixed(1)} mAh")
+}
+```
+
+A Station has no clock or radio of its own. Your loop tells it the time and what was heard, and does
+what it says. [examples/firmware.stet](examples/firmware.stet) is a whole loop to start from.
+
+| Call | What it does |
+|-|-|
+| `next(now)` | Says whether to sleep, listen or send. Call it when that ends, and after any other call, but never during a send. |
+| `hear(now, bytes)` | Takes a frame that has just ended, and returns the readings in it. Pass a damaged frame as no bytes. |
+| `queue(now, to, reading)` | Keeps a reading until that neighbor confirms it. It fails if the queue is full. |
+| `set_temperature(celsius)` | Widens the aim for the cold. Call it with each measurement. |
+| `meter`, `calls`, `waiting(to)` | Time and energy by mode, calls made and missed, and readings still to send. |
+
+`Station.new` takes [Settings](src/settings.stet) last: the period, the hold, the
+[bound on drift](src/drift.stet), the [radio's speed and latency](src/radio.stet) and more.
+[src/frame.stet](src/frame.stet) gives the bytes on the air.
+
+- The clock must never go back, and the radio must act within `latency` of each alarm and frame.
+- The radio has to add and check a checksum. Frames are neither encrypted nor authenticated.
+- A reading arrives twice if its receipt is lost. Tell repeats by station, sensor and `taken_at`.
+
+## What's proved
+- **A call spans the listening moment.** If each of the neighbor's periods is within the bound on
+  drift, and its last moment was measured within the stated uncertainty, a call's window holds one of
+  its moments, however its clock wanders. A station starts a call by the window's start, and repeats
+  it to the window's end unless it's answered. Below 25 °C, colder never lowers the bound.
+- **An aimed window can't be shorter.** Its ends are where the fastest and slowest clocks within the
+  bound would listen, with drift rounded up to 1 µs a period.
+- **Urgent readings aren't held for a batch.** They're due at once, unless their link is pausing after
+  a failed try or for a busy channel. A station that's between exchanges then wakes in time for the
+  first window of a neighbor with urgent readings, and starts no routine call meanwhile. They go
+  first in each frame, and routine readings never take their room.
+- **Readings are kept.** One that was accepted only leaves its queue on that neighbor's receipt for
+  the last batch sent, and only that batch's readings leave.
+- **Sleeping, listening and sending add up** to the elapsed time, to the microsecond, by the station's
+  clock. Each stretch is charged to the action that `next` last returned.
+- **A station never panics,** whatever it hears, and `next`, `hear`, `queue` and `set_temperature`
+  never allocate. The exception is a clock that goes back or passes 1,000 years, which is checked at
+  run time, as are the ranges of the settings. The simulator isn't covered.
+
+## What's only tested
+- That frames read back as they were written.
+- That the default bound covers common watch crystals, that an answer gives the listening moment
+  within the stated uncertainty, and that the listening time and the waits are long enough. In a
+  simulated winter with the most unlike crystals and no radio loss, no call goes unanswered, and each
+  urgent reading arrives within 5 seconds.
+- Recovery from lost frames, collisions, outages and drift beyond the bound, and that a long routine
+  delivery stops for an urgent reading.
+- Energy: under 100 mAh a winter for each of five stations that lose 2% of frames (test/winter.stet).
+  The figures cover the radio alone, and nothing here has been run on real hardware.
