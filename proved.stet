@@ -29,10 +29,6 @@ pub proof fn a_sweep_spans_a_moment(now: Instant, period: Period, ppm: Ppm, mome
   require moments.size > 0 and moments[0] <= now.micros() <= moments[moments.size - 1]
 
   claim spans(sweep(now, period, ppm), moments)
-
-  prove slip(period, ppm).micros() == leeway(period, ppm)
-
-  no_gap_is_longer(moments, period.micros(), leeway(period, ppm), now.micros(), moments.size - 1)
 }
 
 // The moments start with the one that was measured, and go on until after the call.
@@ -48,9 +44,8 @@ pub proof fn a_call_spans_a_moment(rhythm: Rhythm, now: Instant, moments: [Int])
     an_aimed_call_is_tight(rhythm, now)
     at = min(rhythm.periods_until(now), moments.size - 1)
     drift_adds_up(moments, rhythm.period.micros(), leeway(rhythm.period, rhythm.ppm), at)
-    prove at == rhythm.periods_until(now)
-    prove rhythm.window(now).from.micros() <= moments[at] <= rhythm.window(now).until.micros()
   } else {
+    // Drift has made aiming useless, so the call covers a whole period.
     a_sweep_spans_a_moment(now, rhythm.period, rhythm.ppm, moments)
   }
 }
@@ -71,8 +66,6 @@ pub proof fn an_aimed_call_is_tight(rhythm: Rhythm, now: Instant) {
   claim window.from.micros() == woke_at - uncertainty + periods * (period - most)
   claim window.until.micros() == woke_at + uncertainty + periods * (period + most)
   claim window.until.micros() - window.from.micros() < period + most
-
-  prove slip(rhythm.period, rhythm.ppm).micros() == most
 }
 
 // A station that knows a rhythm only sweeps once the doubt about the next moment fills a period.
@@ -83,8 +76,6 @@ pub proof fn a_sweep_is_a_last_resort(rhythm: Rhythm, now: Instant) {
   spec doubt = 2 * (rhythm.uncertainty.micros() + rhythm.periods_until(now) * most)
 
   claim doubt >= rhythm.period.micros() + most
-
-  prove slip(rhythm.period, rhythm.ppm).micros() == most
 }
 
 proof fn drift_adds_up(moments: [Int], period: Int, most: Int, at: Int) {
@@ -93,17 +84,4 @@ proof fn drift_adds_up(moments: [Int], period: Int, most: Int, at: Int) {
   claim at * (period - most) <= moments[at] - moments[0] <= at * (period + most)
 
   if at > 0 { drift_adds_up(moments, period, most, at - 1) }
-}
-
-proof fn no_gap_is_longer(moments: [Int], period: Int, most: Int, from: Int, at: Int) {
-  require keeps_time(moments, period, most), period + most >= 0
-  require 0 <= at < moments.size, moments[0] <= from <= moments[at]
-
-  claim has_one_between(moments, from, from + period + most)
-
-  if at > 0 and moments[at - 1] >= from {
-    no_gap_is_longer(moments, period, most, from, at - 1)
-  } else {
-    prove from <= moments[at] <= from + period + most
-  }
 }

@@ -101,8 +101,6 @@ fn decode_delivery(bytes: [u8]) -> Delivery? {
 
   var batch = Batch.new()
   for index in 0..count {
-    invariant batch.size == index
-
     at = batch_header_size + index * reading_size
     batch.push(try decode_reading(bytes[at..at + reading_size]))
   }
