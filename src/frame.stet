@@ -29,6 +29,8 @@ pub type Frame { buffer: [u8; max_frame_size], pub readonly size: Size }
 pub fn Frame.bytes(self) -> [u8] { @buffer[..@size] }
 
 pub fn encode(message: Message) -> Frame {
+  claim spells(result.bytes(), message)
+
   var buffer = [u8(0); max_frame_size]
   buffer.store_be16(1, message.to)
   buffer.store_be16(3, message.from)
@@ -47,7 +49,13 @@ pub fn encode(message: Message) -> Frame {
       buffer[0] = 3
       buffer[5] = delivery.sequence
       buffer[6] = u8(Int(delivery.has_more))
+      spec header = buffer[..batch_header_size]
       for index, reading in delivery.batch.readings() {
+        invariant buffer[..batch_header_size] == header
+        invariant every i in 0..index {
+          spells_reading(buffer, 7 + 12 * i, delivery.batch.readings()[i])
+        }
+
         at = batch_header_size + index * reading_size
         encode_reading(edit buffer[at..at + reading_size], reading)
       }
@@ -67,6 +75,8 @@ pub fn encode(message: Message) -> Frame {
 fn encode_reading(edit bytes: [u8], reading: Reading) {
   require bytes.size == reading_size
 
+  claim spells_reading(bytes, 0, reading)
+
   bytes.store_be16(0, reading.station)
   bytes[2] = reading.sensor
   bytes[3] = u8(Int(reading.is_urgent))
@@ -76,6 +86,8 @@ fn encode_reading(edit bytes: [u8], reading: Reading) {
 
 // Returns none for anything that encode couldn't have written, such as another network's frame.
 pub fn decode(bytes: [u8]) -> Message? {
+  claim every message: Message { spells(bytes, message) == (result == message) }
+
   if bytes.size < call_size { return none }
   body: Body = match bytes[0] {
     1 if bytes.size == call_size => :call
@@ -122,4 +134,43 @@ fn decode_reading(bytes: [u8]) -> Reading? {
 
 fn decode_flag(byte: u8) -> Bool? {
   if byte <= 1 { byte == 1 } else { none }
+}
+
+pub proof fn a_frame_reads_back(message: Message) {
+  claim decode(encode(message).bytes()) == message
+}
+
+// The layout at the top of this file, for proofs.
+spec fn spells(bytes: [u8], message: Message) -> Bool {
+  bytes.size >= 5
+    and bytes.be16(1) == message.to
+    and bytes.be16(3) == message.from
+    and match message.body {
+      :call => bytes[0] == 1 and bytes.size == 5
+      :answer(answer) => bytes[0] == 2 and spells_answer(bytes, answer)
+      :batch(delivery) => bytes[0] == 3 and spells_delivery(bytes, delivery)
+      :receipt(sequence) => bytes[0] == 4 and bytes.size == 6 and bytes[5] == sequence
+    }
+}
+
+spec fn spells_answer(bytes: [u8], answer: Answer) -> Bool {
+  bytes.size == 13
+    and bytes.load_be32(5) == answer.period.micros()
+    and bytes.load_be32(9) == answer.since_wake.micros()
+}
+
+spec fn spells_delivery(bytes: [u8], delivery: Delivery) -> Bool {
+  bytes.size == 7 + 12 * delivery.batch.size
+    and bytes[5] == delivery.sequence
+    and bytes[6] == Int(delivery.has_more)
+    and every i, reading in delivery.batch.readings() { spells_reading(bytes, 7 + 12 * i, reading) }
+}
+
+spec fn spells_reading(bytes: [u8], at: Int, reading: Reading) -> Bool {
+  0 <= at <= bytes.size - 12
+    and bytes.load_be16(at) == reading.station
+    and bytes[at + 2] == reading.sensor
+    and bytes[at + 3] == Int(reading.is_urgent)
+    and bytes.load_be32(at + 4) == reading.taken_at
+    and bytes.load_be32(at + 8) == u32.wrap(reading.value)
 }

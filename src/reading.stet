@@ -22,6 +22,8 @@ pub const blank = Reading { station: 0, sensor: 0, taken_at: 0, value: 0 }
 // The readings of one frame. They're held inline, so that no frame needs the heap.
 pub type Batch { places: [Reading; max_batch] = [blank; max_batch], pub readonly size: Size = 0 }
   where size <= max_batch
+  // So two batches are equal if their readings are.
+  claim every index in @size..max_batch { @places[index] == blank }
 
 pub fn Batch.new() -> Batch { Batch {} }
 
