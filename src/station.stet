@@ -4,7 +4,7 @@
 //   caller   (listens)  call  call  call          batch           batch
 //   callee                    (wakes)     answer         receipt         receipt
 
-part calling
+part calling, rules
 
 import random { Rng }
 import ./drift { Celsius, Ppm }
@@ -114,14 +114,20 @@ pub type Station {
     @callee < @links.size and @links[@callee].has_more()
   }
 
-spec fn Station.has_outboxes_of(self, before: Station) -> Bool {
-  @links.size == before.links.size
-    and every i, link in @links { identical(link.outbox, before.links[i].outbox) }
-}
+  // No call changes who the station is, or who its neighbors are.
+  claim every pub method {
+    @address == old @address
+      and @settings == old @settings
+      and @links.size == old @links.size
+      and every i, link in @links { link.address == (old @links)[i].address }
+  }
 
-spec fn Station.has_batch_for_callee(self) -> Bool {
-  @callee < @links.size and @links[@callee].outbox.size() > 0
-}
+  // Only next picks a callee or sends a batch, and only hear can make a receipt due.
+  claim every pub method except [next] { @callee == old @callee }
+  claim every pub method except [next, hear] { @has_batches_of(old self) }
+  claim every pub method except [hear] {
+    if @phase is :owes_receipt(_) { @phase == old @phase }
+  }
 
 // The neighbors are those that this station may send to. It answers anyone. Its first listening
 // moment is now, and this is the only call that allocates.
@@ -132,6 +138,8 @@ pub fn Station.new(
   celsius: Celsius,
   settings: Settings = Settings {},
 ) -> Station fails SetupError {
+  claim if succeeds { result.phase is :idle }
+
   waits = settings.radio.waits(settings.drift.worst())
   if waits.for_radio + waits.for_call >= settings.period { fail :period_too_short }
   if settings.period > settings.longest_period { fail :period_too_long }
@@ -199,13 +207,30 @@ pub fn Station.next(edit self, now: Uptime) -> Action {
     if now < call.repeated_at + @waits.for_answer {
       @phase == old @phase and result == :listen(call.repeated_at + @waits.for_answer)
     } else {
-      @phase == :calls(Call { ..call, repeated_at: now }) and result is :send(_)
+      @phase == :calls(Call { ..call, repeated_at: now }) and @is_call(result)
     }
   }
 
   // Its first frame is sent no later than its window's start.
   claim if @phase is :calls(call) and old @phase is not :calls(_) {
-    result is :send(_) and now <= call.window.from
+    @is_call(result) and call.repeated_at == now and now <= call.window.from
+  }
+
+  // All the frames of a call go to the neighbor that its window was worked out for.
+  claim if @phase is not :idle | :awaits_quiet(_) { @callee == old @callee }
+
+  // What a receipt will drop is settled by the frame that it's for, and by nothing else.
+  claim if result.sent() is some(message) and message.body is :batch(_) {
+    @is_batch(message)
+  } else {
+    @has_batches_of(old self)
+  }
+
+  // A receipt is sent when it's owed, and at no other time.
+  claim if old @phase is :owes_receipt(received) and now >= old @reply_at {
+    result.sent() == @receipt_for(received)
+  } else {
+    result.sent()?.body is not some(:receipt(_))
   }
 
   claim never allocates
@@ -236,6 +261,34 @@ pub fn Station.hear(edit self, now: Uptime, bytes: [u8]) -> Batch {
       or (decode(bytes)
           == Message { to: @address, from: link.address, body: :receipt(link.sequence) }
         and @links[i].outbox.keeps(link.outbox, link.unconfirmed))
+  }
+
+  claim every i, link in old @links {
+    @links[i].sequence == link.sequence
+      and (@links[i].unconfirmed == link.unconfirmed or @links[i].unconfirmed == nothing)
+  }
+
+  // The receipt that's awaited does drop its batch, so that nothing is sent forever.
+  claim if old @phase is :awaits_receipt(_) and (old self).is_receipt(bytes) {
+    link = (old @links)[@callee]
+    @links[@callee].outbox.size()
+      == link.outbox.size() - link.unconfirmed.urgent - link.unconfirmed.routine
+  }
+
+  // A receipt is only owed for a batch that's returned whole, and only such a batch is returned.
+  claim if @phase is :owes_receipt(received) and @phase != old @phase {
+    decode(bytes) is some(Message { to, from, body: :batch(delivery) })
+      and (to, from, delivery.sequence) == (@address, received.caller, received.sequence)
+      and result == delivery.batch
+  } else {
+    result.size == 0
+  }
+
+  // The batch that an answer asked for is taken.
+  claim if old @phase is :awaits_batch(expected)
+      and decode(bytes) is some(Message { to, from, body: :batch(_) })
+      and (to, from) == (@address, expected.caller) {
+    @phase is :owes_receipt(_)
   }
 
   claim never allocates
@@ -326,5 +379,7 @@ fn Station.rest(edit self, now: Uptime) -> Action {
 }
 
 fn Station.send(self, to: Address, body: Body) -> Action {
+  claim result.sent() == Message { to, from: @address, body }
+
   :send(encode(Message { to, from: @address, body }))
 }
