@@ -25,7 +25,7 @@ pub fn Outbox.has_urgent(self) -> Bool { @urgent.size > 0 }
 pub fn Outbox.push(edit self, now: Uptime, reading: Reading) -> Bool {
   claim if reading.is_urgent { result == (old @urgent.size < @urgent.capacity()) }
   claim if not reading.is_urgent { result == (old @routine.size < @routine.capacity()) }
-  claim if result { @ends_with(reading) }
+  claim if result { @adds(old self, Entry { reading, queued_at: now }) }
   claim @size() == (old self).size() + Int(result)
   claim @keeps(old self, nothing)
 
@@ -80,10 +80,22 @@ pub fn Outbox.drop(edit self, portion: Portion) {
   @routine.drop_oldest(portion.routine)
 }
 
-// Whether a reading is the newest in the queue for its kind.
-pub spec fn Outbox.ends_with(self, reading: Reading) -> Bool {
-  lane = if reading.is_urgent { @urgent } else { @routine }
-  lane.size > 0 and lane.at(lane.size - 1).reading == reading
+pub spec fn Outbox.has_capacity(self, capacity: Capacity) -> Bool {
+  @urgent.capacity() == capacity and @routine.capacity() == capacity
+}
+
+// The queue for a reading's kind.
+pub spec fn Outbox.lane(self, reading: Reading) -> Queue {
+  if reading.is_urgent { @urgent } else { @routine }
+}
+
+// Whether this outbox is an earlier one with just one more entry, the newest of its kind.
+pub spec fn Outbox.adds(self, before: Outbox, entry: Entry) -> Bool {
+  lane = @lane(entry.reading)
+  @keeps(before, nothing)
+    and @size() == before.size() + 1
+    and lane.size == before.lane(entry.reading).size + 1
+    and lane.at(lane.size - 1) == entry
 }
 
 // Whether this outbox starts with all that an earlier one held, in order, apart from a portion.

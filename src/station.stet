@@ -12,6 +12,7 @@ import ./frame { Answer, Body, Delivery, Frame, Message, decode, encode }
 import ./link { Link }
 import ./meter { Meter, Mode }
 import ./outbox { nothing }
+import ./queue { Entry }
 import ./radio { Waits }
 import ./reading { Address, Batch, Reading }
 import ./rhythm { Uptime, Window }
@@ -114,6 +115,11 @@ pub type Station {
     @callee < @links.size and @links[@callee].has_more()
   }
 
+  claim every link in @links { link.outbox.has_capacity(@settings.capacity) }
+  claim every i in 0..@links.size {
+    every j in 0..i { @links[i].address != @links[j].address }
+  }
+
   // No call changes who the station is, or who its neighbors are.
   claim every pub method {
     @address == old @address
@@ -138,7 +144,12 @@ pub fn Station.new(
   celsius: Celsius,
   settings: Settings = Settings {},
 ) -> Station fails SetupError {
-  claim if succeeds { result.phase is :idle }
+  claim if succeeds {
+    result.phase is :idle
+      and (result.address, result.settings) == (address, settings)
+      and result.links.size == neighbors.size
+      and every i, link in result.links { link.address == neighbors[i] and link.outbox.size() == 0 }
+  }
 
   waits = settings.radio.waits(settings.drift.worst())
   if waits.for_radio + waits.for_call >= settings.period { fail :period_too_short }
@@ -163,12 +174,22 @@ pub fn Station.new(
 
 // Keeps a reading until the neighbor has confirmed it. One that's refused is still the caller's.
 pub fn Station.queue(edit self, now: Uptime, to: Address, reading: Reading) fails QueueError {
-  claim if succeeds {
-    any link in @links { link.address == to and link.outbox.ends_with(reading) }
+  // It's only refused for a stranger, or if the queue for its own kind is full.
+  claim (fails :unknown_neighbor) == not @links.any(link => link.address == to)
+  claim (fails :full) == any link in old @links {
+    link.address == to and link.outbox.lane(reading).size == @settings.capacity
   }
 
-  claim @links.size == old @links.size
-  claim every i, link in @links { link.outbox.keeps((old @links)[i].outbox, nothing) }
+  claim if fails { identical(self, old self) }
+  claim every i, link in old @links {
+    if succeeds and link.address == to {
+      @links[i].outbox.adds(link.outbox, Entry { reading, queued_at: now })
+    } else {
+      identical(@links[i], link)
+    }
+  }
+
+  claim @phase == old @phase
   claim never allocates
 
   index = @links.find_where(link => link.address == to) else fail :unknown_neighbor
@@ -177,6 +198,9 @@ pub fn Station.queue(edit self, now: Uptime, to: Address, reading: Reading) fail
 
 // How many readings a neighbor has yet to confirm, or none if it isn't one.
 pub fn Station.waiting(self, neighbor: Address) -> Int? {
+  claim (result is none) == not @links.any(link => link.address == neighbor)
+  claim every link in @links { link.address != neighbor or result == link.outbox.size() }
+
   (try @links.first_where(link => link.address == neighbor)).outbox.size()
 }
 

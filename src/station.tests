@@ -222,6 +222,15 @@ test "a reading that can't be kept is refused" {
   expect station.waiting(them) == 1 and station.waiting(3) is none
 }
 
+test "an urgent reading has room of its own, for each neighbor" {
+  var station = Station.new(us, [them, 3], 0s, 25, Settings { capacity: 1 })
+  station.queue(0s, them, depth)
+  station.queue(0s, them, slide)
+  expect station.queue(0s, them, slide) fails :full
+  station.queue(0s, 3, slide)
+  expect station.waiting(them) == 2 and station.waiting(3) == 1
+}
+
 test "a long routine delivery stops for another neighbor's urgent reading" {
   var station = Station.new(us, [them, 3], 0s, 25, Settings { hold: 0s })
   for _ in 0..25 { station.queue(0s, them, depth) }
