@@ -4,7 +4,9 @@ part of station
 
 // With no exchange under way, starts a call if it's time to, and otherwise rests until it is.
 fn Station.plan(edit self, now: Uptime) -> Action {
-  proved require @phase is :idle
+  proved require @phase is :idle and now >= @meter.started_at
+
+  claim if @phase is :idle { @schedule().allows(now, result) } else { result is :listen(_) }
 
   // While an urgent reading is ready, the station is either about to call for one, or wakes in time
   // for such a call's first window. No hold comes into it.
@@ -31,6 +33,8 @@ fn Station.plan(edit self, now: Uptime) -> Action {
   index = @choose(now) else {
     var action = @rest(now)
     for link in @links {
+      invariant @schedule().allows(now, action)
+
       if link.due(@hold) is some(due) { action = action.ending_by(due) }
     }
 
@@ -88,6 +92,10 @@ fn draw_hold(longest: Uptime, edit rng: Rng) -> Duration {
 // Picks among the links that are due: one with urgent readings if there is one, and in turn.
 fn Station.choose(self, now: Uptime) -> Size? {
   claim if result is some(index) { index < @links.size and @links[index].is_due(now, @hold) }
+  claim if result is none {
+    every link in @links { not link.is_due(now, @hold) }
+  }
+
   claim if @is_urgent_ready(now) { result is some(index) and @links[index].outbox.has_urgent() }
 
   var best: Size? = none

@@ -29,11 +29,7 @@ pub fn Meter.elapsed(self) -> Duration {
 internal fn Meter.switch(edit self, now: Uptime, mode: Mode) {
   require now >= @now
 
-  spec spent = now - old @now
-  claim @now == now and @mode == mode and @started_at == old @started_at
-  claim @sleeping == old @sleeping + if old @mode == :sleeping { spent } else { 0s }
-  claim @listening == old @listening + if old @mode == :listening { spent } else { 0s }
-  claim @sending == old @sending + if old @mode == :sending { spent } else { 0s }
+  claim @continues(old self, now) and @mode == mode
 
   match @mode {
     :sleeping => @sleeping += now - @now
@@ -43,6 +39,16 @@ internal fn Meter.switch(edit self, now: Uptime, mode: Mode) {
 
   @now = now
   @mode = mode
+}
+
+// Whether this is an earlier meter, with the time since then charged to the mode that it was in.
+internal spec fn Meter.continues(self, before: Meter, now: Uptime) -> Bool {
+  spent = now - before.now
+  @now == now
+    and @started_at == before.started_at
+    and @sleeping == before.sleeping + (if before.mode == :sleeping { spent } else { 0s })
+    and @listening == before.listening + (if before.mode == :listening { spent } else { 0s })
+    and @sending == before.sending + (if before.mode == :sending { spent } else { 0s })
 }
 
 // What the radio draws in each mode. The defaults are typical of a sub-GHz radio at +14 dBm.

@@ -48,3 +48,57 @@ spec fn Station.is_receipt(self, bytes: [u8]) -> Bool {
   @links.get(@callee) is some(link)
     and decode(bytes) == Message { to: @address, from: link.address, body: :receipt(link.sequence) }
 }
+
+// Whether the waits are the ones that proved.stet shows to be long enough.
+spec fn are_waits_for(waits: Waits, settings: Settings) -> Bool {
+  opaque
+  waits == settings.radio.waits(settings.drift.worst())
+}
+
+// When a station listens, in microseconds on its own clock. It starts early for each moment, in
+// case the radio is late, and goes on until a call that's under way has been heard.
+spec data Schedule { start: Int, period: Int, early: Int, late: Int }
+
+spec fn Station.schedule(self) -> Schedule {
+  Schedule {
+    start: @meter.started_at.micros(),
+    period: @settings.period.micros(),
+    early: @waits.for_radio.micros(),
+    late: @waits.for_call.micros(),
+  }
+}
+
+spec fn Schedule.moment(self, count: Int) -> Int { @start + count * @period }
+
+spec fn Schedule.is_moment(self, time: Int) -> Bool {
+  opaque
+  @period > 0 and (time - @start) % @period == 0
+}
+
+// Whether a stretch of time overlaps none of the listening times.
+spec fn Schedule.misses(self, from: Int, until: Int) -> Bool {
+  every count: Int {
+    until <= @moment(count) - @early or @moment(count) + @late <= from
+  }
+}
+
+// Whether a stretch of time lies within one of the listening times.
+spec fn Schedule.holds(self, from: Int, until: Int) -> Bool {
+  @period > 0 and until <= @moment((from + @early - @start) / @period) + @late
+}
+
+spec fn Schedule.allows(self, now: Uptime, action: Action) -> Bool {
+  opaque
+  match action {
+    :sleep(until) => now < until and @misses(now.micros(), until.micros())
+    :listen(until) => now < until and @holds(now.micros(), until.micros())
+    :send(_) => false
+  }
+}
+
+// Whether this is an answer that gives the station's period and its latest listening moment.
+spec fn Station.is_answer(self, now: Uptime, caller: Address, action: Action) -> Bool {
+  action.sent() is some(Message { to, from, body: :answer(answer) })
+    and (to, from, answer.period) == (caller, @address, @settings.period)
+    and @schedule().is_moment(now.micros() - answer.since_wake.micros())
+}

@@ -93,8 +93,6 @@ pub type Station {
   phase: Phase = :idle,
   // When the reply that's owed may be sent. Any sooner, and the other radio may not be listening.
   reply_at: Duration = 0s,
-  // The listening moments are whole periods after the start. This one is under way or the next.
-  moment: Duration,
   // The bound on drift at the temperature that was reported last.
   ppm: Ppm,
   links: List<Link>,
@@ -115,6 +113,8 @@ pub type Station {
     @callee < @links.size and @links[@callee].has_more()
   }
 
+  claim are_waits_for(@waits, @settings)
+  claim @waits.for_radio + @waits.for_call < @settings.period
   claim every link in @links { link.outbox.has_capacity(@settings.capacity) }
   claim every i in 0..@links.size {
     every j in 0..i { @links[i].address != @links[j].address }
@@ -130,7 +130,7 @@ pub type Station {
 
   // Only next picks a callee or sends a batch, and only hear can make a receipt due.
   claim every pub method except [next] { @callee == old @callee }
-  claim every pub method except [next, hear] { @has_batches_of(old self) }
+  claim every pub method except [next, hear] { @has_batches_of(old self) and @meter == old @meter }
   claim every pub method except [hear] {
     if @phase is :owes_receipt(_) { @phase == old @phase }
   }
@@ -146,7 +146,7 @@ pub fn Station.new(
 ) -> Station fails SetupError {
   claim if succeeds {
     result.phase is :idle
-      and (result.address, result.settings) == (address, settings)
+      and (result.address, result.settings, result.meter.started_at) == (address, settings, now)
       and result.links.size == neighbors.size
       and every i, link in result.links { link.address == neighbors[i] and link.outbox.size() == 0 }
   }
@@ -164,7 +164,6 @@ pub fn Station.new(
     settings,
     meter: Meter.new(now),
     waits,
-    moment: now,
     ppm: settings.drift.at(celsius),
     links: neighbors.map(neighbor => Link.new(neighbor, settings.capacity)),
     hold: draw_hold(settings.hold, edit rng),
@@ -222,9 +221,28 @@ pub fn Station.set_temperature(edit self, celsius: Celsius) {
 pub fn Station.next(edit self, now: Uptime) -> Action {
   require now >= @meter.now
 
-  claim @meter.now == now and @meter.mode == result.mode()
-  claim @meter.started_at == old @meter.started_at
+  claim @meter.continues(old @meter, now) and @meter.mode == result.mode()
   claim @has_outboxes_of(old self)
+
+  // The station sleeps through none of its listening times, and between exchanges it's only
+  // awake for those.
+  claim if result is :sleep(_) or (@phase is :idle and result is :listen(_)) {
+    @schedule().allows(now, result)
+  }
+
+  // A reply that's owed is kept until it can be sent.
+  claim if (old @phase).owes_reply() and now < old @reply_at {
+    @phase == old @phase and @reply_at == old @reply_at and result == :listen(@reply_at)
+  }
+
+  // An answer is sent when it's owed, and tells of the same listening times.
+  claim if old @phase is :owes_answer(caller) and now >= old @reply_at {
+    @is_answer(now, caller, result)
+      and @phase is :awaits_batch(expected)
+      and expected.caller == caller
+  } else {
+    result.sent()?.body is not some(:answer(_))
+  }
 
   // A call goes on, frame after frame, until one has been sent at its window's end or later.
   claim if old @phase is :calls(call) and call.repeated_at < call.window.until {
@@ -270,7 +288,16 @@ pub fn Station.next(edit self, now: Uptime) -> Action {
 pub fn Station.hear(edit self, now: Uptime, bytes: [u8]) -> Batch {
   require now >= @meter.now
 
-  claim @meter.now == now and @meter.mode == old @meter.mode
+  claim @meter.continues(old @meter, now) and @meter.mode == old @meter.mode
+
+  // A call is answered, unless the station has sent one of its own or already owes a reply.
+  claim if old @phase is :idle | :awaits_batch(_) | :awaits_quiet(_)
+      and decode(bytes) is some(Message { to, from, body: :call })
+      and to == @address {
+    @phase == :owes_answer(from) and @reply_at == now + @waits.for_radio
+  }
+
+  claim if (old @phase).owes_reply() { @phase == old @phase and @reply_at == old @reply_at }
 
   // Only the callee's answer ends a call early.
   claim if old @phase is :calls(_) and @phase != old @phase {
@@ -365,8 +392,10 @@ fn Station.continue_exchange(edit self, now: Uptime) -> Action? {
     :idle => return none
     :owes_answer(caller) => {
       @phase = :awaits_batch(Expected { caller, until: now + @waits.for_batch })
-      since_wake = (now - @meter.started_at) % @settings.period
-      return @send(caller, :answer(Answer { period: @settings.period, since_wake }))
+      return @send(caller, :answer(Answer {
+        period: @settings.period,
+        since_wake: @since_wake(now),
+      }))
     }
     :awaits_batch(expected) => if now < expected.until { return :listen(expected.until) }
     :owes_receipt(received) => {
@@ -391,15 +420,24 @@ fn Station.continue_exchange(edit self, now: Uptime) -> Action? {
 }
 
 // Sleeps or listens, by the station's own rhythm.
-fn Station.rest(edit self, now: Uptime) -> Action {
-  overdue = now - (@moment + @waits.for_call)
-  if overdue >= 0s {
-    @moment += @settings.period * (overdue / @settings.period + 1)
-  }
+fn Station.rest(self, now: Uptime) -> Action {
+  proved require now >= @meter.started_at
+
+  claim @schedule().allows(now, result)
+
+  woke_at = now - @since_wake(now)
+  moment = if now < woke_at + @waits.for_call { woke_at } else { woke_at + @settings.period }
 
   // The radio may be late, and has to be listening by the moment itself.
-  wake_at = @moment - @waits.for_radio
-  if now < wake_at { :sleep(wake_at) } else { :listen(@moment + @waits.for_call) }
+  wake_at = moment - @waits.for_radio
+  if now < wake_at { :sleep(wake_at) } else { :listen(moment + @waits.for_call) }
+}
+
+// The listening moments are whole periods after the start.
+fn Station.since_wake(self, now: Uptime) -> Duration {
+  claim @schedule().is_moment(now.micros() - result.micros())
+
+  (now - @meter.started_at) % @settings.period
 }
 
 fn Station.send(self, to: Address, body: Body) -> Action {

@@ -35,6 +35,22 @@ test "a station keeps its rhythm when its host is away for a while" {
   expect station.next(1h) is :sleep(until) and until == 1h + 1s - 203us
 }
 
+test "an answer tells of a moment that the station listened at" (start: u32, later: u32) {
+  period = each(4s, 1234567us)
+  var station = Station.new(us, [], Int(start) * 1ms, 25, Settings { period })
+  var now = Int(start) * 1ms + Int(later) * 1ms
+  _ = station.hear_from(now, them, :call)
+  (sent_at, message) = station.next_frame()
+  :answer(answer) = message.body else panic("it should answer")
+
+  // Once it has given up on the batch, it next wakes just ahead of one of those moments.
+  now = sent_at
+  while station.next(now) is :listen(until) { now = until }
+  :sleep(wake_at) = station.next(now) else panic("it should sleep")
+  expect answer.period == period and wake_at - now < period
+  expect (wake_at + 203us - (sent_at - answer.since_wake)) % period == 0s
+}
+
 test "a call is answered with the rhythm, and each batch with a receipt" {
   var station = Station.new(us, [], 0s, 25)
   expect station.hear_from(8s + 2ms, them, :call) == []
