@@ -1,7 +1,10 @@
 // The package's laws. This file is only here for its proofs, and users can't import it.
 
 import ./src/drift { Ppm, slip }
-import ./src/rhythm { Instant, Period, Rhythm, Window, sweep }
+import ./src/frame { Answer }
+import ./src/link { measure }
+import ./src/radio { Latency, Radio }
+import ./src/rhythm { Instant, Period, Rhythm, Uptime, Window, sweep }
 
 // The most that one period can differ between two clocks, rounded up to a whole microsecond.
 spec fn leeway(period: Period, ppm: Ppm) -> Int { (period.micros() * ppm + 999_999) / 1_000_000 }
@@ -48,6 +51,47 @@ pub proof fn a_call_spans_a_moment(rhythm: Rhythm, now: Instant, moments: [Int])
     // Drift has made aiming useless, so the call covers a whole period.
     a_sweep_spans_a_moment(now, rhythm.period, rhythm.ppm, moments)
   }
+}
+
+// How long an answer took from the neighbor's look at its clock to ours, apart from its airtime.
+pub data Delays { to_send: Latency, to_hear: Latency }
+
+// Whether an answer that we heard now tells of this moment on our clock. The time between them can
+// be out by the bound on drift, and by a microsecond for each clock's rounding.
+spec fn tells_of(
+  moment: Int,
+  now: Uptime,
+  answer: Answer,
+  ppm: Ppm,
+  radio: Radio,
+  delays: Delays,
+) -> Bool {
+  passed = (answer.since_wake + delays.to_send + radio.airtime(13) + delays.to_hear).micros()
+  max(delays.to_send, delays.to_hear) <= radio.latency
+    and ((now.micros() - moment - passed).abs() - 2) * 1_000_000 <= passed * ppm
+}
+
+// However late each radio is within its latency, the real moment is within the uncertainty.
+pub proof fn an_answer_gives_the_moment(
+  moment: Int,
+  now: Uptime,
+  answer: Answer,
+  ppm: Ppm,
+  radio: Radio,
+  delays: Delays,
+) {
+  require tells_of(moment, now, answer, ppm, radio, delays)
+
+  spec rhythm = measure(now, answer, ppm, radio)
+  claim (moment - rhythm.woke_at.micros()).abs() <= rhythm.uncertainty.micros()
+  claim rhythm.period == answer.period and rhythm.ppm == ppm
+}
+
+// The uncertainty is no more than the latency, the drift and the rounding call for.
+pub proof fn a_measured_moment_is_tight(now: Uptime, answer: Answer, ppm: Ppm, radio: Radio) {
+  spec longest = (answer.since_wake + radio.airtime(13) + radio.latency * 2).micros()
+  spec beyond_latency = (measure(now, answer, ppm, radio).uncertainty - radio.latency).micros()
+  claim (beyond_latency - 3) * 1_000_000 < longest * ppm
 }
 
 // An aimed call starts just when the fastest clock within the bound would listen, and ends just

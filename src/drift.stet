@@ -18,6 +18,9 @@ pub data Drift {
 
 // The most that a neighbor's clock can differ from that of a station at this temperature.
 pub fn Drift.at(self, celsius: Celsius) -> Ppm {
+  spec billionths = @base_ppm * 1000 + @curve_ppb * (celsius - 25) * (celsius - 25)
+  claim billionths <= result * 1000 < billionths + 1000
+
   degrees = Int(celsius) - turnover
   @base_ppm + (degrees * degrees * @curve_ppb).ceil_div(1000)
 }

@@ -5,7 +5,7 @@ import ./drift { Ppm, slip }
 import ./frame { Answer, Delivery, answer_size }
 import ./outbox { Outbox, Portion, nothing }
 import ./queue { Capacity }
-import ./radio { rounding }
+import ./radio { Radio, rounding }
 import ./reading { Address, Reading }
 import ./rhythm { Instant, Period, Rhythm, Uptime, Window, sweep }
 import ./settings { Settings }
@@ -74,13 +74,16 @@ pub fn Link.sweep(self, now: Instant, ppm: Ppm, settings: Settings) -> Window {
 
 fn Link.period(self, settings: Settings) -> Period { @rhythm?.period else settings.longest_period }
 
-// Learns the rhythm from an answer that ended now, or up to one latency ago.
-pub fn Link.learn(edit self, now: Uptime, answer: Answer, ppm: Ppm, settings: Settings) {
+// The rhythm that's given by an answer that ended now, or up to one latency ago.
+pub fn measure(now: Uptime, answer: Answer, ppm: Ppm, radio: Radio) -> Rhythm {
   // The answer may also have begun one latency after it was written, so this is the middle.
-  latency = settings.radio.latency
-  ago = answer.since_wake + settings.radio.airtime(answer_size) + latency
-  uncertainty = latency + slip(ago + latency, ppm) + rounding
-  @rhythm = Rhythm { woke_at: now - ago, uncertainty, period: answer.period, ppm }
+  ago = answer.since_wake + radio.airtime(answer_size) + radio.latency
+  uncertainty = radio.latency + slip(ago + radio.latency, ppm) + rounding
+  Rhythm { woke_at: now - ago, uncertainty, period: answer.period, ppm }
+}
+
+pub fn Link.learn(edit self, now: Uptime, answer: Answer, ppm: Ppm, settings: Settings) {
+  @rhythm = measure(now, answer, ppm, settings.radio)
   @misses = 0
 
   // The neighbor is back, so a batch that's lost now is worth trying again soon.

@@ -20,6 +20,9 @@ pub data Radio {
 }
 
 pub fn Radio.airtime(self, size: FrameSize) -> Duration {
+  // It's the time that the frame's bits take, rounded up to a whole microsecond.
+  spec bits = 8 * (size + @overhead_bytes)
+  claim 0 <= result.micros() * @bits_per_second - bits * 1_000_000 < @bits_per_second
   claim 0s <= result <= 31s
 
   ((size + @overhead_bytes) * 8_000_000).ceil_div(@bits_per_second) * 1us

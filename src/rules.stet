@@ -43,6 +43,15 @@ spec fn Station.receipt_for(self, received: Received) -> Message {
   Message { to: received.caller, from: @address, body: :receipt(received.sequence) }
 }
 
+// The answer in this frame, if it's from the neighbor that's being called.
+spec fn Station.awaited_answer(self, bytes: [u8]) -> Answer? {
+  link = try @links.get(@callee)
+  message = try decode(bytes)
+  :answer(answer) = message.body else return none
+  is_awaited = @phase is :calls(_) and (message.to, message.from) == (@address, link.address)
+  if is_awaited { answer } else { none }
+}
+
 // Whether this frame is the callee's receipt for the batch that it was sent last.
 spec fn Station.is_receipt(self, bytes: [u8]) -> Bool {
   @links.get(@callee) is some(link)

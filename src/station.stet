@@ -9,13 +9,13 @@ part calling, rules
 import random { Rng }
 import ./drift { Celsius, Ppm }
 import ./frame { Answer, Body, Delivery, Frame, Message, decode, encode }
-import ./link { Link }
+import ./link { Link, measure }
 import ./meter { Meter, Mode }
 import ./outbox { nothing }
 import ./queue { Entry }
 import ./radio { Waits }
 import ./reading { Address, Batch, Reading }
-import ./rhythm { Uptime, Window }
+import ./rhythm { Rhythm, Uptime, Window }
 import ./settings { Settings }
 
 // What the radio should do. A time is when to stop, by the station's clock.
@@ -128,6 +128,16 @@ pub type Station {
       and every i, link in @links { link.address == (old @links)[i].address }
   }
 
+  // A rhythm's bound covers the present temperature, and only an answer can lower it. So it covers
+  // every temperature that has been reported since the answer.
+  claim every link in @links {
+    if link.rhythm is some(rhythm) { rhythm.ppm >= @ppm }
+  }
+  claim every pub method except [set_temperature] { @ppm == old @ppm }
+  claim every pub method except [hear, set_temperature] {
+    every i, link in @links { link.rhythm is none or link.rhythm == (old @links)[i].rhythm }
+  }
+
   // Only next picks a callee or sends a batch, and only hear can make a receipt due.
   claim every pub method except [next] { @callee == old @callee }
   claim every pub method except [next, hear] { @has_batches_of(old self) and @meter == old @meter }
@@ -147,7 +157,9 @@ pub fn Station.new(
   claim if succeeds {
     result.phase is :idle
       and (result.address, result.settings, result.meter.started_at) == (address, settings, now)
+      and result.ppm == settings.drift.at(celsius)
       and result.links.size == neighbors.size
+      and result.links.all(link => link.rhythm is none)
       and every i, link in result.links { link.address == neighbors[i] and link.outbox.size() == 0 }
   }
 
@@ -207,7 +219,7 @@ pub fn Station.waiting(self, neighbor: Address) -> Int? {
 pub fn Station.set_temperature(edit self, celsius: Celsius) {
   claim @has_outboxes_of(old self) and @ppm == @settings.drift.at(celsius)
   claim every i, link in old @links {
-    link.rhythm is none or @links[i].rhythm?.ppm == link.rhythm.map(rhythm => max(rhythm.ppm, @ppm))
+    @links[i].rhythm == link.rhythm.map(rhythm => Rhythm { ..rhythm, ppm: max(rhythm.ppm, @ppm) })
   }
 
   claim never allocates
@@ -299,10 +311,19 @@ pub fn Station.hear(edit self, now: Uptime, bytes: [u8]) -> Batch {
 
   claim if (old @phase).owes_reply() { @phase == old @phase and @reply_at == old @reply_at }
 
-  // Only the callee's answer ends a call early.
-  claim if old @phase is :calls(_) and @phase != old @phase {
-    decode(bytes) is some(Message { from, body: :answer(_), .. })
-      and from == @links[@callee].address
+  // Only the callee's answer ends a call early, and only that changes a rhythm.
+  spec awaited = (old self).awaited_answer(bytes)
+  claim if old @phase is :calls(_) {
+    @phase == if awaited is none { old @phase } else { :owes_batch }
+  }
+
+  claim every i, link in old @links {
+    @links[i].rhythm
+      == if awaited is some(answer) and i == @callee {
+        measure(now, answer, @ppm, @settings.radio)
+      } else {
+        link.rhythm
+      }
   }
 
   // Readings only leave on the receipt for the batch that they were in.
