@@ -27,6 +27,9 @@
   Heat above 25 °C widens it as cold does.
 - A call sweeps a whole period if the rhythm is unknown, if drift has made aiming no shorter, or if
   the station was too late for its aim. Three unanswered calls in a row forget a rhythm.
+- A harsher temperature that's reported during a call lengthens a sweep, and turns an aimed call
+  into a sweep, since a wider aim would have had to start earlier. `calls` counts a call as what it
+  was at its first frame.
 - Routine readings are due once the oldest has waited the hold, less a random part of up to a
   sixteenth, or at once when their queue is half full. They also go along with any urgent reading.
 - Each neighbor has one queue for urgent readings and one for routine ones. A full queue refuses the

@@ -4,7 +4,7 @@ import ./src/drift { Ppm, slip }
 import ./src/frame { Answer }
 import ./src/link { measure }
 import ./src/radio { Latency, Radio }
-import ./src/rhythm { Instant, Period, Rhythm, Uptime, Window, sweep }
+import ./src/rhythm { Instant, Period, Rhythm, Uptime, Window }
 
 // The most that one period can differ between two clocks, rounded up to a whole microsecond.
 spec fn leeway(period: Period, ppm: Ppm) -> Int { (period.micros() * ppm + 999_999) / 1_000_000 }
@@ -26,12 +26,19 @@ spec fn spans(window: Window, moments: [Int]) -> Bool {
 }
 
 // The moments start before the call and go on after it, which is to say that the neighbor is
-// running.
-pub proof fn a_sweep_spans_a_moment(now: Instant, period: Period, ppm: Ppm, moments: [Int]) {
+// running. A stranger is called for the longest period, so its own may be shorter.
+pub proof fn a_sweep_spans_a_moment(
+  window: Window,
+  longest: Period,
+  period: Period,
+  ppm: Ppm,
+  moments: [Int],
+) {
+  require window.covers(longest, ppm) and period <= longest
   require keeps_time(moments, period.micros(), leeway(period, ppm))
-  require moments.size > 0 and moments[0] <= now.micros() <= moments[moments.size - 1]
+  require moments.size > 0 and moments[0] <= window.from.micros() <= moments[moments.size - 1]
 
-  claim spans(sweep(now, period, ppm), moments)
+  claim spans(window, moments)
 }
 
 // The moments start with the one that was measured, and go on until after the call.
@@ -49,7 +56,7 @@ pub proof fn a_call_spans_a_moment(rhythm: Rhythm, now: Instant, moments: [Int])
     drift_adds_up(moments, rhythm.period.micros(), leeway(rhythm.period, rhythm.ppm), at)
   } else {
     // Drift has made aiming useless, so the call covers a whole period.
-    a_sweep_spans_a_moment(now, rhythm.period, rhythm.ppm, moments)
+    a_sweep_spans_a_moment(rhythm.window(now), rhythm.period, rhythm.period, rhythm.ppm, moments)
   }
 }
 

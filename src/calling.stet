@@ -64,7 +64,7 @@ fn Station.plan(edit self, now: Uptime) -> Action {
 fn Station.lead(self) -> Duration { @waits.for_quiet + @waits.for_radio }
 
 fn Station.start_call(edit self, now: Uptime, check: Check) -> Action {
-  proved require @has_batch_for_callee()
+  proved require @phase == :awaits_quiet(check)
 
   claim if now >= check.until {
     @phase is :calls(call)
@@ -128,7 +128,7 @@ fn Station.is_urgent_due(self, now: Uptime) -> Bool {
 // The last frame starts at the window's end or after it, since one that began before the neighbor
 // woke wouldn't be heard.
 fn Station.continue_call(edit self, now: Uptime, call: Call) -> Action? {
-  proved require @has_batch_for_callee()
+  proved require @phase == :calls(call)
 
   answer_by = call.repeated_at + @waits.for_answer
   if now < answer_by { return :listen(answer_by) }
@@ -142,7 +142,7 @@ fn Station.continue_call(edit self, now: Uptime, call: Call) -> Action? {
 }
 
 fn Station.repeat_call(edit self, now: Uptime, window: Window) -> Action {
-  proved require @has_batch_for_callee()
+  proved require @has_batch_for_callee() and @links[@callee].is_spanned_by(window, @ppm, @settings)
 
   @phase = :calls(Call { window, repeated_at: now })
   @send(@links[@callee].address, :call)

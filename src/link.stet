@@ -72,6 +72,25 @@ pub fn Link.sweep(self, now: Instant, ppm: Ppm, settings: Settings) -> Window {
   sweep(now, @period(settings), ppm)
 }
 
+// What becomes of a call's window if the bound on drift changes once the call has begun. A wider
+// aim would have had to start earlier, so only a whole period is still sure to hold a moment.
+pub fn Link.stretch(self, window: Window, ppm: Ppm, settings: Settings) -> Window {
+  if window.is_aimed and @rhythm is some(rhythm) and ppm <= rhythm.ppm { return window }
+  period = @period(settings)
+  until = max(window.until, window.from + period + slip(period, ppm))
+  Window { from: window.from, until, is_aimed: false }
+}
+
+// Whether a window is one that proved.stet shows to hold one of this neighbor's moments: an aim by
+// the rhythm as it's known now, or a sweep that's long enough for this bound.
+pub spec fn Link.is_spanned_by(self, window: Window, ppm: Ppm, settings: Settings) -> Bool {
+  if window.is_aimed {
+    @rhythm is some(rhythm) and any now: Instant { rhythm.window(now) == window }
+  } else {
+    window.covers(@rhythm?.period else settings.longest_period, ppm)
+  }
+}
+
 fn Link.period(self, settings: Settings) -> Period { @rhythm?.period else settings.longest_period }
 
 // The rhythm that's given by an answer that ended now, or up to one latency ago.

@@ -15,8 +15,9 @@ pub type Instant = Duration where -2h <= it <= 8_760_001h
 // How far out a measured moment may be.
 pub type Uncertainty = Duration where 0s <= it <= 1h
 
-// A stretch of time, including both ends, that holds one of a neighbor's listening moments.
-pub data Window { from: Duration, until: Duration, is_aimed: Bool }
+// A stretch of time, including both ends, that holds one of a neighbor's listening moments. It
+// starts at most a period after an Instant.
+pub data Window { from: Duration, until: Duration, is_aimed: Bool } where from <= 8_760_002h
 
 // What a station knows of a neighbor, by its own clock.
 pub data Rhythm {
@@ -30,7 +31,14 @@ pub data Rhythm {
 
 // A window of one whole period, which needs no knowledge of when the neighbor last listened.
 pub fn sweep(now: Instant, period: Period, ppm: Ppm) -> Window {
+  claim result.from == now and result.covers(period, ppm) and not result.is_aimed
+
   Window { from: now, until: now + period + slip(period, ppm), is_aimed: false }
+}
+
+// Whether a window lasts a whole period of a clock that's slow by this much.
+pub spec fn Window.covers(self, period: Period, ppm: Ppm) -> Bool {
+  @until.micros() - @from.micros() >= period.micros() + slip(period, ppm).micros()
 }
 
 // The first aimed window that hasn't begun yet, or a sweep if drift has made that just as short.

@@ -18,6 +18,30 @@ spec fn Station.has_batches_of(self, before: Station) -> Bool {
   }
 }
 
+// The window of the call that's being made, or is about to be.
+spec fn Phase.window(self) -> Window? {
+  match self {
+    :awaits_quiet(check) => check.window
+    :calls(call) => call.window
+    else => none
+  }
+}
+
+// Whether this is an earlier phase, apart from a window that may end later.
+spec fn Phase.continues(self, before: Phase) -> Bool {
+  match (self, before) {
+    (:awaits_quiet(check), :awaits_quiet(was)) =>
+      check.until == was.until and extends(check.window, was.window)
+    (:calls(call), :calls(was)) =>
+      call.repeated_at == was.repeated_at and extends(call.window, was.window)
+    else => self == before
+  }
+}
+
+spec fn extends(window: Window, before: Window) -> Bool {
+  window.from == before.from and window.until >= before.until
+}
+
 // What another station would read from the frame that this action sends.
 spec fn Action.sent(self) -> Message? {
   if self is :send(frame) { decode(frame.bytes()) } else { none }

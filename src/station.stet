@@ -138,6 +138,11 @@ pub type Station {
     every i, link in @links { link.rhythm is none or link.rhythm == (old @links)[i].rhythm }
   }
 
+  // A call's window allows for the bound as it is now, and not just as it was when the call began.
+  claim if @phase.window() is some(window) {
+    @callee < @links.size and @links[@callee].is_spanned_by(window, @ppm, @settings)
+  }
+
   // Only next picks a callee or sends a batch, and only hear can make a receipt due.
   claim every pub method except [next] { @callee == old @callee }
   claim every pub method except [next, hear] { @has_batches_of(old self) and @meter == old @meter }
@@ -222,9 +227,23 @@ pub fn Station.set_temperature(edit self, celsius: Celsius) {
     @links[i].rhythm == link.rhythm.map(rhythm => Rhythm { ..rhythm, ppm: max(rhythm.ppm, @ppm) })
   }
 
+  // A call that's under way is never cut short, and its aim is kept if that's still wide enough.
+  claim @phase.continues(old @phase)
+  claim if (old @phase).window() is some(window) and window.is_aimed {
+    @links[@callee].rhythm != (old @links)[@callee].rhythm or @phase == old @phase
+  }
+
   claim never allocates
 
   @ppm = @settings.drift.at(celsius)
+
+  // This comes first, since it compares the new bound with the one that the call was aimed by.
+  match edit @phase {
+    :awaits_quiet(check) => check.window = @links[@callee].stretch(check.window, @ppm, @settings)
+    :calls(call) => call.window = @links[@callee].stretch(call.window, @ppm, @settings)
+    else => {}
+  }
+
   for edit link in @links { link.widen(@ppm) }
 }
 

@@ -1,3 +1,4 @@
+import ./drift { Drift }
 import ./frame { Delivery }
 import ./radio { Radio }
 import ./reading { Reading }
@@ -176,6 +177,49 @@ test "cold makes the call start earlier" {
   station.queue(10m, them, depth)
   station.set_temperature(-25)
   expect station.next_frame().0 == 40m + 1s - 288ms - 609us
+}
+
+// Leaves a call unanswered, and returns when its last frame was sent.
+fn Station.end_of_call(edit self) -> Uptime {
+  var last = @meter.now
+  unanswered = @calls.unanswered
+  loop {
+    (now, _) = @next_frame()
+    if @calls.unanswered > unanswered { return last }
+    last = now
+  }
+}
+
+test "cold that's reported during a sweep lengthens it, and a thaw doesn't cut it again" {
+  settings = Settings { period: 60s, longest_period: 60s, drift: Drift { curve_ppb: 255 } }
+  var station = Station.new(us, [them], 0s, 25, settings)
+  station.queue(0s, them, slide)
+  expect station.next(0s) is :listen(_)
+  if each(true, false) { _ = station.next_frame() }
+  station.set_temperature(-20)
+  if each(true, false) { station.set_temperature(25) }
+
+  // The neighbor listened just before the sweep, and its clock is now 560 ppm slow.
+  next_moment = station.waits.for_quiet + 60s + 60 * 560us
+  expect next_moment <= station.end_of_call() < next_moment + 10ms
+}
+
+test "an aim that the cold makes too narrow during its call becomes a sweep" {
+  var station = acquainted()
+  station.queue(10m, them, depth)
+  (start, _) = station.next_frame()
+  station.set_temperature(-25)
+  expect start + 4s + 480us <= station.end_of_call() < start + 4s + 5ms
+}
+
+test "a temperature that the aim already allows for leaves its call alone" {
+  var station = acquainted()
+  station.set_temperature(-25)
+  station.set_temperature(0)
+  station.queue(10m, them, depth)
+  (start, _) = station.next_frame()
+  station.set_temperature(each(25, -10, -25))
+  expect start + 576ms < station.end_of_call() < start + 582ms
 }
 
 test "an urgent reading takes the next listening moment, and the held ones go with it" {
