@@ -1,6 +1,8 @@
 // The package's laws. This file is only here for its proofs, and users can't import it.
+// They take a call as far as a window that holds a listening moment, and src/proved_waits.stet goes
+// on from there.
 
-import ./src/drift { Ppm, slip }
+import ./src/drift { Ppm }
 import ./src/frame { Answer }
 import ./src/link { measure }
 import ./src/radio { Latency, Radio }

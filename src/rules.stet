@@ -82,7 +82,7 @@ spec fn Station.is_receipt(self, bytes: [u8]) -> Bool {
     and decode(bytes) == Message { to: @address, from: link.address, body: :receipt(link.sequence) }
 }
 
-// Whether the waits are the ones that proved.stet shows to be long enough.
+// Whether the waits are the ones that proved_waits.stet shows to be long enough.
 spec fn are_waits_for(waits: Waits, settings: Settings) -> Bool {
   opaque
   waits == settings.radio.waits(settings.drift.worst())

@@ -18,6 +18,8 @@ pub data Settings {
   longest_pause: Uptime = 2h,
   // The same, while an urgent reading is waiting for it.
   longest_urgent_pause: Uptime = 10m,
+  // A station listens for as long as its own calls would need, so all of a network have to agree on
+  // these two.
   drift: Drift = Drift {},
   radio: Radio = Radio {},
 }

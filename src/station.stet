@@ -275,11 +275,12 @@ pub fn Station.next(edit self, now: Uptime) -> Action {
     result.sent()?.body is not some(:answer(_))
   }
 
-  // A call goes on, frame after frame, until one has been sent at its window's end or later.
-  claim if old @phase is :calls(call) and call.repeated_at < call.window.until {
+  // A call goes on, frame after frame, until one has been sent at its window's end or later. The
+  // station listens for an answer to each.
+  claim if old @phase is :calls(call) {
     if now < call.repeated_at + @waits.for_answer {
       @phase == old @phase and result == :listen(call.repeated_at + @waits.for_answer)
-    } else {
+    } else if call.repeated_at < call.window.until {
       @phase == :calls(Call { ..call, repeated_at: now }) and @is_call(result)
     }
   }
