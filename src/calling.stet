@@ -7,20 +7,7 @@ fn Station.plan(edit self, now: Uptime) -> Action {
   proved require @phase is :idle and now >= @meter.started_at
 
   claim if @phase is :idle { @schedule().allows(now, result) } else { result is :listen(_) }
-
-  // While an urgent reading is ready, the station is either about to call for one, or wakes in time
-  // for such a call's first window. No hold comes into it.
-  claim if (old self).is_urgent_ready(now) {
-    if @phase is :awaits_quiet(_) {
-      @links[@callee].outbox.has_urgent()
-    } else {
-      any link in @links {
-        link.outbox.has_urgent()
-          and result is :sleep(until) | :listen(until)
-          and until < link.window(now + @lead(), @ppm, @settings).from - @lead()
-      }
-    }
-  }
+  claim @attends_to_readings(now, result)
 
   // The window is one of those that proved.stet is about.
   claim if @phase is :awaits_quiet(check) {
@@ -30,17 +17,7 @@ fn Station.plan(edit self, now: Uptime) -> Action {
 
   // If it aimed again, a host that's always late would never call at all.
   has_overslept = @begin_by.take() is some(time) and time < now
-  index = @choose(now) else {
-    var action = @rest(now)
-    for link in @links {
-      invariant @schedule().allows(now, action)
-
-      if link.due(@hold) is some(due) { action = action.ending_by(due) }
-    }
-
-    return action
-  }
-
+  index = @choose(now) else return @rest_until_due(now)
   lead = @lead()
   window = if has_overslept {
     @links[index].sweep(now + lead, @ppm, @settings)
@@ -51,13 +28,30 @@ fn Station.plan(edit self, now: Uptime) -> Action {
   begin_by = window.from - lead
   if now < begin_by - @waits.for_radio {
     @begin_by = begin_by
-    return @rest(now).ending_by(begin_by - @waits.for_radio)
+    return @rest_until_due(now).ending_by(begin_by - @waits.for_radio)
   }
 
   // Another station may be aiming at the same moment, so this one listens first.
   @callee = index
   @phase = :awaits_quiet(Check { window, until: now + @waits.for_quiet })
   :listen(now + @waits.for_quiet)
+}
+
+// Rests, but not past the time when another link falls due, since that one may have to go first.
+fn Station.rest_until_due(self, now: Uptime) -> Action {
+  proved require now >= @meter.started_at
+
+  claim @schedule().allows(now, result)
+  claim result is :sleep(until) | :listen(until) and @is_up_when_due(now, until)
+
+  var action = @rest(now)
+  for link in @links {
+    invariant @schedule().allows(now, action)
+
+    if link.due(@hold) is some(due) and due > now { action = action.ending_by(due) }
+  }
+
+  action
 }
 
 // How long before its window a station has to begin a call, by listening for quiet.
@@ -84,7 +78,7 @@ fn Station.start_call(edit self, now: Uptime, check: Check) -> Action {
 // Stations that sample on the same schedule would always call together if they held for the same
 // time, so each hold is cut by up to a sixteenth.
 fn draw_hold(longest: Uptime, edit rng: Rng) -> Duration {
-  claim 0s <= result <= longest
+  claim longest - longest / 16 <= result <= longest
 
   longest - rng.below(longest.micros() / 16 + 1) * 1us
 }

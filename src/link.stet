@@ -54,11 +54,14 @@ pub fn Link.queue(edit self, now: Uptime, reading: Reading) -> Bool {
 // When the neighbor should be called, or none if there's nothing to send.
 pub fn Link.due(self, hold: Duration) -> Duration? {
   claim if @outbox.has_urgent() { result == max(@paused_until, 0s) }
+  claim result == @outbox.due(hold).map(due => max(due, @paused_until))
 
   max(try @outbox.due(hold), @paused_until)
 }
 
 pub fn Link.is_due(self, now: Uptime, hold: Duration) -> Bool {
+  claim result == (@paused_until <= now and @outbox.due(hold) is some(due) and due <= now)
+
   @due(hold) is some(due) and due <= now
 }
 

@@ -37,7 +37,11 @@ pub fn Outbox.push(edit self, now: Uptime, reading: Reading) -> Bool {
 // full goes at once, which leaves the other half for what's queued before the neighbor wakes.
 pub fn Outbox.due(self, hold: Duration) -> Duration? {
   claim (result is none) == (@size() == 0)
-  claim if @has_urgent() { result == 0s }
+  claim if @urgent.size > 0 { result == 0s }
+  claim if @urgent.size == 0 and @routine.size > 0 {
+    is_half_full = @routine.size >= @routine.capacity() - @routine.size
+    result == if is_half_full { 0s } else { @routine.at(0).queued_at + hold }
+  }
 
   if @has_urgent() or @routine.size * 2 >= @routine.capacity() { return 0s }
   if @routine.size == 0 { return none }

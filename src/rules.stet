@@ -135,3 +135,37 @@ spec fn Station.is_answer(self, now: Uptime, caller: Address, action: Action) ->
     and (to, from, answer.period) == (caller, @address, @settings.period)
     and @schedule().is_moment(now.micros() - answer.since_wake.micros())
 }
+
+// Whether a rest ends by the time that any link falls due.
+spec fn Station.is_up_when_due(self, now: Uptime, until: Duration) -> Bool {
+  every link in @links {
+    if link.due(@hold) is some(due) and due > now { until <= due }
+  }
+}
+
+// Whether a neighbor may be called next: it's due, and it isn't going ahead of urgent readings.
+spec fn Station.may_call(self, now: Uptime, link: Link) -> Bool {
+  link.is_due(now, @hold) and (link.outbox.urgent.size > 0 or not @is_urgent_ready(now))
+}
+
+// Whether the station is beginning a call that it may make. Or else it rests, and wakes when the
+// next link falls due. If one is due already, it also wakes in time for the first window of a
+// neighbor that it may call, even if the radio is late.
+spec fn Station.attends_to_readings(self, now: Uptime, action: Action) -> Bool {
+  if @phase is :awaits_quiet(_) {
+    return @links.get(@callee) is some(link) and @may_call(now, link)
+  }
+
+  action is :sleep(until) | :listen(until)
+    and @is_up_when_due(now, until)
+    and if @links.any(link => link.is_due(now, @hold)) {
+      any link in @links {
+        @may_call(now, link)
+          and until + @waits.for_radio + @lead() <= link.window(now + @lead(), @ppm, @settings).from
+      }
+    }
+}
+
+spec fn Station.pause_limit(self, link: Link) -> Duration {
+  if link.outbox.urgent.size > 0 { @settings.longest_urgent_pause } else { @settings.longest_pause }
+}

@@ -115,6 +115,7 @@ pub type Station {
 
   claim are_waits_for(@waits, @settings)
   claim @waits.for_radio + @waits.for_call < @settings.period
+  claim @settings.hold - @settings.hold / 16 <= @hold <= @settings.hold
   claim every link in @links { link.outbox.has_capacity(@settings.capacity) }
   claim every i in 0..@links.size {
     every j in 0..i { @links[i].address != @links[j].address }
@@ -141,6 +142,11 @@ pub type Station {
   // A call's window allows for the bound as it is now, and not just as it was when the call began.
   claim if @phase.window() is some(window) {
     @callee < @links.size and @links[@callee].is_spanned_by(window, @ppm, @settings)
+  }
+
+  // Only next and hear can start a pause or lengthen one.
+  claim every pub method except [next, hear] {
+    every i, link in @links { link.paused_until <= max((old @links)[i].paused_until, 0s) }
   }
 
   // Only next picks a callee or sends a batch, and only hear can make a receipt due.
@@ -205,6 +211,13 @@ pub fn Station.queue(edit self, now: Uptime, to: Address, reading: Reading) fail
     }
   }
 
+  // A pause that routine readings brought about never holds up an urgent one.
+  claim every i, link in old @links {
+    if link.outbox.urgent.size == 0 and @links[i].outbox.urgent.size > 0 {
+      @links[i].is_due(now, @hold)
+    }
+  }
+
   claim @phase == old @phase
   claim never allocates
 
@@ -259,6 +272,35 @@ pub fn Station.next(edit self, now: Uptime) -> Action {
   // awake for those.
   claim if result is :sleep(_) or (@phase is :idle and result is :listen(_)) {
     @schedule().allows(now, result)
+  }
+
+  // Unless it's in an exchange, the station is either calling for readings or will wake in time to.
+  claim if old @phase is :idle {
+    @phase is :idle | :awaits_quiet(_) and result is not :send(_)
+  }
+
+  claim if result is not :send(_)
+      and @phase is :idle | :awaits_quiet(_)
+      and old @phase is not :awaits_quiet(_) {
+    @attends_to_readings(now, result)
+  }
+
+  claim if result is :sleep(_) { @phase is :idle }
+  claim if old @phase is :awaits_quiet(check) {
+    @callee == old @callee
+      and if now < check.until {
+        @phase == old @phase and result == :listen(check.until)
+      } else {
+        @phase is :calls(_)
+      }
+  }
+
+  // A pause only follows a try that has failed.
+  claim every i, link in old @links {
+    @links[i].paused_until == link.paused_until
+      or (i == old @callee
+        and old @phase is :calls(_) | :awaits_receipt(_)
+        and @links[i].paused_until <= now + @pause_limit(link))
   }
 
   // A reply that's owed is kept until it can be sent.
@@ -344,6 +386,14 @@ pub fn Station.hear(edit self, now: Uptime, bytes: [u8]) -> Batch {
       } else {
         link.rhythm
       }
+  }
+
+  // A pause only follows a busy channel, and lasts at most the neighbor's period.
+  claim every i, link in old @links {
+    @links[i].paused_until == link.paused_until
+      or (i == @callee
+        and old @phase is :awaits_quiet(_)
+        and @links[i].paused_until <= now + (link.rhythm?.period else @settings.longest_period))
   }
 
   // Readings only leave on the receipt for the batch that they were in.

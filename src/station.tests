@@ -274,6 +274,29 @@ test "neighbors take turns, but urgent readings go first" {
   }
 }
 
+test "a station wakes when a routine reading's hold is over" (seconds: u16) {
+  var station = Station.new(us, [them], 0s, 25)
+  queued_at = Int(seconds) * 1s
+  _ = station.next(queued_at)
+  station.queue(queued_at, them, depth)
+  expect 30m - 30m / 16 <= station.hold <= 30m
+  expect station.next_frame().0 == queued_at + station.hold + quiet
+}
+
+test "an urgent reading whose pause ends doesn't wait for another neighbor's routine call" {
+  var station = Station.new(us, [them, 3], 0s, 25, Settings { hold: 0s })
+  station.queue(0s, 3, slide)
+  _ = station.next(0s)
+  _ = station.hear(1ms, "")
+  resumes_at = station.links[1].paused_until
+
+  // The routine neighbor next listens a whole period from now, which is after the pause.
+  station.links[0].learn(2ms, Answer { period: 4s, since_wake: 0s }, 60, station.settings)
+  station.queue(2ms, them, depth)
+  expect 10ms < resumes_at < 3900ms
+  expect station.next_frame() == (resumes_at + quiet, Message { to: 3, from: us, body: :call })
+}
+
 test "a reading that can't be kept is refused" {
   var station = Station.new(us, [them], 0s, 25, Settings { capacity: 1 })
   expect station.queue(0s, 3, depth) fails :unknown_neighbor
