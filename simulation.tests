@@ -106,6 +106,80 @@ test "two stations that call each other at the same time come apart" (seed: u16)
   expect report.sites.all(site => site.calls.aimed > 0)
 }
 
+// Station 0 sends to three collectors, each with a period and a crystal of its own.
+fn three_collectors(hold: Length = 30m) -> List<Site> {
+  [
+    Site { address: 0, sends_to: 1, also_sends_to: [2, 3], settings: Settings { hold } },
+    Site { address: 1, crystal: Crystal { error_ppm: 20, curve_ppb: 28 } },
+    Site {
+      address: 2,
+      crystal: Crystal { error_ppm: -20, curve_ppb: 40 },
+      settings: Settings { period: 3s },
+    },
+    Site { address: 3, settings: Settings { period: 1700ms } },
+  ]
+}
+
+test "a station keeps each neighbor's rhythm apart" (seed: u16) {
+  report = run(Scenario {
+    sites: three_collectors(),
+    length: 3h,
+    sample_every: 5m,
+    urgent_share: 0.0,
+    loss: 0.0,
+    seed,
+  })
+
+  expect report.sites[0].calls is Calls { sweeps: 3, unanswered: 0, aimed } and aimed >= 6
+  expect report.routine.taken == 36 and report.routine.repeats == 0
+  expect report.routine.collected + report.sites[0].waiting == 36
+
+  // At worst a reading is held, and then waits for a call to each neighbor.
+  expect report.routine.longest_delay < 30m + 9s
+}
+
+test "neighbors that are always due all get their turn" (seed: u16) {
+  sites = three_collectors(0s)
+  report = run(Scenario {
+    sites,
+    length: 2m,
+    sample_every: 250ms,
+    urgent_share: each(0.0, 1.0),
+    loss: 0.0,
+    seed,
+  })
+
+  expect report.sites[0].calls.unanswered == 0
+
+  // A round of all three takes at most their periods, and the first may take three sweeps.
+  expect max(report.routine.longest_delay, report.urgent.longest_delay) < 9s
+  expect report.routine.collected + report.urgent.collected >= 480 - 4 * 9
+}
+
+test "a buried neighbor doesn't keep readings from the others" (seed: u16) {
+  var sites = three_collectors()
+  sites[1].outage = Outage { from: 0s, until: 3h }
+  report = run(Scenario { sites, length: 2h, urgent_share: 1.0, loss: 0.0, seed })
+  expect report.urgent.collected == 8 and report.sites[0].waiting == 4
+
+  // A reading can wait for one sweep of the buried neighbor, and then for its own.
+  expect report.urgent.longest_delay < 4s + 3s + 100ms
+}
+
+test "nothing is lost between two relays on a bad link" (seed: u16) {
+  sites = [
+    Site { address: 0, sends_to: 1, also_sends_to: [2] },
+    Site { address: 1, sends_to: 3, also_sends_to: [2] },
+    Site { address: 2, sends_to: 3 },
+    Site { address: 3 },
+  ]
+
+  report = run(Scenario { sites, length: 3h, urgent_share: 0.3, loss: 0.1, seed })
+  missing = [report.routine, report.urgent].sum(tally => tally.taken - tally.collected)
+  expect report.routine.taken + report.urgent.taken == 54
+  expect missing <= report.sites.sum(site => site.waiting) and missing < 27
+}
+
 test "each station's times add up to the time that passed" (seed: u16) {
   for site in run(Scenario { sites: pair(true), length: 1h, seed }).sites {
     meter = site.meter

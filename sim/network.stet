@@ -2,7 +2,7 @@
 // A true time is an Int of microseconds, and a Duration is by some station's own clock.
 
 import random { Rng }
-import ../wakeup { Action, Frame, Reading, SetupError, Station }
+import ../wakeup { Action, Address, Frame, Reading, SetupError, Station }
 import ./crystal { StationClock }
 import ./scenario { Report, Scenario, Site, SiteReport, Tally }
 
@@ -14,6 +14,9 @@ data Transmission { frame: Frame, from: Int, is_garbled: Bool }
 
 type Node {
   site: Site,
+  neighbors: List<Address>,
+  // The position of the neighbor that gets the next reading.
+  turn: Size = 0,
   station: Station,
   clock: StationClock,
   activity: Activity = :sleeping,
@@ -23,8 +26,9 @@ type Node {
 }
 
 fn Node.waiting(self) -> Int {
-  neighbor = @site.sends_to else return 0
-  @station.waiting(neighbor) else panic("each station is made with the neighbor that it sends to")
+  @neighbors.sum(
+    neighbor => @station.waiting(neighbor) else panic("each station is made with its neighbors")
+  )
 }
 
 data Taken { time: Int, is_collected: Bool = false }
@@ -74,9 +78,9 @@ fn Network.new(scenario: Scenario) -> Network {
     var clock = StationClock.new(site.crystal, -rng.below(site.settings.period.micros()))
     celsius = temperature(scenario, site, 0)
     clock.set_temperature(0, celsius)
-    neighbors = [site.sends_to].filter_map(neighbor => neighbor)
+    neighbors = [site.sends_to].filter_map(neighbor => neighbor) + site.also_sends_to
     station = Station.new(site.address, neighbors, 0s, thermometer(celsius), site.settings)
-    nodes.push(Node { site, station, clock, samples_at: site.first_sample.micros() })
+    nodes.push(Node { site, neighbors, station, clock, samples_at: site.first_sample.micros() })
   }
 
   Network { scenario, alarms: List.filled(nodes.size, 0), nodes, rng }
@@ -148,7 +152,7 @@ fn Network.sample(edit self, index: Size) {
   celsius = temperature(@scenario, node.site, time)
   node.clock.set_temperature(time, celsius)
   node.station.set_temperature(thermometer(celsius))
-  if node.site.sends_to is none { return }
+  if node.neighbors.is_empty() { return }
 
   reading = Reading {
     station: node.site.address,
@@ -165,11 +169,13 @@ fn Network.sample(edit self, index: Size) {
 
 fn Network.pass_on(edit self, index: Size, time: Int, reading: Reading) {
   edit node = @nodes[index]
-  neighbor = node.site.sends_to else return @collect(time, reading)
+  if node.neighbors.is_empty() { return @collect(time, reading) }
+  neighbor = node.neighbors[node.turn]
+  node.turn = (node.turn + 1) % node.neighbors.size
   node.station.queue(node.clock.reading(node.looks_at), neighbor, reading) catch problem {
     match problem {
       :full => @tally(reading).refused += 1
-      :unknown_neighbor => panic("each station is made with the neighbor that it sends to")
+      :unknown_neighbor => panic("each station is made with its neighbors")
     }
   }
 }

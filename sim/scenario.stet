@@ -25,7 +25,7 @@ pub data Outage { from: Length, until: Length }
 
 pub data Site {
   address: Address,
-  // Where it sends its own readings and those that it hears. With none, it only collects them.
+  // Where it sends its own readings and those that it hears. With no neighbor, it collects them.
   sends_to: Address? = none,
   settings: Settings = Settings {},
   crystal: Crystal = Crystal {},
@@ -33,6 +33,8 @@ pub data Site {
   warmer_by: i8 = 0,
   first_sample: Length = 0s,
   outage: Outage? = none,
+  // Further neighbors. The site's readings, and those that it hears, go to each neighbor in turn.
+  also_sends_to: List<Address> = [],
 }
 
 // All the sites are in range of each other, and frames that overlap are lost.
