@@ -12,6 +12,7 @@ pub type Site = scenario.Site
 pub type Crystal = crystal.Crystal
 pub type Weather = scenario.Weather
 pub type Outage = scenario.Outage
+pub type Restart = scenario.Restart
 pub type Interval = scenario.Interval
 pub type Length = scenario.Length
 pub type Probability = scenario.Probability

@@ -1,4 +1,4 @@
-import ./wakeup { Calls, Drift, Radio, Settings }
+import ./wakeup { Calls, Drift, Period, Radio, Settings }
 
 // A station and its collector, whose crystals are as unlike as the default bound allows.
 fn pair(is_sender_slow: Bool, settings: Settings = Settings {}) -> List<Site> {
@@ -180,6 +180,62 @@ test "nothing is lost between two relays on a bad link" (seed: u16) {
   expect missing <= report.sites.sum(site => site.waiting) and missing < 27
 }
 
+// Each reading is urgent, so the sender calls every 10 minutes. Its collector restarts in between.
+fn restarted_collector(from: Period, to: Period, offset: Duration, seed: Int) -> Report {
+  restart = Restart { at: 35m + offset, period: to }
+  sites = [
+    Site { address: 1, sends_to: 2 },
+    Site { address: 2, settings: Settings { period: from }, restart },
+  ]
+
+  run(Scenario { sites, length: 2h, urgent_share: 1.0, loss: 0.0, seed })
+}
+
+test "a neighbor that restarts with a new rhythm is found again" (seed: u16, millis: u16) {
+  (from, to) = each((4s, 4s), (4s, 1300ms), (1300ms, 4s))
+  report = restarted_collector(from, to, Int(millis) * 1ms, seed)
+  expect report.urgent.collected == 12 and report.urgent.repeats == 0
+
+  // It takes at most three misses and one sweep, unless an old aim happens to meet the new rhythm.
+  calls = report.sites[0].calls
+  expect (calls.unanswered, calls.sweeps) is (0..=2, 1) | (3, 2)
+  expect calls.aimed + calls.sweeps == 12 + calls.unanswered
+
+  // That's pauses of at most 8, 16 and 32 seconds, and a period for each of the four calls.
+  expect report.urgent.longest_delay < 56s + 4 * 4100ms
+}
+
+test "a rhythm is forgotten after three misses, but only if a restart has moved it" {
+  // With this seed, the old rhythm has a moment about 15 ms from the restart at 2s.
+  offset = each(1s, 2s, 3s)
+  expect restarted_collector(4s, 4s, offset, 1).sites[0].calls
+    == if offset == 2s {
+      Calls { aimed: 11, sweeps: 1, unanswered: 0 }
+    } else {
+      Calls { aimed: 13, sweeps: 2, unanswered: 3 }
+    }
+}
+
+test "a relay that restarts loses just what it held, and learns its own neighbor again" (
+  seed: u16,
+) {
+  sites = [
+    Site { address: 1, sends_to: 2, settings: Settings { hold: 0s } },
+    Site { address: 2, sends_to: 3, restart: Restart { at: 15m } },
+    Site { address: 3 },
+  ]
+
+  report = run(Scenario { sites, length: 3h, urgent_share: 0.0, loss: 0.0, seed })
+  expect report.sites[1].lost == 4 and report.sites[1].calls.aimed > 0
+  expect report.routine.collected + report.sites.sum(site => site.waiting) == 36 - 4
+  expect (report.sites[1].meter.elapsed() - (3h - 15m)).abs() < 5s
+}
+
+test "a restart with a period that can't work is refused" {
+  sites = [Site { address: 1, restart: Restart { at: 1s, period: 5s } }]
+  expect run(Scenario { sites, length: 1m }) fails :period_too_long
+}
+
 test "each station's times add up to the time that passed" (seed: u16) {
   for site in run(Scenario { sites: pair(true), length: 1h, seed }).sites {
     meter = site.meter
@@ -211,5 +267,5 @@ test "any sites in any weather are simulated or refused" (a: Site, b: Site, weat
 
   missing =
     [report.routine, report.urgent].sum(tally => tally.taken - tally.collected - tally.refused)
-  expect missing <= report.sites.sum(site => site.waiting)
+  expect missing <= report.sites.sum(site => site.waiting + site.lost)
 }

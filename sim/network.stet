@@ -23,7 +23,11 @@ type Node {
   // When the host reads its clock for the next step. The radio follows at the node's alarm.
   looks_at: Int = 0,
   samples_at: Int,
+  restarts_at: Int,
+  lost: Int = 0,
 }
+
+const never_due = Int.max_value()
 
 fn Node.waiting(self) -> Int {
   @neighbors.sum(
@@ -62,6 +66,7 @@ pub fn run(scenario: Scenario) -> Report fails SetupError {
     meter: node.station.meter,
     calls: node.station.calls,
     waiting: node.waiting(),
+    lost: node.lost,
   })
 
   Report { sites, routine: network.routine, urgent: network.urgent }
@@ -80,7 +85,9 @@ fn Network.new(scenario: Scenario) -> Network {
     clock.set_temperature(0, celsius)
     neighbors = [site.sends_to].filter_map(neighbor => neighbor) + site.also_sends_to
     station = Station.new(site.address, neighbors, 0s, thermometer(celsius), site.settings)
-    nodes.push(Node { site, neighbors, station, clock, samples_at: site.first_sample.micros() })
+    samples_at = site.first_sample.micros()
+    restarts_at = site.restart.map(restart => restart.at.micros()) else never_due
+    nodes.push(Node { site, neighbors, station, clock, samples_at, restarts_at })
   }
 
   Network { scenario, alarms: List.filled(nodes.size, 0), nodes, rng }
@@ -88,12 +95,13 @@ fn Network.new(scenario: Scenario) -> Network {
 
 // Asks a station what to do next, and starts its radio on that.
 fn Network.step(edit self, index: Size, time: Int) {
+  if @nodes[index].looks_at >= @nodes[index].restarts_at { @restart(index) }
   while @nodes[index].looks_at >= @nodes[index].samples_at { @sample(index) }
   edit node = @nodes[index]
   match node.station.next(node.clock.reading(node.looks_at)) {
     :sleep(until) => {
       node.activity = :sleeping
-      @follow(index, min(node.clock.time_of(until), node.samples_at), time)
+      @follow(index, min(node.clock.time_of(until), min(node.samples_at, node.restarts_at)), time)
     }
     :listen(until) => {
       stretch = Stretch { from: time, until: node.clock.time_of(until) }
@@ -102,6 +110,20 @@ fn Network.step(edit self, index: Size, time: Int) {
     }
     :send(frame) => @start_frame(index, time, frame)
   }
+}
+
+// Gives a node a new station, and a clock that reads zero.
+fn Network.restart(edit self, index: Size) {
+  edit node = @nodes[index]
+  node.restarts_at = never_due
+  node.lost = node.waiting()
+  if node.site.restart?.period is some(period) { node.site.settings.period = period }
+
+  celsius = temperature(@scenario, node.site, node.looks_at)
+  node.clock = StationClock.new(node.site.crystal, node.looks_at)
+  node.clock.set_temperature(node.looks_at, celsius)
+  node.station =
+    Station.new(node.site.address, node.neighbors, 0s, thermometer(celsius), node.site.settings)
 }
 
 // Schedules a node's reaction to an event. Its radio is late by any amount up to its latency, and

@@ -1,7 +1,7 @@
 // What to simulate, and what comes of it.
 
 import math { tau }
-import ../wakeup { Address, Calls, Meter, Settings }
+import ../wakeup { Address, Calls, Meter, Period, Settings }
 import ./crystal { Crystal }
 
 // The simulated clocks are only exact to a microsecond for about a century.
@@ -23,6 +23,14 @@ pub fn Weather.celsius(self, time: Duration) -> F64 {
 // A time in which a station's antenna is buried, so that it neither hears nor is heard.
 pub data Outage { from: Length, until: Length }
 
+// A station starts afresh at this time, or once its radio has finished what it's doing. That begins
+// a new rhythm, and loses its queues and what it knew of its neighbors.
+pub data Restart {
+  at: Length,
+  // Its period from then on, if that changes.
+  period: Period? = none,
+}
+
 pub data Site {
   address: Address,
   // Where it sends its own readings and those that it hears. With no neighbor, it collects them.
@@ -35,6 +43,7 @@ pub data Site {
   outage: Outage? = none,
   // Further neighbors. The site's readings, and those that it hears, go to each neighbor in turn.
   also_sends_to: List<Address> = [],
+  restart: Restart? = none,
 }
 
 // All the sites are in range of each other, and frames that overlap are lost.
@@ -50,7 +59,15 @@ pub data Scenario {
   seed: Int = 1,
 }
 
-pub data SiteReport { address: Address, meter: Meter, calls: Calls, waiting: Int }
+// After a restart, the meter and the calls count from there.
+pub data SiteReport {
+  address: Address,
+  meter: Meter,
+  calls: Calls,
+  waiting: Int,
+  // The readings that were waiting when it restarted.
+  lost: Int = 0,
+}
 
 // What became of one kind of reading. A delay runs from taking a reading to collecting it.
 pub data Tally {
