@@ -9,10 +9,12 @@ fn Station.plan(edit self, now: Uptime) -> Action {
   claim if @phase is :idle { @schedule().allows(now, result) } else { result is :listen(_) }
   claim @attends_to_readings(now, result)
 
-  // The window is one of those that proved.stet is about.
+  // It takes the first window that it can, and only gives up an aim if it has overslept.
   claim if @phase is :awaits_quiet(check) {
     check.window == @links[@callee].window(now + @lead(), @ppm, @settings)
-      or check.window == @links[@callee].sweep(now + @lead(), @ppm, @settings)
+      or (old @begin_by is some(time)
+        and time < now
+        and check.window == @links[@callee].sweep(now + @lead(), @ppm, @settings))
   }
 
   // If it aimed again, a host that's always late would never call at all.
@@ -63,7 +65,7 @@ fn Station.start_call(edit self, now: Uptime, check: Check) -> Action {
   claim if now >= check.until {
     @phase is :calls(call)
       and (call.window == check.window
-        or call.window == @links[@callee].sweep(now, @ppm, @settings))
+        or (now > check.window.from and call.window == @links[@callee].sweep(now, @ppm, @settings)))
   }
 
   if now < check.until { return :listen(check.until) }

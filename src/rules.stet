@@ -27,6 +27,15 @@ spec fn Phase.window(self) -> Window? {
   }
 }
 
+// When to give up on the batch or the receipt that's awaited.
+spec fn Phase.deadline(self) -> Duration? {
+  match self {
+    :awaits_batch(expected) => expected.until
+    :awaits_receipt(sent) => sent.until
+    else => none
+  }
+}
+
 // Whether this is an earlier phase, apart from a window that may end later.
 spec fn Phase.continues(self, before: Phase) -> Bool {
   match (self, before) {

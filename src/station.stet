@@ -149,8 +149,11 @@ pub type Station {
     every i, link in @links { link.paused_until <= max((old @links)[i].paused_until, 0s) }
   }
 
-  // Only next picks a callee or sends a batch, and only hear can make a receipt due.
-  claim every pub method except [next] { @callee == old @callee }
+  // Only next begins a call or sends a batch, and only hear can make a receipt due.
+  claim every pub method except [next] {
+    @callee == old @callee and if @phase is :calls(_) { old @phase is :calls(_) }
+  }
+
   claim every pub method except [next, hear] { @has_batches_of(old self) and @meter == old @meter }
   claim every pub method except [hear] {
     if @phase is :owes_receipt(_) { @phase == old @phase }
@@ -165,6 +168,14 @@ pub fn Station.new(
   celsius: Celsius,
   settings: Settings = Settings {},
 ) -> Station fails SetupError {
+  // It's only refused for a period that can't work or an address that's used twice.
+  spec needed = settings.radio.waits(settings.drift.worst())
+  claim succeeds
+    == (needed.for_radio + needed.for_call < settings.period <= settings.longest_period
+      and every i, neighbor in neighbors {
+        neighbor != address and not neighbors[..i].has(neighbor)
+      })
+
   claim if succeeds {
     result.phase is :idle
       and (result.address, result.settings, result.meter.started_at) == (address, settings, now)
@@ -286,6 +297,8 @@ pub fn Station.next(edit self, now: Uptime) -> Action {
   }
 
   claim if result is :sleep(_) { @phase is :idle }
+
+  // Listening for quiet leads to a call.
   claim if old @phase is :awaits_quiet(check) {
     @callee == old @callee
       and if now < check.until {
@@ -294,6 +307,24 @@ pub fn Station.next(edit self, now: Uptime) -> Action {
         @phase is :calls(_)
       }
   }
+
+  // A call's first frame is sent no later than its window's start.
+  claim if @phase is :calls(call) and old @phase is not :calls(_) {
+    @is_call(result) and call.repeated_at == now and now <= call.window.from
+  }
+
+  // A call goes on, frame after frame, until one has been sent at its window's end or later. The
+  // station listens for an answer to each.
+  claim if old @phase is :calls(call) {
+    if now < call.repeated_at + @waits.for_answer {
+      @phase == old @phase and result == :listen(call.repeated_at + @waits.for_answer)
+    } else if call.repeated_at < call.window.until {
+      @phase == :calls(Call { ..call, repeated_at: now }) and @is_call(result)
+    }
+  }
+
+  // All the frames of a call go to the neighbor that its window was worked out for.
+  claim if @phase is not :idle | :awaits_quiet(_) { @callee == old @callee }
 
   // A pause only follows a try that has failed.
   claim every i, link in old @links {
@@ -317,27 +348,31 @@ pub fn Station.next(edit self, now: Uptime) -> Action {
     result.sent()?.body is not some(:answer(_))
   }
 
-  // A call goes on, frame after frame, until one has been sent at its window's end or later. The
-  // station listens for an answer to each.
-  claim if old @phase is :calls(call) {
-    if now < call.repeated_at + @waits.for_answer {
-      @phase == old @phase and result == :listen(call.repeated_at + @waits.for_answer)
-    } else if call.repeated_at < call.window.until {
-      @phase == :calls(Call { ..call, repeated_at: now }) and @is_call(result)
+  // An answer is followed by a batch.
+  claim if old @phase is :owes_batch and now >= old @reply_at {
+    result.sent()?.body is some(:batch(_)) and @phase is :awaits_receipt(_)
+  }
+
+  // The station listens for a batch or a receipt until its wait is over, and no longer.
+  claim if (old @phase).deadline() is some(until) {
+    if now < until {
+      @phase == old @phase and result == :listen(until)
+    } else {
+      @phase is :idle | :awaits_quiet(_)
     }
   }
 
-  // Its first frame is sent no later than its window's start.
-  claim if @phase is :calls(call) and old @phase is not :calls(_) {
-    @is_call(result) and call.repeated_at == now and now <= call.window.from
+  claim if @phase != old @phase {
+    match @phase {
+      :awaits_batch(expected) => expected.until == now + @waits.for_batch
+      :awaits_receipt(sent) => sent.until == now + @waits.for_receipt
+      else => true
+    }
   }
-
-  // All the frames of a call go to the neighbor that its window was worked out for.
-  claim if @phase is not :idle | :awaits_quiet(_) { @callee == old @callee }
 
   // What a receipt will drop is settled by the frame that it's for, and by nothing else.
   claim if result.sent() is some(message) and message.body is :batch(_) {
-    @is_batch(message)
+    @is_batch(message) and @links[@callee].sequence != (old @links)[@callee].sequence
   } else {
     @has_batches_of(old self)
   }
