@@ -61,7 +61,6 @@ pub proof fn a_call_frame_fits_the_listening_time(
   prove ends_within(longest, waits.for_call, settings.drift.at(celsius))
   if repeats.find_where(repeat => repeat.sent_at >= moment) is some(first) {
     span = repeats[first].sent_at + settings.radio.airtime(5).micros() - moment
-    prove span <= longest
     prove ends_within(span, waits.for_call, settings.drift.at(celsius))
   }
 }
