@@ -4,6 +4,8 @@
 - **What is the stated bound on drift?** SPEC.md gives no figure. It's a setting, by default 60 ppm
   between two stations plus 0.024 ppm for each squared degree away from 25 °C. That covers common
   watch crystals in stations up to 10 °C apart.
+- **What if it gets colder before the station is told?** The bound follows the reported temperature,
+  so the host has to measure often enough for the bound's margin to cover the change in between.
 - **How small is "small" energy use?** Taken as under 100 mAh for a station's radio over a winter of
   180 days, which is about 4% of one lithium AA cell.
 - **How hard should an urgent reading try a neighbor that's gone?** It pauses for at most 10 minutes
@@ -17,10 +19,12 @@
 1. While drift stays within its stated bound, a call spans the neighbor's listening moment.
 2. An aimed call is no longer than drift makes it have to be.
 3. An urgent reading is never held back for batching.
-4. A reading that was accepted is kept until the neighbor says that it has arrived.
+4. A reading that was accepted is kept until the neighbor says that it has arrived, and a station only
+   says so of readings that it has given to its host.
 5. Sleeping, listening and sending times add up exactly to the elapsed time.
 6. One battery lasts the winter.
 7. Nothing that's heard on the air can crash a station.
+8. A station is awake at each of its listening moments, and its answers report them truly.
 
 ## Other rules
 - The aim uses the harshest temperature since the neighbor last answered, even if it's milder now.
@@ -39,6 +43,7 @@
 - An urgent reading ends a pause if it's the only urgent one waiting for that neighbor.
 - A station listens before each call. If it hears anything, it pauses for up to a period.
 - Neighbors that are due take turns, those with urgent readings first.
-- A station that's making a call doesn't answer others. Otherwise it answers any address.
+- A station doesn't answer others from its call's first frame until its last receipt, or while it owes
+  a reply. Otherwise it answers any address.
 - A batch is confirmed as soon as `hear` has returned it, so from then on it's the host's to keep.
 - Queues and rhythms are only in memory, so a restart loses them.

@@ -52,7 +52,7 @@ what it says. [examples/firmware.stet](examples/firmware.stet) is a whole loop t
 | `next(now)` | Says whether to sleep, listen or send. Call it when that ends, and after any other call, but never during a send. |
 | `hear(now, bytes)` | Takes a frame that has just ended, and returns the readings in it. Pass a damaged frame as no bytes. |
 | `queue(now, to, reading)` | Keeps a reading until that neighbor confirms it. It fails if the queue is full. |
-| `set_temperature(celsius)` | Widens the aim for the cold. Call it with each measurement. |
+| `set_temperature(celsius)` | Widens the aim for the cold, even during a call. Call it with each measurement. |
 | `meter`, `calls`, `waiting(to)` | Time and energy by mode, calls made and missed, and readings still to send. |
 
 `Station.new` takes [Settings](src/settings.stet) last: the period, the hold, the
@@ -60,35 +60,67 @@ what it says. [examples/firmware.stet](examples/firmware.stet) is a whole loop t
 [src/frame.stet](src/frame.stet) gives the bytes on the air.
 
 - The clock must never go back, and the radio must act within `latency` of each alarm and frame.
+  That and a frame's airtime are by the station's clock, so leave a little room in `latency`.
+- When one listen follows another, the radio has to go on receiving, or a frame could be cut in two.
+- All the stations of a network need the same `radio` and `drift`, and no period may be longer than
+  any station's `longest_period`.
 - The radio has to add and check a checksum. Frames are neither encrypted nor authenticated.
 - A reading arrives twice if its receipt is lost. Tell repeats by station, sensor and `taken_at`.
 
 ## What's proved
-- **A call spans the listening moment.** If each of the neighbor's periods is within the bound on
-  drift, and its last moment was measured within the stated uncertainty, a call's window holds one of
-  its moments, however its clock wanders. A station starts a call by the window's start, and repeats
-  it to the window's end unless it's answered. Below 25 °C, colder never lowers the bound.
+- **A call spans the listening moment,** and the neighbor is awake for one of its frames. That takes
+  these steps.
+  1. A station never sleeps through one of its own listening times. It answers a call unless it's
+     making one, waiting for a receipt or about to reply, and the answer gives its true period and
+     latest moment.
+  2. The rhythm that's learned from an answer holds that moment within its uncertainty.
+  3. A rhythm's bound is at least that of the harshest temperature reported since the answer. Below
+     25 °C, colder never lowers the bound.
+  4. If each of the neighbor's periods is within that bound, a call's window holds one of its
+     moments, however its clock wanders. A sweep allows for the temperature when it began. If a
+     harsher one is reported during a call, the window grows to suit.
+  5. A station starts calling that neighbor by the window's start, and repeats the call to the
+     window's end unless it's answered.
+  6. One of those frames falls wholly inside the neighbor's listening time, and the caller listens
+     long enough for the answer.
 - **An aimed window can't be shorter.** Its ends are where the fastest and slowest clocks within the
   bound would listen, with drift rounded up to 1 µs a period.
 - **Urgent readings aren't held for a batch.** They're due at once, unless their link is pausing after
-  a failed try or for a busy channel. A station that's between exchanges then wakes in time for the
-  first window of a neighbor with urgent readings, and starts no routine call meanwhile. They go
-  first in each frame, and routine readings never take their room.
-- **Readings are kept.** One that was accepted only leaves its queue on that neighbor's receipt for
-  the last batch sent, and only that batch's readings leave.
+  a failed try or for a busy channel, for no longer than the settings allow. A station that's between
+  exchanges then wakes in time for the first window of a neighbor with urgent readings, and starts no
+  routine call meanwhile. They go first in each frame.
+- **Routine readings are due** once the oldest has waited the hold, less at most a sixteenth, or their
+  queue is half full, and any pause is over. A station that's between exchanges is awake when they
+  fall due, and again in time for the first window of a neighbor that's due.
+- **Readings are kept.** One is only refused for a stranger, or if the queue for its own kind is
+  full. It only leaves on that neighbor's receipt for the last batch sent, and only that batch's
+  readings leave. A frame reads back as it was written, and a station only sends a receipt for a batch
+  that `hear` returned whole.
 - **Sleeping, listening and sending add up** to the elapsed time, to the microsecond, by the station's
-  clock. Each stretch is charged to the action that `next` last returned.
+  clock. Each stretch is charged to the action that `next` last returned. Between exchanges, a station
+  only listens during its listening times.
 - **A station never panics,** whatever it hears, and `next`, `hear`, `queue` and `set_temperature`
   never allocate. The exception is a clock that goes back or passes 1,000 years, which is checked at
-  run time, as are the ranges of the settings. The simulator isn't covered.
+  run time, as are the ranges of the settings.
+
+### Where the proofs stop
+- The six steps are proved one by one. Steps 2, 4 and 6 rest on models of the clocks and radios, in
+  [proved.stet](proved.stet) and [src/proved_waits.stet](src/proved_waits.stet). They suppose that the
+  host keeps to the list under "Use it", that neither clock outruns the other by more than the bound,
+  and that the neighbor hasn't restarted.
+- Cold only counts from when it's reported, so a call that ended before then may have been too short.
+- A frame can still be lost or collide, and a neighbor can be busy, so nothing proves that a reading
+  arrives. Once `hear` has returned one, keeping it is up to the host.
+- The simulator isn't covered.
 
 ## What's only tested
-- That frames read back as they were written.
-- That the default bound covers common watch crystals, that an answer gives the listening moment
-  within the stated uncertainty, and that the listening time and the waits are long enough. In a
-  simulated winter with the most unlike crystals and no radio loss, no call goes unanswered, and each
-  urgent reading arrives within 5 seconds.
-- Recovery from lost frames, collisions, outages and drift beyond the bound, and that a long routine
-  delivery stops for an urgent reading.
+- That the default bound covers common watch crystals.
+- That the steps work together, and that the waits for a batch, for a receipt and for quiet are long
+  enough. In a simulated winter with the most unlike crystals and no radio loss, no call goes
+  unanswered, and each urgent reading arrives within 5 seconds.
+- Recovery from lost frames, collisions, outages, drift beyond the bound and a neighbor that restarts
+  with a new rhythm.
+- That several neighbors each get their turn, even if one is gone, and that a long routine delivery
+  stops for an urgent reading.
 - Energy: under 100 mAh a winter for each of five stations that lose 2% of frames (test/winter.stet).
   The figures cover the radio alone, and nothing here has been run on real hardware.
