@@ -19,8 +19,8 @@
 1. While drift stays within its stated bound, a call spans the neighbor's listening moment.
 2. An aimed call is no longer than drift makes it have to be.
 3. An urgent reading is never held back for batching.
-4. A reading that was accepted is kept until the neighbor says that it has arrived, and a station only
-   says so of readings that it has given to its host.
+4. A reading that was accepted is kept until the neighbor says that it has arrived, and a station
+   only says so of readings that it has given to its host.
 5. Sleeping, listening and sending times add up exactly to the elapsed time.
 6. One battery lasts the winter.
 7. Nothing that's heard on the air can crash a station.
@@ -43,7 +43,7 @@
 - An urgent reading ends a pause if it's the only urgent one waiting for that neighbor.
 - A station listens before each call. If it hears anything, it pauses for up to a period.
 - Neighbors that are due take turns, those with urgent readings first.
-- A station doesn't answer others from its call's first frame until its last receipt, or while it owes
-  a reply. Otherwise it answers any address.
+- A station doesn't answer others from its call's first frame until its last receipt, or while it
+  owes a reply. Otherwise it answers any address.
 - A batch is confirmed as soon as `hear` has returned it, so from then on it's the host's to keep.
 - Queues and rhythms are only in memory, so a restart loses them.

@@ -86,9 +86,9 @@ what it says. [examples/firmware.stet](examples/firmware.stet) is a whole loop t
 - **An aimed window can't be shorter.** Its ends are where the fastest and slowest clocks within the
   bound would listen, with drift rounded up to 1 µs a period.
 - **Urgent readings aren't held for a batch.** They're due at once, unless their link is pausing after
-  a failed try or for a busy channel, for no longer than the settings allow. A station that's between
-  exchanges then wakes in time for the first window of a neighbor with urgent readings, and starts no
-  routine call meanwhile. They go first in each frame.
+  a failed try (for at most `longest_urgent_pause`) or for a busy channel (for at most a period). A
+  station that's between exchanges then wakes in time for the first window of a neighbor with urgent
+  readings, and starts no routine call meanwhile. They go first in each frame.
 - **Routine readings are due** once the oldest has waited the hold, less at most a sixteenth, or their
   queue is half full, and any pause is over. A station that's between exchanges is awake when they
   fall due, and again in time for the first window of a neighbor that's due.
