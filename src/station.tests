@@ -274,6 +274,27 @@ test "neighbors take turns, but urgent readings go first" {
   }
 }
 
+// Answers the next call, confirms its batch, and returns the neighbor that it went to.
+fn Station.take_call(edit self) -> Address {
+  neighbor = @next_frame().1.to
+  @answer(neighbor)
+  _ = @take_batch()
+  neighbor
+}
+
+test "urgent readings for one neighbor don't cost another its turn" {
+  var station = Station.new(us, [2, 3, 4], 0s, 25, Settings { hold: 0s })
+  station.queue(0s, 4, depth)
+  for _ in 0..10 {
+    station.queue(station.meter.now, 2, slide)
+    station.queue(station.meter.now, 3, depth)
+    expect station.take_call() == 2
+    _ = station.take_call()
+  }
+
+  expect station.waiting(4) == 0
+}
+
 test "a station wakes when a routine reading's hold is over" (seconds: u16) {
   var station = Station.new(us, [them], 0s, 25)
   queued_at = Int(seconds) * 1s
