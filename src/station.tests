@@ -295,6 +295,37 @@ test "urgent readings for one neighbor don't cost another its turn" {
   expect station.waiting(4) == 0
 }
 
+type Neighbor = Address where 2 <= it <= 5
+
+// The calls are a day apart, so each is a sweep, and nothing but the turns decides their order.
+test "no neighbor is called twice while another waits with the same kind of readings" (
+  days: List<[(Neighbor, Bool); 2]>,
+) {
+  var station = Station.new(us, [2, 3, 4, 5], 0s, 25, Settings { hold: 0s })
+
+  // Each pair is a neighbor that's still waiting, and one that has gone ahead of it.
+  var passed = Set<(Address, Address)>()
+  for day, readings in days {
+    now = 24h * day
+    for (neighbor, is_urgent) in readings {
+      station.queue(now, neighbor, Reading { ..depth, is_urgent })
+    }
+
+    before = copy station.links
+    _ = station.next(now)
+    called = station.take_call()
+    while station.waiting(called) != 0 { _ = station.take_batch() }
+    is_urgent = before.any(link => link.outbox.has_urgent())
+    for link in before {
+      if link.outbox.size() == 0 or link.outbox.has_urgent() != is_urgent { continue }
+      expect not passed.has((link.address, called))
+      passed.add((link.address, called))
+    }
+
+    passed.retain(((waiting, _)) => waiting != called)
+  }
+}
+
 test "a station wakes when a routine reading's hold is over" (seconds: u16) {
   var station = Station.new(us, [them], 0s, 25)
   queued_at = Int(seconds) * 1s
