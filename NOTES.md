@@ -42,7 +42,8 @@
   2 hours by default. An answer shortens the limit, and a receipt resets it.
 - An urgent reading ends a pause if it's the only urgent one waiting for that neighbor.
 - A station listens before each call. If it hears anything, it pauses for up to a period.
-- Neighbors that are due take turns, those with urgent readings first.
+- Neighbors that are due take turns: those with urgent readings first, and among them the one whose
+  last turn was longest ago.
 - A station doesn't answer others from its call's first frame until its last receipt, or while it
   owes a reply. Otherwise it answers any address.
 - A batch is confirmed as soon as `hear` has returned it, so from then on it's the host's to keep.

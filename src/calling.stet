@@ -9,6 +9,9 @@ fn Station.plan(edit self, now: Uptime) -> Action {
   claim if @phase is :idle { @schedule().allows(now, result) } else { result is :listen(_) }
   claim @attends_to_readings(now, result)
 
+  // It calls the neighbor whose turn it is.
+  claim if @phase is :awaits_quiet(_) { (old self).has_turn(now, (old @links)[@callee]) }
+
   // It takes the first window that it can, and only gives up an aim if it has overslept.
   claim if @phase is :awaits_quiet(check) {
     check.window == @links[@callee].window(now + @lead(), @ppm, @settings)
@@ -35,6 +38,7 @@ fn Station.plan(edit self, now: Uptime) -> Action {
 
   // Another station may be aiming at the same moment, so this one listens first.
   @callee = index
+  @links[index].take_turn(now)
   @phase = :awaits_quiet(Check { window, until: now + @waits.for_quiet })
   :listen(now + @waits.for_quiet)
 }
@@ -87,27 +91,19 @@ fn draw_hold(longest: Uptime, edit rng: Rng) -> Duration {
 
 // Picks among the links that are due: one with urgent readings if there is one, and in turn.
 fn Station.choose(self, now: Uptime) -> Size? {
-  claim if result is some(index) { index < @links.size and @links[index].is_due(now, @hold) }
+  claim if result is some(index) { index < @links.size and @has_turn(now, @links[index]) }
   claim if result is none {
     every link in @links { not link.is_due(now, @hold) }
   }
 
-  claim if @is_urgent_ready(now) { result is some(index) and @links[index].outbox.has_urgent() }
-
   var best: Size? = none
   for index, link in @links {
     if not link.is_due(now, @hold) { continue }
-    if best is some(other) and @rank(other) <= @rank(index) { continue }
+    if best is some(other) and not link.goes_before(@links[other]) { continue }
     best = index
   }
 
   best
-}
-
-fn Station.rank(self, index: Size) -> Int {
-  require index < @links.size
-
-  (if @links[index].outbox.has_urgent() { 0 } else { 2 }) + Int(index <= @callee)
 }
 
 // Whether an urgent reading is waiting, for a neighbor whose link isn't paused.

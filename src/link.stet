@@ -18,6 +18,8 @@ pub type Link {
   pub readonly address: Address,
   pub readonly outbox: Outbox,
   pub readonly rhythm: Rhythm? = none,
+  // When it last had a turn. Until then, this is earlier than any reading of the clock.
+  pub readonly turn_at: Duration = -1us,
   // The calls in a row that went unanswered.
   misses: Int where 0 <= it <= misses_to_forget = 0,
   // The longest that the last pause could have been. It's zero unless the last try failed.
@@ -64,6 +66,14 @@ pub fn Link.is_due(self, now: Uptime, hold: Duration) -> Bool {
 
   @due(hold) is some(due) and due <= now
 }
+
+// Urgent readings go first, and then the neighbor whose last turn was longest ago.
+pub fn Link.goes_before(self, other: Link) -> Bool {
+  if @outbox.has_urgent() != other.outbox.has_urgent() { return @outbox.has_urgent() }
+  @turn_at < other.turn_at
+}
+
+pub fn Link.take_turn(edit self, now: Uptime) { @turn_at = now }
 
 // When to call, given the bound on drift at the present temperature.
 pub fn Link.window(self, now: Instant, ppm: Ppm, settings: Settings) -> Window {

@@ -157,6 +157,13 @@ spec fn Station.may_call(self, now: Uptime, link: Link) -> Bool {
   link.is_due(now, @hold) and (link.outbox.urgent.size > 0 or not @is_urgent_ready(now))
 }
 
+// Whether it's this neighbor's turn: of those that may be called, none had its last one longer ago.
+spec fn Station.has_turn(self, now: Uptime, link: Link) -> Bool {
+  @may_call(now, link) and every other in @links {
+    if @may_call(now, other) { link.turn_at <= other.turn_at }
+  }
+}
+
 // Whether the station is beginning a call that it may make. Or else it rests, and wakes when the
 // next link falls due. If one is due already, it also wakes in time for the first window of a
 // neighbor that it may call, even if the radio is late.

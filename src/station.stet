@@ -154,6 +154,10 @@ pub type Station {
     @callee == old @callee and if @phase is :calls(_) { old @phase is :calls(_) }
   }
 
+  claim every pub method except [next] {
+    every i, link in @links { link.turn_at == (old @links)[i].turn_at }
+  }
+
   claim every pub method except [next, hear] { @has_batches_of(old self) and @meter == old @meter }
   claim every pub method except [hear] {
     if @phase is :owes_receipt(_) { @phase == old @phase }
@@ -297,6 +301,12 @@ pub fn Station.next(edit self, now: Uptime) -> Action {
   }
 
   claim if result is :sleep(_) { @phase is :idle }
+
+  // A neighbor uses up its turn when the station begins a call to it, and at no other time.
+  claim every i, link in old @links {
+    is_called = i == @callee and @phase is :awaits_quiet(_) and old @phase is not :awaits_quiet(_)
+    @links[i].turn_at == if is_called { now } else { link.turn_at }
+  }
 
   // Listening for quiet leads to a call.
   claim if old @phase is :awaits_quiet(check) {

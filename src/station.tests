@@ -267,7 +267,7 @@ test "neighbors take turns, but urgent readings go first" {
   station.queue(0s, 2, depth)
   station.queue(0s, 3, slide)
   station.queue(0s, 4, depth)
-  for neighbor in [Address(3), 4, 2] {
+  for neighbor in [Address(3), 2, 4] {
     expect station.next_frame().1.to == neighbor
     station.answer(neighbor)
     _ = station.take_batch()
