@@ -349,6 +349,26 @@ test "an urgent reading whose pause ends doesn't wait for another neighbor's rou
   expect station.next_frame() == (resumes_at + quiet, Message { to: 3, from: us, body: :call })
 }
 
+// Neighbor 2 has the turn, and next listens at 60s. Neighbor 3 listens at this time, and then every
+// second.
+fn slow_and_quick(quick_moment: Duration) -> Station {
+  var station = Station.new(us, [2, 3], 0s, 25, Settings { longest_period: 60s, hold: 0s })
+  station.links[0].learn(1880us, Answer { period: 60s, since_wake: 0s }, 60, station.settings)
+  answer = Answer { period: 1s, since_wake: 0s }
+  station.links[1].learn(quick_moment - 1s + 1880us, answer, 60, station.settings)
+  station
+}
+
+test "an alarm for one neighbor doesn't wait for another to wake" {
+  var station = slow_and_quick(1500ms)
+  reading = each(slide, depth)
+  station.queue(1s, 2, reading)
+  station.queue(1s, 3, reading)
+  (sent_at, message) = station.next_frame()
+  expect 1499ms < sent_at < 1500ms
+  expect message.to == 3
+}
+
 test "a reading that can't be kept is refused" {
   var station = Station.new(us, [them], 0s, 25, Settings { capacity: 1 })
   expect station.queue(0s, 3, depth) fails :unknown_neighbor
