@@ -14,7 +14,7 @@ fn Station.plan(edit self, now: Uptime) -> Action {
 
   // It takes the first window that it can, and only gives up an aim if it has overslept.
   claim if @phase is :awaits_quiet(check) {
-    check.window == @links[@callee].window(now + @lead(), @ppm, @settings)
+    check.window == @first_window(now, @links[@callee])
       or (old @begin_by is some(time)
         and time < now
         and check.window == @links[@callee].sweep(now + @lead(), @ppm, @settings))
@@ -27,7 +27,7 @@ fn Station.plan(edit self, now: Uptime) -> Action {
   window = if has_overslept {
     @links[index].sweep(now + lead, @ppm, @settings)
   } else {
-    @links[index].window(now + lead, @ppm, @settings)
+    @first_window(now, @links[index])
   }
 
   begin_by = window.from - lead
@@ -62,6 +62,18 @@ fn Station.rest_until_due(self, now: Uptime) -> Action {
 
 // How long before its window a station has to begin a call, by listening for quiet.
 fn Station.lead(self) -> Duration { @waits.for_quiet + @waits.for_radio }
+
+// The first window that there's still time to begin a call for.
+fn Station.first_window(self, now: Uptime, link: Link) -> Window {
+  link.window(now + @lead(), @ppm, @settings)
+}
+
+// How long it can take from the end of one call's window to the start of the next. There's the wait
+// for the last frame, for its answer and for one batch's receipt, and the host may be late for each
+// of those and for the batch.
+fn Station.handover(self) -> Duration {
+  @waits.for_answer * 2 + @waits.for_receipt + @waits.for_radio * 4 + @lead()
+}
 
 fn Station.start_call(edit self, now: Uptime, check: Check) -> Action {
   proved require @phase == :awaits_quiet(check)

@@ -164,9 +164,17 @@ spec fn Station.has_turn(self, now: Uptime, link: Link) -> Bool {
   }
 }
 
+// Whether a neighbor may be called while it's the turn of first: it's that one, or its call would
+// be over in time for that one's.
+spec fn Station.may_go(self, now: Uptime, link: Link, first: Link) -> Bool {
+  link.address == first.address
+    or (@may_call(now, link)
+      and @first_window(now, link).until + @handover() <= @first_window(now, first).from)
+}
+
 // Whether the station is beginning a call that it may make. Or else it rests, and wakes when the
-// next link falls due. If one is due already, it also wakes in time for the first window of a
-// neighbor that it may call, even if the radio is late.
+// next link falls due. If some are due already, it also wakes in time for the first window of each
+// that may go, even if the radio is late.
 spec fn Station.attends_to_readings(self, now: Uptime, action: Action) -> Bool {
   if @phase is :awaits_quiet(_) {
     return @links.get(@callee) is some(link) and @may_call(now, link)
@@ -175,9 +183,12 @@ spec fn Station.attends_to_readings(self, now: Uptime, action: Action) -> Bool {
   action is :sleep(until) | :listen(until)
     and @is_up_when_due(now, until)
     and if @links.any(link => link.is_due(now, @hold)) {
-      any link in @links {
-        @may_call(now, link)
-          and until + @waits.for_radio + @lead() <= link.window(now + @lead(), @ppm, @settings).from
+      any first in @links {
+        @has_turn(now, first) and every link in @links {
+          if @may_go(now, link, first) {
+            until + @waits.for_radio + @lead() <= @first_window(now, link).from
+          }
+        }
       }
     }
 }
