@@ -43,7 +43,9 @@
 - An urgent reading ends a pause if it's the only urgent one waiting for that neighbor.
 - A station listens before each call. If it hears anything, it pauses for up to a period.
 - Neighbors that are due take turns: those with urgent readings first, and among them the one whose
-  last turn was longest ago.
+  last turn was longest ago. While the station waits for that one to wake, it calls any other with
+  the same kind of readings, if there's time for the call and one batch. If that runs long, it sweeps
+  for the one whose turn it is.
 - A station doesn't answer others from its call's first frame until its last receipt, or while it
   owes a reply. Otherwise it answers any address.
 - A batch is confirmed as soon as `hear` has returned it, so from then on it's the host's to keep.

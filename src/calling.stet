@@ -9,8 +9,12 @@ fn Station.plan(edit self, now: Uptime) -> Action {
   claim if @phase is :idle { @schedule().allows(now, result) } else { result is :listen(_) }
   claim @attends_to_readings(now, result)
 
-  // It calls the neighbor whose turn it is.
-  claim if @phase is :awaits_quiet(_) { (old self).has_turn(now, (old @links)[@callee]) }
+  // It calls the neighbor whose turn it is, or one that won't hold that one up.
+  claim if @phase is :awaits_quiet(_) {
+    any first in old @links {
+      (old self).has_turn(now, first) and (old self).may_go(now, (old @links)[@callee], first)
+    }
+  }
 
   // It takes the first window that it can, and only gives up an aim if it has overslept.
   claim if @phase is :awaits_quiet(check) {
@@ -20,9 +24,11 @@ fn Station.plan(edit self, now: Uptime) -> Action {
         and check.window == @links[@callee].sweep(now + @lead(), @ppm, @settings))
   }
 
-  // If it aimed again, a host that's always late would never call at all.
+  // If it aimed again, a host that's always late would never call at all, and a neighbor that
+  // others go ahead of could lose its turn every time.
   has_overslept = @begin_by.take() is some(time) and time < now
-  index = @choose(now) else return @rest_until_due(now)
+  first = @choose(now) else return @rest_until_due(now)
+  index = if has_overslept { first } else { @soonest(now, first) }
   lead = @lead()
   window = if has_overslept {
     @links[index].sweep(now + lead, @ppm, @settings)
@@ -30,11 +36,9 @@ fn Station.plan(edit self, now: Uptime) -> Action {
     @first_window(now, @links[index])
   }
 
-  begin_by = window.from - lead
-  if now < begin_by - @waits.for_radio {
-    @begin_by = begin_by
-    return @rest_until_due(now).ending_by(begin_by - @waits.for_radio)
-  }
+  wake_at = window.from - lead - @waits.for_radio
+  if now < wake_at or index != first { @begin_by = @first_window(now, @links[first]).from - lead }
+  if now < wake_at { return @rest_until_due(now).ending_by(wake_at) }
 
   // Another station may be aiming at the same moment, so this one listens first.
   @callee = index
@@ -113,6 +117,33 @@ fn Station.choose(self, now: Uptime) -> Size? {
     if not link.is_due(now, @hold) { continue }
     if best is some(other) and not link.goes_before(@links[other]) { continue }
     best = index
+  }
+
+  best
+}
+
+// The link to call next, while it's the turn of the one at first. Another goes ahead if it has the
+// same kind of readings, and its call would be over in time.
+fn Station.soonest(self, now: Uptime, first: Size) -> Size {
+  proved require first < @links.size and @may_call(now, @links[first])
+
+  claim result < @links.size and @may_go(now, @links[result], @links[first])
+  claim every link in @links {
+    if @may_go(now, link, @links[first]) {
+      @first_window(now, @links[result]).from <= @first_window(now, link).from
+    }
+  }
+
+  is_urgent = @links[first].outbox.has_urgent()
+  turn_from = @first_window(now, @links[first]).from
+  var best = first, best_from = turn_from
+  for index, link in @links {
+    if not link.is_due(now, @hold) or link.outbox.has_urgent() != is_urgent { continue }
+    window = @first_window(now, link)
+    if window.from < best_from and window.until + @handover() <= turn_from {
+      best = index
+      best_from = window.from
+    }
   }
 
   best

@@ -98,7 +98,7 @@ pub type Station {
   links: List<Link>,
   // The link that's being called, or was called last.
   callee: Size = 0,
-  // The last moment to begin the call that the station is waiting to make.
+  // The last moment to begin the aimed call to the neighbor whose turn it is.
   begin_by: Duration? = none,
   // How long routine readings are held until the next delivery.
   hold: Duration,

@@ -349,24 +349,55 @@ test "an urgent reading whose pause ends doesn't wait for another neighbor's rou
   expect station.next_frame() == (resumes_at + quiet, Message { to: 3, from: us, body: :call })
 }
 
-// Neighbor 2 has the turn, and next listens at 60s. Neighbor 3 listens at this time, and then every
-// second.
-fn slow_and_quick(quick_moment: Duration) -> Station {
+// Neighbor 2 has the turn, and next listens at 60s. Neighbor 3 listens every second, and next at
+// quick_moment.
+fn slow_and_quick(now: Uptime, quick_moment: Duration) -> Station {
   var station = Station.new(us, [2, 3], 0s, 25, Settings { longest_period: 60s, hold: 0s })
   station.links[0].learn(1880us, Answer { period: 60s, since_wake: 0s }, 60, station.settings)
   answer = Answer { period: 1s, since_wake: 0s }
   station.links[1].learn(quick_moment - 1s + 1880us, answer, 60, station.settings)
+  _ = station.next(now)
   station
 }
 
 test "an alarm for one neighbor doesn't wait for another to wake" {
-  var station = slow_and_quick(1500ms)
+  var station = slow_and_quick(1s, 1500ms)
   reading = each(slide, depth)
   station.queue(1s, 2, reading)
   station.queue(1s, 3, reading)
   (sent_at, message) = station.next_frame()
   expect 1499ms < sent_at < 1500ms
   expect message.to == 3
+}
+
+test "a call only goes ahead if the one whose turn it is can still be aimed" {
+  gap = each(0..60) * 1ms
+  var station = slow_and_quick(59500ms, 60s - gap)
+  station.queue(59500ms, 2, slide)
+  station.queue(59500ms, 3, slide)
+  is_ahead = station.next_frame().1.to == 3
+
+  // The two aims allow about 4 ms for drift, and an exchange and the check for quiet take 26 ms.
+  expect is_ahead == (gap >= 30ms)
+  if not is_ahead { return }
+
+  // Its last frame is answered, and the other call is still in time.
+  while station.meter.now < 60s - gap { _ = station.next_frame() }
+  station.answer(3)
+  _ = station.take_batch()
+  expect station.next_frame().1.to == 2 and station.calls == Calls { aimed: 2 }
+}
+
+test "a delivery that goes ahead and runs long doesn't cost the other its turn" {
+  var station = slow_and_quick(59500ms, 59900ms)
+  station.queue(59500ms, 2, slide)
+  for _ in 0..100 { station.queue(59500ms, 3, slide) }
+  expect station.take_call() == 3
+  while station.waiting(3) != 0 { _ = station.take_batch() }
+  station.queue(station.meter.now, 3, slide)
+  (sent_at, message) = station.next_frame()
+  expect message.to == 2 and sent_at < 60100ms
+  expect station.calls == Calls { aimed: 1, sweeps: 1 }
 }
 
 test "a reading that can't be kept is refused" {
