@@ -166,6 +166,17 @@ test "a buried neighbor doesn't keep readings from the others" (seed: u16) {
   expect report.urgent.longest_delay < 4s + 3s + 100ms
 }
 
+test "a buried station's calls don't disturb the others" {
+  sites = [
+    Site { address: 0 },
+    Site { address: 1, sends_to: 0 },
+    Site { address: 2, sends_to: 0, outage: Outage { from: 0s, until: 1h } },
+  ]
+
+  report = run(Scenario { sites, length: 1h, sample_every: 1m, urgent_share: 1.0, loss: 0.0 })
+  expect report.sites[1].calls == Calls { aimed: 59, sweeps: 1, unanswered: 0 }
+}
+
 test "nothing is lost between two relays on a bad link" (seed: u16) {
   sites = [
     Site { address: 0, sends_to: 1, also_sends_to: [2] },
