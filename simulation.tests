@@ -177,6 +177,21 @@ test "a buried station's calls don't disturb the others" {
   expect report.sites[1].calls == Calls { aimed: 59, sweeps: 1, unanswered: 0 }
 }
 
+test "a clear link stays clear, whatever a buried station does" (seed: u16, pause: u8, to: u8) {
+  buried = Site {
+    address: 3,
+    sends_to: to % 3,
+    settings: Settings { longest_urgent_pause: Int(pause) * 1s },
+    outage: Outage { from: 0s, until: 1h },
+  }
+
+  sites = pair(true) + [buried]
+  scenario = Scenario { sites, length: 3m, sample_every: 20s, urgent_share: 1.0, loss: 0.0, seed }
+  report = run(scenario)
+  expect report.sites[0].calls == Calls { aimed: 8, sweeps: 1, unanswered: 0 }
+  expect report.urgent.collected == 9 and report.urgent.longest_delay < 5s
+}
+
 test "nothing is lost between two relays on a bad link" (seed: u16) {
   sites = [
     Site { address: 0, sends_to: 1, also_sends_to: [2] },
