@@ -10,7 +10,9 @@ import ./scenario { Report, Scenario, Site, SiteReport, Tally }
 type Activity = sleeping | turning | listening(Stretch) | sending(Transmission)
 
 data Stretch { from: Int, until: Int }
-data Transmission { frame: Frame, from: Int, is_garbled: Bool }
+
+// A buried station's frame reaches nobody, so it can't garble another either.
+data Transmission { frame: Frame, from: Int, is_buried: Bool, is_garbled: Bool }
 
 type Node {
   site: Site,
@@ -136,28 +138,30 @@ fn Network.follow(edit self, index: Size, event: Int, time: Int) {
 }
 
 fn Network.start_frame(edit self, index: Size, time: Int, frame: Frame) {
+  ends_at = time + @nodes[index].site.settings.radio.airtime(frame.size).micros()
+  is_buried = @nodes[index].site.is_buried(ends_at)
   var is_garbled = false
   for edit other in @nodes {
-    if edit other.activity is :sending(sent) {
+    if edit other.activity is :sending(sent) and not sent.is_buried and not is_buried {
       sent.is_garbled = true
       is_garbled = true
     }
   }
 
-  @nodes[index].activity = :sending(Transmission { frame, from: time, is_garbled })
-  @alarms[index] = time + @nodes[index].site.settings.radio.airtime(frame.size).micros()
+  @nodes[index].activity = :sending(Transmission { frame, from: time, is_buried, is_garbled })
+  @alarms[index] = ends_at
 }
 
 // A frame is only heard by a radio that was listening from its first bit to its last.
 fn Network.end_frame(edit self, sender: Size, time: Int, sent: Transmission) {
   @nodes[sender].activity = :turning
   @follow(sender, time, time)
-  if is_buried(@nodes[sender].site, time) { return }
+  if sent.is_buried { return }
   bytes = sent.frame.bytes()[..if sent.is_garbled { 0 } else { sent.frame.size }]
   for index in 0..@nodes.size {
     :listening(stretch) = @nodes[index].activity else continue
     if sent.from < stretch.from or stretch.until < time { continue }
-    if is_buried(@nodes[index].site, time) or @rng.chance(@scenario.loss) { continue }
+    if @nodes[index].site.is_buried(time) or @rng.chance(@scenario.loss) { continue }
 
     @follow(index, time, time)
     edit node = @nodes[index]
@@ -225,7 +229,3 @@ fn temperature(scenario: Scenario, site: Site, time: Int) -> F64 {
 
 // Like a real one, it reads whole degrees and stops at the ends of its scale.
 fn thermometer(celsius: F64) -> i8 { i8(celsius.round().to_int_clamped(-128, 127)) }
-
-fn is_buried(site: Site, time: Int) -> Bool {
-  site.outage is some(outage) and outage.from <= time * 1us < outage.until
-}

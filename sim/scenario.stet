@@ -46,6 +46,11 @@ pub data Site {
   restart: Restart? = none,
 }
 
+// The time is in true microseconds.
+internal fn Site.is_buried(self, time: Int) -> Bool {
+  @outage is some(outage) and outage.from <= time * 1us < outage.until
+}
+
 // All the sites are in range of each other, and frames that overlap are lost.
 pub data Scenario {
   sites: List<Site>,
