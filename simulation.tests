@@ -257,6 +257,12 @@ test "a relay that restarts loses just what it held, and learns its own neighbor
   expect (report.sites[1].meter.elapsed() - (3h - 15m)).abs() < 5s
 }
 
+test "the energy that a station used before it restarted still counts" {
+  sites = [Site { address: 1, restart: Restart { at: 23h } }, Site { address: 2 }]
+  used = run(Scenario { sites, length: 24h }).sites.map(site => site.meter.milliamp_hours())
+  expect used[0].to_fixed(3) == used[1].to_fixed(3)
+}
+
 test "a restart with a period that can't work is refused" {
   sites = [Site { address: 1, restart: Restart { at: 1s, period: 5s } }]
   expect run(Scenario { sites, length: 1m }) fails :period_too_long
