@@ -276,6 +276,16 @@ test "each station's times add up to the time that passed" (seed: u16) {
   }
 }
 
+test "a report covers the whole time, whenever a station restarts" (seed: u16, seconds: u16) {
+  var sites = pair(true)
+  sites[0].restart = Restart { at: Int(seconds % 3600) * 1s }
+  site = run(Scenario { sites, length: 1h, urgent_share: 1.0, loss: 0.0, seed }).sites[0]
+  expect (site.meter.elapsed() - 1h).abs() < 5s
+
+  // Each of the six readings had a call of its own, unless the restart came first.
+  expect 6 - site.lost <= site.calls.aimed + site.calls.sweeps <= 6
+}
+
 test "a full queue refuses readings, and the report says so" {
   sites = [Site { address: 1, sends_to: 2, settings: Settings { capacity: 4 } }]
   report = run(Scenario { sites, length: 1h, urgent_share: 0.0 })
