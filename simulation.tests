@@ -254,7 +254,7 @@ test "a relay that restarts loses just what it held, and learns its own neighbor
   report = run(Scenario { sites, length: 3h, urgent_share: 0.0, loss: 0.0, seed })
   expect report.sites[1].lost == 4 and report.sites[1].calls.aimed > 0
   expect report.routine.collected + report.sites.sum(site => site.waiting) == 36 - 4
-  expect (report.sites[1].meter.elapsed() - (3h - 15m)).abs() < 5s
+  expect (report.sites[1].meter.elapsed() - 3h).abs() < 5s
 }
 
 test "the energy that a station used before it restarted still counts" {

@@ -2,7 +2,7 @@
 // A true time is an Int of microseconds, and a Duration is by some station's own clock.
 
 import random { Rng }
-import ../wakeup { Action, Address, Frame, Reading, SetupError, Station }
+import ../wakeup { Action, Address, Calls, Frame, Reading, SetupError, Station }
 import ./crystal { StationClock }
 import ./scenario { Report, Scenario, Site, SiteReport, Tally }
 
@@ -26,7 +26,7 @@ type Node {
   looks_at: Int = 0,
   samples_at: Int,
   restarts_at: Int,
-  lost: Int = 0,
+  before_restart: SiteReport? = none,
 }
 
 const never_due = Int.max_value()
@@ -35,6 +35,23 @@ fn Node.waiting(self) -> Int {
   @neighbors.sum(
     neighbor => @station.waiting(neighbor) else panic("each station is made with its neighbors")
   )
+}
+
+fn Node.report(self) -> SiteReport {
+  meter = @station.meter
+  calls = @station.calls
+  report = SiteReport { address: @site.address, meter, calls, waiting: @waiting() }
+  before = @before_restart else return report
+  SiteReport {
+    ..report,
+    meter: before.meter.followed_by(meter),
+    calls: Calls {
+      aimed: before.calls.aimed + calls.aimed,
+      sweeps: before.calls.sweeps + calls.sweeps,
+      unanswered: before.calls.unanswered + calls.unanswered,
+    },
+    lost: before.waiting,
+  }
 }
 
 data Taken { time: Int, is_collected: Bool = false }
@@ -63,14 +80,7 @@ pub fn run(scenario: Scenario) -> Report fails SetupError {
     }
   }
 
-  sites = network.nodes.map(node => SiteReport {
-    address: node.site.address,
-    meter: node.station.meter,
-    calls: node.station.calls,
-    waiting: node.waiting(),
-    lost: node.lost,
-  })
-
+  sites = network.nodes.map(node => node.report())
   Report { sites, routine: network.routine, urgent: network.urgent }
 }
 
@@ -118,7 +128,10 @@ fn Network.step(edit self, index: Size, time: Int) {
 fn Network.restart(edit self, index: Size) {
   edit node = @nodes[index]
   node.restarts_at = never_due
-  node.lost = node.waiting()
+
+  // Hearing nothing brings the meter up to date.
+  _ = node.station.hear(node.clock.reading(node.looks_at), [])
+  node.before_restart = node.report()
   if node.site.restart?.period is some(period) { node.site.settings.period = period }
 
   celsius = temperature(@scenario, node.site, node.looks_at)

@@ -64,7 +64,7 @@ pub data Scenario {
   seed: Int = 1,
 }
 
-// After a restart, the meter and the calls count from there.
+// The meter and the calls include those from before a restart.
 pub data SiteReport {
   address: Address,
   meter: Meter,

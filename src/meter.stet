@@ -41,6 +41,24 @@ internal fn Meter.switch(edit self, now: Uptime, mode: Mode) {
   @mode = mode
 }
 
+// Adds the times of a meter that took over from this one, as after a restart.
+pub fn Meter.followed_by(self, later: Meter) -> Meter {
+  require Uptime.of(@now + later.elapsed()) is not none
+
+  claim result.sleeping == @sleeping + later.sleeping
+    and result.listening == @listening + later.listening
+    and result.sending == @sending + later.sending
+
+  Meter {
+    started_at: @started_at,
+    now: @now + later.elapsed(),
+    mode: later.mode,
+    sleeping: @sleeping + later.sleeping,
+    listening: @listening + later.listening,
+    sending: @sending + later.sending,
+  }
+}
+
 // Whether this is an earlier meter, with the time since then charged to the mode that it was in.
 internal spec fn Meter.continues(self, before: Meter, now: Uptime) -> Bool {
   spent = now - before.now
