@@ -16,6 +16,13 @@ fn Station.plan(edit self, now: Uptime) -> Action {
     }
   }
 
+  // It's only held to a time by the aim for the neighbor whose turn it is.
+  claim if @begin_by is some(time) {
+    any first in old @links {
+      (old self).has_turn(now, first) and time + @lead() == @first_window(now, first).from
+    }
+  }
+
   // It takes the first window that it can, and only gives up an aim if it has overslept.
   claim if @phase is :awaits_quiet(check) {
     check.window == @first_window(now, @links[@callee])

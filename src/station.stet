@@ -318,18 +318,26 @@ pub fn Station.next(edit self, now: Uptime) -> Action {
       }
   }
 
+  // That call starts no earlier than a host that's late twice would need.
+  claim if @phase is :awaits_quiet(check) and old @phase is not :awaits_quiet(_) {
+    check.until == now + @waits.for_quiet
+      and check.window.from <= check.until + @waits.for_radio * 2
+  }
+
   // A call's first frame is sent no later than its window's start.
   claim if @phase is :calls(call) and old @phase is not :calls(_) {
     @is_call(result) and call.repeated_at == now and now <= call.window.from
   }
 
-  // A call goes on, frame after frame, until one has been sent at its window's end or later. The
-  // station listens for an answer to each.
+  // A call goes on, frame after frame, until one has been sent at its window's end or later, and
+  // then stops. The station listens for an answer to each.
   claim if old @phase is :calls(call) {
     if now < call.repeated_at + @waits.for_answer {
       @phase == old @phase and result == :listen(call.repeated_at + @waits.for_answer)
     } else if call.repeated_at < call.window.until {
       @phase == :calls(Call { ..call, repeated_at: now }) and @is_call(result)
+    } else {
+      @phase is :idle | :awaits_quiet(_) and result is not :send(_)
     }
   }
 
