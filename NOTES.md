@@ -1,6 +1,9 @@
 # Notes
 
 ## Open questions about the spec
+- **Should a relay whose queue is full turn readings away?** Today it confirms them, and its host has
+  to drop them, though the sender could have kept them. README.md says how much room to give a relay.
+  The alternative is a receipt that says how many were taken, which changes the frames.
 - **What is the stated bound on drift?** SPEC.md gives no figure. It's a setting, by default 60 ppm
   between two stations plus 0.024 ppm for each squared degree away from 25 °C. That covers common
   watch crystals in stations up to 10 °C apart.

@@ -64,6 +64,8 @@ what it says. [examples/firmware.stet](examples/firmware.stet) is a whole loop t
 - When one listen follows another, the radio has to go on receiving, or a frame could be cut in two.
 - All the stations of a network need the same `radio` and `drift`, and no period may be longer than
   any station's `longest_period`.
+- A relay confirms what it hears even if its own queue is full, and those readings are then lost. So
+  give it a `capacity` for its own readings and those of every station that reports through it.
 - The radio has to add and check a checksum. Frames are neither encrypted nor authenticated.
 - A reading arrives twice if its receipt is lost. Tell repeats by station, sensor and `taken_at`.
 

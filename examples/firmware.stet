@@ -1,6 +1,6 @@
 // The main loop of a station's firmware. Provide Board for your own hardware, and call run.
 
-import ../wakeup { Address, Celsius, Reading, Station, Uptime }
+import ../wakeup { Address, Celsius, Reading, Settings, Station, Uptime }
 
 pub data Sample { reading: Reading, celsius: Celsius }
 
@@ -18,9 +18,14 @@ pub port Board {
   send(frame: [u8])
 }
 
+// What's heard is confirmed even if it doesn't fit in the queue. So there's room for this station's
+// own 256 readings, and as many from each station that reports through it. Set that for your site.
+const stations_behind = 2
+const settings = Settings { capacity: 256 * (1 + stations_behind) }
+
 // Passes this station's readings, and all that it hears, to its uplink.
 pub fn run(address: Address, uplink: Address, until: Uptime) -> Station {
-  var station = Station.new(address, [uplink], Board.now(), -10)
+  var station = Station.new(address, [uplink], Board.now(), -10, settings)
   while Board.now() < until {
     match station.next(Board.now()) {
       :sleep(time) => if Board.sleep(time) is some(sample) {

@@ -1,6 +1,7 @@
 // Runs whole winters, which are too long for the ordinary tests, and holds them to the budget.
 
 import ../simulation { Crystal, Outage, Scenario, Site, SiteReport, Weather }
+import ../wakeup { Settings }
 
 const budget_mah = 100.0
 const battery_mah = 2400.0
@@ -49,8 +50,27 @@ fn a_buried_neighbor_spares_the_battery() {
   Console.print("With its neighbor buried all winter, a station used {used.to_fixed(0)} mAh.")
 }
 
+// With the default capacity, this relay confirms and then drops as many as 200 readings.
+fn a_relay_with_room_loses_nothing() {
+  for buried in [0, 1] {
+    for seed in 1..=4 {
+      var sites: List<Site> = [
+        Site { address: 0 },
+        Site { address: 1, sends_to: 0, settings: Settings { capacity: 3 * 256 } },
+        Site { address: 2, sends_to: 1 },
+        Site { address: 3, sends_to: 1 },
+      ]
+
+      sites[buried].outage = Outage { from: 24h, until: 48h }
+      report = simulation.run(Scenario { sites, length: 96h, seed })
+      check(report.routine.refused + report.urgent.refused == 0, "a day's outage loses nothing")
+    }
+  }
+}
+
 fn main() {
   hardest_crystals_never_miss()
   a_lossy_network_stays_in_budget()
   a_buried_neighbor_spares_the_battery()
+  a_relay_with_room_loses_nothing()
 }
