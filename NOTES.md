@@ -12,11 +12,16 @@
 - **How small is "small" energy use?** Taken as under 100 mAh for a station's radio over a winter of
   180 days, which is about 4% of one lithium AA cell.
 - **How hard should an urgent reading try a neighbor that's gone?** It pauses for at most 10 minutes
-  between tries (`longest_urgent_pause`). If the neighbor is gone all winter, that costs about
-  720 mAh, which is over the budget but within the battery.
+  between tries (`longest_urgent_pause`). That costs about 700 mAh a winter for each such neighbor, in
+  proportion to `longest_period`. Four of them, or one with a period of 20 s, empty a battery of
+  2,400 mAh, against rule 6. The alternative is a limit on energy, which would let an alarm wait
+  longer after an outage.
 - **May an urgent reading wait for anything but batching?** It waits for the neighbor to wake, for an
-  exchange that's under way and for a busy channel. If eight stations raise an alarm to one neighbor
-  in the same instant, they take about 40 seconds on average, and at worst a few minutes.
+  exchange that's under way (even a routine sweep), for a busy channel, and for another urgent call
+  that it would run into. If eight stations raise an alarm to one neighbor in the same instant, they
+  take about 40 seconds on average, and at worst a few minutes.
+- **Does the network have to withstand forged frames?** Taken as no. A forged receipt drops a batch,
+  and one forged answer can hold up an alarm for three hours.
 
 ## Rules that must always hold
 1. While drift stays within its stated bound, a call spans the neighbor's listening moment.

@@ -86,14 +86,17 @@ what it says. [examples/firmware.stet](examples/firmware.stet) is a whole loop t
   6. One of those frames falls wholly inside the neighbor's listening time, and the caller listens
      long enough for the answer.
 - **An aimed window can't be shorter.** Its ends are where the fastest and slowest clocks within the
-  bound would listen, with drift rounded up to 1 µs a period.
+  bound would listen, with drift rounded up to 1 µs a period. A call starts at most about two
+  latencies before its window, and stops after the first frame that reaches the window's end.
 - **Urgent readings aren't held for a batch.** They're due at once, unless their link is pausing after
-  a failed try (for at most `longest_urgent_pause`) or for a busy channel (for at most a period). A
-  station that's between exchanges then wakes in time for the first window of a neighbor with urgent
-  readings, and starts no routine call meanwhile. They go first in each frame.
+  a failed try (for at most `longest_urgent_pause`) or for a busy channel (for at most a period).
+  While any are due, the station starts no routine call. They go first in each frame.
 - **Routine readings are due** once the oldest has waited the hold, less at most a sixteenth, or their
-  queue is half full, and any pause is over. A station that's between exchanges is awake when they
-  fall due, and again in time for the first window of a neighbor that's due.
+  queue is half full, and any pause is over.
+- **A station wakes for readings that are due.** The turn goes to the neighbor whose last one was
+  longest ago, urgent readings first. Between exchanges, the station is awake when readings fall due,
+  and in time for that neighbor's first window. It also wakes for any other neighbor with the same
+  kind of readings, if that call and one batch would be over by then.
 - **Readings are kept.** One is only refused for a stranger, or if the queue for its own kind is
   full. It only leaves on that neighbor's receipt for the last batch sent, and only that batch's
   readings leave. A frame reads back as it was written, and a station only sends a receipt for a batch
@@ -111,18 +114,23 @@ what it says. [examples/firmware.stet](examples/firmware.stet) is a whole loop t
   host keeps to the list under "Use it", that neither clock outruns the other by more than the bound,
   and that the neighbor hasn't restarted.
 - Cold only counts from when it's reported, so a call that ended before then may have been too short.
+- Nothing limits how long an urgent reading waits for an exchange that's under way. That can be a
+  routine call to another neighbor, which lasts `longest_period` if that one is gone.
 - A frame can still be lost or collide, and a neighbor can be busy, so nothing proves that a reading
   arrives. Once `hear` has returned one, keeping it is up to the host.
 - The simulator isn't covered.
 
 ## What's only tested
 - That the default bound covers common watch crystals.
-- That the steps work together, and that the waits for a batch, for a receipt and for quiet are long
-  enough. In a simulated winter with the most unlike crystals and no radio loss, no call goes
-  unanswered, and each urgent reading arrives within 5 seconds.
+- That the steps work together, and that the waits for a batch, for a receipt, for quiet and between
+  two calls are long enough. In a simulated winter with the most unlike crystals, a reading every
+  10 minutes and no radio loss, no call goes unanswered, and each urgent reading arrives within
+  5 seconds.
 - Recovery from lost frames, collisions, outages, drift beyond the bound and a neighbor that restarts
   with a new rhythm.
 - That several neighbors each get their turn, even if one is gone, and that a long routine delivery
   stops for an urgent reading.
 - Energy: under 100 mAh a winter for each of five stations that lose 2% of frames (test/winter.stet).
+  A neighbor that's gone all winter adds about 700 mAh once an urgent reading waits for it, and more
+  in proportion if `longest_period` is longer or `longest_urgent_pause` shorter.
   The figures cover the radio alone, and nothing here has been run on real hardware.
