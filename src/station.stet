@@ -139,6 +139,12 @@ pub type Station {
     every i, link in @links { link.rhythm is none or link.rhythm == (old @links)[i].rhythm }
   }
 
+  // Sweeps, pauses and the wait for an aim all go by a rhythm's period. So whatever is heard, that's
+  // no longer than the one that a stranger is taken to have.
+  claim every link in @links {
+    if link.rhythm is some(rhythm) { rhythm.period <= @settings.longest_period }
+  }
+
   // A call's window allows for the bound as it is now, and not just as it was when the call began.
   claim if @phase.window() is some(window) {
     @callee < @links.size and @links[@callee].is_spanned_by(window, @ppm, @settings)
