@@ -20,8 +20,6 @@
   exchange that's under way (even a routine sweep), for a busy channel, and for another urgent call
   that it would run into. If eight stations raise an alarm to one neighbor in the same instant, they
   take about 40 seconds on average, and at worst a few minutes.
-- **Does the network have to withstand forged frames?** Taken as no. A forged receipt drops a batch,
-  and one forged answer can hold up an alarm for three hours.
 
 ## Rules that must always hold
 1. While drift stays within its stated bound, a call spans the neighbor's listening moment.
@@ -39,6 +37,8 @@
   Heat above 25 °C widens it as cold does.
 - A call sweeps a whole period if the rhythm is unknown, if drift has made aiming no shorter, or if
   the station was too late for its aim. Three unanswered calls in a row forget a rhythm.
+- An answer whose period is longer than `longest_period` is followed by the batch. It teaches no
+  rhythm, and lengthens no pause or sweep. A known rhythm and its count of unanswered calls stay.
 - A harsher temperature that's reported during a call lengthens a sweep, and turns an aimed call
   into a sweep, since a wider aim would have had to start earlier. `calls` counts a call as what it
   was at its first frame.

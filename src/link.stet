@@ -115,11 +115,14 @@ pub fn measure(now: Uptime, answer: Answer, ppm: Ppm, radio: Radio) -> Rhythm {
 }
 
 pub fn Link.learn(edit self, now: Uptime, answer: Answer, ppm: Ppm, settings: Settings) {
-  @rhythm = measure(now, answer, ppm, settings.radio)
-  @misses = 0
+  // No station has a longer period, so such an answer says nothing about when this one listens.
+  if answer.period <= settings.longest_period {
+    @rhythm = measure(now, answer, ppm, settings.radio)
+    @misses = 0
+  }
 
   // The neighbor is back, so a batch that's lost now is worth trying again soon.
-  @backoff = min(@backoff, answer.period * 4)
+  @backoff = min(@backoff, @period(settings) * 4)
 }
 
 // Drift that a cold spell has caused stays when it gets milder, so only an answer lowers the bound.

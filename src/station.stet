@@ -139,8 +139,8 @@ pub type Station {
     every i, link in @links { link.rhythm is none or link.rhythm == (old @links)[i].rhythm }
   }
 
-  // Sweeps, pauses and the wait for an aim all go by a rhythm's period. So whatever is heard, that's
-  // no longer than the one that a stranger is taken to have.
+  // Sweeps, pauses and the wait for an aim all go by a rhythm's period. So whatever is heard,
+  // that's no longer than the one that a stranger is taken to have.
   claim every link in @links {
     if link.rhythm is some(rhythm) { rhythm.period <= @settings.longest_period }
   }
@@ -432,7 +432,8 @@ pub fn Station.hear(edit self, now: Uptime, bytes: [u8]) -> Batch {
 
   claim if (old @phase).owes_reply() { @phase == old @phase and @reply_at == old @reply_at }
 
-  // Only the callee's answer ends a call early, and only that changes a rhythm.
+  // Only the callee's answer ends a call early, and only that changes a rhythm, if its period is
+  // one that a station may have.
   spec awaited = (old self).awaited_answer(bytes)
   claim if old @phase is :calls(_) {
     @phase == if awaited is none { old @phase } else { :owes_batch }
@@ -440,7 +441,7 @@ pub fn Station.hear(edit self, now: Uptime, bytes: [u8]) -> Batch {
 
   claim every i, link in old @links {
     @links[i].rhythm
-      == if awaited is some(answer) and i == @callee {
+      == if awaited is some(answer) and i == @callee and answer.period <= @settings.longest_period {
         measure(now, answer, @ppm, @settings.radio)
       } else {
         link.rhythm

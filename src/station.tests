@@ -231,6 +231,35 @@ test "an urgent reading takes the next listening moment, and the held ones go wi
   expect station.take_batch() == [slide, depth]
 }
 
+test "an answer only teaches a rhythm if its period is at most the longest" {
+  period = each(4s, 4s + 1us)
+  var station = Station.new(us, [them], 0s, 25)
+  station.queue(0s, them, slide)
+  (now, _) = station.next_frame()
+  _ = station.hear_from(now + 3ms, them, :answer(Answer { period, since_wake: 0s }))
+  expect station.take_batch() == [slide]
+
+  _ = station.next(1m)
+  station.queue(1m, them, slide)
+  (start, _) = station.next_frame()
+  if period == 4s {
+    expect station.calls == Calls { aimed: 1, sweeps: 1 }
+  } else {
+    expect station.calls == Calls { sweeps: 2 }
+    expect start + 4s + 240us <= station.end_of_call() < start + 4s + 5ms
+  }
+}
+
+test "an impossible answer leaves a known rhythm as it was" {
+  var station = acquainted()
+  station.queue(2s, them, slide)
+  (now, _) = station.next_frame()
+  _ = station.hear_from(now + 3ms, them, :answer(Answer { period: 1h, since_wake: 2s }))
+  expect station.take_batch() == [slide]
+  station.queue(6s, them, slide)
+  expect station.next_frame().0 == 9s - 480us - 609us
+}
+
 test "a host that oversleeps the aim sweeps at once" {
   var station = acquainted()
   station.queue(4500ms, them, slide)
