@@ -42,12 +42,22 @@ fn a_lossy_network_stays_in_budget() {
   check(report.sites.all(adds_up), "the times add up")
 }
 
-fn a_buried_neighbor_spares_the_battery() {
+// What station 9 uses, if all its neighbors are buried from the second day.
+fn mah_with_buried(count: Int, settings: Settings) -> F64 {
   outage = Outage { from: 24h, until: 24h * 180 }
-  sites = [Site { address: 0, outage }, Site { address: 1, sends_to: 0 }]
-  used = simulation.run(Scenario { sites }).sites[1].meter.milliamp_hours()
-  check(used < battery_mah / 3.0, "calls to a lost neighbor leave most of the battery")
-  Console.print("With its neighbor buried all winter, a station used {used.to_fixed(0)} mAh.")
+  buried = List.filled_by(count, index => Site { address: u16(index), settings, outage })
+  sender = Site { address: 9, also_sends_to: buried.map(site => site.address), settings }
+  used = simulation.run(Scenario { sites: buried + [sender] }).sites[count].meter.milliamp_hours()
+  Console.print("With {count} buried all winter, a station used {used.to_fixed(0)} mAh.")
+  used
+}
+
+fn buried_neighbors_spare_the_battery() {
+  slow = Settings { period: 20s, longest_period: 20s }
+  for (count, settings) in [(1, Settings {}), (4, Settings {}), (1, slow)] {
+    used = mah_with_buried(count, settings)
+    check(used < battery_mah / 3.0, "calls to lost neighbors leave most of the battery")
+  }
 }
 
 // With the default capacity, this relay confirms and then drops as many as 200 readings.
@@ -71,6 +81,6 @@ fn a_relay_with_room_loses_nothing() {
 fn main() {
   hardest_crystals_never_miss()
   a_lossy_network_stays_in_budget()
-  a_buried_neighbor_spares_the_battery()
+  buried_neighbors_spare_the_battery()
   a_relay_with_room_loses_nothing()
 }
