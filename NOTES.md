@@ -46,8 +46,11 @@
   sixteenth, or at once when their queue is half full. They also go along with any urgent reading.
 - Each neighbor has one queue for urgent readings and one for routine ones. A full queue refuses the
   new reading, and never drops an old one. Readings of one kind are sent in order.
-- A failed try is followed by a random pause. Its limit starts at two periods and doubles, up to
-  2 hours by default. An answer shortens the limit, and a receipt resets it.
+- A try is a call and the batches that follow it. It fails if it gets no receipt at all, and giving
+  way to a busy channel is no try. Eight failed tries in a row make a neighbor lost, until a receipt.
+- A call with no answer, or a batch with no receipt, is followed by a random pause. Its limit starts
+  at two periods and doubles, up to 2 hours by default. An answer shortens the limit, and a receipt
+  resets it.
 - An urgent reading ends a pause if it's the only urgent one waiting for that neighbor.
 - A station listens before each call. If it hears anything, it pauses for up to a period.
 - Neighbors that are due take turns: those with urgent readings first, and among them the one whose

@@ -101,6 +101,7 @@ fn Station.start_call(edit self, now: Uptime, check: Check) -> Action {
   is_in_time = now <= check.window.from
   window = if is_in_time { check.window } else { @links[@callee].sweep(now, @ppm, @settings) }
   if window.is_aimed { @calls.aimed.increment_capped() } else { @calls.sweeps.increment_capped() }
+  @links[@callee].begin_try()
   @repeat_call(now, window)
 }
 
@@ -178,7 +179,7 @@ fn Station.continue_call(edit self, now: Uptime, call: Call) -> Action? {
 
   @calls.unanswered.increment_capped()
   @links[@callee].count_miss()
-  @links[@callee].pause(now, @settings, edit @rng)
+  @links[@callee].time_out(now, @settings, edit @rng)
   @phase = :idle
   none
 }

@@ -14,6 +14,8 @@ import ./settings { Settings }
 // or drifted beyond the bound, so its rhythm is no longer trusted.
 const misses_to_forget = 3
 
+const failures_to_lose = 8
+
 pub type Link {
   pub readonly address: Address,
   pub readonly outbox: Outbox,
@@ -22,6 +24,10 @@ pub type Link {
   pub readonly turn_at: Duration = -1us,
   // The calls in a row that went unanswered.
   misses: Int where 0 <= it <= misses_to_forget = 0,
+  // The tries in a row that got no receipt.
+  pub readonly failures: Int where 0 <= it <= failures_to_lose = 0,
+  // Whether the latest try has had a receipt.
+  pub readonly has_receipt: Bool = false,
   // The longest that the last pause could have been. It's zero unless the last try failed.
   backoff: Uptime = 0s,
   pub readonly paused_until: Duration = 0s,
@@ -53,6 +59,8 @@ pub fn Link.queue(edit self, now: Uptime, reading: Reading) -> Bool {
   true
 }
 
+pub fn Link.is_lost(self) -> Bool { @failures == failures_to_lose }
+
 // When the neighbor should be called, or none if there's nothing to send.
 pub fn Link.due(self, hold: Duration) -> Duration? {
   claim if @outbox.has_urgent() { result == max(@paused_until, 0s) }
@@ -74,6 +82,9 @@ pub fn Link.goes_before(self, other: Link) -> Bool {
 }
 
 pub fn Link.take_turn(edit self, now: Uptime) { @turn_at = now }
+
+// A turn becomes a try with its first frame, since the station may give way until then.
+pub fn Link.begin_try(edit self) { @has_receipt = false }
 
 // When to call, given the bound on drift at the present temperature.
 pub fn Link.window(self, now: Instant, ppm: Ppm, settings: Settings) -> Window {
@@ -150,6 +161,8 @@ pub fn Link.confirm(edit self) {
 
   @outbox.drop(replace(edit @unconfirmed, nothing))
   @backoff = 0s
+  @failures = 0
+  @has_receipt = true
 }
 
 pub fn Link.count_miss(edit self) {
@@ -157,9 +170,15 @@ pub fn Link.count_miss(edit self) {
   if @misses == misses_to_forget { @rhythm = none }
 }
 
+// Ends a try whose call went unanswered, or whose last batch went unconfirmed.
+pub fn Link.time_out(edit self, now: Uptime, settings: Settings, edit rng: Rng) {
+  if not @has_receipt { @failures = min(@failures + 1, failures_to_lose) }
+  @pause(now, settings, edit rng)
+}
+
 // Pauses after a failed try, for up to twice as long each time, so that a neighbor who is gone
 // doesn't drain the battery. The length is random, so that callers who collided come apart.
-pub fn Link.pause(edit self, now: Uptime, settings: Settings, edit rng: Rng) {
+fn Link.pause(edit self, now: Uptime, settings: Settings, edit rng: Rng) {
   longest = if @outbox.has_urgent() {
     settings.longest_urgent_pause
   } else {

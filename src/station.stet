@@ -254,6 +254,14 @@ pub fn Station.waiting(self, neighbor: Address) -> Int? {
   (try @links.first_where(link => link.address == neighbor)).outbox.size()
 }
 
+// Whether a neighbor has confirmed nothing in its last eight tries, or none if it isn't one.
+pub fn Station.is_lost(self, neighbor: Address) -> Bool? {
+  claim (result is none) == not @links.any(link => link.address == neighbor)
+  claim every link in @links { link.address != neighbor or result == (link.failures >= 8) }
+
+  (try @links.first_where(link => link.address == neighbor)).is_lost()
+}
+
 // Call this with each new measurement, so that calls allow for the drift that cold causes.
 pub fn Station.set_temperature(edit self, celsius: Celsius) {
   claim @has_outboxes_of(old self) and @ppm == @settings.drift.at(celsius)
@@ -562,7 +570,7 @@ fn Station.continue_exchange(edit self, now: Uptime) -> Action? {
     :owes_batch => return @send_batch(now)
     :awaits_receipt(sent) => {
       if now < sent.until { return :listen(sent.until) }
-      @links[@callee].pause(now, @settings, edit @rng)
+      @links[@callee].time_out(now, @settings, edit @rng)
     }
   }
 

@@ -508,3 +508,62 @@ test "the largest queues empty in one wake-up, near the end of the clock's range
   expect arrived == List.filled(65_535, slide) + List.filled(65_535, depth)
   expect station.calls == Calls { sweeps: 1 }
 }
+
+// Does as the station says, hearing nothing, until it gives up on an answer or a receipt.
+fn Station.time_out(edit self) {
+  var now = @meter.now
+  loop {
+    was_trying = @phase is :calls(_) | :awaits_receipt(_)
+    if @next(now) is :sleep(until) | :listen(until) { now = until }
+    if was_trying and @phase is :idle | :awaits_quiet(_) { return }
+  }
+}
+
+// Answers the next call, and sends no receipt.
+fn Station.lose_batch(edit self) {
+  _ = @next_frame()
+  @answer()
+  @time_out()
+}
+
+test "a neighbor is lost after eight failed tries, until it confirms a batch" {
+  var station = Station.new(us, [them, 3], 0s, 25)
+  station.queue(0s, them, slide)
+  is_answered = each(false, true)
+  for _ in 0..8 {
+    expect station.is_lost(them) == false
+    if is_answered { station.lose_batch() } else { station.time_out() }
+  }
+
+  expect station.is_lost(them) == true
+  expect station.is_lost(3) == false and station.is_lost(4) is none
+  station.lose_batch()
+  expect station.is_lost(them) == true
+  _ = station.take_call()
+  expect station.is_lost(them) == false
+}
+
+test "giving way to a busy channel is no try" {
+  var station = Station.new(us, [them], 0s, 25)
+  station.queue(0s, them, slide)
+  for _ in 0..7 { station.time_out() }
+  expect station.next(1h) == :listen(1h + quiet)
+  _ = station.hear(1h + 1ms, "")
+  expect station.is_lost(them) == false
+  station.time_out()
+  expect station.is_lost(them) == true
+}
+
+test "a try that gets a receipt starts the count again, even if its next batch is lost" {
+  var station = Station.new(us, [them], 0s, 25)
+  for _ in 0..11 { station.queue(0s, them, slide) }
+  for _ in 0..7 { station.time_out() }
+  _ = station.take_call()
+  station.time_out()
+  for _ in 0..8 {
+    expect station.is_lost(them) == false
+    station.time_out()
+  }
+
+  expect station.is_lost(them) == true
+}
