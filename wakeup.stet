@@ -28,6 +28,7 @@ pub type Frame = frame.Frame
 pub type Reading = reading.Reading
 
 pub type Settings = settings.Settings
+pub type Allowance = settings.Allowance
 pub type Capacity = queue.Capacity
 pub type Celsius = drift.Celsius
 pub type Drift = drift.Drift

@@ -3,11 +3,23 @@ import ./src/frame { decode }
 const depth = Reading { station: 7, sensor: 0, taken_at: 600, value: 1830 }
 const slide = Reading { ..depth, sensor: 1, is_urgent: true }
 
-type Neighbor { station: Station, arrived: List<Reading> = [] }
+type Reception = clear | buried | loses_batches
+
+type Neighbor {
+  station: Station,
+  reception: Reception = :clear,
+  arrived: List<Reading> = [],
+  alarms_queued: Int = 0,
+  has_untried_alarm: Bool = false,
+}
+
+// A try as the sender's host sees it, with the radio on throughout. It counts against the allowance
+// if the neighbor was lost, unless it's an alarm's first or gets a receipt.
+data Try { to: Address, from: Duration, until: Duration, is_counted: Bool }
 
 // Station 7 and its neighbors, which are numbered from 1. Unlike a Scenario, it lets a test say
 // what is queued for whom, and when. All the stations share one clock.
-type Slope { sender: Station, neighbors: List<Neighbor>, now: Duration = 0s }
+type Slope { sender: Station, neighbors: List<Neighbor>, now: Duration = 0s, tries: List<Try> = [] }
 
 fn Slope.new(count: Int, settings: Settings = Settings {}) -> Slope {
   addresses = List.filled_by(count, index => Address(index + 1))
@@ -21,7 +33,14 @@ fn Slope.new(count: Int, settings: Settings = Settings {}) -> Slope {
 
 fn Slope.neighbor(self, address: Address) -> edit Neighbor { @neighbors[address - 1] }
 
-fn Slope.queue(edit self, to: Address, reading: Reading) { @sender.queue(@now, to, reading) }
+fn Slope.queue(edit self, to: Address, reading: Reading) {
+  @sender.queue(@now, to, reading)
+  if not reading.is_urgent { return }
+  edit neighbor = @neighbor(to)
+  is_first = neighbor.arrived.count(arrival => arrival.is_urgent) == neighbor.alarms_queued
+  if is_first { neighbor.has_untried_alarm = true }
+  neighbor.alarms_queued += 1
+}
 
 fn Slope.run_for(edit self, length: Duration) {
   end = @now + length
@@ -30,27 +49,43 @@ fn Slope.run_for(edit self, length: Duration) {
 
 // Carries out the sender's next action. Only a sleep is cut short at the end.
 fn Slope.step(edit self, end: Duration) {
+  last_action_at = @sender.meter.now
   match @sender.next(@now) {
     :sleep(until) => @now = min(until, end)
     :listen(until) => @now = until
-    :send(frame) => @carry(frame)
+    :send(frame) => {
+      to = decode(frame.bytes())?.to else panic("it sent a bad frame")
+      if @sender.calls.aimed + @sender.calls.sweeps > @tries.size {
+        is_free = replace(edit @neighbor(to).has_untried_alarm, false)
+        is_counted = @sender.is_lost(to) == true and not is_free
+        @tries.push(Try { to, from: last_action_at, until: @now, is_counted })
+      }
+
+      waiting = @sender.waiting(to)
+      @carry(frame, to)
+      edit latest = @tries[@tries.size - 1]
+      latest.until = @now
+      if @sender.waiting(to) != waiting { latest.is_counted = false }
+    }
   }
 }
 
 // Takes a frame to the neighbor that it's for, and brings back any reply.
-fn Slope.carry(edit self, frame: Frame) {
-  message = decode(frame.bytes()) else panic("it sent a bad frame")
+fn Slope.carry(edit self, frame: Frame, to: Address) {
   radio = @sender.settings.radio
   sent_at = @now
   heard_at = sent_at + radio.airtime(frame.size)
   :listen(deadline) = @sender.next(heard_at) else panic("it should listen for a reply")
   @now = deadline
-  (replied_at, reply) = @neighbor(message.to).reply_to(frame, sent_at, heard_at) else return
+  (replied_at, reply) = @neighbor(to).reply_to(frame, sent_at, heard_at) else return
   @now = replied_at + radio.airtime(reply.size)
   _ = @sender.hear(@now, reply.bytes())
 }
 
 fn Neighbor.reply_to(edit self, frame: Frame, from: Uptime, until: Uptime) -> (Duration, Frame)? {
+  if @reception is :buried { return none }
+  if @reception is :loses_batches and decode(frame.bytes())?.body is some(:batch(_)) { return none }
+
   // One listen can follow another.
   var listens_until = from
   while listens_until < until {
@@ -78,4 +113,58 @@ test "an answer with a period of an hour doesn't hold up an alarm" {
   slope.now = call_at + 7ms
   slope.run_for(queued_at + 15s - slope.now)
   expect slope.neighbor(1).arrived == [slide]
+}
+
+type Minutes = Int where 1 <= it <= 60
+type Position = Address where 1 <= it <= 6
+type Event = queue(Position, Bool) | change(Position, Reception) | wait(u8)
+
+// With so slow a radio, a call has few frames, so days of calls are quick to run.
+fn slow_settings(period: Minutes, allowance: Allowance) -> Settings {
+  radio = Radio { bits_per_second: 100 }
+  Settings { period: period * 1m, longest_period: period * 1m, allowance, radio }
+}
+
+// The most that these tries take in any stretch of time, beyond its share of the allowance.
+fn greatest_excess(tries: [Try], allowance: Allowance) -> Duration {
+  var excess = 0s, greatest = 0s, time = 0s
+  for attempt in tries {
+    length = attempt.until - attempt.from
+    excess =
+      max(excess - share(attempt.from - time, allowance), 0s) + length - share(length, allowance)
+    greatest = max(greatest, excess)
+    time = attempt.until
+  }
+
+  greatest
+}
+
+fn share(stretch: Duration, allowance: Allowance) -> Duration {
+  (stretch.micros().mul_div(allowance.micros(), 24h.micros(), :floor) else never) * 1us
+}
+
+test "failed tries to lost neighbors keep within the allowance, over any stretch" (
+  period: Minutes,
+  allowance: Allowance,
+  events: List<Event>,
+) {
+  var slope = Slope.new(6, slow_settings(period, allowance))
+  for edit neighbor in slope.neighbors { neighbor.reception = :buried }
+
+  for event in events {
+    match event {
+      :queue(to, is_urgent) => slope.queue(to, Reading { ..depth, is_urgent }) catch :full {}
+      :change(address, reception) => slope.neighbor(address).reception = reception
+      :wait(minutes) => slope.run_for(Int(minutes) * 1m)
+    }
+  }
+
+  slope.run_for(48h)
+  counted = slope.tries.filter(attempt => attempt.is_counted)
+  var longest = [0s; 6]
+  for attempt in counted {
+    longest[attempt.to - 1] = max(longest[attempt.to - 1], attempt.until - attempt.from)
+  }
+
+  expect greatest_excess(counted, allowance) <= allowance + longest.sum()
 }

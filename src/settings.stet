@@ -5,6 +5,8 @@ import ./queue { Capacity }
 import ./radio { Radio }
 import ./rhythm { Period, Uptime }
 
+pub type Allowance = Duration where 1s <= it <= 24h
+
 pub data Settings {
   // How often this station listens.
   period: Period = 4s,
@@ -18,6 +20,8 @@ pub data Settings {
   longest_pause: Uptime = 2h,
   // The same, while an urgent reading is waiting for it.
   longest_urgent_pause: Uptime = 10m,
+  // The radio time a day, sending and listening, for failed tries to all lost neighbors together.
+  allowance: Allowance = 20m,
   // A station listens for as long as its own calls would need, so all of a network have to agree on
   // these two.
   drift: Drift = Drift {},
