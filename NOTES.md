@@ -11,11 +11,6 @@
   so the host has to measure often enough for the bound's margin to cover the change in between.
 - **How small is "small" energy use?** Taken as under 100 mAh for a station's radio over a winter of
   180 days, which is about 4% of one lithium AA cell.
-- **How hard should an urgent reading try a neighbor that's gone?** It pauses for at most 10 minutes
-  between tries (`longest_urgent_pause`). That costs about 700 mAh a winter for each such neighbor, in
-  proportion to `longest_period`. Four of them, or one with a period of 20 s, empty a battery of
-  2,400 mAh, against rule 6. The alternative is a limit on energy, which would let an alarm wait
-  longer after an outage.
 - **May an urgent reading wait for anything but batching?** It waits for the neighbor to wake, for an
   exchange that's under way (even a routine sweep), for a busy channel, and for another urgent call
   that it would run into. If eight stations raise an alarm to one neighbor in the same instant, they
@@ -31,6 +26,11 @@
 6. One battery lasts the winter.
 7. Nothing that's heard on the air can crash a station.
 8. A station is awake at each of its listening moments, and its answers report them truly.
+9. Over any stretch of the station's clock, failed tries to lost neighbors take at most that
+   stretch's share of the allowance, plus one day's, plus one try for each neighbor. The one try for
+   a first urgent reading is outside that.
+10. The allowance never holds back a reading for a neighbor that isn't lost.
+11. A station never gives up on a lost neighbor that has readings waiting.
 
 ## Other rules
 - The aim uses the harshest temperature since the neighbor last answered, even if it's milder now.
@@ -51,7 +51,12 @@
 - A call with no answer, or a batch with no receipt, is followed by a random pause. Its limit starts
   at two periods and doubles, up to 2 hours by default. An answer shortens the limit, and a receipt
   resets it.
-- An urgent reading ends a pause if it's the only urgent one waiting for that neighbor.
+- A failed try is charged to the allowance if the neighbor was lost when it began, so the ninth is
+  the first. It costs the time from listening for quiet until giving up, even if the host was late.
+  That neighbor then waits until the allowance has paid for that try and all earlier ones, so lost
+  neighbors share it try by try. A station starts with a day's allowance saved.
+- An urgent reading ends a pause if it's the only urgent one waiting for that neighbor. If that one is
+  lost, it gets one try outside the allowance, at once or right after a try that's under way.
 - A station listens before each call. If it hears anything, it pauses for up to a period.
 - Neighbors that are due take turns: those with urgent readings first, and among them the one whose
   last turn was longest ago. While the station waits for that one to wake, it calls any other with

@@ -5,6 +5,7 @@ pub module
 // Nobody can climb up and restart a station in winter.
 must not panic
 
+import ./src/allowance
 import ./src/drift
 import ./src/frame
 import ./src/meter
@@ -28,7 +29,7 @@ pub type Frame = frame.Frame
 pub type Reading = reading.Reading
 
 pub type Settings = settings.Settings
-pub type Allowance = settings.Allowance
+pub type Allowance = allowance.Allowance
 pub type Capacity = queue.Capacity
 pub type Celsius = drift.Celsius
 pub type Drift = drift.Drift

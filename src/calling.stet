@@ -157,9 +157,9 @@ fn Station.soonest(self, now: Uptime, first: Size) -> Size {
   best
 }
 
-// Whether an urgent reading is waiting, for a neighbor whose link isn't paused.
+// Whether an urgent reading is waiting, for a neighbor that no pause or allowance holds back.
 spec fn Station.is_urgent_ready(self, now: Uptime) -> Bool {
-  any link in @links { link.outbox.urgent.size > 0 and link.paused_until <= now }
+  any link in @links { link.outbox.urgent.size > 0 and link.ready_at() <= now }
 }
 
 fn Station.is_urgent_due(self, now: Uptime) -> Bool {
@@ -179,7 +179,7 @@ fn Station.continue_call(edit self, now: Uptime, call: Call) -> Action? {
 
   @calls.unanswered.increment_capped()
   @links[@callee].count_miss()
-  @links[@callee].time_out(now, @settings, edit @rng)
+  @links[@callee].time_out(now, edit @repaid_at, @settings, edit @rng)
   @phase = :idle
   none
 }

@@ -1,6 +1,7 @@
 // All that a station keeps about one neighbor: its rhythm, what's waiting for it, and when to call.
 
 import random { Rng }
+import ./allowance { charge }
 import ./drift { Ppm, slip }
 import ./frame { Answer, Delivery, answer_size }
 import ./outbox { Outbox, Portion, nothing }
@@ -16,6 +17,10 @@ const misses_to_forget = 3
 
 const failures_to_lose = 8
 
+// What a try comes to if it times out: a failure, one that the allowance pays for, or neither,
+// because it has had a receipt.
+pub type Attempt = free | charged | confirmed
+
 pub type Link {
   pub readonly address: Address,
   pub readonly outbox: Outbox,
@@ -26,8 +31,12 @@ pub type Link {
   misses: Int where 0 <= it <= misses_to_forget = 0,
   // The tries in a row that got no receipt.
   pub readonly failures: Int where 0 <= it <= failures_to_lose = 0,
-  // Whether the latest try has had a receipt.
-  pub readonly has_receipt: Bool = false,
+  pub readonly latest_try: Attempt = :free,
+  // Whether the first urgent reading was queued since that try began.
+  pub readonly has_new_alarm: Bool = false,
+  // When the allowance will have paid for the last try that was charged. A receipt leaves this, or
+  // a neighbor that came and went could run up a debt without end.
+  pub readonly repaid_at: Duration = 0s,
   // The longest that the last pause could have been. It's zero unless the last try failed.
   backoff: Uptime = 0s,
   pub readonly paused_until: Duration = 0s,
@@ -54,6 +63,7 @@ pub fn Link.queue(edit self, now: Uptime, reading: Reading) -> Bool {
   if is_first_urgent {
     @backoff = 0s
     @paused_until = 0s
+    @has_new_alarm = true
   }
 
   true
@@ -61,16 +71,24 @@ pub fn Link.queue(edit self, now: Uptime, reading: Reading) -> Bool {
 
 pub fn Link.is_lost(self) -> Bool { @failures == failures_to_lose }
 
+// Whether the next try has to come out of the allowance.
+pub fn Link.is_rationed(self) -> Bool { @is_lost() and not @has_new_alarm }
+
+// When the pause is over, and any wait for the allowance.
+pub fn Link.ready_at(self) -> Duration {
+  if @is_rationed() { max(@paused_until, @repaid_at) } else { @paused_until }
+}
+
 // When the neighbor should be called, or none if there's nothing to send.
 pub fn Link.due(self, hold: Duration) -> Duration? {
-  claim if @outbox.has_urgent() { result == max(@paused_until, 0s) }
-  claim result == @outbox.due(hold).map(due => max(due, @paused_until))
+  claim if @outbox.has_urgent() { result == max(@ready_at(), 0s) }
+  claim result == @outbox.due(hold).map(due => max(due, @ready_at()))
 
-  max(try @outbox.due(hold), @paused_until)
+  max(try @outbox.due(hold), @ready_at())
 }
 
 pub fn Link.is_due(self, now: Uptime, hold: Duration) -> Bool {
-  claim result == (@paused_until <= now and @outbox.due(hold) is some(due) and due <= now)
+  claim result == (@ready_at() <= now and @outbox.due(hold) is some(due) and due <= now)
 
   @due(hold) is some(due) and due <= now
 }
@@ -84,7 +102,10 @@ pub fn Link.goes_before(self, other: Link) -> Bool {
 pub fn Link.take_turn(edit self, now: Uptime) { @turn_at = now }
 
 // A turn becomes a try with its first frame, since the station may give way until then.
-pub fn Link.begin_try(edit self) { @has_receipt = false }
+pub fn Link.begin_try(edit self) {
+  @latest_try = if @is_rationed() { :charged } else { :free }
+  @has_new_alarm = false
+}
 
 // When to call, given the bound on drift at the present temperature.
 pub fn Link.window(self, now: Instant, ppm: Ppm, settings: Settings) -> Window {
@@ -162,7 +183,7 @@ pub fn Link.confirm(edit self) {
   @outbox.drop(replace(edit @unconfirmed, nothing))
   @backoff = 0s
   @failures = 0
-  @has_receipt = true
+  @latest_try = :confirmed
 }
 
 pub fn Link.count_miss(edit self) {
@@ -170,9 +191,24 @@ pub fn Link.count_miss(edit self) {
   if @misses == misses_to_forget { @rhythm = none }
 }
 
-// Ends a try whose call went unanswered, or whose last batch went unconfirmed.
-pub fn Link.time_out(edit self, now: Uptime, settings: Settings, edit rng: Rng) {
-  if not @has_receipt { @failures = min(@failures + 1, failures_to_lose) }
+// Ends a try whose call went unanswered, or whose last batch went unconfirmed. all_repaid_at is
+// when the allowance will have paid for the tries to every neighbor.
+pub fn Link.time_out(
+  edit self,
+  now: Uptime,
+  edit all_repaid_at: Duration,
+  settings: Settings,
+  edit rng: Rng,
+) {
+  if @latest_try is not :confirmed { @failures = min(@failures + 1, failures_to_lose) }
+  if @latest_try is :charged {
+    // The radio has been on since the turn began.
+    all_repaid_at = charge(all_repaid_at, @turn_at, now, settings.allowance)
+    @repaid_at = all_repaid_at
+  }
+
+  // An alarm that came during this try may have had little of it, so it gets its own at once.
+  if @is_lost() and @has_new_alarm { return }
   @pause(now, settings, edit rng)
 }
 

@@ -1,11 +1,10 @@
 // What a station is told when it starts.
 
+import ./allowance { Allowance }
 import ./drift { Drift }
 import ./queue { Capacity }
 import ./radio { Radio }
 import ./rhythm { Period, Uptime }
-
-pub type Allowance = Duration where 1s <= it <= 24h
 
 pub data Settings {
   // How often this station listens.

@@ -102,6 +102,8 @@ pub type Station {
   begin_by: Duration? = none,
   // How long routine readings are held until the next delivery.
   hold: Duration,
+  // When the allowance will have paid for all the tries so far. It starts with a day's saved.
+  repaid_at: Duration = -24h,
   rng: Rng,
 }
   claim if @phase.has_batch_to_send() {
@@ -570,7 +572,7 @@ fn Station.continue_exchange(edit self, now: Uptime) -> Action? {
     :owes_batch => return @send_batch(now)
     :awaits_receipt(sent) => {
       if now < sent.until { return :listen(sent.until) }
-      @links[@callee].time_out(now, @settings, edit @rng)
+      @links[@callee].time_out(now, edit @repaid_at, @settings, edit @rng)
     }
   }
 

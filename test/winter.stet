@@ -58,6 +58,11 @@ fn buried_neighbors_spare_the_battery() {
     used = mah_with_buried(count, settings)
     check(used < battery_mah / 3.0, "calls to lost neighbors leave most of the battery")
   }
+
+  check(
+    mah_with_buried(4, Settings { allowance: 1m }) < budget_mah,
+    "a small allowance costs little",
+  )
 }
 
 // With the default capacity, this relay confirms and then drops as many as 200 readings.
