@@ -9,6 +9,7 @@ type Neighbor {
   station: Station,
   reception: Reception = :clear,
   arrived: List<Reading> = [],
+  batches_lost: Int = 0,
   alarms_queued: Int = 0,
   has_untried_alarm: Bool = false,
 }
@@ -84,7 +85,10 @@ fn Slope.carry(edit self, frame: Frame, to: Address) {
 
 fn Neighbor.reply_to(edit self, frame: Frame, from: Uptime, until: Uptime) -> (Duration, Frame)? {
   if @reception is :buried { return none }
-  if @reception is :loses_batches and decode(frame.bytes())?.body is some(:batch(_)) { return none }
+  if @reception is :loses_batches and decode(frame.bytes())?.body is some(:batch(_)) {
+    @batches_lost += 1
+    return none
+  }
 
   // One listen can follow another.
   var listens_until = from
@@ -167,4 +171,115 @@ test "failed tries to lost neighbors keep within the allowance, over any stretch
   }
 
   expect greatest_excess(counted, allowance) <= allowance + longest.sum()
+}
+
+// Neighbors 1 and up have been buried for ten days, each with one of these readings waiting.
+fn ten_days_buried(count: Int, readings: [Reading], settings: Settings = Settings {}) -> Slope {
+  var slope = Slope.new(count, settings)
+  for address in 1..=count { slope.queue(Address(address), slide) }
+  slope.run_for(1m)
+  for index, reading in readings {
+    slope.neighbors[index].reception = :buried
+    slope.queue(Address(index + 1), reading)
+  }
+
+  slope.run_for(240h)
+  slope
+}
+
+// Whether a neighbor that's clear from now on would have all its readings within this time.
+fn Slope.delivers_within(take self, to: Address, limit: Duration) -> Bool {
+  @neighbor(to).reception = :clear
+  end = @now + limit
+  while @now < end and @sender.waiting(to) != 0 { @step(end) }
+  @now <= end and @sender.waiting(to) == 0
+}
+
+test "four lost neighbors don't hold up an alarm for a fifth" {
+  var winter = ten_days_buried(5, [slide; 4])
+  for _ in 0..60 {
+    winter.run_for(29s)
+    var slope = copy winter
+    slope.queue(5, slide)
+    expect slope.delivers_within(5, 30s)
+
+    // Its first batch is lost on the air.
+    slope.neighbor(5).reception = :loses_batches
+    while slope.neighbor(5).batches_lost == 0 { slope.step(winter.now + 1h) }
+    expect slope.delivers_within(5, winter.now + 1m - slope.now)
+  }
+}
+
+test "each of five lost neighbors is soon reached once it's dug out" {
+  var slope = ten_days_buried(5, [slide, slide, slide, slide, depth])
+  for _ in 0..12 {
+    slope.run_for(17m)
+    for address in 1..=4 { expect slope.delivers_within(Address(address), 1h) }
+    expect slope.delivers_within(5, 3h)
+  }
+}
+
+test "a try that costs four days' allowance is still made, and a first alarm needn't wait" {
+  var slope = ten_days_buried(1, [depth], Settings { allowance: 1s })
+  expect slope.delivers_within(1, 120h) and not slope.delivers_within(1, 24h)
+  slope.queue(1, slide)
+  expect slope.delivers_within(1, 10s)
+}
+
+// Runs until the first frame of the next try has been sent.
+fn Slope.begin_try(edit self) {
+  count = @tries.size
+  while @tries.size == count { @step(@now + 24h) }
+}
+
+// Neighbor 1 is lost, and its tenth try has just begun. That will take about a day to pay for.
+fn in_tenth_try() -> Slope {
+  var slope = Slope.new(1, slow_settings(1, 1m))
+  slope.neighbor(1).reception = :buried
+  for _ in 0..25 { slope.queue(1, depth) }
+  for _ in 0..10 { slope.begin_try() }
+  slope
+}
+
+test "only the first alarm gets a try outside the allowance, even if it comes during another" {
+  var slope = in_tenth_try()
+  slope.run_for(each(30s, 2m))
+  var undisturbed = copy slope
+  undisturbed.begin_try()
+
+  slope.queue(1, slide)
+  slope.run_for(1m)
+  expect slope.tries.size == 11
+  slope.queue(1, slide)
+  slope.begin_try()
+  expect slope.now == undisturbed.now
+}
+
+test "a receipt frees the rest of a delivery from the allowance, and the tries after it" {
+  var slope = in_tenth_try()
+  slope.run_for(2m)
+  slope.neighbor(1).reception = :clear
+  slope.queue(1, slide)
+  slope.run_for(3m)
+  expect slope.tries.size == 11 and slope.neighbor(1).arrived.size == 26
+
+  // Once it's lost again, it still owes for its last try.
+  slope.neighbor(1).reception = :buried
+  slope.queue(1, slide)
+  slope.run_for(12h)
+  expect slope.tries.size == 11 + 8
+}
+
+test "lost neighbors only wait beyond their pauses once the allowance is used up" {
+  var slope = ten_days_buried(4, [slide; 4])
+  used =
+    slope.tries.filter(attempt => attempt.is_counted).sum(attempt => attempt.until - attempt.from)
+  expect (used - 20m * 11).abs() < 20s
+
+  // A pause can be followed by a sweep for each of the others.
+  slope = ten_days_buried(4, [slide; 4], Settings { allowance: 2h })
+  tries = slope.tries.filter(attempt => attempt.to == 1)
+  for index in 1..tries.size {
+    expect tries[index].from - tries[index - 1].until < 10m + 13s
+  }
 }
