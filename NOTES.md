@@ -59,9 +59,10 @@
   lost, it gets one try outside the allowance, at once or right after a try that's under way.
 - A station listens before each call. If it hears anything, it pauses for up to a period.
 - Neighbors that are due take turns: those with urgent readings first, and among them the one whose
-  last turn was longest ago. While the station waits for that one to wake, it calls any other with
-  the same kind of readings, if there's time for the call and one batch. If that runs long, it sweeps
+  last turn was longest ago. While the station waits for that one to wake, it calls any other that
+  could have had the turn, if there's time for the call and one batch. If that runs long, it sweeps
   for the one whose turn it is.
+- A lost neighbor's routine readings only let an alarm for another lost neighbor go ahead once.
 - A station doesn't answer others from its call's first frame until its last receipt, or while it
   owes a reply. Otherwise it answers any address.
 - A batch is confirmed as soon as `hear` has returned it, so from then on it's the host's to keep.

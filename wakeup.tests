@@ -283,3 +283,41 @@ test "lost neighbors only wait beyond their pauses once the allowance is used up
     expect tries[index].from - tries[index - 1].until < 10m + 13s
   }
 }
+
+// With less than this, a run takes years of the station's time, so the least has a test of its own.
+type QuickAllowance = Allowance where it >= 30s
+
+test "every lost neighbor gets its share of tries, whatever waits for the others" (
+  period: Minutes,
+  allowance: QuickAllowance,
+  has_alarm: [Bool; 4],
+) {
+  expect_even_shares(period, allowance, has_alarm)
+}
+
+test "the tries are shared at both ends of the allowance's range" {
+  expect_even_shares(60, each(1s, 24h), [true, true, false, true])
+}
+
+fn expect_even_shares(period: Minutes, allowance: Allowance, has_alarm: [Bool; 4]) {
+  // With no pauses, only the allowance and the turns decide who is tried.
+  settings = slow_settings(period, allowance)
+  var slope =
+    Slope.new(4, Settings { ..settings, hold: 0s, longest_pause: 0s, longest_urgent_pause: 0s })
+  for address in 1..=4 {
+    slope.neighbor(Address(address)).reception = :buried
+    slope.queue(Address(address), depth)
+  }
+
+  for _ in 0..4 * 9 { slope.begin_try() }
+  for index, is_urgent in has_alarm {
+    slope.queue(Address(index + 1), Reading { ..depth, is_urgent })
+  }
+
+  for _ in 0..4 * 20 { slope.begin_try() }
+
+  // An alarm has a free try, and can go ahead of routine readings in the last round.
+  for address in 1..=4 {
+    expect 18 <= slope.tries.last_items(4 * 20).count(attempt => attempt.to == address) <= 22
+  }
+}

@@ -113,25 +113,42 @@ fn draw_hold(longest: Uptime, edit rng: Rng) -> Duration {
   longest - rng.below(longest.micros() / 16 + 1) * 1us
 }
 
-// Picks among the links that are due: one with urgent readings if there is one, and in turn.
+// While urgent readings are due, routine ones wait, unless they're for a lost neighbor and were due
+// by this time. So an alarm for one lost neighbor only goes ahead of another once, and can't take
+// all the tries. It's none if no urgent readings are due.
+fn Station.routine_cutoff(self, now: Uptime) -> Duration? {
+  claim every link in @links { link.is_in_line(now, @hold, result) == @may_call(now, link) }
+
+  var cutoff: Duration? = none
+  for link in @links {
+    if not link.outbox.has_urgent() or not link.is_due(now, @hold) { continue }
+    if not link.is_rationed() { return -1us }
+    cutoff = min(cutoff else link.turn_at, link.turn_at)
+  }
+
+  cutoff
+}
+
+// Picks the link whose last turn was longest ago, among those that may be called.
 fn Station.choose(self, now: Uptime) -> Size? {
   claim if result is some(index) { index < @links.size and @has_turn(now, @links[index]) }
   claim if result is none {
     every link in @links { not link.is_due(now, @hold) }
   }
 
+  cutoff = @routine_cutoff(now)
   var best: Size? = none
   for index, link in @links {
-    if not link.is_due(now, @hold) { continue }
-    if best is some(other) and not link.goes_before(@links[other]) { continue }
+    if not link.is_in_line(now, @hold, cutoff) { continue }
+    if best is some(other) and @links[other].turn_at <= link.turn_at { continue }
     best = index
   }
 
   best
 }
 
-// The link to call next, while it's the turn of the one at first. Another goes ahead if it has the
-// same kind of readings, and its call would be over in time.
+// The link to call next, while it's the turn of the one at first. Another goes ahead if it may be
+// called, and its call would be over in time.
 fn Station.soonest(self, now: Uptime, first: Size) -> Size {
   proved require first < @links.size and @may_call(now, @links[first])
 
@@ -142,11 +159,11 @@ fn Station.soonest(self, now: Uptime, first: Size) -> Size {
     }
   }
 
-  is_urgent = @links[first].outbox.has_urgent()
+  cutoff = @routine_cutoff(now)
   turn_from = @first_window(now, @links[first]).from
   var best = first, best_from = turn_from
   for index, link in @links {
-    if not link.is_due(now, @hold) or link.outbox.has_urgent() != is_urgent { continue }
+    if not link.is_in_line(now, @hold, cutoff) { continue }
     window = @first_window(now, link)
     if window.from < best_from and window.until + @handover() <= turn_from {
       best = index

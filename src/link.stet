@@ -93,10 +93,12 @@ pub fn Link.is_due(self, now: Uptime, hold: Duration) -> Bool {
   @due(hold) is some(due) and due <= now
 }
 
-// Urgent readings go first, and then the neighbor whose last turn was longest ago.
-pub fn Link.goes_before(self, other: Link) -> Bool {
-  if @outbox.has_urgent() != other.outbox.has_urgent() { return @outbox.has_urgent() }
-  @turn_at < other.turn_at
+// Whether the neighbor may be called next, given the station's cutoff for routine readings.
+pub fn Link.is_in_line(self, now: Uptime, hold: Duration, cutoff: Duration?) -> Bool {
+  due = @due(hold) else return false
+  if due > now { return false }
+  time = cutoff else return true
+  @outbox.has_urgent() or (@is_lost() and due <= time)
 }
 
 pub fn Link.take_turn(edit self, now: Uptime) { @turn_at = now }

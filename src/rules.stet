@@ -152,9 +152,14 @@ spec fn Station.is_up_when_due(self, now: Uptime, until: Duration) -> Bool {
   }
 }
 
-// Whether a neighbor may be called next: it's due, and it isn't going ahead of urgent readings.
+// Whether a neighbor may be called next: it's due, and it isn't going ahead of urgent readings. A
+// lost one may go ahead of those for another, if that has had a turn since this one fell due.
 spec fn Station.may_call(self, now: Uptime, link: Link) -> Bool {
-  link.is_due(now, @hold) and (link.outbox.urgent.size > 0 or not @is_urgent_ready(now))
+  link.due(@hold) is some(due) and due <= now and every other in @links {
+    if link.outbox.urgent.size == 0 and other.outbox.urgent.size > 0 and other.ready_at() <= now {
+      link.is_lost() and other.is_rationed() and due <= other.turn_at
+    }
+  }
 }
 
 // Whether it's this neighbor's turn: of those that may be called, none had its last one longer ago.

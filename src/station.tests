@@ -567,3 +567,26 @@ test "a try that gets a receipt starts the count again, even if its next batch i
 
   expect station.is_lost(them) == true
 }
+
+test "an alarm for a lost neighbor goes ahead of another's routine readings, but only once" {
+  settings = Settings { hold: 0s, longest_pause: 0s, longest_urgent_pause: 0s }
+  var station = Station.new(us, [2, 3, 4], 0s, 25, settings)
+  station.queue(0s, 2, depth)
+  station.queue(0s, 3, depth)
+  for _ in 0..17 { station.time_out() }
+
+  // The next turn would be neighbor 2's.
+  expect station.next_frame().1.to == 3
+  station.queue(station.meter.now, 3, slide)
+  for neighbor in [Address(3), 2, 3, 2, 3] {
+    station.time_out()
+    expect station.next_frame().1.to == neighbor
+  }
+
+  // One for a neighbor that isn't lost goes ahead every time.
+  station.queue(station.meter.now, 4, slide)
+  for neighbor in [Address(4), 3, 4, 3, 4] {
+    station.time_out()
+    expect station.next_frame().1.to == neighbor
+  }
+}
