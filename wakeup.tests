@@ -299,6 +299,10 @@ test "the tries are shared at both ends of the allowance's range" {
   expect_even_shares(60, each(1s, 24h), [true, true, false, true])
 }
 
+test "the tries are shared while the allowance that was saved runs out" {
+  expect_even_shares(1, 412_650_877us, [true, false, false, false])
+}
+
 fn expect_even_shares(period: Minutes, allowance: Allowance, has_alarm: [Bool; 4]) {
   // With no pauses, only the allowance and the turns decide who is tried.
   settings = slow_settings(period, allowance)

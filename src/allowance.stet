@@ -16,11 +16,27 @@ pub fn charge(
   until: Uptime,
   allowance: Allowance,
 ) -> Duration {
+  // It's later by the time in which the allowance comes to the try's length, to the microsecond,
+  // unless that's past the end of the clock.
+  spec start = max(repaid_at, until - 24h)
+  spec surplus = (result.micros() - start.micros()) * allowance.micros()
+    - (until.micros() - from.micros()) * 24h.micros()
+  claim if 0s <= from <= until {
+    result >= start and surplus < allowance.micros() and (surplus >= 0 or result > 8_760_000h)
+  }
+
   max(repaid_at, until - 24h) + time_to_earn(until - from, allowance)
 }
 
 // This rounds up. The whole days are counted apart, so that the rest always fits in an Int.
 fn time_to_earn(cost: Duration, allowance: Allowance) -> Duration {
+  spec surplus = result.micros() * allowance.micros() - cost.micros() * 24h.micros()
+  claim if cost >= 0s {
+    result >= 0s and surplus < allowance.micros() and (surplus >= 0 or result > 8_760_024h)
+  }
+
   rest = 24h.micros().mul_div((cost % allowance).micros(), allowance.micros(), :ceiling) else never
+  spec exact = 24h.micros() * (cost / allowance) + rest
+  prove 0 <= exact * allowance.micros() - cost.micros() * 24h.micros() < allowance.micros()
   24h * (cost / allowance) + rest * 1us
 }

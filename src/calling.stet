@@ -101,7 +101,6 @@ fn Station.start_call(edit self, now: Uptime, check: Check) -> Action {
   is_in_time = now <= check.window.from
   window = if is_in_time { check.window } else { @links[@callee].sweep(now, @ppm, @settings) }
   if window.is_aimed { @calls.aimed.increment_capped() } else { @calls.sweeps.increment_capped() }
-  @links[@callee].begin_try()
   @repeat_call(now, window)
 }
 
@@ -202,14 +201,16 @@ fn Station.continue_call(edit self, now: Uptime, call: Call) -> Action? {
 }
 
 fn Station.repeat_call(edit self, now: Uptime, window: Window) -> Action {
+  proved require @phase is :awaits_quiet(_) | :calls(_)
   proved require @has_batch_for_callee() and @links[@callee].is_spanned_by(window, @ppm, @settings)
 
+  if @phase is :awaits_quiet(_) { @links[@callee].begin_try() }
   @phase = :calls(Call { window, repeated_at: now })
   @send(@links[@callee].address, :call)
 }
 
 fn Station.send_batch(edit self, now: Uptime) -> Action {
-  proved require @has_batch_for_callee()
+  proved require @phase is :owes_batch and @has_batch_for_callee()
 
   // The frame holds just the readings that its receipt will drop.
   claim @links[@callee].unconfirmed == @links[@callee].outbox.portion()

@@ -76,6 +76,10 @@ pub fn Link.is_rationed(self) -> Bool { @is_lost() and not @has_new_alarm }
 
 // When the pause is over, and any wait for the allowance.
 pub fn Link.ready_at(self) -> Duration {
+  // The allowance holds back neither a neighbor that isn't lost, nor an alarm's first try.
+  claim if @failures < 8 or @has_new_alarm { result == @paused_until }
+  claim @paused_until <= result <= max(@paused_until, @repaid_at)
+
   if @is_rationed() { max(@paused_until, @repaid_at) } else { @paused_until }
 }
 

@@ -201,3 +201,13 @@ spec fn Station.attends_to_readings(self, now: Uptime, action: Action) -> Bool {
 spec fn Station.pause_limit(self, link: Link) -> Duration {
   if link.outbox.urgent.size > 0 { @settings.longest_urgent_pause } else { @settings.longest_pause }
 }
+
+// Whether the wait is over for an answer to a call's last frame, or for a receipt.
+spec fn Station.times_out(self, now: Uptime) -> Bool {
+  match @phase {
+    :calls(call) =>
+      call.repeated_at >= call.window.until and now >= call.repeated_at + @waits.for_answer
+    :awaits_receipt(sent) => now >= sent.until
+    else => false
+  }
+}

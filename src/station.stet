@@ -7,6 +7,7 @@
 part calling, rules
 
 import random { Rng }
+import ./allowance { charge }
 import ./drift { Celsius, Ppm }
 import ./frame { Answer, Body, Delivery, Frame, Message, decode, encode }
 import ./link { Link, measure }
@@ -152,6 +153,37 @@ pub type Station {
     @callee < @links.size and @links[@callee].is_spanned_by(window, @ppm, @settings)
   }
 
+  // A try that the allowance may have to pay for only begins once the neighbor's last is repaid.
+  claim if @links.get(@callee) is some(link) {
+    is_charged = match @phase {
+      :awaits_quiet(_) => link.is_rationed()
+      :calls(_) | :owes_batch | :awaits_receipt(_) => link.latest_try == :charged
+      else => false
+    }
+
+    if is_charged { link.repaid_at <= link.turn_at }
+  }
+
+  // Only next charges the allowance, and only next and hear can change how a try has gone.
+  claim every pub method except [next] {
+    @repaid_at == old @repaid_at
+      and every i, link in @links { link.repaid_at == (old @links)[i].repaid_at }
+  }
+
+  claim every pub method except [next, hear] {
+    every i, link in old @links {
+      @links[i].failures == link.failures and @links[i].latest_try == link.latest_try
+    }
+  }
+
+  // An urgent reading earns a try outside the allowance if it's the first, and nothing else does.
+  claim every pub method except [next] {
+    every i, link in old @links {
+      is_first = link.outbox.urgent.size == 0 and @links[i].outbox.urgent.size > 0
+      @links[i].has_new_alarm == (link.has_new_alarm or is_first)
+    }
+  }
+
   // Only next and hear can start a pause or lengthen one.
   claim every pub method except [next, hear] {
     every i, link in @links { link.paused_until <= max((old @links)[i].paused_until, 0s) }
@@ -193,7 +225,9 @@ pub fn Station.new(
       and (result.address, result.settings, result.meter.started_at) == (address, settings, now)
       and result.ppm == settings.drift.at(celsius)
       and result.links.size == neighbors.size
-      and result.links.all(link => link.rhythm is none)
+      and result.links.all(link => link.rhythm is none and link.failures == 0)
+      and result.links.all(link => link.repaid_at == 0s and not link.has_new_alarm)
+      and result.repaid_at == -24h
       and every i, link in result.links { link.address == neighbors[i] and link.outbox.size() == 0 }
   }
 
@@ -360,12 +394,45 @@ pub fn Station.next(edit self, now: Uptime) -> Action {
   // All the frames of a call go to the neighbor that its window was worked out for.
   claim if @phase is not :idle | :awaits_quiet(_) { @callee == old @callee }
 
-  // A pause only follows a try that has failed.
+  // A pause only follows a try that has timed out, and not if a lost neighbor's alarm is owed one.
   claim every i, link in old @links {
     @links[i].paused_until == link.paused_until
       or (i == old @callee
         and old @phase is :calls(_) | :awaits_receipt(_)
+        and not (@links[i].is_lost() and link.has_new_alarm)
         and @links[i].paused_until <= now + @pause_limit(link))
+  }
+
+  // A try to a lost neighbor is one to be charged, unless it's the one that an alarm has earned.
+  claim every i, link in old @links {
+    if i == @callee and @phase is :calls(_) and old @phase is not :calls(_) {
+      is_charged = link.failures >= 8 and not link.has_new_alarm
+      @links[i].latest_try == (if is_charged { :charged } else { :free })
+        and not @links[i].has_new_alarm
+    } else {
+      @links[i].latest_try == link.latest_try and @links[i].has_new_alarm == link.has_new_alarm
+    }
+  }
+
+  // A try fails if it times out with no receipt. Only then is it charged, from the start of its
+  // turn.
+  spec times_out = (old self).times_out(now)
+  claim every i, link in old @links {
+    has_failed = times_out and i == old @callee and link.latest_try != :confirmed
+    @links[i].failures == if has_failed { min(link.failures + 1, 8) } else { link.failures }
+  }
+
+  claim every i, link in old @links {
+    is_charged = times_out and i == old @callee and link.latest_try == :charged
+    @links[i].repaid_at == if is_charged { @repaid_at } else { link.repaid_at }
+  }
+
+  claim if times_out
+      and (old @links).get(old @callee) is some(link)
+      and link.latest_try == :charged {
+    @repaid_at == charge(old @repaid_at, link.turn_at, now, @settings.allowance)
+  } else {
+    @repaid_at == old @repaid_at
   }
 
   // A reply that's owed is kept until it can be sent.
@@ -485,6 +552,20 @@ pub fn Station.hear(edit self, now: Uptime, bytes: [u8]) -> Batch {
     link = (old @links)[@callee]
     @links[@callee].outbox.size()
       == link.outbox.size() - link.unconfirmed.urgent - link.unconfirmed.routine
+  }
+
+  // That receipt ends a run of failures, and nothing else that's heard ends one or adds to it.
+  claim every i, link in old @links {
+    if i == @callee and old @phase is :awaits_receipt(_) and (old self).is_receipt(bytes) {
+      @links[i].failures == 0 and @links[i].latest_try == :confirmed
+    } else {
+      @links[i].failures == link.failures and @links[i].latest_try == link.latest_try
+    }
+  }
+
+  // The rest of a delivery follows its receipt, unless it's routine and urgent readings are due.
+  claim if old @phase is :awaits_receipt(sent) and sent.has_more and (old self).is_receipt(bytes) {
+    @phase is :owes_batch or (@links[@callee].outbox.urgent.size == 0 and @is_urgent_ready(now))
   }
 
   // A receipt is only owed for a batch that's returned whole, and only such a batch is returned.
