@@ -138,6 +138,12 @@ fn Station.choose(self, now: Uptime) -> Size? {
   cutoff = @routine_cutoff(now)
   var best: Size? = none
   for index, link in @links {
+    // Of the links so far, best is the one that would have the turn.
+    invariant if best is some(at) { at < index and @may_call(now, @links[at]) }
+    invariant every i in 0..index {
+      if @may_call(now, @links[i]) { best is some(at) and @links[at].turn_at <= @links[i].turn_at }
+    }
+
     if not link.is_in_line(now, @hold, cutoff) { continue }
     if best is some(other) and @links[other].turn_at <= link.turn_at { continue }
     best = index
