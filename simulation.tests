@@ -55,6 +55,14 @@ test "beyond the bound, calls are missed but readings still arrive" {
   expect report.routine.collected == 29 and report.routine.longest_delay < 32m
 }
 
+test "stations that disagree on the radio show it by unanswered calls and readings that wait" {
+  var sites = pair(true)
+  sites[each(0, 1)].settings.radio.latency = 0s
+  sender = run(Scenario { sites, length: 24h, loss: 0.0 }).sites[0]
+  expect sender.calls.unanswered * 2 > sender.calls.aimed + sender.calls.sweeps
+  expect sender.waiting > 100
+}
+
 test "an urgent reading arrives within a period and a call" (seed: u16, is_sender_slow: Bool) {
   report =
     run(Scenario { sites: pair(is_sender_slow), length: 2h, urgent_share: 0.5, loss: 0.0, seed })

@@ -1,7 +1,7 @@
 // Runs whole winters, which are too long for the ordinary tests, and holds them to the budget.
 
 import ../simulation { Crystal, Outage, Scenario, Site, SiteReport, Weather }
-import ../wakeup { Settings }
+import ../wakeup { Drift, Settings }
 
 const budget_mah = 100.0
 const battery_mah = 2400.0
@@ -28,6 +28,22 @@ fn hardest_crystals_never_miss() {
   check(report.urgent.collected == report.urgent.taken, "every urgent reading arrives")
   check(report.urgent.longest_delay < 5s, "an urgent reading takes the next listening moment")
   check(report.sites.all(adds_up), "the times add up")
+}
+
+// These are the two bounds that README.md gives for a hut.
+fn a_wider_bound_covers_a_hut() {
+  for (base_ppm, weather) in [(140, Weather {}), (200, Weather { mean_celsius: -30 })] {
+    settings = Settings { drift: Drift { base_ppm: u16(base_ppm) } }
+    fast = Crystal { error_ppm: 20, curve_ppb: 28 }
+    sites = [
+      Site { address: 0, settings, crystal: Crystal { error_ppm: -20, curve_ppb: 40 } },
+      Site { address: 1, sends_to: 0, settings, crystal: fast, warmer_by: 30 },
+    ]
+
+    hut = simulation.run(Scenario { sites, weather, loss: 0.0 }).sites[1]
+    check(hut.calls.unanswered == 0, "a sender that's 30 °C warmer misses no call")
+    check(hut.meter.milliamp_hours() < 60.0, "the wider bound costs little")
+  }
 }
 
 fn a_lossy_network_stays_in_budget() {
@@ -85,6 +101,7 @@ fn a_relay_with_room_loses_nothing() {
 
 fn main() {
   hardest_crystals_never_miss()
+  a_wider_bound_covers_a_hut()
   a_lossy_network_stays_in_budget()
   buried_neighbors_spare_the_battery()
   a_relay_with_room_loses_nothing()
