@@ -1,21 +1,5 @@
 # Notes
 
-## Open questions about the spec
-- **Should a relay whose queue is full turn readings away?** Today it confirms them, and its host has
-  to drop them, though the sender could have kept them. README.md says how much room to give a relay.
-  The alternative is a receipt that says how many were taken, which changes the frames.
-- **What is the stated bound on drift?** SPEC.md gives no figure. It's a setting, by default 60 ppm
-  between two stations plus 0.024 ppm for each squared degree away from 25 °C. That covers common
-  watch crystals in stations up to 10 °C apart.
-- **What if it gets colder before the station is told?** The bound follows the reported temperature,
-  so the host has to measure often enough for the bound's margin to cover the change in between.
-- **How small is "small" energy use?** Taken as under 100 mAh for a station's radio over a winter of
-  180 days, which is about 4% of one lithium AA cell.
-- **May an urgent reading wait for anything but batching?** It waits for the neighbor to wake, for an
-  exchange that's under way (even a routine sweep), for a busy channel, and for another urgent call
-  that it would run into. If eight stations raise an alarm to one neighbor in the same instant, they
-  take about 40 seconds on average, and at worst a few minutes.
-
 ## Rules that must always hold
 1. While drift stays within its stated bound, a call spans the neighbor's listening moment.
 2. An aimed call is no longer than drift makes it have to be.

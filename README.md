@@ -54,20 +54,51 @@ what it says. [examples/firmware.stet](examples/firmware.stet) is a whole loop t
 | `queue(now, to, reading)` | Keeps a reading until that neighbor confirms it. It fails if the queue is full. |
 | `set_temperature(celsius)` | Widens the aim for the cold, even during a call. Call it with each measurement. |
 | `meter`, `calls`, `waiting(to)` | Time and energy by mode, calls made and missed, and readings still to send. |
+| `is_lost(to)` | Whether eight tries in a row have had no receipt. It stays lost until it confirms a batch. |
 
-`Station.new` takes [Settings](src/settings.stet) last: the period, the hold, the
+`Station.new` takes [Settings](src/settings.stet) last: the period, the hold, the allowance, the
 [bound on drift](src/drift.stet), the [radio's speed and latency](src/radio.stet) and more.
 [src/frame.stet](src/frame.stet) gives the bytes on the air.
 
 - The clock must never go back, and the radio must act within `latency` of each alarm and frame.
   That and a frame's airtime are by the station's clock, so leave a little room in `latency`.
 - When one listen follows another, the radio has to go on receiving, or a frame could be cut in two.
-- All the stations of a network need the same `radio` and `drift`, and no period may be longer than
-  any station's `longest_period`.
+- All the stations of a network need the same `radio` and `drift`, and it's up to you to see to that.
+  With an unlike `radio`, `calls.unanswered` and `waiting(to)` climb although the neighbor is in
+  range. It may count as lost, and `queue` ends up refusing readings. An unlike `drift` may not show
+  at all, or only as unanswered calls and late readings, mostly where the sender's is too narrow.
+- No period may be longer than any station's `longest_period`. Such a neighbor's rhythm is never
+  learned, so every call to it is a sweep, and many go unanswered.
+- The bound on drift follows the sender's thermometer, and the default covers stations up to 10 °C
+  apart. For 30 °C, as when one is in a hut, set `drift: Drift { base_ppm: 140 }` on all of them. That
+  holds down to about -35 °C outside, and 200 holds below that.
+- Cold counts from when it's reported, so measure often enough that it changes little in between.
 - A relay confirms what it hears even if its own queue is full, and those readings are then lost. So
   give it a `capacity` for its own readings and those of every station that reports through it.
-- The radio has to add and check a checksum. Frames are neither encrypted nor authenticated.
+- A restart loses the queues.
+- The radio has to add and check a checksum. Frames are neither encrypted nor authenticated, so a
+  forged receipt can drop a batch, and a forged answer can delay one.
 - A reading arrives twice if its receipt is lost. Tell repeats by station, sensor and `taken_at`.
+
+### Energy and the allowance
+A station's radio uses under 100 mAh in a winter of 180 days while its neighbors can be reached.
+
+`allowance` is the radio time a day for failed tries to all lost neighbors together, from 1 second to
+24 hours. Up to a day's can be saved, and each neighbor can be one try ahead. With the default radio,
+each minute of it adds about 35 mAh a winter if it's all used, so the default of 20 minutes adds about
+700. It doesn't cover the eight tries before a neighbor is lost, so nothing limits the cost of one
+that keeps coming and going.
+
+### What an alarm can wait for
+- Its neighbor to wake, and another urgent call that it would run into.
+- An exchange that's under way, even a routine sweep.
+- A busy channel. If eight stations raise an alarm to one neighbor in the same instant, they take about
+  40 seconds on average, and at worst a few minutes.
+- The pause after a failed try, which is at most `longest_urgent_pause`, or 10 minutes by default.
+- Its share of the allowance, if its neighbor is lost. The first alarm still gets one try at once. By
+  default the lost neighbors share a try about every 5 minutes, so with five, each has one every 24.
+  That grows in proportion with a longer `longest_period` or a smaller allowance: at 1 second, they
+  share a try every 4 days.
 
 ## What's proved
 - **A call spans the listening moment,** and the neighbor is awake for one of its frames. That takes
@@ -75,7 +106,8 @@ what it says. [examples/firmware.stet](examples/firmware.stet) is a whole loop t
   1. A station never sleeps through one of its own listening times. It answers a call unless it's
      making one, waiting for a receipt or about to reply, and the answer gives its true period and
      latest moment.
-  2. The rhythm that's learned from an answer holds that moment within its uncertainty.
+  2. The rhythm that's learned from an answer holds that moment within its uncertainty. An answer
+     whose period is longer than `longest_period` changes no rhythm, but the batch still follows it.
   3. A rhythm's bound is at least that of the harshest temperature reported since the answer. Below
      25 °C, colder never lowers the bound.
   4. If each of the neighbor's periods is within that bound, a call's window holds one of its
@@ -89,14 +121,22 @@ what it says. [examples/firmware.stet](examples/firmware.stet) is a whole loop t
   bound would listen, with drift rounded up to 1 µs a period. A call starts at most about two
   latencies before its window, and stops after the first frame that reaches the window's end.
 - **Urgent readings aren't held for a batch.** They're due at once, unless their link is pausing after
-  a failed try (for at most `longest_urgent_pause`) or for a busy channel (for at most a period).
-  While any are due, the station starts no routine call. They go first in each frame.
+  a failed try (for at most `longest_urgent_pause`) or for a busy channel (for at most a period), or
+  their neighbor is lost and waits for the allowance. While any are due, the station starts no routine
+  call, except that one lost neighbor's alarm only goes ahead of another lost one once. They go
+  first in each frame.
 - **Routine readings are due** once the oldest has waited the hold, less at most a sixteenth, or their
-  queue is half full, and any pause is over.
+  queue is half full, and any pause or wait for the allowance is over.
 - **A station wakes for readings that are due.** The turn goes to the neighbor whose last one was
   longest ago, urgent readings first. Between exchanges, the station is awake when readings fall due,
-  and in time for that neighbor's first window. It also wakes for any other neighbor with the same
-  kind of readings, if that call and one batch would be over by then.
+  and in time for that neighbor's first window. It also wakes for any other neighbor that could
+  have had the turn, if that call and one batch would be over by then.
+- **Failed tries to lost neighbors keep within the allowance.** Over any stretch of the station's
+  clock, they take at most its share, plus one day's, plus one try for each neighbor. A first urgent
+  reading gets one try outside that. A neighbor is lost from its eighth failed try in a row until its
+  next receipt.
+- **The allowance never holds back a neighbor that isn't lost,** and a lost one only for as long as it
+  takes to pay for one try for each neighbor.
 - **Readings are kept.** One is only refused for a stranger, or if the queue for its own kind is
   full. It only leaves on that neighbor's receipt for the last batch sent, and only that batch's
   readings leave. A frame reads back as it was written, and a station only sends a receipt for a batch
@@ -113,6 +153,9 @@ what it says. [examples/firmware.stet](examples/firmware.stet) is a whole loop t
   [proved.stet](proved.stet) and [src/proved_waits.stet](src/proved_waits.stet). They suppose that the
   host keeps to the list under "Use it", that neither clock outruns the other by more than the bound,
   and that the neighbor hasn't restarted.
+- The allowance's two limits are proved of a list of tries, in
+  [src/proved_allowance.stet](src/proved_allowance.stet). Each call on a station is proved to keep the
+  rules that they suppose of that list, but no proof joins those calls into a run.
 - Cold only counts from when it's reported, so a call that ended before then may have been too short.
 - Nothing limits how long an urgent reading waits for an exchange that's under way. That can be a
   routine call to another neighbor, which lasts `longest_period` if that one is gone.
@@ -121,7 +164,7 @@ what it says. [examples/firmware.stet](examples/firmware.stet) is a whole loop t
 - The simulator isn't covered.
 
 ## What's only tested
-- That the default bound covers common watch crystals.
+- That the default bound covers common watch crystals, and the wider ones a hut.
 - That the steps work together, and that the waits for a batch, for a receipt, for quiet and between
   two calls are long enough. In a simulated winter with the most unlike crystals, a reading every
   10 minutes and no radio loss, no call goes unanswered, and each urgent reading arrives within
@@ -130,7 +173,9 @@ what it says. [examples/firmware.stet](examples/firmware.stet) is a whole loop t
   with a new rhythm.
 - That several neighbors each get their turn, even if one is gone, and that a long routine delivery
   stops for an urgent reading.
+- That lost neighbors get even shares of the tries, whatever waits for them, and are reached once
+  they're dug out. Alarms that are always due still keep routine readings waiting, unless both
+  neighbors are lost.
 - Energy: under 100 mAh a winter for each of five stations that lose 2% of frames (test/winter.stet).
-  A neighbor that's gone all winter adds about 700 mAh once an urgent reading waits for it, and more
-  in proportion if `longest_period` is longer or `longest_urgent_pause` shorter.
+  It's under 800 mAh with four neighbors gone all winter, or with one and periods of 20 s.
   The figures cover the radio alone, and nothing here has been run on real hardware.

@@ -17,7 +17,7 @@ up to 60% of frames lost; and each gap that README.md and NOTES.md name.
    caused 12 missed calls on a clear link.
 
 ### For the owner to decide
-NOTES.md has the first five as open questions.
+The owner has since settled these, and README.md gives the limits that remain.
 1. **A full relay confirms readings and then drops them.** In the demo's network with the default
    capacity, a day's outage of Saddle or Valley lost up to 200 readings that their senders had room
    for. README.md and the example now give a relay more room, which loses none in that case.
