@@ -4,8 +4,7 @@
 1. While drift stays within its stated bound, a call spans the neighbor's listening moment.
 2. An aimed call is no longer than drift makes it have to be.
 3. An urgent reading is never held back for batching.
-4. A reading that was accepted is kept until the neighbor says that it has arrived, and a station
-   only says so of readings that it has given to its host.
+4. A sender drops a reading only once its neighbor has queued it or given it to its host.
 5. Sleeping, listening and sending times add up exactly to the elapsed time.
 6. One battery lasts the winter.
 7. Nothing that's heard on the air can crash a station.
@@ -14,7 +13,11 @@
    stretch's share of the allowance, plus one day's, plus one try for each neighbor. The one try for
    a first urgent reading is outside that.
 10. The allowance never holds back a reading for a neighbor that isn't lost.
-11. A station never gives up on a lost neighbor that has readings waiting.
+11. A station never gives up on a lost neighbor that has readings waiting, or on a full one.
+12. A station takes each reading from a sender only once, unless it has restarted or forgotten that
+    sender. A new reading is never mistaken for a repeat, even if either station has restarted.
+13. A backlog of routine readings never makes a relay refuse an alarm, or a sender pause one.
+14. A station only allocates when it starts.
 
 ## Other rules
 - The aim uses the harshest temperature since the neighbor last answered, even if it's milder now.
@@ -27,7 +30,8 @@
   into a sweep, since a wider aim would have had to start earlier. `calls` counts a call as what it
   was at its first frame.
 - Routine readings are due once the oldest has waited the hold, less a random part of up to a
-  sixteenth, or at once when their queue is half full. They also go along with any urgent reading.
+  sixteenth. They're due at once when the host's fill half the capacity, or those from others fill
+  half the relay room. They also go along with any urgent reading.
 - Each neighbor has one queue for urgent readings and one for routine ones. A full queue refuses the
   new reading, and never drops an old one. Readings of one kind are sent in order.
 - A try is a call and the batches that follow it. It fails if it gets no receipt at all, and giving
@@ -49,5 +53,13 @@
 - A lost neighbor's routine readings only let an alarm for another lost neighbor go ahead once.
 - A station doesn't answer others from its call's first frame until its last receipt, or while it
   owes a reply. Otherwise it answers any address.
-- A batch is confirmed as soon as `hear` has returned it, so from then on it's the host's to keep.
-- Queues and rhythms are only in memory, so a restart loses them.
+- A reading is confirmed as soon as `hear` has returned it, so from then on it's the host's to keep.
+- A relay queues all that it takes for its uplink, even if it came from the uplink. Of each kind in a
+  batch, it takes the oldest that fit, and refuses the rest. That's a receipt even if it takes none.
+- A refusal is followed by a random pause for that kind alone. Its limit starts at two periods and
+  doubles, up to that kind's longest pause, and starts afresh once any of that kind is confirmed.
+  However short the pause, that kind causes no further batch in the same try.
+- Readings that are pausing fill the spare places in the other kind's batches. If they're all refused
+  again there, their pause stays as it was.
+- A station remembers the senders whose last batches were the latest, even if it refused those.
+- Queues, rhythms and senders are only in memory, so a restart loses them.
