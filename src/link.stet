@@ -4,10 +4,10 @@ import random { Rng }
 import ./allowance { charge }
 import ./drift { Ppm, slip }
 import ./frame { Answer, Delivery, answer_size }
-import ./outbox { Outbox, Portion, nothing }
+import ./outbox { Outbox }
 import ./queue { Capacity }
 import ./radio { Radio, rounding }
-import ./reading { Address, Reading }
+import ./reading { Address, Portion, Reading, nothing }
 import ./rhythm { Instant, Period, Rhythm, Uptime, Window, sweep }
 import ./settings { Settings }
 

@@ -1,17 +1,11 @@
 // The readings that wait for one neighbor, and the rule for when they're worth a wake-up.
 
 import ./queue { Capacity, Entry, Queue }
-import ./reading { Batch, Reading, max_batch }
+import ./reading { Batch, Portion, Reading, max_batch, nothing }
 import ./rhythm { Uptime }
 
 // Urgent readings have a queue of their own, so that a backlog can neither delay nor exclude them.
 pub type Outbox { pub readonly urgent: Queue, pub readonly routine: Queue }
-
-// How many of each queue's oldest readings are in a batch. Readings that are queued while the batch
-// is on the air go behind them, so this still says what to drop when the receipt comes.
-pub data Portion { urgent: Size, routine: Size }
-
-pub const nothing = Portion { urgent: 0, routine: 0 }
 
 pub fn Outbox.new(capacity: Capacity) -> Outbox {
   Outbox { urgent: Queue.new(capacity), routine: Queue.new(capacity) }

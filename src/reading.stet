@@ -16,6 +16,12 @@ pub data Reading {
 // As many readings as fit in one frame.
 pub const max_batch = 10
 
+// A number of readings of each kind, counted from the oldest. Those that are queued while a batch
+// is on the air go behind it, so this still says what to drop when the receipt comes.
+pub data Portion { urgent: Size, routine: Size }
+
+pub const nothing = Portion { urgent: 0, routine: 0 }
+
 // Fills the unused places of an array.
 pub const blank = Reading { station: 0, sensor: 0, taken_at: 0, value: 0 }
 

@@ -12,10 +12,9 @@ import ./drift { Celsius, Ppm }
 import ./frame { Answer, Body, Delivery, Frame, Message, decode, encode }
 import ./link { Link, measure }
 import ./meter { Meter, Mode }
-import ./outbox { nothing }
 import ./queue { Entry }
 import ./radio { Waits }
-import ./reading { Address, Batch, Reading }
+import ./reading { Address, Batch, Reading, nothing }
 import ./rhythm { Rhythm, Uptime, Window }
 import ./settings { Settings }
 

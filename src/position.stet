@@ -1,0 +1,29 @@
+// Numbers the readings that one station sends another, so that a repeat can be told from a new one.
+//
+// Each kind is numbered apart, since a batch may hold any mix of them. A sender only moves on when
+// it has a receipt, so its neighbor is never more than a batch ahead, and the numbers can wrap.
+//
+// A station that restarts counts from zero again, and has nothing of its own to tell it from its
+// earlier self. So each answer gives the epoch of the caller's last batch, and a station that has
+// just started takes the other one.
+
+import ./reading { Portion, nothing }
+
+// The number of the next reading of each kind.
+pub data Position { epoch: Bool, urgent: u8 = 0, routine: u8 = 0 }
+
+pub fn Position.after(self, portion: Portion) -> Position {
+  Position {
+    epoch: @epoch,
+    urgent: u8.wrap(@urgent + portion.urgent),
+    routine: u8.wrap(@routine + portion.routine),
+  }
+}
+
+// How many of the readings from here on were already taken, given the position that the receiver
+// remembers for their sender.
+pub fn Position.repeats(self, reached: Position?) -> Portion {
+  end = reached else return nothing
+  if end.epoch != @epoch { return nothing }
+  Portion { urgent: Int(end.urgent -% @urgent), routine: Int(end.routine -% @routine) }
+}
