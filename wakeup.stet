@@ -13,6 +13,7 @@ import ./src/queue
 import ./src/radio
 import ./src/reading
 import ./src/rhythm
+import ./src/senders
 import ./src/settings
 import ./src/station
 
@@ -31,6 +32,7 @@ pub type Reading = reading.Reading
 pub type Settings = settings.Settings
 pub type Allowance = allowance.Allowance
 pub type Capacity = queue.Capacity
+pub type SenderCount = senders.SenderCount
 pub type Celsius = drift.Celsius
 pub type Drift = drift.Drift
 pub type Ppm = drift.Ppm

@@ -223,6 +223,7 @@ fn Station.send_batch(edit self, now: Uptime) -> Action {
   claim result == @send(@links[@callee].address, :batch(Delivery {
     sequence: @links[@callee].sequence,
     has_more: @links[@callee].has_more(),
+    start: @links[@callee].position,
     batch: @links[@callee].outbox.batch(),
   }))
 

@@ -3,22 +3,31 @@
 //   every frame   kind (1), to (2), from (2), and then
 //   1: call       nothing
 //   2: answer     period in µs (4), µs since the listening moment (4)
-//   3: batch      sequence (1), more follows (1), and 1 to 10 readings
+//   3: batch      sequence (1), more follows (1), a position, and 1 to 10 readings
 //   4: receipt    sequence (1)
+//   5: answer     as 2, but the caller's last batch had an epoch of 1
+//   a position    epoch (1), number of the first urgent reading (1), and of the first routine (1)
 //   a reading     station (2), sensor (1), is urgent (1), taken at (4), value (4)
+//
+// An answer's epoch is in its kind, since one more byte would lengthen every listening time.
 
+import ./position { Position }
 import ./reading { Address, Batch, Reading, max_batch }
 import ./rhythm { Period }
 
 pub const call_size = 5
 pub const answer_size = 13
 pub const receipt_size = 6
-const batch_header_size = 7
+const batch_header_size = 10
 const reading_size = 12
 pub const max_frame_size = batch_header_size + max_batch * reading_size
 
-pub data Answer { period: Period, since_wake: Duration } where 0s <= since_wake < period
-pub data Delivery { sequence: u8, has_more: Bool, batch: Batch } where batch.size > 0
+pub data Answer { period: Period, since_wake: Duration, last_epoch: Bool = false }
+  where 0s <= since_wake < period
+
+pub data Delivery { sequence: u8, has_more: Bool, start: Position, batch: Batch }
+  where batch.size > 0
+
 pub type Body = call | answer(Answer) | batch(Delivery) | receipt(u8)
 pub data Message { to: Address, from: Address, body: Body }
 
@@ -40,7 +49,7 @@ pub fn encode(message: Message) -> Frame {
       call_size
     }
     :answer(answer) => {
-      buffer[0] = 2
+      buffer[0] = if answer.last_epoch { 5 } else { 2 }
       buffer.store_be32(5, u32(answer.period.micros()))
       buffer.store_be32(9, u32(answer.since_wake.micros()))
       answer_size
@@ -49,11 +58,14 @@ pub fn encode(message: Message) -> Frame {
       buffer[0] = 3
       buffer[5] = delivery.sequence
       buffer[6] = u8(Int(delivery.has_more))
+      buffer[7] = u8(Int(delivery.start.epoch))
+      buffer[8] = delivery.start.urgent
+      buffer[9] = delivery.start.routine
       spec header = buffer[..batch_header_size]
       for index, reading in delivery.batch.readings() {
         invariant buffer[..batch_header_size] == header
         invariant every i in 0..index {
-          spells_reading(buffer, 7 + 12 * i, delivery.batch.readings()[i])
+          spells_reading(buffer, 10 + 12 * i, delivery.batch.readings()[i])
         }
 
         at = batch_header_size + index * reading_size
@@ -91,7 +103,7 @@ pub fn decode(bytes: [u8]) -> Message? {
   if bytes.size < call_size { return none }
   body: Body = match bytes[0] {
     1 if bytes.size == call_size => :call
-    2 if bytes.size == answer_size => :answer(try decode_answer(bytes))
+    2 | 5 if bytes.size == answer_size => :answer(try decode_answer(bytes))
     3 => :batch(try decode_delivery(bytes))
     4 if bytes.size == receipt_size => :receipt(bytes[5])
     else => return none
@@ -103,7 +115,7 @@ pub fn decode(bytes: [u8]) -> Message? {
 fn decode_answer(bytes: [u8]) -> Answer? {
   period = try Period.of(Int(try bytes.be32(5)) * 1us)
   since_wake = Int(try bytes.be32(9)) * 1us
-  if since_wake < period { Answer { period, since_wake } } else { none }
+  if since_wake < period { Answer { period, since_wake, last_epoch: bytes[0] == 5 } } else { none }
 }
 
 fn decode_delivery(bytes: [u8]) -> Delivery? {
@@ -117,7 +129,8 @@ fn decode_delivery(bytes: [u8]) -> Delivery? {
     batch.push(try decode_reading(bytes[at..at + reading_size]))
   }
 
-  Delivery { sequence: bytes[5], has_more: try decode_flag(bytes[6]), batch }
+  start = Position { epoch: try decode_flag(bytes[7]), urgent: bytes[8], routine: bytes[9] }
+  Delivery { sequence: bytes[5], has_more: try decode_flag(bytes[6]), start, batch }
 }
 
 fn decode_reading(bytes: [u8]) -> Reading? {
@@ -147,7 +160,7 @@ spec fn spells(bytes: [u8], message: Message) -> Bool {
     and bytes.be16(3) == message.from
     and match message.body {
       :call => bytes[0] == 1 and bytes.size == 5
-      :answer(answer) => bytes[0] == 2 and spells_answer(bytes, answer)
+      :answer(answer) => spells_answer(bytes, answer)
       :batch(delivery) => bytes[0] == 3 and spells_delivery(bytes, delivery)
       :receipt(sequence) => bytes[0] == 4 and bytes.size == 6 and bytes[5] == sequence
     }
@@ -155,15 +168,21 @@ spec fn spells(bytes: [u8], message: Message) -> Bool {
 
 spec fn spells_answer(bytes: [u8], answer: Answer) -> Bool {
   bytes.size == 13
+    and bytes[0] == (if answer.last_epoch { 5 } else { 2 })
     and bytes.load_be32(5) == answer.period.micros()
     and bytes.load_be32(9) == answer.since_wake.micros()
 }
 
 spec fn spells_delivery(bytes: [u8], delivery: Delivery) -> Bool {
-  bytes.size == 7 + 12 * delivery.batch.size
+  bytes.size == 10 + 12 * delivery.batch.size
     and bytes[5] == delivery.sequence
     and bytes[6] == Int(delivery.has_more)
-    and every i, reading in delivery.batch.readings() { spells_reading(bytes, 7 + 12 * i, reading) }
+    and bytes[7] == Int(delivery.start.epoch)
+    and bytes[8] == delivery.start.urgent
+    and bytes[9] == delivery.start.routine
+    and every i, reading in delivery.batch.readings() {
+      spells_reading(bytes, 10 + 12 * i, reading)
+    }
 }
 
 spec fn spells_reading(bytes: [u8], at: Int, reading: Reading) -> Bool {

@@ -14,10 +14,13 @@ fn is_refused(hex: Str) -> Bool { decode(codec.from_hex(hex) else panic("not hex
 
 test "each kind of frame has the documented bytes" {
   reading = Reading { station: 9, sensor: 3, taken_at: 600, value: -2, is_urgent: true }
-  delivery = Delivery { sequence: 0xab, has_more: true, batch: batch_of([reading]) }
+  start = Position { epoch: true, urgent: 0xcd, routine: 0xef }
+  delivery = Delivery { sequence: 0xab, has_more: true, start, batch: batch_of([reading]) }
   expect on_air(:call) == "0101020007"
-  expect on_air(:answer(Answer { period: 4s, since_wake: 258us })) == "0201020007003d090000000102"
-  expect on_air(:batch(delivery)) == "0301020007ab010009030100000258fffffffe"
+  answer = Answer { period: 4s, since_wake: 258us }
+  expect on_air(:answer(answer)) == "0201020007003d090000000102"
+  expect on_air(:answer(Answer { ..answer, last_epoch: true })) == "0501020007003d090000000102"
+  expect on_air(:batch(delivery)) == "0301020007ab0101cdef0009030100000258fffffffe"
   expect on_air(:receipt(0xab)) == "0401020007ab"
 }
 
@@ -30,9 +33,10 @@ test "a batch of any size reads back" (
   readings: [Reading; max_batch],
   sequence: u8,
   has_more: Bool,
+  start: Position,
 ) {
   batch = batch_of(readings[..each(1..=max_batch)])
-  message = Message { to: 1, from: 2, body: :batch(Delivery { sequence, has_more, batch }) }
+  message = Message { to: 1, from: 2, body: :batch(Delivery { sequence, has_more, start, batch }) }
   expect decode(encode(message).bytes()) == message
 }
 
@@ -42,16 +46,18 @@ test "what's accepted is just what encode writes" (rest: List<u8>) {
 }
 
 test is_refused {
-  ""                                 => true
-  "01010200"                         => true
-  "0101020007"                       => false
-  "010102000700"                     => true
-  "0501020007"                       => true
-  "02010200070000000000000000"       => true  // The period is zero.
-  "0201020007003d0900003d0900"       => true  // It woke a whole period ago.
-  "03010200070000"                   => true  // There are no readings.
-  "03010200070002" + "00".repeat(12) => true
-  "03010200070000" + "00".repeat(13) => true
-  "03010200070000" + "00".repeat(12 * max_batch) => false
-  "03010200070000" + "00".repeat(12 * (max_batch + 1)) => true
+  ""                                       => true
+  "01010200"                               => true
+  "0101020007"                             => false
+  "010102000700"                           => true
+  "0501020007"                             => true
+  "0601020007"                             => true
+  "02010200070000000000000000"             => true  // The period is zero.
+  "0201020007003d0900003d0900"             => true  // It woke a whole period ago.
+  "03010200070000000000"                   => true  // There are no readings.
+  "03010200070002000000" + "00".repeat(12) => true
+  "03010200070000020000" + "00".repeat(12) => true
+  "03010200070000000000" + "00".repeat(13) => true
+  "03010200070000000000" + "00".repeat(12 * max_batch) => false
+  "03010200070000000000" + "00".repeat(12 * (max_batch + 1)) => true
 }

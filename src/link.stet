@@ -5,6 +5,7 @@ import ./allowance { charge }
 import ./drift { Ppm, slip }
 import ./frame { Answer, Delivery, answer_size }
 import ./outbox { Outbox }
+import ./position { Position }
 import ./queue { Capacity }
 import ./radio { Radio, rounding }
 import ./reading { Address, Portion, Reading, nothing }
@@ -43,6 +44,9 @@ pub type Link {
   // The batch that was sent last, until its receipt comes.
   pub readonly unconfirmed: Portion = nothing,
   pub readonly sequence: u8 = 0,
+  // The numbers of the oldest readings that are waiting. The first answer settles the epoch.
+  pub readonly position: Position = Position { epoch: false },
+  pub readonly has_answered: Bool = false,
 } where unconfirmed.urgent <= outbox.urgent.size and unconfirmed.routine <= outbox.routine.size
 
 pub fn Link.new(address: Address, capacity: Capacity) -> Link {
@@ -153,6 +157,9 @@ pub fn measure(now: Uptime, answer: Answer, ppm: Ppm, radio: Radio) -> Rhythm {
 }
 
 pub fn Link.learn(edit self, now: Uptime, answer: Answer, ppm: Ppm, settings: Settings) {
+  if not @has_answered { @position.epoch = not answer.last_epoch }
+  @has_answered = true
+
   // No station has a longer period, so such an answer says nothing about when this one listens.
   if answer.period <= settings.longest_period {
     @rhythm = measure(now, answer, ppm, settings.radio)
@@ -177,7 +184,7 @@ pub fn Link.start_batch(edit self) -> Delivery {
 
   @unconfirmed = @outbox.portion()
   @sequence = @sequence +% 1
-  Delivery { sequence: @sequence, has_more: @has_more(), batch: @outbox.batch() }
+  Delivery { sequence: @sequence, has_more: @has_more(), start: @position, batch: @outbox.batch() }
 }
 
 // Whether any readings would be left once the last batch is confirmed.
@@ -186,6 +193,7 @@ pub fn Link.has_more(self) -> Bool { @outbox.size() > @unconfirmed.urgent + @unc
 pub fn Link.confirm(edit self) {
   claim @outbox.keeps(old @outbox, old @unconfirmed)
 
+  @position = @position.after(@unconfirmed)
   @outbox.drop(replace(edit @unconfirmed, nothing))
   @backoff = 0s
   @failures = 0

@@ -43,3 +43,26 @@ internal fn Batch.push(edit self, reading: Reading) {
   @places[@size] = reading
   @size += 1
 }
+
+internal fn Batch.portion(self) -> Portion {
+  Portion {
+    urgent: @readings().count(reading => reading.is_urgent),
+    routine: @readings().count(reading => not reading.is_urgent),
+  }
+}
+
+// The readings that are in the second portion and not in the first.
+internal fn Batch.between(self, from: Portion, until: Portion) -> Batch {
+  var part = Batch.new(), urgent = 0, routine = 0
+  for reading in @readings() {
+    if reading.is_urgent {
+      if from.urgent <= urgent < until.urgent { part.push(reading) }
+      urgent += 1
+    } else {
+      if from.routine <= routine < until.routine { part.push(reading) }
+      routine += 1
+    }
+  }
+
+  part
+}

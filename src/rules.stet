@@ -68,6 +68,7 @@ spec fn Station.is_batch(self, message: Message) -> Bool {
   link = @links[@callee]
   message is Message { to, from, body: :batch(delivery) }
     and (to, from, delivery.sequence) == (link.address, @address, link.sequence)
+    and delivery.start == link.position
     and delivery.batch == link.outbox.batch()
     and link.unconfirmed == link.outbox.portion()
 }
@@ -138,10 +139,12 @@ spec fn Schedule.allows(self, now: Uptime, action: Action) -> Bool {
   }
 }
 
-// Whether this is an answer that gives the station's period and its latest listening moment.
+// Whether this is an answer that gives the station's period, its latest listening moment and the
+// epoch of the caller's last batch.
 spec fn Station.is_answer(self, now: Uptime, caller: Address, action: Action) -> Bool {
   action.sent() is some(Message { to, from, body: :answer(answer) })
     and (to, from, answer.period) == (caller, @address, @settings.period)
+    and answer.last_epoch == @senders.last_epoch(caller)
     and @schedule().is_moment(now.micros() - answer.since_wake.micros())
 }
 

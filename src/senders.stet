@@ -24,6 +24,9 @@ pub fn Senders.reached(self, sender: Address) -> Position? {
   @places.first_where(place => place.address == sender)?.reached
 }
 
+// What to tell a caller. Either epoch will do for one that isn't remembered.
+pub fn Senders.last_epoch(self, sender: Address) -> Bool { @reached(sender)?.epoch else false }
+
 // Notes a batch. A new sender takes the place of the one whose last batch was longest ago.
 pub fn Senders.remember(edit self, now: Uptime, sender: Address, reached: Position) {
   index = @places.find_where(place => place.address == sender)

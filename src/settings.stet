@@ -5,6 +5,7 @@ import ./drift { Drift }
 import ./queue { Capacity }
 import ./radio { Radio }
 import ./rhythm { Period, Uptime }
+import ./senders { SenderCount }
 
 pub data Settings {
   // How often this station listens.
@@ -21,6 +22,8 @@ pub data Settings {
   longest_urgent_pause: Uptime = 10m,
   // The radio time a day, sending and listening, for failed tries to all lost neighbors together.
   allowance: Allowance = 20m,
+  // How many senders this station remembers, so as not to take their readings twice.
+  remembered_senders: SenderCount = 16,
   // A station listens for as long as its own calls would need, so all of a network have to agree on
   // these two.
   drift: Drift = Drift {},

@@ -4,7 +4,7 @@
 //   caller   (listens)  call  call  call          batch           batch
 //   callee                    (wakes)     answer         receipt         receipt
 
-part calling, rules
+part calling, receiving, rules
 
 import random { Rng }
 import ./allowance { charge }
@@ -14,8 +14,9 @@ import ./link { Link, measure }
 import ./meter { Meter, Mode }
 import ./queue { Entry }
 import ./radio { Waits }
-import ./reading { Address, Batch, Reading, nothing }
+import ./reading { Address, Batch, Portion, Reading, nothing }
 import ./rhythm { Rhythm, Uptime, Window }
+import ./senders { Senders }
 import ./settings { Settings }
 
 // What the radio should do. A time is when to stop, by the station's clock.
@@ -96,6 +97,7 @@ pub type Station {
   // The bound on drift at the temperature that was reported last.
   ppm: Ppm,
   links: List<Link>,
+  senders: Senders,
   // The link that's being called, or was called last.
   callee: Size = 0,
   // The last moment to begin the aimed call to the neighbor whose turn it is.
@@ -245,6 +247,7 @@ pub fn Station.new(
     waits,
     ppm: settings.drift.at(celsius),
     links: neighbors.map(neighbor => Link.new(neighbor, settings.capacity)),
+    senders: Senders.new(settings.remembered_senders),
     hold: draw_hold(settings.hold, edit rng),
     rng,
   }
@@ -492,7 +495,7 @@ pub fn Station.next(edit self, now: Uptime) -> Action {
   action
 }
 
-// Takes a frame that has just ended, and returns the readings in it that are for this station.
+// Takes a frame that has just ended, and returns the new readings in it that are for this station.
 // Pass a damaged frame as no bytes, since it still shows that the channel is busy.
 pub fn Station.hear(edit self, now: Uptime, bytes: [u8]) -> Batch {
   require now >= @meter.now
@@ -567,11 +570,14 @@ pub fn Station.hear(edit self, now: Uptime, bytes: [u8]) -> Batch {
     @phase is :owes_batch or (@links[@callee].outbox.urgent.size == 0 and @is_urgent_ready(now))
   }
 
-  // A receipt is only owed for a batch that's returned whole, and only such a batch is returned.
+  // A receipt is only owed for a batch whose new readings are returned, and only those are.
   claim if @phase is :owes_receipt(received) and @phase != old @phase {
     decode(bytes) is some(Message { to, from, body: :batch(delivery) })
       and (to, from, delivery.sequence) == (@address, received.caller, received.sequence)
-      and result == delivery.batch
+      and result == delivery.batch.between(
+        delivery.start.repeats((old @senders).reached(from)),
+        delivery.batch.portion(),
+      )
   } else {
     result.size == 0
   }
@@ -598,16 +604,8 @@ pub fn Station.hear(edit self, now: Uptime, bytes: [u8]) -> Batch {
   match (@phase, message.body) {
     // A caller that missed the answer calls again.
     (:idle | :awaits_batch(_), :call) => @phase = :owes_answer(message.from)
-    (:awaits_batch(expected), :batch(delivery)) if message.from == expected.caller => {
-      @phase = :owes_receipt(Received {
-        caller: message.from,
-        sequence: delivery.sequence,
-        has_more: delivery.has_more,
-        is_all_urgent: delivery.batch.readings().all(reading => reading.is_urgent),
-      })
-
-      return delivery.batch
-    }
+    (:awaits_batch(expected), :batch(delivery)) if message.from == expected.caller =>
+      return @receive(now, message.from, delivery)
     (:calls(_), :answer(answer)) if message.from == @links[@callee].address => {
       @links[@callee].learn(now, answer, @ppm, @settings)
       @phase = :owes_batch
@@ -636,6 +634,7 @@ fn Station.continue_exchange(edit self, now: Uptime) -> Action? {
       return @send(caller, :answer(Answer {
         period: @settings.period,
         since_wake: @since_wake(now),
+        last_epoch: @senders.last_epoch(caller),
       }))
     }
     :awaits_batch(expected) => if now < expected.until { return :listen(expected.until) }

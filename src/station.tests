@@ -1,5 +1,6 @@
 import ./drift { Drift }
 import ./frame { Delivery }
+import ./position { Position }
 import ./radio { Radio }
 import ./reading { Reading }
 
@@ -17,10 +18,10 @@ fn Action.message(self) -> Message? {
 
 fn Action.body(self) -> Body? { @message()?.body }
 
-fn delivery_of(readings: [Reading], sequence: u8, has_more: Bool = false) -> Body {
+fn delivery_of(readings: [Reading], sequence: u8, has_more: Bool = false, routine: u8 = 0) -> Body {
   var batch = Batch.new()
   for reading in readings { batch.push(reading) }
-  :batch(Delivery { sequence, has_more, batch })
+  :batch(Delivery { sequence, has_more, start: Position { epoch: true, routine }, batch })
 }
 
 test "a station that's left alone listens briefly once a period" {
@@ -61,7 +62,8 @@ test "a call is answered with the rhythm, and each batch with a receipt" {
   expect station.hear_from(8s + 7ms, them, delivery_of([depth], 5, true)) == [depth]
   expect station.next(8s + 8ms).body() == :receipt(5)
   expect station.next(8s + 10ms) is :listen(_)
-  expect station.hear_from(8s + 12ms, them, delivery_of([depth, depth], 6)) == [depth, depth]
+  expect station.hear_from(8s + 12ms, them, delivery_of([depth, depth], 6, routine: 1))
+    == [depth, depth]
   expect station.next(8s + 13ms).body() == :receipt(6)
   expect station.next(8s + 15ms) is :sleep(_)
 }
@@ -406,8 +408,8 @@ test "a call only goes ahead if the one whose turn it is can still be aimed" {
   station.queue(59500ms, 3, slide)
   is_ahead = station.next_frame().1.to == 3
 
-  // The two aims allow about 4 ms for drift, and an exchange and the check for quiet take 26 ms.
-  expect is_ahead == (gap >= 30ms)
+  // The two aims allow about 4 ms for drift, and an exchange and the check for quiet take 27 ms.
+  expect is_ahead == (gap >= 31ms)
   if not is_ahead { return }
 
   // Its last frame is answered, and the other call is still in time.
