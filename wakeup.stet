@@ -27,6 +27,7 @@ pub type Uptime = rhythm.Uptime
 pub type Address = reading.Address
 pub type Batch = reading.Batch
 pub type Frame = frame.Frame
+pub type Kind = reading.Kind
 pub type Reading = reading.Reading
 
 pub type Settings = settings.Settings

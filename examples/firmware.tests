@@ -32,7 +32,7 @@ FakeBoard is Board {
       @reply = [2, 0, 7, 0, 1, 0, 0x3d, 0x09, 0, 0, 0, 0, 0]
     } else {
       @batches += 1
-      @reply = [4, 0, 7, 0, 1, frame[5]]
+      @reply = [4, 0, 7, 0, 1, frame[5], 1, 0]
     }
   }
 }

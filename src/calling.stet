@@ -120,7 +120,7 @@ fn Station.routine_cutoff(self, now: Uptime) -> Duration? {
 
   var cutoff: Duration? = none
   for link in @links {
-    if not link.outbox.has_urgent() or not link.is_due(now, @hold) { continue }
+    if not link.has_unpaused(:urgent, now) or not link.is_due(now, @hold) { continue }
     if not link.is_rationed() { return -1us }
     cutoff = min(cutoff else link.turn_at, link.turn_at)
   }
@@ -180,14 +180,20 @@ fn Station.soonest(self, now: Uptime, first: Size) -> Size {
 }
 
 // Whether an urgent reading is waiting, for a neighbor that no pause or allowance holds back.
-spec fn Station.is_urgent_ready(self, now: Uptime) -> Bool {
-  any link in @links { link.outbox.urgent.size > 0 and link.ready_at() <= now }
+spec fn Station.is_urgent_ready(self, now: Uptime, apart_from: Address?) -> Bool {
+  any link in @links {
+    link.address != apart_from and link.has_unpaused(:urgent, now) and link.ready_at() <= now
+  }
 }
 
-fn Station.is_urgent_due(self, now: Uptime) -> Bool {
-  claim result == @is_urgent_ready(now)
+fn Station.is_urgent_due(self, now: Uptime, apart_from: Address? = none) -> Bool {
+  claim result == @is_urgent_ready(now, apart_from)
 
-  @links.any(link => link.outbox.has_urgent() and link.is_due(now, @hold))
+  @links.any(
+    link => link.address != apart_from
+      and link.has_unpaused(:urgent, now)
+      and link.is_due(now, @hold)
+  )
 }
 
 // The last frame starts at the window's end or after it, since one that began before the neighbor
@@ -218,22 +224,35 @@ fn Station.repeat_call(edit self, now: Uptime, window: Window) -> Action {
 fn Station.send_batch(edit self, now: Uptime) -> Action {
   proved require @phase is :owes_batch and @has_batch_for_callee()
 
-  // The frame holds just the readings that its receipt will drop.
-  claim @links[@callee].unconfirmed == @links[@callee].outbox.portion()
+  // The frame holds just the readings that its receipt can drop.
+  spec first = (old @links)[old @callee].first_kind(now)
+  claim @links[@callee].unconfirmed == @links[@callee].outbox.portion(first)
   claim result == @send(@links[@callee].address, :batch(Delivery {
     sequence: @links[@callee].sequence,
     has_more: @links[@callee].has_more(),
     start: @links[@callee].position,
-    batch: @links[@callee].outbox.batch(),
+    batch: @links[@callee].outbox.batch(first),
   }))
 
-  delivery = @links[@callee].start_batch()
+  delivery = @links[@callee].start_batch(now)
   @phase = :awaits_receipt(Sent { has_more: delivery.has_more, until: now + @waits.for_receipt })
   @send(@links[@callee].address, :batch(delivery))
 }
 
-fn Station.is_awaited(self, from: Address, sequence: u8) -> Bool {
+fn Station.is_awaited(self, from: Address, receipt: Receipt) -> Bool {
   require @callee < @links.size
 
-  from == @links[@callee].address and sequence == @links[@callee].sequence
+  link = @links[@callee]
+  from == link.address
+    and receipt.sequence == link.sequence
+    and receipt.confirmed.is_within(link.unconfirmed)
+}
+
+// Whether the callee should have another batch. Routine ones give way to another neighbor's alarms.
+fn Station.has_more_to_offer(self, now: Uptime) -> Bool {
+  require @callee < @links.size
+
+  link = @links[@callee]
+  link.offers(:urgent, now)
+    or (link.offers(:routine, now) and not @is_urgent_due(now, apart_from: link.address))
 }

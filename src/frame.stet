@@ -4,7 +4,7 @@
 //   1: call       nothing
 //   2: answer     period in µs (4), µs since the listening moment (4)
 //   3: batch      sequence (1), more follows (1), a position, and 1 to 10 readings
-//   4: receipt    sequence (1)
+//   4: receipt    sequence (1), urgent readings confirmed (1), routine ones confirmed (1)
 //   5: answer     as 2, but the caller's last batch had an epoch of 1
 //   a position    epoch (1), number of the first urgent reading (1), and of the first routine (1)
 //   a reading     station (2), sensor (1), is urgent (1), taken at (4), value (4)
@@ -12,12 +12,12 @@
 // An answer's epoch is in its kind, since one more byte would lengthen every listening time.
 
 import ./position { Position }
-import ./reading { Address, Batch, Reading, max_batch }
+import ./reading { Address, Batch, Portion, Reading, max_batch }
 import ./rhythm { Period }
 
 pub const call_size = 5
 pub const answer_size = 13
-pub const receipt_size = 6
+pub const receipt_size = 8
 const batch_header_size = 10
 const reading_size = 12
 pub const max_frame_size = batch_header_size + max_batch * reading_size
@@ -28,7 +28,11 @@ pub data Answer { period: Period, since_wake: Duration, last_epoch: Bool = false
 pub data Delivery { sequence: u8, has_more: Bool, start: Position, batch: Batch }
   where batch.size > 0
 
-pub type Body = call | answer(Answer) | batch(Delivery) | receipt(u8)
+// It confirms the oldest of each kind in the batch, and refuses the rest.
+pub data Receipt { sequence: u8, confirmed: Portion }
+  where confirmed.urgent <= max_batch and confirmed.routine <= max_batch
+
+pub type Body = call | answer(Answer) | batch(Delivery) | receipt(Receipt)
 pub data Message { to: Address, from: Address, body: Body }
 
 pub type Frame { buffer: [u8; max_frame_size], pub readonly size: Size }
@@ -74,9 +78,11 @@ pub fn encode(message: Message) -> Frame {
 
       batch_header_size + delivery.batch.size * reading_size
     }
-    :receipt(sequence) => {
+    :receipt(receipt) => {
       buffer[0] = 4
-      buffer[5] = sequence
+      buffer[5] = receipt.sequence
+      buffer[6] = u8(receipt.confirmed.urgent)
+      buffer[7] = u8(receipt.confirmed.routine)
       receipt_size
     }
   }
@@ -105,7 +111,7 @@ pub fn decode(bytes: [u8]) -> Message? {
     1 if bytes.size == call_size => :call
     2 | 5 if bytes.size == answer_size => :answer(try decode_answer(bytes))
     3 => :batch(try decode_delivery(bytes))
-    4 if bytes.size == receipt_size => :receipt(bytes[5])
+    4 if bytes.size == receipt_size => :receipt(try decode_receipt(bytes))
     else => return none
   }
 
@@ -131,6 +137,13 @@ fn decode_delivery(bytes: [u8]) -> Delivery? {
 
   start = Position { epoch: try decode_flag(bytes[7]), urgent: bytes[8], routine: bytes[9] }
   Delivery { sequence: bytes[5], has_more: try decode_flag(bytes[6]), start, batch }
+}
+
+fn decode_receipt(bytes: [u8]) -> Receipt? {
+  require bytes.size == receipt_size
+
+  if max(bytes[6], bytes[7]) > max_batch { return none }
+  Receipt { sequence: bytes[5], confirmed: Portion { urgent: bytes[6], routine: bytes[7] } }
 }
 
 fn decode_reading(bytes: [u8]) -> Reading? {
@@ -162,7 +175,7 @@ spec fn spells(bytes: [u8], message: Message) -> Bool {
       :call => bytes[0] == 1 and bytes.size == 5
       :answer(answer) => spells_answer(bytes, answer)
       :batch(delivery) => bytes[0] == 3 and spells_delivery(bytes, delivery)
-      :receipt(sequence) => bytes[0] == 4 and bytes.size == 6 and bytes[5] == sequence
+      :receipt(receipt) => bytes[0] == 4 and spells_receipt(bytes, receipt)
     }
 }
 
@@ -183,6 +196,13 @@ spec fn spells_delivery(bytes: [u8], delivery: Delivery) -> Bool {
     and every i, reading in delivery.batch.readings() {
       spells_reading(bytes, 10 + 12 * i, reading)
     }
+}
+
+spec fn spells_receipt(bytes: [u8], receipt: Receipt) -> Bool {
+  bytes.size == 8
+    and bytes[5] == receipt.sequence
+    and bytes[6] == receipt.confirmed.urgent
+    and bytes[7] == receipt.confirmed.routine
 }
 
 spec fn spells_reading(bytes: [u8], at: Int, reading: Reading) -> Bool {

@@ -21,11 +21,17 @@ test "each kind of frame has the documented bytes" {
   expect on_air(:answer(answer)) == "0201020007003d090000000102"
   expect on_air(:answer(Answer { ..answer, last_epoch: true })) == "0501020007003d090000000102"
   expect on_air(:batch(delivery)) == "0301020007ab0101cdef0009030100000258fffffffe"
-  expect on_air(:receipt(0xab)) == "0401020007ab"
+  receipt = Receipt { sequence: 0xab, confirmed: Portion { urgent: 2, routine: 8 } }
+  expect on_air(:receipt(receipt)) == "0401020007ab0208"
 }
 
-test "calls, answers and receipts read back" (to: Address, from: Address, answer: Answer, n: u8) {
-  message = Message { to, from, body: each(Body.call, :answer(answer), :receipt(n)) }
+test "calls, answers and receipts read back" (
+  to: Address,
+  from: Address,
+  answer: Answer,
+  receipt: Receipt,
+) {
+  message = Message { to, from, body: each(Body.call, :answer(answer), :receipt(receipt)) }
   expect decode(encode(message).bytes()) == message
 }
 
@@ -51,6 +57,8 @@ test is_refused {
   "0101020007"                             => false
   "010102000700"                           => true
   "0501020007"                             => true
+  "0401020007000a00"                       => false
+  "040102000700000b"                       => true  // No batch has eleven readings.
   "0601020007"                             => true
   "02010200070000000000000000"             => true  // The period is zero.
   "0201020007003d0900003d0900"             => true  // It woke a whole period ago.

@@ -5,10 +5,11 @@ import ./allowance { charge }
 import ./drift { Ppm, slip }
 import ./frame { Answer, Delivery, answer_size }
 import ./outbox { Outbox }
+import ./pause { Refusals, draw_pause }
 import ./position { Position }
 import ./queue { Capacity }
 import ./radio { Radio, rounding }
-import ./reading { Address, Portion, Reading, nothing }
+import ./reading { Address, Kind, Portion, Reading, nothing }
 import ./rhythm { Instant, Period, Rhythm, Uptime, Window, sweep }
 import ./settings { Settings }
 
@@ -41,6 +42,8 @@ pub type Link {
   // The longest that the last pause could have been. It's zero unless the last try failed.
   backoff: Uptime = 0s,
   pub readonly paused_until: Duration = 0s,
+  urgent_refusals: Refusals = Refusals.new(),
+  routine_refusals: Refusals = Refusals.new(),
   // The batch that was sent last, until its receipt comes.
   pub readonly unconfirmed: Portion = nothing,
   pub readonly sequence: u8 = 0,
@@ -48,6 +51,8 @@ pub type Link {
   pub readonly position: Position = Position { epoch: false },
   pub readonly has_answered: Bool = false,
 } where unconfirmed.urgent <= outbox.urgent.size and unconfirmed.routine <= outbox.routine.size
+  // What was refused is still waiting, so a first urgent reading never finds its kind paused.
+  claim if @urgent_refusals.is_full { @outbox.urgent.size > 0 }
 
 pub fn Link.new(address: Address, capacity: Capacity) -> Link {
   Link { address, outbox: Outbox.new(capacity) }
@@ -87,18 +92,43 @@ pub fn Link.ready_at(self) -> Duration {
   if @is_rationed() { max(@paused_until, @repaid_at) } else { @paused_until }
 }
 
+pub fn Link.refusals(self, kind: Kind) -> Refusals {
+  if kind is :urgent { @urgent_refusals } else { @routine_refusals }
+}
+
+// When readings of one kind are worth a call, or none if there are none to send.
+pub fn Link.kind_due(self, kind: Kind, hold: Duration) -> Duration? {
+  max(try @outbox.due(kind, hold), @refusals(kind).paused_until)
+}
+
 // When the neighbor should be called, or none if there's nothing to send.
 pub fn Link.due(self, hold: Duration) -> Duration? {
-  claim if @outbox.has_urgent() { result == max(@ready_at(), 0s) }
-  claim result == @outbox.due(hold).map(due => max(due, @ready_at()))
+  claim (result is none) == (@outbox.size() == 0)
+  claim if @outbox.has_urgent() and not @urgent_refusals.is_full { result == max(@ready_at(), 0s) }
 
-  max(try @outbox.due(hold), @ready_at())
+  routine = @kind_due(:routine, hold)
+  either = try (@kind_due(:urgent, hold) else routine)
+  max(min(either, routine else either), @ready_at())
 }
 
 pub fn Link.is_due(self, now: Uptime, hold: Duration) -> Bool {
-  claim result == (@ready_at() <= now and @outbox.due(hold) is some(due) and due <= now)
+  // Each kind waits for the pause after its own refusal, and not for the other's.
+  claim result
+    == (@ready_at() <= now and any kind: Kind {
+      @outbox.due(kind, hold) is some(due) and due <= now and @refusals(kind).paused_until <= now
+    })
 
   @due(hold) is some(due) and due <= now
+}
+
+// Whether readings of a kind are waiting, and aren't pausing after a refusal.
+pub fn Link.has_unpaused(self, kind: Kind, now: Uptime) -> Bool {
+  @outbox.lane(kind).size > 0 and @refusals(kind).paused_until <= now
+}
+
+// Whether readings of a kind are worth a batch, in the try that's under way.
+pub fn Link.offers(self, kind: Kind, now: Uptime) -> Bool {
+  @has_unpaused(kind, now) and not @refusals(kind).is_in_this_try
 }
 
 // Whether the neighbor may be called next, given the station's cutoff for routine readings.
@@ -106,7 +136,7 @@ pub fn Link.is_in_line(self, now: Uptime, hold: Duration, cutoff: Duration?) -> 
   due = @due(hold) else return false
   if due > now { return false }
   time = cutoff else return true
-  @outbox.has_urgent() or (@is_lost() and due <= time)
+  @has_unpaused(:urgent, now) or (@is_lost() and due <= time)
 }
 
 pub fn Link.take_turn(edit self, now: Uptime) { @turn_at = now }
@@ -115,6 +145,8 @@ pub fn Link.take_turn(edit self, now: Uptime) { @turn_at = now }
 pub fn Link.begin_try(edit self) {
   @latest_try = if @is_rationed() { :charged } else { :free }
   @has_new_alarm = false
+  @urgent_refusals.begin_try()
+  @routine_refusals.begin_try()
 }
 
 // When to call, given the bound on drift at the present temperature.
@@ -175,26 +207,59 @@ pub fn Link.widen(edit self, ppm: Ppm) {
   if edit @rhythm is some(rhythm) { rhythm.ppm = max(rhythm.ppm, ppm) }
 }
 
+// The kind that has first call on the next frame's places.
+pub fn Link.first_kind(self, now: Uptime) -> Kind {
+  if @offers(:urgent, now) { :urgent } else { :routine }
+}
+
 // Fills the next frame. Its readings stay in the outbox until confirm is called.
-pub fn Link.start_batch(edit self) -> Delivery {
+pub fn Link.start_batch(edit self, now: Uptime) -> Delivery {
   require @outbox.size() > 0
 
-  claim result.batch == @outbox.batch() and @unconfirmed == @outbox.portion()
+  claim result.batch == @outbox.batch(@first_kind(now))
+    and @unconfirmed == @outbox.portion(@first_kind(now))
   claim result.sequence == @sequence and @sequence != old @sequence
 
-  @unconfirmed = @outbox.portion()
+  first = @first_kind(now)
+  @unconfirmed = @outbox.portion(first)
   @sequence = @sequence +% 1
-  Delivery { sequence: @sequence, has_more: @has_more(), start: @position, batch: @outbox.batch() }
+  Delivery {
+    sequence: @sequence,
+    has_more: @has_more(),
+    start: @position,
+    batch: @outbox.batch(first),
+  }
 }
 
 // Whether any readings would be left once the last batch is confirmed.
 pub fn Link.has_more(self) -> Bool { @outbox.size() > @unconfirmed.urgent + @unconfirmed.routine }
 
-pub fn Link.confirm(edit self) {
-  claim @outbox.keeps(old @outbox, old @unconfirmed)
+// Takes the receipt for the last batch.
+pub fn Link.confirm(edit self, now: Uptime, confirmed: Portion, settings: Settings, edit rng: Rng) {
+  require confirmed.is_within(@unconfirmed)
 
-  @position = @position.after(@unconfirmed)
-  @outbox.drop(replace(edit @unconfirmed, nothing))
+  claim @outbox.keeps(old @outbox, confirmed)
+
+  sent = replace(edit @unconfirmed, nothing)
+  period = @period(settings)
+  @urgent_refusals.note(
+    now,
+    sent.urgent,
+    confirmed.urgent,
+    period,
+    settings.longest_urgent_pause,
+    edit rng,
+  )
+  @routine_refusals.note(
+    now,
+    sent.routine,
+    confirmed.routine,
+    period,
+    settings.longest_pause,
+    edit rng,
+  )
+  @outbox.drop(confirmed)
+  @position = @position.after(confirmed)
   @backoff = 0s
   @failures = 0
   @latest_try = :confirmed
@@ -226,8 +291,7 @@ pub fn Link.time_out(
   @pause(now, settings, edit rng)
 }
 
-// Pauses after a failed try, for up to twice as long each time, so that a neighbor who is gone
-// doesn't drain the battery. The length is random, so that callers who collided come apart.
+// Pauses after a failed try.
 fn Link.pause(edit self, now: Uptime, settings: Settings, edit rng: Rng) {
   longest = if @outbox.has_urgent() {
     settings.longest_urgent_pause
@@ -235,8 +299,8 @@ fn Link.pause(edit self, now: Uptime, settings: Settings, edit rng: Rng) {
     settings.longest_pause
   }
 
-  @backoff = min(max(@backoff, @period(settings)) * 2, longest)
-  @paused_until = now + rng.below(@backoff.micros() + 1) * 1us
+  period = @period(settings)
+  @paused_until = now + draw_pause(edit @backoff, period, longest, edit rng)
 }
 
 // Gives way to another station that's on the air. That's no failure, so the pauses don't grow.

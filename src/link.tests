@@ -51,12 +51,12 @@ test "a rhythm is forgotten after three missed calls in a row" {
 }
 
 test "a receipt drops what was sent, and not what was queued meanwhile" {
-  var link = answered_link()
+  var link = answered_link(), rng = random.new(1)
   expect link.queue(11s, depth)
-  expect link.start_batch().batch.readings() == [depth]
+  expect link.start_batch(11s).batch.readings() == [depth]
   expect link.queue(12s, slide)
-  link.confirm()
-  expect link.start_batch().batch.readings() == [slide]
+  link.confirm(12s, Portion { urgent: 0, routine: 1 }, defaults, edit rng)
+  expect link.start_batch(12s).batch.readings() == [slide]
 }
 
 test "pauses double up to a limit, which is lower for urgent readings" (seed: u16) {
@@ -91,4 +91,55 @@ test "an answer shortens the pauses that an outage has built up" (seed: u16) {
   link.learn(3h, Answer { period: 2s, since_wake: 2ms }, 100, defaults)
   link.pause(3h, defaults, edit rng)
   expect link.due(0s) is some(due) and due <= 3h + 16s
+}
+
+// Makes a try of one batch, of which the neighbor takes at most so many.
+fn Link.offer(edit self, now: Uptime, urgent: Size, routine: Size, edit rng: Rng) {
+  @begin_try()
+  sent = @start_batch(now).batch.portion()
+  confirmed = Portion { urgent: min(urgent, sent.urgent), routine: min(routine, sent.routine) }
+  @confirm(now, confirmed, defaults, edit rng)
+}
+
+test "pauses after refusals double up to the kind's limit, until some are taken" (seed: u16) {
+  (reading, limit) = each((depth, 2h), (slide, 10m))
+  var link = answered_link(), rng = random.new(seed), longest = 0s, now = 1m
+  for _ in 0..2 { expect link.queue(11s, reading) }
+  for tries in 1..=40 {
+    link.offer(now, 0, 0, edit rng)
+    length = (try link.due(0s)) - now
+    expect 0s <= length <= min(2s * (1 << tries), limit) and link.failures == 0
+    longest = max(longest, length)
+    now += length
+  }
+
+  expect longest > limit / 2
+  link.offer(now, 1, 1, edit rng)
+  expect link.due(0s) is some(due) and now <= due <= now + 4s
+}
+
+test "refused alarms only fill the spare places, and routine batches leave their pause alone" {
+  var link = answered_link(), rng = random.new(1)
+  for _ in 0..16 { expect link.queue(11s, slide) }
+  link.offer(1m, 0, 0, edit rng)
+  resumes_at = try link.due(0s)
+  expect resumes_at > 1m
+
+  for _ in 0..3 { expect link.queue(1m, depth) }
+  expect link.due(0s) == 1m
+  expect link.start_batch(1m).batch.portion() == Portion { urgent: 7, routine: 3 }
+  link.offer(1m, 0, 3, edit rng)
+  expect link.due(0s) == resumes_at
+}
+
+test "a batch without a kind doesn't change whether the neighbor is full for it" {
+  var link = answered_link(), rng = random.new(1)
+  expect link.queue(11s, depth)
+  link.offer(1m, 0, 0, edit rng)
+  for _ in 0..11 { expect link.queue(1m, slide) }
+  expect link.due(30m) == 0s
+  link.offer(1m, 10, 10, edit rng)
+  expect link.refusals(:routine).is_full and not link.refusals(:urgent).is_full
+  link.offer(1m, 10, 10, edit rng)
+  expect not link.refusals(:routine).is_full
 }

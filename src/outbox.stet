@@ -1,7 +1,7 @@
 // The readings that wait for one neighbor, and the rule for when they're worth a wake-up.
 
 import ./queue { Capacity, Entry, Queue }
-import ./reading { Batch, Portion, Reading, max_batch, nothing }
+import ./reading { Batch, Kind, Portion, Reading, max_batch, nothing }
 import ./rhythm { Uptime }
 
 // Urgent readings have a queue of their own, so that a backlog can neither delay nor exclude them.
@@ -12,6 +12,10 @@ pub fn Outbox.new(capacity: Capacity) -> Outbox {
 }
 
 pub fn Outbox.size(self) -> Int { @urgent.size + @routine.size }
+
+pub fn Outbox.lane(self, kind: Kind) -> read Queue {
+  if kind is :urgent { @urgent } else { @routine }
+}
 
 pub fn Outbox.has_urgent(self) -> Bool { @urgent.size > 0 }
 
@@ -27,40 +31,41 @@ pub fn Outbox.push(edit self, now: Uptime, reading: Reading) -> Bool {
   lane.push(Entry { reading, queued_at: now })
 }
 
-// When to stop waiting for more readings, or none if there's nothing to send. A queue that's half
+// When to stop waiting for more of a kind, or none if there are none to send. A queue that's half
 // full goes at once, which leaves the other half for what's queued before the neighbor wakes.
-pub fn Outbox.due(self, hold: Duration) -> Duration? {
-  claim (result is none) == (@size() == 0)
-  claim if @urgent.size > 0 { result == 0s }
-  claim if @urgent.size == 0 and @routine.size > 0 {
+pub fn Outbox.due(self, kind: Kind, hold: Duration) -> Duration? {
+  claim (result is none) == (@lane(kind).size == 0)
+  claim if kind is :urgent and @urgent.size > 0 { result == 0s }
+  claim if kind is :routine and @routine.size > 0 {
     is_half_full = @routine.size >= @routine.capacity() - @routine.size
     result == if is_half_full { 0s } else { @routine.at(0).queued_at + hold }
   }
 
-  if @has_urgent() or @routine.size * 2 >= @routine.capacity() { return 0s }
-  if @routine.size == 0 { return none }
+  if @lane(kind).size == 0 { return none }
+  if kind is :urgent or @routine.size * 2 >= @routine.capacity() { return 0s }
   @routine.at(0).queued_at + hold
 }
 
-// What the next frame carries: the urgent readings first, and routine ones in the room that's left.
-pub fn Outbox.portion(self) -> Portion {
+// What the next frame carries: as many as fit of one kind, and the other in the room that's left.
+pub fn Outbox.portion(self, first: Kind) -> Portion {
   claim result.urgent <= @urgent.size and result.routine <= @routine.size
   claim result.urgent + result.routine == min(@size(), max_batch)
-  claim result.routine == 0 or result.urgent == @urgent.size
+  claim result.count(first) == min(@lane(first).size, max_batch)
 
-  urgent = min(@urgent.size, max_batch)
+  reserved = if first is :routine { min(@routine.size, max_batch) } else { 0 }
+  urgent = min(@urgent.size, max_batch - reserved)
   Portion { urgent, routine: min(@routine.size, max_batch - urgent) }
 }
 
-pub fn Outbox.batch(self) -> Batch {
-  spec counts = @portion()
+pub fn Outbox.batch(self, first: Kind) -> Batch {
+  spec counts = @portion(first)
   claim result.size == counts.urgent + counts.routine
   claim every i in 0..counts.urgent { result.readings()[i] == @urgent.at(i).reading }
   claim every i in 0..counts.routine {
     result.readings()[counts.urgent + i] == @routine.at(i).reading
   }
 
-  portion = @portion()
+  portion = @portion(first)
   var batch = Batch.new()
   for index in 0..portion.urgent { batch.push(@urgent.at(index).reading) }
   for index in 0..portion.routine { batch.push(@routine.at(index).reading) }
@@ -82,17 +87,12 @@ pub spec fn Outbox.has_capacity(self, capacity: Capacity) -> Bool {
   @urgent.capacity() == capacity and @routine.capacity() == capacity
 }
 
-// The queue for a reading's kind.
-pub spec fn Outbox.lane(self, reading: Reading) -> Queue {
-  if reading.is_urgent { @urgent } else { @routine }
-}
-
 // Whether this outbox is an earlier one with just one more entry, the newest of its kind.
 pub spec fn Outbox.adds(self, before: Outbox, entry: Entry) -> Bool {
-  lane = @lane(entry.reading)
+  lane = @lane(entry.reading.kind())
   @keeps(before, nothing)
     and @size() == before.size() + 1
-    and lane.size == before.lane(entry.reading).size + 1
+    and lane.size == before.lane(entry.reading.kind()).size + 1
     and lane.at(lane.size - 1) == entry
 }
 

@@ -4,20 +4,20 @@ fn numbered(value: Int, is_urgent: Bool = false) -> Reading {
 
 test "routine readings wait for the oldest one's hold, and an urgent one ends the wait" {
   var outbox = Outbox.new(8)
-  expect outbox.due(30m) is none
+  expect outbox.due(each(Kind.all), 30m) is none
   expect outbox.push(5m, numbered(1)) and outbox.push(15m, numbered(2))
-  expect outbox.due(30m) == 35m
+  expect outbox.due(:routine, 30m) == 35m
   expect outbox.push(16m, numbered(3, true))
-  expect outbox.due(30m) == 0s
-  expect outbox.batch().readings().map(reading => reading.value) == [3, 1, 2]
+  expect outbox.due(:urgent, 30m) == 0s
+  expect outbox.batch(:urgent).readings().map(reading => reading.value) == [3, 1, 2]
 }
 
 test "a queue that's half full is due at once" {
   var outbox = Outbox.new(8)
   for value in 0..3 { expect outbox.push(5m, numbered(value)) }
-  expect outbox.due(30m) == 35m
+  expect outbox.due(:routine, 30m) == 35m
   expect outbox.push(5m, numbered(3))
-  expect outbox.due(30m) == 0s
+  expect outbox.due(:routine, 30m) == 0s
 }
 
 test "a full backlog refuses routine readings, but not urgent ones" {
@@ -42,8 +42,8 @@ test "an outbox agrees with a plain list" (steps: List<Step>) {
       }
       :deliver => {
         model.sort_by(reading => not reading.is_urgent)
-        expect outbox.batch().readings() == model.first_items(10)
-        outbox.drop(outbox.portion())
+        expect outbox.batch(:urgent).readings() == model.first_items(10)
+        outbox.drop(outbox.portion(:urgent))
         model.remove_range(0, min(model.size, 10))
       }
     }

@@ -13,6 +13,12 @@ pub data Reading {
   is_urgent: Bool = false,
 }
 
+pub type Kind = urgent | routine
+
+pub fn Reading.kind(self) -> Kind {
+  if @is_urgent { :urgent } else { :routine }
+}
+
 // As many readings as fit in one frame.
 pub const max_batch = 10
 
@@ -21,6 +27,14 @@ pub const max_batch = 10
 pub data Portion { urgent: Size, routine: Size }
 
 pub const nothing = Portion { urgent: 0, routine: 0 }
+
+pub fn Portion.count(self, kind: Kind) -> Size {
+  if kind is :urgent { @urgent } else { @routine }
+}
+
+pub fn Portion.is_within(self, other: Portion) -> Bool {
+  @urgent <= other.urgent and @routine <= other.routine
+}
 
 // Fills the unused places of an array.
 pub const blank = Reading { station: 0, sensor: 0, taken_at: 0, value: 0 }

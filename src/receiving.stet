@@ -15,7 +15,7 @@ fn Station.receive(edit self, now: Uptime, from: Address, delivery: Delivery) ->
 
   @phase = :owes_receipt(Received {
     caller: from,
-    sequence: delivery.sequence,
+    receipt: Receipt { sequence: delivery.sequence, confirmed },
     has_more: delivery.has_more,
     is_all_urgent: delivery.batch.readings().all(reading => reading.is_urgent),
   })

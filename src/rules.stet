@@ -62,19 +62,19 @@ spec fn Station.is_call(self, action: Action) -> Bool {
     and action.sent() == Message { to: @links[@callee].address, from: @address, body: :call }
 }
 
-// Whether this frame holds just the readings that the callee's next receipt will drop.
-spec fn Station.is_batch(self, message: Message) -> Bool {
+// Whether this frame holds just the readings that the callee's next receipt can drop.
+spec fn Station.is_batch(self, now: Uptime, message: Message) -> Bool {
   if @callee >= @links.size { return false }
   link = @links[@callee]
   message is Message { to, from, body: :batch(delivery) }
     and (to, from, delivery.sequence) == (link.address, @address, link.sequence)
     and delivery.start == link.position
-    and delivery.batch == link.outbox.batch()
-    and link.unconfirmed == link.outbox.portion()
+    and delivery.batch == link.outbox.batch(link.first_kind(now))
+    and link.unconfirmed == link.outbox.portion(link.first_kind(now))
 }
 
 spec fn Station.receipt_for(self, received: Received) -> Message {
-  Message { to: received.caller, from: @address, body: :receipt(received.sequence) }
+  Message { to: received.caller, from: @address, body: :receipt(received.receipt) }
 }
 
 // The answer in this frame, if it's from the neighbor that's being called.
@@ -86,10 +86,15 @@ spec fn Station.awaited_answer(self, bytes: [u8]) -> Answer? {
   if is_awaited { answer } else { none }
 }
 
-// Whether this frame is the callee's receipt for the batch that it was sent last.
-spec fn Station.is_receipt(self, bytes: [u8]) -> Bool {
-  @links.get(@callee) is some(link)
-    and decode(bytes) == Message { to: @address, from: link.address, body: :receipt(link.sequence) }
+// What this frame confirms, if it's the callee's receipt for the batch that it was just sent.
+spec fn Station.confirmed_by(self, bytes: [u8]) -> Portion? {
+  link = try @links.get(@callee)
+  message = try decode(bytes)
+  :receipt(receipt) = message.body else return none
+  is_awaited = @phase is :awaits_receipt(_)
+    and (message.to, message.from, receipt.sequence) == (@address, link.address, link.sequence)
+    and receipt.confirmed.is_within(link.unconfirmed)
+  if is_awaited { receipt.confirmed } else { none }
 }
 
 // Whether the waits are the ones that proved_waits.stet shows to be long enough.
@@ -159,7 +164,9 @@ spec fn Station.is_up_when_due(self, now: Uptime, until: Duration) -> Bool {
 // lost one may go ahead of those for another, if that has had a turn since this one fell due.
 spec fn Station.may_call(self, now: Uptime, link: Link) -> Bool {
   link.due(@hold) is some(due) and due <= now and every other in @links {
-    if link.outbox.urgent.size == 0 and other.outbox.urgent.size > 0 and other.ready_at() <= now {
+    if not link.has_unpaused(:urgent, now)
+        and other.has_unpaused(:urgent, now)
+        and other.ready_at() <= now {
       link.is_lost() and other.is_rationed() and due <= other.turn_at
     }
   }

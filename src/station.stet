@@ -9,12 +9,12 @@ part calling, receiving, rules
 import random { Rng }
 import ./allowance { charge }
 import ./drift { Celsius, Ppm }
-import ./frame { Answer, Body, Delivery, Frame, Message, decode, encode }
+import ./frame { Answer, Body, Delivery, Frame, Message, Receipt, decode, encode }
 import ./link { Link, measure }
 import ./meter { Meter, Mode }
 import ./queue { Entry }
 import ./radio { Waits }
-import ./reading { Address, Batch, Portion, Reading, nothing }
+import ./reading { Address, Batch, Kind, Portion, Reading, nothing }
 import ./rhythm { Rhythm, Uptime, Window }
 import ./senders { Senders }
 import ./settings { Settings }
@@ -77,7 +77,7 @@ fn Phase.owes_reply(self) -> Bool { self is :owes_answer(_) | :owes_receipt(_) |
 spec fn Phase.has_batch_to_send(self) -> Bool { self is :awaits_quiet(_) | :calls(_) | :owes_batch }
 
 data Expected { caller: Address, until: Duration }
-data Received { caller: Address, sequence: u8, has_more: Bool, is_all_urgent: Bool }
+data Received { caller: Address, receipt: Receipt, has_more: Bool, is_all_urgent: Bool }
 data Check { window: Window, until: Duration }
 data Call { window: Window, repeated_at: Uptime }
 data Sent { has_more: Bool, until: Duration }
@@ -258,7 +258,7 @@ pub fn Station.queue(edit self, now: Uptime, to: Address, reading: Reading) fail
   // It's only refused for a stranger, or if the queue for its own kind is full.
   claim (fails :unknown_neighbor) == not @links.any(link => link.address == to)
   claim (fails :full) == any link in old @links {
-    link.address == to and link.outbox.lane(reading).size == @settings.capacity
+    link.address == to and link.outbox.lane(reading.kind()).size == @settings.capacity
   }
 
   claim if fails { identical(self, old self) }
@@ -298,6 +298,17 @@ pub fn Station.is_lost(self, neighbor: Address) -> Bool? {
   claim every link in @links { link.address != neighbor or result == (link.failures >= 8) }
 
   (try @links.first_where(link => link.address == neighbor)).is_lost()
+}
+
+// Whether a neighbor refused any of a kind, in its latest receipt for a batch that had that kind.
+// It's none if it isn't a neighbor.
+pub fn Station.is_full(self, neighbor: Address, kind: Kind) -> Bool? {
+  claim (result is none) == not @links.any(link => link.address == neighbor)
+  claim every link in @links {
+    link.address != neighbor or result == link.refusals(kind).is_full
+  }
+
+  (try @links.first_where(link => link.address == neighbor)).refusals(kind).is_full
 }
 
 // Call this with each new measurement, so that calls allow for the drift that cold causes.
@@ -473,9 +484,9 @@ pub fn Station.next(edit self, now: Uptime) -> Action {
     }
   }
 
-  // What a receipt will drop is settled by the frame that it's for, and by nothing else.
+  // What a receipt can drop is settled by the frame that it's for, and by nothing else.
   claim if result.sent() is some(message) and message.body is :batch(_) {
-    @is_batch(message) and @links[@callee].sequence != (old @links)[@callee].sequence
+    @is_batch(now, message) and @links[@callee].sequence != (old @links)[@callee].sequence
   } else {
     @has_batches_of(old self)
   }
@@ -535,13 +546,17 @@ pub fn Station.hear(edit self, now: Uptime, bytes: [u8]) -> Batch {
         and @links[i].paused_until <= now + (link.rhythm?.period else @settings.longest_period))
   }
 
-  // Readings only leave on the receipt for the batch that they were in.
+  // Readings only leave on the receipt for the batch that they were in, and it drops exactly those
+  // that it confirms.
+  spec confirms = (old self).confirmed_by(bytes)
   claim @links.size == old @links.size
   claim every i, link in old @links {
-    identical(@links[i].outbox, link.outbox)
-      or (decode(bytes)
-          == Message { to: @address, from: link.address, body: :receipt(link.sequence) }
-        and @links[i].outbox.keeps(link.outbox, link.unconfirmed))
+    if i == @callee and confirms is some(confirmed) {
+      @links[i].outbox.keeps(link.outbox, confirmed)
+        and @links[i].outbox.size() == link.outbox.size() - confirmed.urgent - confirmed.routine
+    } else {
+      identical(@links[i].outbox, link.outbox)
+    }
   }
 
   claim every i, link in old @links {
@@ -549,31 +564,29 @@ pub fn Station.hear(edit self, now: Uptime, bytes: [u8]) -> Batch {
       and (@links[i].unconfirmed == link.unconfirmed or @links[i].unconfirmed == nothing)
   }
 
-  // The receipt that's awaited does drop its batch, so that nothing is sent forever.
-  claim if old @phase is :awaits_receipt(_) and (old self).is_receipt(bytes) {
-    link = (old @links)[@callee]
-    @links[@callee].outbox.size()
-      == link.outbox.size() - link.unconfirmed.urgent - link.unconfirmed.routine
-  }
-
-  // That receipt ends a run of failures, and nothing else that's heard ends one or adds to it.
+  // That receipt ends a run of failures, even if it confirms nothing. Nothing else that's heard
+  // ends one or adds to it.
   claim every i, link in old @links {
-    if i == @callee and old @phase is :awaits_receipt(_) and (old self).is_receipt(bytes) {
+    if i == @callee and confirms is not none {
       @links[i].failures == 0 and @links[i].latest_try == :confirmed
     } else {
       @links[i].failures == link.failures and @links[i].latest_try == link.latest_try
     }
   }
 
-  // The rest of a delivery follows its receipt, unless it's routine and urgent readings are due.
-  claim if old @phase is :awaits_receipt(sent) and sent.has_more and (old self).is_receipt(bytes) {
-    @phase is :owes_batch or (@links[@callee].outbox.urgent.size == 0 and @is_urgent_ready(now))
+  // The rest of a delivery follows its receipt, unless it was refused, or it's routine and another
+  // neighbor's urgent readings are due.
+  claim if old @phase is :awaits_receipt(sent) and confirms is not none {
+    link = @links[@callee]
+    goes_on = link.offers(:urgent, now)
+      or (link.offers(:routine, now) and not @is_urgent_ready(now, link.address))
+    @phase == if sent.has_more and goes_on { :owes_batch } else { :idle }
   }
 
   // A receipt is only owed for a batch whose new readings are returned, and only those are.
   claim if @phase is :owes_receipt(received) and @phase != old @phase {
     decode(bytes) is some(Message { to, from, body: :batch(delivery) })
-      and (to, from, delivery.sequence) == (@address, received.caller, received.sequence)
+      and (to, from, delivery.sequence) == (@address, received.caller, received.receipt.sequence)
       and result == delivery.batch.between(
         delivery.start.repeats((old @senders).reached(from)),
         delivery.batch.portion(),
@@ -610,11 +623,11 @@ pub fn Station.hear(edit self, now: Uptime, bytes: [u8]) -> Batch {
       @links[@callee].learn(now, answer, @ppm, @settings)
       @phase = :owes_batch
     }
-    (:awaits_receipt(sent), :receipt(sequence)) if @is_awaited(message.from, sequence) => {
-      @links[@callee].confirm()
+    (:awaits_receipt(sent), :receipt(receipt)) if @is_awaited(message.from, receipt) => {
+      @phase = :idle
+      @links[@callee].confirm(now, receipt.confirmed, @settings, edit @rng)
       @hold = draw_hold(@settings.hold, edit @rng)
-      goes_on = sent.has_more and (@links[@callee].outbox.has_urgent() or not @is_urgent_due(now))
-      @phase = if goes_on { :owes_batch } else { :idle }
+      if sent.has_more and @has_more_to_offer(now) { @phase = :owes_batch }
     }
     else => {}
   }
@@ -644,7 +657,7 @@ fn Station.continue_exchange(edit self, now: Uptime) -> Action? {
       // Urgent readings come first, so after a routine one, the rest can wait for ours.
       goes_on = received.has_more and (received.is_all_urgent or not @is_urgent_due(now))
       @phase = if goes_on { :awaits_batch(expected) } else { :idle }
-      return @send(received.caller, :receipt(received.sequence))
+      return @send(received.caller, :receipt(received.receipt))
     }
     :awaits_quiet(check) => return @start_call(now, check)
     :calls(call) => return @continue_call(now, call)

@@ -24,6 +24,10 @@ fn delivery_of(readings: [Reading], sequence: u8, has_more: Bool = false, routin
   :batch(Delivery { sequence, has_more, start: Position { epoch: true, routine }, batch })
 }
 
+fn receipt_of(sequence: u8, urgent: Size, routine: Size) -> Body {
+  :receipt(Receipt { sequence, confirmed: Portion { urgent, routine } })
+}
+
 test "a station that's left alone listens briefly once a period" {
   var station = Station.new(us, [], 1s, 25)
   expect station.next(1s) is :listen(until) and until == 1s + 4773us
@@ -60,11 +64,11 @@ test "a call is answered with the rhythm, and each batch with a receipt" {
   expect station.next(8s + 3ms).message() == Message { to: them, from: us, body: answer }
   expect station.next(8s + 5ms) is :listen(_)
   expect station.hear_from(8s + 7ms, them, delivery_of([depth], 5, true)) == [depth]
-  expect station.next(8s + 8ms).body() == :receipt(5)
+  expect station.next(8s + 8ms).body() == receipt_of(5, 0, 1)
   expect station.next(8s + 10ms) is :listen(_)
   expect station.hear_from(8s + 12ms, them, delivery_of([depth, depth], 6, routine: 1))
     == [depth, depth]
-  expect station.next(8s + 13ms).body() == :receipt(6)
+  expect station.next(8s + 13ms).body() == receipt_of(6, 0, 2)
   expect station.next(8s + 15ms) is :sleep(_)
 }
 
@@ -127,11 +131,13 @@ fn Station.answer(edit self, from: Address = them) {
   _ = @hear_from(@meter.now + 3ms, from, :answer(Answer { period: 4s, since_wake: 3200us }))
 }
 
-// Confirms the next frame, which has to be a batch.
-fn Station.take_batch(edit self) -> List<Reading> {
+// Confirms at most so many of the next frame, which has to be a batch.
+fn Station.take_batch(edit self, urgent: Size = 10, routine: Size = 10) -> List<Reading> {
   (now, message) = @next_frame()
   :batch(delivery) = message.body else panic("it should send a batch")
-  _ = @hear_from(now + 12ms, message.to, :receipt(delivery.sequence))
+  sent = delivery.batch.portion()
+  receipt = receipt_of(delivery.sequence, min(sent.urgent, urgent), min(sent.routine, routine))
+  _ = @hear_from(now + 12ms, message.to, receipt)
   copy delivery.batch.readings()
 }
 
@@ -286,8 +292,8 @@ test "a batch is sent again unless the right receipt comes" {
   _ = station.next_frame()
   station.answer()
   (now, _) = station.next_frame()
-  (from, sequence) = each((them, u8(1)), (Address(3), u8(2)))
-  _ = station.hear_from(now + 5ms, from, :receipt(sequence))
+  (from, sequence, urgent) = each((them, u8(1), 1), (Address(3), u8(2), 1), (them, u8(2), 2))
+  _ = station.hear_from(now + 5ms, from, receipt_of(sequence, urgent, 0))
   expect station.next_frame().1.body == :call
   station.answer()
   expect station.take_batch() == [slide]
@@ -469,7 +475,8 @@ test "a relay with an urgent reading only stays for more urgent ones" {
   last = each(depth, slide)
   _ = station.hear_from(8ms, them, delivery_of([slide, last], 1, true))
   station.queue(8ms, 3, slide)
-  expect station.next(9ms).body() == :receipt(1)
+  expect station.next(9ms).body()
+    == if last.is_urgent { receipt_of(1, 2, 0) } else { receipt_of(1, 1, 1) }
   _ = station.next(11ms)
   expect (station.phase is :awaits_batch(_)) == last.is_urgent
   expect station.next_frame().1 == Message { to: 3, from: us, body: :call }
@@ -591,4 +598,47 @@ test "an alarm for a lost neighbor goes ahead of another's routine readings, but
     station.time_out()
     expect station.next_frame().1.to == neighbor
   }
+}
+
+test "a receipt that refuses everything finds a lost neighbor, and isn't charged" {
+  var station = Station.new(us, [them], 0s, 25)
+  station.queue(0s, them, slide)
+  for _ in 0..8 { station.time_out() }
+  for _ in 0..20 {
+    expect station.next_frame().1.body == :call
+    station.answer()
+    expect station.take_batch(urgent: 0) == [slide]
+    expect station.is_lost(them) == false and station.repaid_at == -24h
+  }
+
+  expect station.is_full(them, :urgent) == true and station.is_full(them, :routine) == false
+  expect station.is_full(3, :urgent) is none
+}
+
+test "routine readings follow refused alarms in the same try, however short the pause" {
+  longest = each(0s, 10m)
+  settings = Settings { longest_pause: longest, longest_urgent_pause: longest }
+  var station = Station.new(us, [them], 0s, 25, settings)
+  for _ in 0..25 {
+    station.queue(0s, them, slide)
+    station.queue(0s, them, depth)
+  }
+
+  _ = station.next_frame()
+  station.answer()
+  expect station.take_batch(urgent: 0) == [slide; 10]
+  expect station.take_batch() == [depth; 10]
+  expect station.take_batch(routine: 1) == [depth; 10]
+  expect station.next_frame().1.body == :call and station.waiting(them) == 39
+}
+
+test "alarms that are pausing don't hold up another neighbor's routine readings" {
+  var station = Station.new(us, [them, 3], 0s, 25, Settings { hold: 0s })
+  station.queue(0s, them, slide)
+  station.queue(0s, 3, depth)
+  _ = station.next_frame()
+  station.answer()
+  _ = station.take_batch(urgent: 0)
+  refused_at = station.meter.now
+  expect station.next_frame() == (refused_at + quiet, Message { to: 3, from: us, body: :call })
 }
