@@ -7,8 +7,8 @@ import ./rhythm { Uptime }
 // Urgent readings have a queue of their own, so that a backlog can neither delay nor exclude them.
 pub type Outbox { pub readonly urgent: Queue, pub readonly routine: Queue }
 
-pub fn Outbox.new(capacity: Capacity) -> Outbox {
-  Outbox { urgent: Queue.new(capacity), routine: Queue.new(capacity) }
+pub fn Outbox.new(capacity: Capacity, relay_room: u16 = 0) -> Outbox {
+  Outbox { urgent: Queue.new(capacity, relay_room), routine: Queue.new(capacity, relay_room) }
 }
 
 pub fn Outbox.size(self) -> Int { @urgent.size + @routine.size }
@@ -20,15 +20,17 @@ pub fn Outbox.lane(self, kind: Kind) -> read Queue {
 pub fn Outbox.has_urgent(self) -> Bool { @urgent.size > 0 }
 
 // Returns false if there's no room.
-pub fn Outbox.push(edit self, now: Uptime, reading: Reading) -> Bool {
-  claim if reading.is_urgent { result == (old @urgent.size < @urgent.capacity()) }
-  claim if not reading.is_urgent { result == (old @routine.size < @routine.capacity()) }
-  claim if result { @adds(old self, Entry { reading, queued_at: now }) }
+pub fn Outbox.push(edit self, now: Uptime, reading: Reading, is_relayed: Bool = false) -> Bool {
+  claim result == ((old self).lane(reading.kind()).room(is_relayed) > 0)
+  claim if result {
+    @adds(old self, Entry { reading, queued_at: now, is_relayed })
+  }
+
   claim @size() == (old self).size() + Int(result)
   claim @keeps(old self, nothing)
 
   edit lane = if reading.is_urgent { @urgent } else { @routine }
-  lane.push(Entry { reading, queued_at: now })
+  lane.push(Entry { reading, queued_at: now, is_relayed })
 }
 
 // When to stop waiting for more of a kind, or none if there are none to send. A queue that's half
@@ -37,12 +39,13 @@ pub fn Outbox.due(self, kind: Kind, hold: Duration) -> Duration? {
   claim (result is none) == (@lane(kind).size == 0)
   claim if kind is :urgent and @urgent.size > 0 { result == 0s }
   claim if kind is :routine and @routine.size > 0 {
-    is_half_full = @routine.size >= @routine.capacity() - @routine.size
+    is_half_full = @routine.room(false) <= @routine.size - @routine.relayed
+      or (@routine.relay_room > 0 and @routine.room(true) <= @routine.relayed)
     result == if is_half_full { 0s } else { @routine.at(0).queued_at + hold }
   }
 
   if @lane(kind).size == 0 { return none }
-  if kind is :urgent or @routine.size * 2 >= @routine.capacity() { return 0s }
+  if kind is :urgent or @routine.is_half_full() { return 0s }
   @routine.at(0).queued_at + hold
 }
 
@@ -84,7 +87,7 @@ pub fn Outbox.drop(edit self, portion: Portion) {
 }
 
 pub spec fn Outbox.has_capacity(self, capacity: Capacity) -> Bool {
-  @urgent.capacity() == capacity and @routine.capacity() == capacity
+  @urgent.capacity == capacity and @routine.capacity == capacity
 }
 
 // Whether this outbox is an earlier one with just one more entry, the newest of its kind.

@@ -26,19 +26,33 @@ test "a full backlog refuses routine readings, but not urgent ones" {
   expect outbox.push(0s, numbered(3, true))
 }
 
-type Step = push(Bool, Burst) | deliver
+test "readings are due once they fill half of their own room, whatever is in the other" {
+  var outbox = Outbox.new(8, 5)
+  for value in 0..5 {
+    expect outbox.push(5m, numbered(value), is_relayed: value < 2)
+  }
+
+  expect outbox.due(:routine, 30m) == 35m
+  expect outbox.push(5m, numbered(5), is_relayed: each(false, true))
+  expect outbox.due(:routine, 30m) == 0s
+}
+
+type Step = push(Bool, Bool, Burst) | deliver
 type Burst = Int where 1 <= it <= 15
 
 test "an outbox agrees with a plain list" (steps: List<Step>) {
   capacity = each(1, 3, 13)
-  var outbox = Outbox.new(Capacity(capacity)), model = List<Reading>(), count = 0
+  relay_room = each(0, 2, 13)
+  var outbox = Outbox.new(Capacity(capacity), u16(relay_room)), model = List<Reading>(), count = 0
   for step in steps {
     match step {
-      :push(is_urgent, burst) => for _ in 0..burst {
+      :push(is_urgent, is_relayed, burst) => for _ in 0..burst {
         count += 1
-        has_room = model.count(other => other.is_urgent == is_urgent) < capacity
-        expect outbox.push(0s, numbered(count, is_urgent)) == has_room
-        if has_room { model.push(numbered(count, is_urgent)) }
+        next = Reading { ..numbered(count, is_urgent), station: if is_relayed { 2 } else { 1 } }
+        alike = model.count(other => other.is_urgent == is_urgent and other.station == next.station)
+        has_room = alike < if is_relayed { relay_room } else { capacity }
+        expect outbox.push(0s, next, is_relayed) == has_room
+        if has_room { model.push(next) }
       }
       :deliver => {
         model.sort_by(reading => not reading.is_urgent)

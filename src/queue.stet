@@ -1,22 +1,41 @@
-// A first-in, first-out ring of readings, which only allocates when it's made.
+// A first-in, first-out ring of readings, which only allocates when it's made. The host's readings
+// and those from others wait in one line, but each have room of their own.
 
 import ./reading { Reading, blank }
 import ./rhythm { Uptime }
 
 pub type Capacity = u16 where it > 0
 
-pub data Entry { reading: Reading, queued_at: Uptime }
+pub data Entry { reading: Reading, queued_at: Uptime, is_relayed: Bool = false }
 
-pub type Queue { places: List<Entry>, head: Size, pub readonly size: Size }
-  where head < places.size and size <= places.size
+pub type Queue {
+  pub readonly capacity: Capacity,
+  pub readonly relay_room: u16,
+  places: List<Entry>,
+  head: Size = 0,
+  pub readonly size: Size = 0,
+  // How many of the entries are from others.
+  pub readonly relayed: Size = 0,
+} where head < places.size and size <= places.size
+  claim @places.size == @capacity + @relay_room
+  claim @relayed == count_relayed(@places, @head, @size)
+  claim @relayed <= @relay_room and @size - @relayed <= @capacity
 
-pub fn Queue.new(capacity: Capacity) -> Queue {
-  claim result.size == 0 and result.capacity() == capacity
+pub fn Queue.new(capacity: Capacity, relay_room: u16) -> Queue {
+  claim result.size == 0 and result.capacity == capacity and result.relay_room == relay_room
 
-  Queue { places: List.filled(capacity, Entry { reading: blank, queued_at: 0s }), head: 0, size: 0 }
+  places = List.filled(Int(capacity) + relay_room, Entry { reading: blank, queued_at: 0s })
+  Queue { capacity, relay_room, places }
 }
 
-pub fn Queue.capacity(self) -> Size { @places.size }
+// How many more entries fit, from others or from the host.
+pub fn Queue.room(self, is_relayed: Bool) -> Size {
+  if is_relayed { @relay_room - @relayed } else { @capacity - (@size - @relayed) }
+}
+
+pub fn Queue.is_half_full(self) -> Bool {
+  (@size - @relayed) * 2 >= @capacity or (@relayed > 0 and @relayed * 2 >= @relay_room)
+}
 
 // The oldest entry is at 0.
 pub fn Queue.at(self, index: Size) -> Entry {
@@ -27,28 +46,43 @@ pub fn Queue.at(self, index: Size) -> Entry {
 
 // Returns false if there's no room.
 pub fn Queue.push(edit self, entry: Entry) -> Bool {
-  claim result == (old @size < @capacity()) and @capacity() == (old self).capacity()
+  claim result == ((old self).room(entry.is_relayed) > 0)
+  claim @capacity == old @capacity and @relay_room == old @relay_room
   claim if result { @size == old @size + 1 and @at(old @size) == entry } else { @size == old @size }
   claim every index in 0..old @size { @at(index) == (old self).at(index) }
 
-  if @size == @places.size { return false }
+  if @room(entry.is_relayed) == 0 { return false }
   @places[@place(@size)] = entry
   @size += 1
+  @relayed += Int(entry.is_relayed)
   true
 }
 
 pub fn Queue.drop_oldest(edit self, count: Size) {
   require count <= @size
 
-  claim @size == old @size - count and @capacity() == (old self).capacity()
+  claim @size == old @size - count and @capacity == old @capacity and @relay_room == old @relay_room
   claim every index in 0..@size { @at(index) == (old self).at(index + count) }
 
+  var relayed = 0
+  for index in 0..count { relayed += Int(@at(index).is_relayed) }
   @head = @place(count)
   @size -= count
+  @relayed -= relayed
 }
 
 fn Queue.place(self, index: Size) -> Size {
   require index <= @places.size
 
   if index < @places.size - @head { @head + index } else { index - (@places.size - @head) }
+}
+
+// How many of a ring's oldest entries are from others.
+spec fn count_relayed(places: [Entry], head: Int, count: Int) -> Int {
+  claim 0 <= result <= max(count, 0)
+
+  if count <= 0 { return 0 }
+  last = head + count - 1
+  entry = places.get(if last < places.size { last } else { last - places.size })
+  count_relayed(places, head, count - 1) + Int(entry?.is_relayed == true)
 }

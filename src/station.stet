@@ -255,10 +255,11 @@ pub fn Station.new(
 
 // Keeps a reading until the neighbor has confirmed it. One that's refused is still the caller's.
 pub fn Station.queue(edit self, now: Uptime, to: Address, reading: Reading) fails QueueError {
-  // It's only refused for a stranger, or if the queue for its own kind is full.
+  // It's only refused for a stranger, or if the host's own readings of its kind fill the capacity.
   claim (fails :unknown_neighbor) == not @links.any(link => link.address == to)
   claim (fails :full) == any link in old @links {
-    link.address == to and link.outbox.lane(reading.kind()).size == @settings.capacity
+    lane = link.outbox.lane(reading.kind())
+    link.address == to and lane.size - lane.relayed == @settings.capacity
   }
 
   claim if fails { identical(self, old self) }
