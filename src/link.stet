@@ -9,7 +9,7 @@ import ./pause { Refusals, draw_pause }
 import ./position { Position }
 import ./queue { Capacity }
 import ./radio { Radio, rounding }
-import ./reading { Address, Kind, Portion, Reading, nothing }
+import ./reading { Address, Batch, Kind, Portion, Reading, nothing }
 import ./rhythm { Instant, Period, Rhythm, Uptime, Window, sweep }
 import ./settings { Settings }
 
@@ -54,19 +54,19 @@ pub type Link {
   // What was refused is still waiting, so a first urgent reading never finds its kind paused.
   claim if @urgent_refusals.is_full { @outbox.urgent.size > 0 }
 
-pub fn Link.new(address: Address, capacity: Capacity) -> Link {
-  Link { address, outbox: Outbox.new(capacity) }
+pub fn Link.new(address: Address, capacity: Capacity, relay_room: u16 = 0) -> Link {
+  Link { address, outbox: Outbox.new(capacity, relay_room) }
 }
 
 // Returns false if there's no room.
-pub fn Link.queue(edit self, now: Uptime, reading: Reading) -> Bool {
+pub fn Link.queue(edit self, now: Uptime, reading: Reading, is_relayed: Bool = false) -> Bool {
   claim @outbox.keeps(old @outbox, nothing) and @unconfirmed == old @unconfirmed
   claim @outbox.size() == (old @outbox).size() + Int(result)
   claim if result and reading.is_urgent { @outbox.has_urgent() }
   claim if result and reading.is_urgent and not (old @outbox).has_urgent() { @paused_until == 0s }
 
   is_first_urgent = reading.is_urgent and not @outbox.has_urgent()
-  if not @outbox.push(now, reading) { return false }
+  if not @outbox.push(now, reading, is_relayed) { return false }
 
   // Later ones leave the pause alone, or a stream of them would jam a busy neighbor for good.
   if is_first_urgent {
@@ -76,6 +76,13 @@ pub fn Link.queue(edit self, now: Uptime, reading: Reading) -> Bool {
   }
 
   true
+}
+
+// Queues readings that were taken from another station.
+pub fn Link.relay(edit self, now: Uptime, batch: Batch) {
+  proved require batch.portion().is_within(@outbox.relay_room())
+
+  for reading in batch.readings() { _ = @queue(now, reading, is_relayed: true) }
 }
 
 pub fn Link.is_lost(self) -> Bool { @failures == failures_to_lose }

@@ -19,6 +19,11 @@ pub fn Outbox.lane(self, kind: Kind) -> read Queue {
 
 pub fn Outbox.has_urgent(self) -> Bool { @urgent.size > 0 }
 
+// How many more readings from others fit.
+pub fn Outbox.relay_room(self) -> Portion {
+  Portion { urgent: @urgent.room(true), routine: @routine.room(true) }
+}
+
 // Returns false if there's no room.
 pub fn Outbox.push(edit self, now: Uptime, reading: Reading, is_relayed: Bool = false) -> Bool {
   claim result == ((old self).lane(reading.kind()).room(is_relayed) > 0)
@@ -86,8 +91,9 @@ pub fn Outbox.drop(edit self, portion: Portion) {
   @routine.drop_oldest(portion.routine)
 }
 
-pub spec fn Outbox.has_capacity(self, capacity: Capacity) -> Bool {
-  @urgent.capacity == capacity and @routine.capacity == capacity
+pub spec fn Outbox.has_limits(self, capacity: Capacity, relay_room: u16) -> Bool {
+  (@urgent.capacity, @urgent.relay_room) == (capacity, relay_room)
+    and (@routine.capacity, @routine.relay_room) == (capacity, relay_room)
 }
 
 // Whether this outbox is an earlier one with just one more entry, the newest of its kind.

@@ -27,3 +27,24 @@ pub fn Position.repeats(self, reached: Position?) -> Portion {
   if end.epoch != @epoch { return nothing }
   Portion { urgent: Int(end.urgent -% @urgent), routine: Int(end.routine -% @routine) }
 }
+
+// What a station makes of a batch. It takes the readings that it confirms, apart from the repeats.
+pub data Intake { repeats: Portion, confirmed: Portion, reached: Position }
+
+// Decides on a batch that starts here. A repeat needs no room.
+pub fn Position.intake(self, offered: Portion, reached: Position?, room: Portion) -> Intake {
+  repeats = @repeats(reached)
+
+  // An earlier batch may have had more of a kind than this one has, and none of those are
+  // forgotten.
+  urgent = max(repeats.urgent, min(offered.urgent, repeats.urgent + room.urgent))
+  routine = max(repeats.routine, min(offered.routine, repeats.routine + room.routine))
+  Intake {
+    repeats,
+    confirmed: Portion {
+      urgent: min(urgent, offered.urgent),
+      routine: min(routine, offered.routine),
+    },
+    reached: @after(Portion { urgent, routine }),
+  }
+}

@@ -2,23 +2,26 @@
 
 part of station
 
-// Takes the new readings of a batch, and returns them.
+// Takes the new readings of a batch that there's room for, and returns those that are the host's.
 fn Station.receive(edit self, now: Uptime, from: Address, delivery: Delivery) -> Batch {
-  repeats = delivery.start.repeats(@senders.reached(from))
-  confirmed = delivery.batch.portion()
-
-  // An earlier batch may have had more of a kind than this one has.
-  @senders.remember(now, from, delivery.start.after(Portion {
-    urgent: max(repeats.urgent, confirmed.urgent),
-    routine: max(repeats.routine, confirmed.routine),
-  }))
-
+  intake = @intake(from, delivery)
+  @senders.remember(now, from, intake.reached)
   @phase = :owes_receipt(Received {
     caller: from,
-    receipt: Receipt { sequence: delivery.sequence, confirmed },
+    receipt: Receipt { sequence: delivery.sequence, confirmed: intake.confirmed },
     has_more: delivery.has_more,
     is_all_urgent: delivery.batch.readings().all(reading => reading.is_urgent),
   })
 
-  delivery.batch.between(repeats, confirmed)
+  taken = delivery.batch.between(intake.repeats, intake.confirmed)
+  index = @uplink else return taken
+  @links[index].relay(now, taken)
+  Batch.new()
+}
+
+fn Station.intake(self, from: Address, delivery: Delivery) -> Intake {
+  // A host is given all that's taken, so only a relay can be full.
+  offered = delivery.batch.portion()
+  room = if @uplink is some(index) { @links[index].outbox.relay_room() } else { offered }
+  delivery.start.intake(offered, @senders.reached(from), room)
 }

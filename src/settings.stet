@@ -14,7 +14,7 @@ pub data Settings {
   longest_period: Period = 4s,
   // The longest that a routine reading waits for others to share its wake-up.
   hold: Uptime = 30m,
-  // How many routine readings can wait for each neighbor, and how many urgent ones beside them.
+  // How many routine readings the host can queue for each neighbor, and how many urgent ones.
   capacity: Capacity = 256,
   // The longest time between tries to reach a neighbor that doesn't respond.
   longest_pause: Uptime = 2h,
@@ -22,6 +22,8 @@ pub data Settings {
   longest_urgent_pause: Uptime = 10m,
   // The radio time a day, sending and listening, for failed tries to all lost neighbors together.
   allowance: Allowance = 20m,
+  // How many readings from others can wait at a relay, of each kind, beside the host's.
+  relay_room: Capacity = 256,
   // How many senders this station remembers, so as not to take their readings twice.
   remembered_senders: SenderCount = 16,
   // A station listens for as long as its own calls would need, so all of a network have to agree on

@@ -12,6 +12,7 @@ import ./drift { Celsius, Ppm }
 import ./frame { Answer, Body, Delivery, Frame, Message, Receipt, decode, encode }
 import ./link { Link, measure }
 import ./meter { Meter, Mode }
+import ./position { Intake }
 import ./queue { Entry }
 import ./radio { Waits }
 import ./reading { Address, Batch, Kind, Portion, Reading, nothing }
@@ -39,7 +40,11 @@ fn Action.ending_by(self, time: Duration) -> Action {
   }
 }
 
-pub type SetupError = period_too_short | period_too_long | repeated_address(Address)
+pub type SetupError =
+  | period_too_short
+  | period_too_long
+  | repeated_address(Address)
+  | unknown_uplink(Address)
 
 SetupError is Shown {
   fn text(self) -> Text {
@@ -47,6 +52,7 @@ SetupError is Shown {
       :period_too_short => "the period leaves this radio no time to sleep"
       :period_too_long => "the period is longer than the setting longest_period"
       :repeated_address(address) => "two stations have the address {address}"
+      :unknown_uplink(address) => "the uplink {address} isn't one of the station's neighbors"
     }
   }
 }
@@ -97,6 +103,8 @@ pub type Station {
   // The bound on drift at the temperature that was reported last.
   ppm: Ppm,
   links: List<Link>,
+  // The link that a relay passes readings on to.
+  uplink: Size?,
   senders: Senders,
   // The link that's being called, or was called last.
   callee: Size = 0,
@@ -120,7 +128,10 @@ pub type Station {
   claim are_waits_for(@waits, @settings)
   claim @waits.for_radio + @waits.for_call < @settings.period
   claim @settings.hold - @settings.hold / 16 <= @hold <= @settings.hold
-  claim every link in @links { link.outbox.has_capacity(@settings.capacity) }
+  claim if @uplink is some(index) { index < @links.size }
+  claim every i, link in @links {
+    link.outbox.has_limits(@settings.capacity, if @uplink == i { @settings.relay_room } else { 0 })
+  }
   claim every i in 0..@links.size {
     every j in 0..i { @links[i].address != @links[j].address }
   }
@@ -129,6 +140,7 @@ pub type Station {
   claim every pub method {
     @address == old @address
       and @settings == old @settings
+      and @uplink == old @uplink
       and @links.size == old @links.size
       and every i, link in @links { link.address == (old @links)[i].address }
   }
@@ -204,19 +216,23 @@ pub type Station {
     if @phase is :owes_receipt(_) { @phase == old @phase }
   }
 
-// The neighbors are those that this station may send to. It answers anyone. Its first listening
-// moment is now, and this is the only call that allocates.
+// The neighbors are those that this station may send to. It answers anyone. With an uplink it's a
+// relay, and queues all that it takes for that neighbor. Its first listening moment is now, and
+// this is the only call that allocates.
 pub fn Station.new(
   address: Address,
   neighbors: [Address],
   now: Uptime,
   celsius: Celsius,
   settings: Settings = Settings {},
+  uplink: Address? = none,
 ) -> Station fails SetupError {
-  // It's only refused for a period that can't work or an address that's used twice.
+  // It's only refused for a period that can't work, an address that's used twice or an uplink that
+  // isn't a neighbor.
   spec needed = settings.radio.waits(settings.drift.worst())
   claim succeeds
     == (needed.for_radio + needed.for_call < settings.period <= settings.longest_period
+      and (if uplink is some(to) { neighbors.has(to) })
       and every i, neighbor in neighbors {
         neighbor != address and not neighbors[..i].has(neighbor)
       })
@@ -232,12 +248,18 @@ pub fn Station.new(
       and every i, link in result.links { link.address == neighbors[i] and link.outbox.size() == 0 }
   }
 
+  claim if succeeds {
+    result.uplink.map(index => result.links[index].address) == uplink
+  }
+
   waits = settings.radio.waits(settings.drift.worst())
   if waits.for_radio + waits.for_call >= settings.period { fail :period_too_short }
   if settings.period > settings.longest_period { fail :period_too_long }
   for index, neighbor in neighbors {
     if neighbor == address or neighbors[..index].has(neighbor) { fail :repeated_address(neighbor) }
   }
+
+  if uplink is some(to) and not neighbors.has(to) { fail :unknown_uplink(to) }
 
   var rng = random.new(address)
   Station {
@@ -246,7 +268,14 @@ pub fn Station.new(
     meter: Meter.new(now),
     waits,
     ppm: settings.drift.at(celsius),
-    links: neighbors.map(neighbor => Link.new(neighbor, settings.capacity)),
+    links: neighbors.map(neighbor => {
+      Link.new(
+        neighbor,
+        settings.capacity,
+        if uplink == neighbor { settings.relay_room } else { 0 },
+      )
+    }),
+    uplink: neighbors.find_where(neighbor => uplink == neighbor),
     senders: Senders.new(settings.remembered_senders),
     hold: draw_hold(settings.hold, edit rng),
     rng,
@@ -508,7 +537,8 @@ pub fn Station.next(edit self, now: Uptime) -> Action {
 }
 
 // Takes a frame that has just ended, and returns the new readings in it that are for this station.
-// Pass a damaged frame as no bytes, since it still shows that the channel is busy.
+// A relay queues them itself, and returns none. Pass a damaged frame as no bytes, since it still
+// shows that the channel is busy.
 pub fn Station.hear(edit self, now: Uptime, bytes: [u8]) -> Batch {
   require now >= @meter.now
 
