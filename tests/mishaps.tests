@@ -24,7 +24,7 @@ fn start(address: Address, relay_room: Room) -> Station {
     period,
     longest_period: 125ms,
     hold: 1s,
-    capacity: 2_000,
+    capacity: 100,
     longest_pause: 2s,
     longest_urgent_pause: 1s,
     allowance: 24h,
@@ -64,7 +64,7 @@ fn Winter.apply(edit self, event: Event) {
       life = @life_of(from)
       value = i32(@lives[life].queued.size)
       reading = Reading { station: from, sensor: 0, taken_at: u32(life), value, is_urgent }
-      @valley.queue(from, min(from - 1, 1), [reading])
+      @valley.queue(from, min(from - 1, 1), [reading]) catch :full { return }
       @lives[life].queued.push(reading)
     }
     :lose_batch => _ = @valley.run_until_lost(2s, message => message.body is :batch(_))
