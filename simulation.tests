@@ -84,6 +84,7 @@ test "nothing is lost on a bad link with a relay that's buried for a while" (see
   report = buried_relay(6h, 0.1, seed)
   taken = report.routine.taken + report.urgent.taken
   collected = report.routine.collected + report.urgent.collected
+  expect report.routine.repeats + report.urgent.repeats == 0
   expect taken == 72 and taken - collected <= report.sites.sum(site => site.waiting)
 }
 
@@ -318,4 +319,16 @@ test "any sites in any weather are simulated or refused" (a: Site, b: Site, weat
   missing =
     [report.routine, report.urgent].sum(tally => tally.taken - tally.collected - tally.refused)
   expect missing <= report.sites.sum(site => site.waiting + site.lost)
+}
+
+test "a site with one neighbor is a relay, before a restart and after it" {
+  settings = Settings { capacity: 20, relay_room: 4 }
+  relay = each(Site { address: 1, sends_to: 0 }, Site { address: 1, also_sends_to: [0] })
+  sites = [
+    Site { ..relay, settings, restart: each(none, Restart { at: 1m }), first_sample: 2m },
+    Site { address: 2, sends_to: 1 },
+  ]
+
+  report = run(Scenario { sites, length: 3h, urgent_share: 0.0, loss: 0.0 })
+  expect report.sites.map(site => site.waiting) == [18 + 4, 18 - 4] and report.routine.refused == 0
 }

@@ -96,7 +96,7 @@ fn Network.new(scenario: Scenario) -> Network {
     celsius = temperature(scenario, site, 0)
     clock.set_temperature(0, celsius)
     neighbors = [site.sends_to].filter_map(neighbor => neighbor) + site.also_sends_to
-    station = Station.new(site.address, neighbors, 0s, thermometer(celsius), site.settings)
+    station = start_station(site, neighbors, celsius)
     samples_at = site.first_sample.micros()
     restarts_at = site.restart.map(restart => restart.at.micros()) else never_due
     nodes.push(Node { site, neighbors, station, clock, samples_at, restarts_at })
@@ -137,8 +137,12 @@ fn Network.restart(edit self, index: Size) {
   celsius = temperature(@scenario, node.site, node.looks_at)
   node.clock = StationClock.new(node.site.crystal, node.looks_at)
   node.clock.set_temperature(node.looks_at, celsius)
-  node.station =
-    Station.new(node.site.address, node.neighbors, 0s, thermometer(celsius), node.site.settings)
+  node.station = start_station(node.site, node.neighbors, celsius)
+}
+
+fn start_station(site: Site, neighbors: [Address], celsius: F64) -> Station {
+  uplink = if neighbors.size == 1 { neighbors[0] } else { none }
+  Station.new(site.address, neighbors, 0s, thermometer(celsius), site.settings, uplink)
 }
 
 // Schedules a node's reaction to an event. Its radio is late by any amount up to its latency, and

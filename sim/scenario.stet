@@ -33,7 +33,8 @@ pub data Restart {
 
 pub data Site {
   address: Address,
-  // Where it sends its own readings and those that it hears. With no neighbor, it collects them.
+  // Where it sends its own readings and those that it hears. With no neighbor, it collects them,
+  // and with just one it's a relay.
   sends_to: Address? = none,
   settings: Settings = Settings {},
   crystal: Crystal = Crystal {},
@@ -78,9 +79,9 @@ pub data SiteReport {
 pub data Tally {
   taken: Int = 0,
   collected: Int = 0,
-  // Collected again, because a receipt was lost.
+  // Collected again, because a station restarted or forgot a sender after a receipt was lost.
   repeats: Int = 0,
-  // Dropped because a queue was full, where it was taken or at a relay.
+  // Dropped because a queue was full, where it was taken or at a site with several neighbors.
   refused: Int = 0,
   total_delay: Duration = 0s,
   longest_delay: Duration = 0s,

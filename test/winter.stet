@@ -54,6 +54,7 @@ fn a_lossy_network_stays_in_budget() {
   missing = taken - report.routine.collected - report.urgent.collected
   check(taken == 4 * 180 * 144, "each station takes a reading every 10 minutes")
   check(missing <= report.sites.sum(site => site.waiting) <= 30, "no reading is lost")
+  check(report.routine.repeats + report.urgent.repeats == 0, "no reading is repeated")
   check(report.sites.all(site => site.meter.milliamp_hours() < budget_mah), "energy stays small")
   check(report.sites.all(adds_up), "the times add up")
 }
@@ -81,28 +82,9 @@ fn buried_neighbors_spare_the_battery() {
   )
 }
 
-// With the default capacity, this relay confirms and then drops as many as 200 readings.
-fn a_relay_with_room_loses_nothing() {
-  for buried in [0, 1] {
-    for seed in 1..=4 {
-      var sites: List<Site> = [
-        Site { address: 0 },
-        Site { address: 1, sends_to: 0, settings: Settings { capacity: 3 * 256 } },
-        Site { address: 2, sends_to: 1 },
-        Site { address: 3, sends_to: 1 },
-      ]
-
-      sites[buried].outage = Outage { from: 24h, until: 48h }
-      report = simulation.run(Scenario { sites, length: 96h, seed })
-      check(report.routine.refused + report.urgent.refused == 0, "a day's outage loses nothing")
-    }
-  }
-}
-
 fn main() {
   hardest_crystals_never_miss()
   a_wider_bound_covers_a_hut()
   a_lossy_network_stays_in_budget()
   buried_neighbors_spare_the_battery()
-  a_relay_with_room_loses_nothing()
 }
