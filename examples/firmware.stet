@@ -1,6 +1,6 @@
 // The main loop of a station's firmware. Provide Board for your own hardware, and call run.
 
-import ../wakeup { Address, Celsius, Reading, Settings, Station, Uptime }
+import ../wakeup { Address, Celsius, Reading, Station, Uptime }
 
 pub data Sample { reading: Reading, celsius: Celsius }
 
@@ -18,33 +18,21 @@ pub port Board {
   send(frame: [u8])
 }
 
-// What's heard is confirmed even if it doesn't fit in the queue. So there's room for this station's
-// own 256 readings, and as many from each station that reports through it. Set that for your site.
-const stations_behind = 2
-const settings = Settings { capacity: 256 * (1 + stations_behind) }
-
-// Passes this station's readings, and all that it hears, to its uplink.
+// Passes this station's readings to its uplink. It's a relay, so it passes on others' by itself.
 pub fn run(address: Address, uplink: Address, until: Uptime) -> Station {
-  var station = Station.new(address, [uplink], Board.now(), -10, settings)
+  var station = Station.new(address, [uplink], Board.now(), -10, uplink: uplink)
   while Board.now() < until {
     match station.next(Board.now()) {
       :sleep(time) => if Board.sleep(time) is some(sample) {
         station.set_temperature(sample.celsius)
-        forward(edit station, uplink, sample.reading)
+        station.queue(Board.now(), uplink, sample.reading) catch problem {
+          Log.line("dropped a reading: {problem}")
+        }
       }
-      :listen(time) => if Board.listen(time) is some(bytes) {
-        batch = station.hear(Board.now(), bytes)
-        for reading in batch.readings() { forward(edit station, uplink, reading) }
-      }
+      :listen(time) => if Board.listen(time) is some(bytes) { _ = station.hear(Board.now(), bytes) }
       :send(frame) => Board.send(frame.bytes())
     }
   }
 
   station
-}
-
-fn forward(edit station: Station, uplink: Address, reading: Reading) {
-  station.queue(Board.now(), uplink, reading) catch problem {
-    Log.line("dropped a reading: {problem}")
-  }
 }

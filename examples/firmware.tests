@@ -30,7 +30,10 @@ FakeBoard is Board {
     @time += 1ms
     if frame[0] == 1 {
       @reply = [2, 0, 7, 0, 1, 0, 0x3d, 0x09, 0, 0, 0, 0, 0]
-    } else {
+    } else if frame[0] == 2 {
+      // Station 9 has been answered, and sends an alarm.
+      @reply = [3, 0, 7, 0, 9, 1, 0, 1, 0, 0, 0, 9, 1, 1, 0, 0, 0, 0, 0, 0, 0, 1]
+    } else if frame[0] == 3 {
       @batches += 1
       @reply = [4, 0, 7, 0, 1, frame[5], 1, 0]
     }
@@ -40,4 +43,10 @@ FakeBoard is Board {
 test "the loop delivers an urgent reading" with Board = FakeBoard {}, Log = FakeLog.new() {
   station = run(7, 1, 10s)
   expect Board.batches == 1 and station.waiting(1) == 0
+}
+
+test "the loop passes on another station's alarm" with Log = FakeLog.new() {
+  var board = FakeBoard { has_tripped: true, reply: [1, 0, 7, 0, 9] }
+  with Board = edit board { expect run(7, 1, 10s).waiting(1) == 0 }
+  expect board.batches == 1
 }
