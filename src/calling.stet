@@ -119,8 +119,19 @@ fn Station.routine_cutoff(self, now: Uptime) -> Duration? {
   claim every link in @links { link.is_in_line(now, @hold, result) == @may_call(now, link) }
 
   var cutoff: Duration? = none
-  for link in @links {
-    if not link.has_unpaused(:urgent, now) or not link.is_due(now, @hold) { continue }
+  for index, link in @links {
+    // So far, only lost neighbors have alarms due, and cutoff is the earliest of their last turns.
+    invariant every i in 0..index {
+      if @links[i].has_alarm_due(now) {
+        @links[i].is_rationed() and cutoff is some(time) and time <= @links[i].turn_at
+      }
+    }
+
+    invariant if cutoff is some(time) {
+      any i in 0..index { @links[i].has_alarm_due(now) and @links[i].turn_at == time }
+    }
+
+    if not link.has_alarm_due(now) { continue }
     if not link.is_rationed() { return -1us }
     cutoff = min(cutoff else link.turn_at, link.turn_at)
   }
@@ -181,19 +192,13 @@ fn Station.soonest(self, now: Uptime, first: Size) -> Size {
 
 // Whether an urgent reading is waiting, for a neighbor that no pause or allowance holds back.
 spec fn Station.is_urgent_ready(self, now: Uptime, apart_from: Address?) -> Bool {
-  any link in @links {
-    link.address != apart_from and link.has_unpaused(:urgent, now) and link.ready_at() <= now
-  }
+  any link in @links { link.address != apart_from and link.has_alarm_due(now) }
 }
 
 fn Station.is_urgent_due(self, now: Uptime, apart_from: Address? = none) -> Bool {
   claim result == @is_urgent_ready(now, apart_from)
 
-  @links.any(
-    link => link.address != apart_from
-      and link.has_unpaused(:urgent, now)
-      and link.is_due(now, @hold)
-  )
+  @links.any(link => link.address != apart_from and link.has_alarm_due(now))
 }
 
 // The last frame starts at the window's end or after it, since one that began before the neighbor

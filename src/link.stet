@@ -82,7 +82,15 @@ pub fn Link.queue(edit self, now: Uptime, reading: Reading, is_relayed: Bool = f
 pub fn Link.relay(edit self, now: Uptime, batch: Batch) {
   proved require batch.portion().is_within(@outbox.relay_room())
 
-  for reading in batch.readings() { _ = @queue(now, reading, is_relayed: true) }
+  claim @outbox.relays(old @outbox, batch.readings(), now)
+  claim @heeds_first_alarm(old self)
+
+  for index, reading in batch.readings() {
+    invariant @outbox.relays(old @outbox, batch.readings()[..index], now)
+    invariant @heeds_first_alarm(old self)
+
+    _ = @queue(now, reading, is_relayed: true)
+  }
 }
 
 pub fn Link.is_lost(self) -> Bool { @failures == failures_to_lose }
@@ -131,6 +139,14 @@ pub fn Link.is_due(self, now: Uptime, hold: Duration) -> Bool {
 // Whether readings of a kind are waiting, and aren't pausing after a refusal.
 pub fn Link.has_unpaused(self, kind: Kind, now: Uptime) -> Bool {
   @outbox.lane(kind).size > 0 and @refusals(kind).paused_until <= now
+}
+
+// Whether an urgent reading is waiting, which no pause or allowance holds back.
+pub fn Link.has_alarm_due(self, now: Uptime) -> Bool {
+  claim result
+    == (@outbox.urgent.size > 0 and max(@urgent_refusals.paused_until, @ready_at()) <= now)
+
+  @has_unpaused(:urgent, now) and @ready_at() <= now
 }
 
 // Whether readings of a kind are worth a batch, in the try that's under way.
@@ -313,4 +329,18 @@ fn Link.pause(edit self, now: Uptime, settings: Settings, edit rng: Rng) {
 // Gives way to another station that's on the air. That's no failure, so the pauses don't grow.
 pub fn Link.give_way(edit self, now: Uptime, settings: Settings, edit rng: Rng) {
   @paused_until = now + rng.below(@period(settings).micros() + 1) * 1us
+}
+
+// Whether this link numbers its readings as an earlier one did, and has had the same refusals.
+pub spec fn Link.has_standing_of(self, before: Link) -> Bool {
+  (@position, @has_answered) == (before.position, before.has_answered)
+    and @urgent_refusals.has_pause_of(before.urgent_refusals)
+    and @routine_refusals.has_pause_of(before.routine_refusals)
+}
+
+// Whether a first urgent reading has ended the pause and earned a try, and nothing else has.
+spec fn Link.heeds_first_alarm(self, before: Link) -> Bool {
+  is_first = before.outbox.urgent.size == 0 and @outbox.urgent.size > 0
+  @has_new_alarm == (before.has_new_alarm or is_first)
+    and @paused_until == if is_first { 0s } else { before.paused_until }
 }

@@ -1,7 +1,7 @@
 // The readings that wait for one neighbor, and the rule for when they're worth a wake-up.
 
 import ./queue { Capacity, Entry, Queue }
-import ./reading { Batch, Kind, Portion, Reading, max_batch, nothing }
+import ./reading { Batch, Kind, Portion, Reading, max_batch, nothing, of_kind }
 import ./rhythm { Uptime }
 
 // Urgent readings have a queue of their own, so that a backlog can neither delay nor exclude them.
@@ -103,6 +103,12 @@ pub spec fn Outbox.adds(self, before: Outbox, entry: Entry) -> Bool {
     and @size() == before.size() + 1
     and lane.size == before.lane(entry.reading.kind()).size + 1
     and lane.at(lane.size - 1) == entry
+}
+
+// Whether this is an earlier outbox with just these readings from others added, in order.
+pub spec fn Outbox.relays(self, before: Outbox, readings: [Reading], now: Uptime) -> Bool {
+  @urgent.relays(before.urgent, of_kind(readings, :urgent), now)
+    and @routine.relays(before.routine, of_kind(readings, :routine), now)
 }
 
 // Whether this outbox starts with all that an earlier one held, in order, apart from a portion.

@@ -36,6 +36,10 @@ pub fn Refusals.note(
   longest: Uptime,
   edit rng: Rng,
 ) {
+  proved require confirmed <= sent
+
+  claim @follows(old self, now, sent, confirmed, period, longest)
+
   if confirmed > 0 { self = Refusals.new() }
   if confirmed == sent { return }
   @is_full = true
@@ -44,4 +48,30 @@ pub fn Refusals.note(
   // These only went along with the other kind, whose traffic mustn't lengthen their pause.
   if now < @paused_until { return }
   @paused_until = now + draw_pause(edit @backoff, period, longest, edit rng)
+}
+
+// Whether these are some earlier refusals, after one more receipt.
+pub spec fn Refusals.follows(
+  self,
+  before: Refusals,
+  now: Uptime,
+  sent: Size,
+  confirmed: Size,
+  period: Period,
+  longest: Uptime,
+) -> Bool {
+  if sent == 0 { return self == before }
+  if confirmed == sent { return not @is_full and @backoff == 0s }
+  @is_full
+    and @is_in_this_try
+    and if confirmed == 0 and now < before.paused_until {
+      (@backoff, @paused_until) == (before.backoff, before.paused_until)
+    } else {
+      last = if confirmed > 0 { period } else { max(before.backoff, period) }
+      @backoff == min(last * 2, longest) and now <= @paused_until <= now + @backoff
+    }
+}
+
+pub spec fn Refusals.has_pause_of(self, before: Refusals) -> Bool {
+  (@is_full, @backoff, @paused_until) == (before.is_full, before.backoff, before.paused_until)
 }

@@ -7,7 +7,7 @@
 // earlier self. So each answer gives the epoch of the caller's last batch, and a station that has
 // just started takes the other one.
 
-import ./reading { Portion, nothing }
+import ./reading { Kind, Portion, nothing }
 
 // The number of the next reading of each kind.
 pub data Position { epoch: Bool, urgent: u8 = 0, routine: u8 = 0 }
@@ -33,6 +33,12 @@ pub data Intake { repeats: Portion, confirmed: Portion, reached: Position }
 
 // Decides on a batch that starts here. A repeat needs no room.
 pub fn Position.intake(self, offered: Portion, reached: Position?, room: Portion) -> Intake {
+  // Each kind goes by its own room alone, and is only refused once that's used up.
+  claim every kind: Kind {
+    result.confirmed.count(kind)
+      == min(offered.count(kind), @repeats(reached).count(kind) + room.count(kind))
+  }
+
   repeats = @repeats(reached)
 
   // An earlier batch may have had more of a kind than this one has, and none of those are

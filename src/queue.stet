@@ -65,7 +65,13 @@ pub fn Queue.drop_oldest(edit self, count: Size) {
   claim every index in 0..@size { @at(index) == (old self).at(index + count) }
 
   var relayed = 0
-  for index in 0..count { relayed += Int(@at(index).is_relayed) }
+  for index in 0..count {
+    invariant relayed == count_relayed(@places, @head, index)
+
+    relayed += Int(@at(index).is_relayed)
+  }
+
+  proof counts_add_up(@places, @head, @place(count), count, @size)
   @head = @place(count)
   @size -= count
   @relayed -= relayed
@@ -85,4 +91,25 @@ spec fn count_relayed(places: [Entry], head: Int, count: Int) -> Int {
   last = head + count - 1
   entry = places.get(if last < places.size { last } else { last - places.size })
   count_relayed(places, head, count - 1) + Int(entry?.is_relayed == true)
+}
+
+// Whether this is an earlier queue with just these readings from others added, in order.
+pub spec fn Queue.relays(self, before: Queue, readings: [Reading], now: Uptime) -> Bool {
+  @size == before.size + readings.size
+    and @relayed == before.relayed + readings.size
+    and (every index in 0..before.size { @at(index) == before.at(index) })
+    and every index, reading in readings {
+      @at(before.size + index) == Entry { reading, queued_at: now, is_relayed: true }
+    }
+}
+
+// The ring's next head is so many places on from this one.
+proof fn counts_add_up(places: [Entry], head: Int, next: Int, gone: Int, size: Int) {
+  require 0 <= head < places.size and 0 <= gone <= size <= places.size
+  require next == if head + gone < places.size { head + gone } else { head + gone - places.size }
+
+  claim count_relayed(places, head, size)
+    == count_relayed(places, head, gone) + count_relayed(places, next, size - gone)
+
+  if size > gone { counts_add_up(places, head, next, gone, size - 1) }
 }

@@ -58,7 +58,14 @@ internal fn Batch.push(edit self, reading: Reading) {
   @size += 1
 }
 
+internal spec fn of_kind(readings: [Reading], kind: Kind) -> [Reading] {
+  readings.filter(reading => reading.is_urgent == (kind is :urgent))
+}
+
 internal fn Batch.portion(self) -> Portion {
+  claim result.urgent == of_kind(@readings(), :urgent).size
+  claim result.routine == of_kind(@readings(), :routine).size
+
   Portion {
     urgent: @readings().count(reading => reading.is_urgent),
     routine: @readings().count(reading => not reading.is_urgent),
@@ -67,8 +74,17 @@ internal fn Batch.portion(self) -> Portion {
 
 // The readings that are in the second portion and not in the first.
 internal fn Batch.between(self, from: Portion, until: Portion) -> Batch {
+  claim is_part(result.readings(), @readings(), :urgent, from, until)
+  claim is_part(result.readings(), @readings(), :routine, from, until)
+
   var part = Batch.new(), urgent = 0, routine = 0
-  for reading in @readings() {
+  for index, reading in @readings() {
+    invariant part.size <= index
+    invariant urgent == of_kind(@readings()[..index], :urgent).size
+    invariant routine == of_kind(@readings()[..index], :routine).size
+    invariant is_part(part.readings(), @readings()[..index], :urgent, from, until)
+    invariant is_part(part.readings(), @readings()[..index], :routine, from, until)
+
     if reading.is_urgent {
       if from.urgent <= urgent < until.urgent { part.push(reading) }
       urgent += 1
@@ -79,4 +95,16 @@ internal fn Batch.between(self, from: Portion, until: Portion) -> Batch {
   }
 
   part
+}
+
+spec fn is_part(
+  part: [Reading],
+  whole: [Reading],
+  kind: Kind,
+  from: Portion,
+  until: Portion,
+) -> Bool {
+  all = of_kind(whole, kind)
+  end = min(until.count(kind), all.size)
+  of_kind(part, kind) == all[min(from.count(kind), end)..end]
 }

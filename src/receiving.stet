@@ -4,6 +4,10 @@ part of station
 
 // Takes the new readings of a batch that there's room for, and returns those that are the host's.
 fn Station.receive(edit self, now: Uptime, from: Address, delivery: Delivery) -> Batch {
+  proved require @phase is :awaits_batch(_)
+
+  claim @has_taken(old self, now, from, delivery, result)
+
   intake = @intake(from, delivery)
   @senders.remember(now, from, intake.reached)
   @phase = :owes_receipt(Received {
@@ -20,7 +24,19 @@ fn Station.receive(edit self, now: Uptime, from: Address, delivery: Delivery) ->
 }
 
 fn Station.intake(self, from: Address, delivery: Delivery) -> Intake {
-  // A host is given all that's taken, so only a relay can be full.
+  // Only a relay refuses any of a kind, and only once that kind from others fills the relay room.
+  claim result.repeats == delivery.start.repeats(@senders.reached(from))
+  claim every kind: Kind {
+    sent = delivery.batch.portion().count(kind)
+    result.confirmed.count(kind)
+      == if @uplink is some(index) {
+        waiting = @links[index].outbox.lane(kind).relayed
+        min(sent, result.repeats.count(kind) + @settings.relay_room - waiting)
+      } else {
+        sent
+      }
+  }
+
   offered = delivery.batch.portion()
   room = if @uplink is some(index) { @links[index].outbox.relay_room() } else { offered }
   delivery.start.intake(offered, @senders.reached(from), room)

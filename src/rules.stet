@@ -86,6 +86,43 @@ spec fn Station.awaited_answer(self, bytes: [u8]) -> Answer? {
   if is_awaited { answer } else { none }
 }
 
+// The sender and the batch in this frame, if it's the one that an answer or a receipt asked for.
+spec fn Station.awaited_batch(self, bytes: [u8]) -> (Address, Delivery)? {
+  :awaits_batch(expected) = @phase else return none
+  message = try decode(bytes)
+  :batch(delivery) = message.body else return none
+  if (message.to, message.from) == (@address, expected.caller) {
+    (message.from, delivery)
+  } else {
+    none
+  }
+}
+
+// Whether this is an earlier station that has taken the new readings that it confirms of a batch. A
+// relay has queued them, and any other has given them to its host.
+spec fn Station.has_taken(
+  self,
+  before: Station,
+  now: Uptime,
+  from: Address,
+  delivery: Delivery,
+  given: Batch,
+) -> Bool {
+  intake = before.intake(from, delivery)
+  taken = delivery.batch.between(intake.repeats, intake.confirmed)
+  @phase is :owes_receipt(received)
+    and (received.caller, received.receipt.sequence) == (from, delivery.sequence)
+    and received.receipt.confirmed == intake.confirmed
+    and @senders.notes(before.senders, from, intake.reached)
+    and if @uplink is some(index) {
+      given.size == 0
+        and index < min(@links.size, before.links.size)
+        and @links[index].outbox.relays(before.links[index].outbox, taken.readings(), now)
+    } else {
+      given == taken
+    }
+}
+
 // What this frame confirms, if it's the callee's receipt for the batch that it was just sent.
 spec fn Station.confirmed_by(self, bytes: [u8]) -> Portion? {
   link = try @links.get(@callee)
@@ -164,9 +201,7 @@ spec fn Station.is_up_when_due(self, now: Uptime, until: Duration) -> Bool {
 // lost one may go ahead of those for another, if that has had a turn since this one fell due.
 spec fn Station.may_call(self, now: Uptime, link: Link) -> Bool {
   link.due(@hold) is some(due) and due <= now and every other in @links {
-    if not link.has_unpaused(:urgent, now)
-        and other.has_unpaused(:urgent, now)
-        and other.ready_at() <= now {
+    if not link.has_unpaused(:urgent, now) and other.has_alarm_due(now) {
       link.is_lost() and other.is_rationed() and due <= other.turn_at
     }
   }

@@ -12,7 +12,7 @@ import ./drift { Celsius, Ppm }
 import ./frame { Answer, Body, Delivery, Frame, Message, Receipt, decode, encode }
 import ./link { Link, measure }
 import ./meter { Meter, Mode }
-import ./position { Intake }
+import ./position { Intake, Position }
 import ./queue { Entry }
 import ./radio { Waits }
 import ./reading { Address, Batch, Kind, Portion, Reading, nothing }
@@ -125,9 +125,15 @@ pub type Station {
     @callee < @links.size and @links[@callee].has_more()
   }
 
+  // No batch is sent until an answer has settled its epoch.
+  claim if @phase is :owes_batch | :awaits_receipt(_) {
+    @callee < @links.size and @links[@callee].has_answered
+  }
+
   claim are_waits_for(@waits, @settings)
   claim @waits.for_radio + @waits.for_call < @settings.period
   claim @settings.hold - @settings.hold / 16 <= @hold <= @settings.hold
+  claim @senders.capacity() == @settings.remembered_senders
   claim if @uplink is some(index) { index < @links.size }
   claim every i, link in @links {
     link.outbox.has_limits(@settings.capacity, if @uplink == i { @settings.relay_room } else { 0 })
@@ -202,6 +208,12 @@ pub type Station {
     every i, link in @links { link.paused_until <= max((old @links)[i].paused_until, 0s) }
   }
 
+  // Only hear changes what's known of senders, how readings are numbered, or what was refused.
+  claim every pub method except [hear] { identical(@senders, old @senders) }
+  claim every pub method except [hear] {
+    every i, link in @links { link.has_standing_of((old @links)[i]) }
+  }
+
   // Only next begins a call or sends a batch, and only hear can make a receipt due.
   claim every pub method except [next] {
     @callee == old @callee and if @phase is :calls(_) { old @phase is :calls(_) }
@@ -250,6 +262,13 @@ pub fn Station.new(
 
   claim if succeeds {
     result.uplink.map(index => result.links[index].address) == uplink
+  }
+
+  claim if succeeds {
+    result.links.all(link => not link.has_answered)
+      and result.links.all(link => not link.refusals(:urgent).is_full)
+      and result.links.all(link => not link.refusals(:routine).is_full)
+      and every sender: Address { result.senders.reached(sender) is none }
   }
 
   waits = settings.radio.waits(settings.drift.worst())
@@ -569,16 +588,22 @@ pub fn Station.hear(edit self, now: Uptime, bytes: [u8]) -> Batch {
       }
   }
 
-  // A pause only follows a busy channel, and lasts at most the neighbor's period.
+  // A pause only follows a busy channel, and lasts at most the neighbor's period. A first urgent
+  // reading ends one, just as if the host had queued it.
   claim every i, link in old @links {
-    @links[i].paused_until == link.paused_until
-      or (i == @callee
-        and old @phase is :awaits_quiet(_)
-        and @links[i].paused_until <= now + (link.rhythm?.period else @settings.longest_period))
+    if link.outbox.urgent.size == 0 and @links[i].outbox.urgent.size > 0 {
+      @links[i].is_due(now, @hold)
+    } else {
+      @links[i].paused_until == link.paused_until
+        or (i == @callee
+          and old @phase is :awaits_quiet(_)
+          and @links[i].paused_until <= now + (link.rhythm?.period else @settings.longest_period))
+    }
   }
 
   // Readings only leave on the receipt for the batch that they were in, and it drops exactly those
   // that it confirms.
+  spec arrival = (old self).awaited_batch(bytes)
   spec confirms = (old self).confirmed_by(bytes)
   claim @links.size == old @links.size
   claim every i, link in old @links {
@@ -586,7 +611,38 @@ pub fn Station.hear(edit self, now: Uptime, bytes: [u8]) -> Batch {
       @links[i].outbox.keeps(link.outbox, confirmed)
         and @links[i].outbox.size() == link.outbox.size() - confirmed.urgent - confirmed.routine
     } else {
-      identical(@links[i].outbox, link.outbox)
+      identical(@links[i].outbox, link.outbox) or (@uplink == i and arrival is not none)
+    }
+  }
+
+  // The numbers move on by what's dropped, and the first answer settles the epoch for good.
+  claim every i, link in old @links {
+    @links[i].has_answered == (link.has_answered or (i == @callee and awaited is not none))
+      and @links[i].position
+        == if i == @callee and confirms is some(confirmed) {
+          link.position.after(confirmed)
+        } else if i == @callee and not link.has_answered and awaited is some(answer) {
+          Position { ..link.position, epoch: not answer.last_epoch }
+        } else {
+          link.position
+        }
+  }
+
+  // Whether a kind is full or paused goes by what that receipt says of that kind alone.
+  claim every i, link in old @links {
+    every kind: Kind {
+      if i == @callee and confirms is some(confirmed) {
+        @links[i].refusals(kind).follows(
+          link.refusals(kind),
+          now,
+          link.unconfirmed.count(kind),
+          confirmed.count(kind),
+          link.rhythm?.period else @settings.longest_period,
+          if kind is :urgent { @settings.longest_urgent_pause } else { @settings.longest_pause },
+        )
+      } else {
+        @links[i].refusals(kind) == link.refusals(kind)
+      }
     }
   }
 
@@ -614,23 +670,13 @@ pub fn Station.hear(edit self, now: Uptime, bytes: [u8]) -> Batch {
     @phase == if sent.has_more and goes_on { :owes_batch } else { :idle }
   }
 
-  // A receipt is only owed for a batch whose new readings are returned, and only those are.
-  claim if @phase is :owes_receipt(received) and @phase != old @phase {
-    decode(bytes) is some(Message { to, from, body: :batch(delivery) })
-      and (to, from, delivery.sequence) == (@address, received.caller, received.receipt.sequence)
-      and result == delivery.batch.between(
-        delivery.start.repeats((old @senders).reached(from)),
-        delivery.batch.portion(),
-      )
+  // The batch that was asked for is taken. No other is, and no other is owed a receipt.
+  claim if arrival is some((from, delivery)) {
+    @has_taken(old self, now, from, delivery, result)
   } else {
     result.size == 0
-  }
-
-  // The batch that an answer asked for is taken.
-  claim if old @phase is :awaits_batch(expected)
-      and decode(bytes) is some(Message { to, from, body: :batch(_) })
-      and (to, from) == (@address, expected.caller) {
-    @phase is :owes_receipt(_)
+      and identical(@senders, old @senders)
+      and if @phase is :owes_receipt(_) { @phase == old @phase }
   }
 
   claim never allocates
