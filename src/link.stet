@@ -166,6 +166,8 @@ pub fn Link.take_turn(edit self, now: Uptime) { @turn_at = now }
 
 // A turn becomes a try with its first frame, since the station may give way until then.
 pub fn Link.begin_try(edit self) {
+  claim not @urgent_refusals.is_in_this_try and not @routine_refusals.is_in_this_try
+
   @latest_try = if @is_rationed() { :charged } else { :free }
   @has_new_alarm = false
   @urgent_refusals.begin_try()
@@ -242,6 +244,13 @@ pub fn Link.start_batch(edit self, now: Uptime) -> Delivery {
   claim result.batch == @outbox.batch(@first_kind(now))
     and @unconfirmed == @outbox.portion(@first_kind(now))
   claim result.sequence == @sequence and @sequence != old @sequence
+
+  // Alarms have first call on the places. If they're held by a refusal, routine readings have.
+  claim if @urgent_refusals.paused_until <= now and not @urgent_refusals.is_in_this_try {
+    @unconfirmed.urgent == min(@outbox.urgent.size, 10)
+  } else {
+    @unconfirmed.routine == min(@outbox.routine.size, 10)
+  }
 
   first = @first_kind(now)
   @unconfirmed = @outbox.portion(first)

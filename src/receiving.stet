@@ -24,8 +24,13 @@ fn Station.receive(edit self, now: Uptime, from: Address, delivery: Delivery) ->
 }
 
 fn Station.intake(self, from: Address, delivery: Delivery) -> Intake {
-  // Only a relay refuses any of a kind, and only once that kind from others fills the relay room.
   claim result.repeats == delivery.start.repeats(@senders.reached(from))
+  claim result.reached == delivery.start.after(Portion {
+    urgent: max(result.repeats.urgent, result.confirmed.urgent),
+    routine: max(result.repeats.routine, result.confirmed.routine),
+  })
+
+  // Only a relay refuses any of a kind, and only once that kind from others fills the relay room.
   claim every kind: Kind {
     sent = delivery.batch.portion().count(kind)
     result.confirmed.count(kind)

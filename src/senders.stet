@@ -35,7 +35,11 @@ pub fn Senders.reached(self, sender: Address) -> Position? {
 }
 
 // What to tell a caller. Either epoch will do for one that isn't remembered.
-pub fn Senders.last_epoch(self, sender: Address) -> Bool { @reached(sender)?.epoch else false }
+pub fn Senders.last_epoch(self, sender: Address) -> Bool {
+  claim if @reached(sender) is some(reached) { result == reached.epoch }
+
+  @reached(sender)?.epoch else false
+}
 
 // Notes a batch. A new sender takes the place of the one whose last batch was longest ago.
 pub fn Senders.remember(edit self, now: Uptime, sender: Address, reached: Position) {
