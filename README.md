@@ -4,6 +4,7 @@ A low-power link layer for snow stations that have to last a winter on one batte
 listens for about 5 ms every 4 seconds. A sender repeats a short call until its neighbor answers,
 learns the neighbor's rhythm from the answer, and aims the next call just ahead of it. The aim widens
 with elapsed time and with cold. Routine readings share one wake-up, and urgent ones go at once.
+A station can relay for others, and neither drops nor repeats their readings.
 
     caller   (listens)  call  call  call          batch           batch
     callee                    (wakes)     answer         receipt         receipt
@@ -15,9 +16,9 @@ It ends with what each radio used:
 
     mAh                        Valley     Saddle      Ridge      Gully
     aimed and batched            39.1       42.5       45.8       47.1
-    not aimed                    42.8      103.0      102.0      100.9
-    not batched                  40.3       45.8       46.8       47.9
-    neither                      47.3      621.9      552.7      553.0
+    not aimed                    42.9      103.0      100.9      100.6
+    not batched                  40.4       46.0       46.9       47.9
+    neither                      47.3      620.2      552.6      553.2
 
 ## Use it
 Add the package to your program with `stet add PATH snow/wakeup`, where PATH is this folder.
@@ -45,20 +46,22 @@ fn main() {
 ```
 
 A Station has no clock or radio of its own. Your loop tells it the time and what was heard, and does
-what it says. [examples/firmware.stet](examples/firmware.stet) is a whole loop to start from.
+what it says. [examples/firmware.stet](examples/firmware.stet) is a relay's whole loop.
 
 | Call | What it does |
 |-|-|
 | `next(now)` | Says whether to sleep, listen or send. Call it when that ends, and after any other call, but never during a send. |
-| `hear(now, bytes)` | Takes a frame that has just ended, and returns the readings in it. Pass a damaged frame as no bytes. |
-| `queue(now, to, reading)` | Keeps a reading until that neighbor confirms it. It fails if the queue is full. |
+| `hear(now, bytes)` | Takes a frame that has just ended, and returns the new readings in it. A relay queues them itself, and returns none. Pass a damaged frame as no bytes. |
+| `queue(now, to, reading)` | Keeps a reading until that neighbor confirms it. It fails if your own readings of that kind fill the `capacity`. |
 | `set_temperature(celsius)` | Widens the aim for the cold, even during a call. Call it with each measurement. |
 | `meter`, `calls`, `waiting(to)` | Time and energy by mode, calls made and missed, and readings still to send. |
-| `is_lost(to)` | Whether eight tries in a row have had no receipt. It stays lost until it confirms a batch. |
+| `is_lost(to)` | Whether eight tries in a row have had no receipt. It stays lost until its next receipt. |
+| `is_full(to, kind)` | Whether its latest receipt for a batch with that kind, `:urgent` or `:routine`, refused any of it. |
 
-`Station.new` takes [Settings](src/settings.stet) last: the period, the hold, the allowance, the
+`Station.new` takes [Settings](src/settings.stet) next: the period, the hold, the allowance, the
 [bound on drift](src/drift.stet), the [radio's speed and latency](src/radio.stet) and more.
-[src/frame.stet](src/frame.stet) gives the bytes on the air.
+[src/frame.stet](src/frame.stet) gives the bytes on the air. The longest frame has 130, and
+stations from before relays were added can't exchange readings with these, so update them all.
 
 - The clock must never go back, and the radio must act within `latency` of each alarm and frame.
   That and a frame's airtime are by the station's clock, so leave a little room in `latency`.
@@ -73,12 +76,24 @@ what it says. [examples/firmware.stet](examples/firmware.stet) is a whole loop t
   apart. For 30 °C, as when one is in a hut, set `drift: Drift { base_ppm: 140 }` on all of them. That
   holds down to about -35 °C outside, and 200 holds below that.
 - Cold counts from when it's reported, so measure often enough that it changes little in between.
-- A relay confirms what it hears even if its own queue is full, and those readings are then lost. So
-  give it a `capacity` for its own readings and those of every station that reports through it.
-- A restart loses the queues.
+- A restart loses the queues, including what a relay has confirmed and not yet passed on.
 - The radio has to add and check a checksum. Frames are neither encrypted nor authenticated, so a
-  forged receipt can drop a batch, and a forged answer can delay one.
-- A reading arrives twice if its receipt is lost. Tell repeats by station, sensor and `taken_at`.
+  forged one can drop, repeat or delay readings.
+- A reading only arrives twice if its receipt is lost, and the receiver then restarts or forgets the
+  sender. It remembers the 16 whose batches were latest. If more report straight to one station, raise
+  its `remembered_senders`, up to 1,000.
+- Every station needs its own address, or one's readings can be taken for another's repeats.
+
+### Relays
+To make a station a relay, name one of its neighbors as its uplink, as in
+`Station.new(1, [0], now, celsius, uplink: 0)`. It queues all that it takes for that neighbor, in line
+with its own readings, and gives your loop none of it.
+
+`relay_room` is how many readings from others can wait, of each kind. It's 256 by default and at most
+65,535, and is apart from the `capacity` for the relay's own. A relay refuses what doesn't fit, and
+the sender keeps it. The sender tries that kind again after a pause, which grows up to `longest_pause`
+or `longest_urgent_pause`, and the other kind goes on as usual. In a long outage the sender's own
+queue fills in the end, and then its `queue` fails.
 
 ### Energy and the allowance
 A station's radio uses under 100 mAh in a winter of 180 days while its neighbors can be reached.
@@ -89,12 +104,16 @@ each minute of it adds about 35 mAh a winter if it's all used, so the default of
 700. It doesn't cover the eight tries before a neighbor is lost, so nothing limits the cost of one
 that keeps coming and going.
 
+A full relay isn't lost, so calls to it are outside the allowance. With a collector buried all winter,
+its relay uses about 725 mAh, and a station behind that relay 45 to 50. Shorter pauses cost more.
+
 ### What an alarm can wait for
 - Its neighbor to wake, and another urgent call that it would run into.
 - An exchange that's under way, even a routine sweep.
 - A busy channel. If eight stations raise an alarm to one neighbor in the same instant, they take about
   40 seconds on average, and at worst a few minutes.
 - The pause after a failed try, which is at most `longest_urgent_pause`, or 10 minutes by default.
+- Room at a relay that's full of other alarms, and then a pause that has the same limit.
 - Its share of the allowance, if its neighbor is lost. The first alarm still gets one try at once. By
   default the lost neighbors share a try about every 5 minutes, so with five, each has one every 24.
   That grows in proportion with a longer `longest_period` or a smaller allowance: at 1 second, they
@@ -121,12 +140,13 @@ that keeps coming and going.
   bound would listen, with drift rounded up to 1 µs a period. A call starts at most about two
   latencies before its window, and stops after the first frame that reaches the window's end.
 - **Urgent readings aren't held for a batch.** They're due at once, unless their link is pausing after
-  a failed try (for at most `longest_urgent_pause`) or for a busy channel (for at most a period), or
-  their neighbor is lost and waits for the allowance. While any are due, the station starts no routine
-  call, except that one lost neighbor's alarm only goes ahead of another lost one once. They go
-  first in each frame.
-- **Routine readings are due** once the oldest has waited the hold, less at most a sixteenth, or their
-  queue is half full, and any pause or wait for the allowance is over.
+  a failed try or a refused alarm (for at most `longest_urgent_pause`) or for a busy channel (for at
+  most a period), or their neighbor is lost and waits for the allowance. While any are due, the
+  station starts no routine call, except that one lost neighbor's alarm only goes ahead of another
+  lost one once. They go first in each frame, unless a refusal holds them.
+- **Routine readings are due** once the oldest has waited the hold, less at most a sixteenth, or the
+  host's fill half the capacity, or those from others fill half the relay room, and any pause or wait
+  for the allowance is over.
 - **A station wakes for readings that are due.** The turn goes to the neighbor whose last one was
   longest ago, urgent readings first. Between exchanges, the station is awake when readings fall due,
   and in time for that neighbor's first window. It also wakes for any other neighbor that could
@@ -137,10 +157,19 @@ that keeps coming and going.
   next receipt.
 - **The allowance never holds back a neighbor that isn't lost,** and a lost one only for as long as it
   takes to pay for one try for each neighbor.
-- **Readings are kept.** One is only refused for a stranger, or if the queue for its own kind is
-  full. It only leaves on that neighbor's receipt for the last batch sent, and only that batch's
-  readings leave. A frame reads back as it was written, and a station only sends a receipt for a batch
-  that `hear` returned whole.
+- **Readings are kept.** `queue` only refuses one for a stranger, or if the host's own of that kind
+  fill the capacity. Readings only leave on that neighbor's receipt for the last batch sent, and
+  exactly those that it confirms leave. A frame reads back as it was written. Apart from repeats, a
+  station confirms just what `hear` has returned or, at a relay, has queued in order for the uplink.
+- **Each reading is taken once.** Whichever frames are lost and whichever station restarts, a reading
+  that its sender has dropped was taken by the neighbor. It's taken at most once more for each time
+  that the neighbor restarts or forgets the sender. A station only forgets a sender to make room for a
+  new one, and then it's the one whose last batch was longest ago.
+- **The two kinds are refused apart.** Only a relay refuses readings, and only those of a kind whose
+  relay room is full, so a routine backlog never gets an alarm refused. A kind is only full or paused
+  by its own refusals, and the other is due just as before. A pause is at most that kind's longest.
+  Refused readings only fill the spare places in the other kind's batches. A receipt that refuses
+  everything is no failed try.
 - **Sleeping, listening and sending add up** to the elapsed time, to the microsecond, by the station's
   clock. Each stretch is charged to the action that `next` last returned. Between exchanges, a station
   only listens during its listening times.
@@ -156,6 +185,8 @@ that keeps coming and going.
 - The allowance's two limits are proved of a list of tries, in
   [src/proved_allowance.stet](src/proved_allowance.stet). Each call on a station is proved to keep the
   rules that they suppose of that list, but no proof joins those calls into a run.
+- The same goes for taking each reading once, which is proved of a list of events between two stations,
+  in [src/proved_repeats.stet](src/proved_repeats.stet). It supposes that no frame is forged.
 - Cold only counts from when it's reported, so a call that ended before then may have been too short.
 - Nothing limits how long an urgent reading waits for an exchange that's under way. That can be a
   routine call to another neighbor, which lasts `longest_period` if that one is gone.
@@ -171,6 +202,8 @@ that keeps coming and going.
   5 seconds.
 - Recovery from lost frames, collisions, outages, drift beyond the bound and a neighbor that restarts
   with a new rhythm.
+- That readings cross a relay once each and in order, through lost frames, outages and senders that
+  restart, and that an alarm gets past a three-day backlog within 30 seconds (tests/).
 - That several neighbors each get their turn, even if one is gone, and that a long routine delivery
   stops for an urgent reading.
 - That lost neighbors get even shares of the tries, whatever waits for them, and are reached once
@@ -178,4 +211,6 @@ that keeps coming and going.
   neighbors are lost.
 - Energy: under 100 mAh a winter for each of five stations that lose 2% of frames (test/winter.stet).
   It's under 800 mAh with four neighbors gone all winter, or with one and periods of 20 s.
+  A station, its relay and their collector each use under 60 mAh. With the collector buried, the
+  station uses under 100 and the relay under 800 (test/relays.stet).
   The figures cover the radio alone, and nothing here has been run on real hardware.
