@@ -179,6 +179,16 @@ fn Station.soonest(self, now: Uptime, first: Size) -> Size {
   turn_from = @first_window(now, @links[first]).from
   var best = first, best_from = turn_from
   for index, link in @links {
+    // Of the links so far that may go, none has an earlier window than best.
+    invariant best < @links.size
+      and best_from == @first_window(now, @links[best]).from
+      and best_from <= turn_from
+      and every i in 0..index {
+        if @may_go(now, @links[i], @links[first]) {
+          best_from <= @first_window(now, @links[i]).from
+        }
+      }
+
     if not link.is_in_line(now, @hold, cutoff) { continue }
     window = @first_window(now, link)
     if window.from < best_from and window.until + @handover() <= turn_from {

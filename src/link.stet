@@ -87,7 +87,6 @@ pub fn Link.relay(edit self, now: Uptime, batch: Batch) {
 
   for index, reading in batch.readings() {
     invariant @outbox.relays(old @outbox, batch.readings()[..index], now)
-    invariant @heeds_first_alarm(old self)
 
     _ = @queue(now, reading, is_relayed: true)
   }

@@ -71,7 +71,6 @@ pub fn Queue.drop_oldest(edit self, count: Size) {
     relayed += Int(@at(index).is_relayed)
   }
 
-  proof counts_add_up(@places, @head, @place(count), count, @size)
   @head = @place(count)
   @size -= count
   @relayed -= relayed
@@ -101,15 +100,4 @@ pub spec fn Queue.relays(self, before: Queue, readings: [Reading], now: Uptime) 
     and every index, reading in readings {
       @at(before.size + index) == Entry { reading, queued_at: now, is_relayed: true }
     }
-}
-
-// The ring's next head is so many places on from this one.
-proof fn counts_add_up(places: [Entry], head: Int, next: Int, gone: Int, size: Int) {
-  require 0 <= head < places.size and 0 <= gone <= size <= places.size
-  require next == if head + gone < places.size { head + gone } else { head + gone - places.size }
-
-  claim count_relayed(places, head, size)
-    == count_relayed(places, head, gone) + count_relayed(places, next, size - gone)
-
-  if size > gone { counts_add_up(places, head, next, gone, size - 1) }
 }

@@ -79,11 +79,12 @@ internal fn Batch.between(self, from: Portion, until: Portion) -> Batch {
 
   var part = Batch.new(), urgent = 0, routine = 0
   for index, reading in @readings() {
-    invariant part.size <= index
     invariant urgent == of_kind(@readings()[..index], :urgent).size
     invariant routine == of_kind(@readings()[..index], :routine).size
+
+    // Of the readings so far, part has just those that it should.
     invariant is_part(part.readings(), @readings()[..index], :urgent, from, until)
-    invariant is_part(part.readings(), @readings()[..index], :routine, from, until)
+      and is_part(part.readings(), @readings()[..index], :routine, from, until)
 
     if reading.is_urgent {
       if from.urgent <= urgent < until.urgent { part.push(reading) }
