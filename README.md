@@ -58,10 +58,10 @@ what it says. [examples/firmware.stet](examples/firmware.stet) is a relay's whol
 | `is_lost(to)` | Whether eight tries in a row have had no receipt. It stays lost until its next receipt. |
 | `is_full(to, kind)` | Whether its latest receipt for a batch with that kind, `:urgent` or `:routine`, refused any of it. |
 
-`Station.new` takes [Settings](src/settings.stet) next: the period, the hold, the allowance, the
+`Station.new` also takes [Settings](src/settings.stet): the period, the hold, the allowance, the
 [bound on drift](src/drift.stet), the [radio's speed and latency](src/radio.stet) and more.
-[src/frame.stet](src/frame.stet) gives the bytes on the air. The longest frame has 130, and
-stations from before relays were added can't exchange readings with these, so update them all.
+[src/frame.stet](src/frame.stet) gives the bytes on the air. A frame is at most 130 bytes long. Stations
+from before relays were added can't exchange readings with these, so update them all together.
 
 - The clock must never go back, and the radio must act within `latency` of each alarm and frame.
   That and a frame's airtime are by the station's clock, so leave a little room in `latency`.
@@ -168,8 +168,8 @@ its relay uses about 725 mAh, and a station behind that relay 45 to 50. Shorter 
 - **The two kinds are refused apart.** Only a relay refuses readings, and only those of a kind whose
   relay room is full, so a routine backlog never gets an alarm refused. A kind is only full or paused
   by its own refusals, and the other is due just as before. A pause is at most that kind's longest.
-  Refused readings only fill the spare places in the other kind's batches. A receipt that refuses
-  everything is no failed try.
+  While they pause, readings only fill the spare places in the other kind's batches. A receipt that
+  refuses everything is no failed try.
 - **Sleeping, listening and sending add up** to the elapsed time, to the microsecond, by the station's
   clock. Each stretch is charged to the action that `next` last returned. Between exchanges, a station
   only listens during its listening times.
