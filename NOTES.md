@@ -60,6 +60,6 @@
   doubles, up to that kind's longest pause, and starts afresh once any of that kind is confirmed.
   However short the pause, that kind causes no further batch in the same try.
 - Readings that are pausing fill the spare places in the other kind's batches. If they're all refused
-  again there, their pause stays as it was.
+  again there, their pause stays as it was. A new reading of either kind doesn't end it.
 - A station remembers the senders whose last batches were the latest, even if it refused those.
 - Queues, rhythms and senders are only in memory, so a restart loses them.
