@@ -1,5 +1,10 @@
 # Notes
 
+## Open questions
+- Is it right that a moved reading can arrive twice? If it was in a batch whose receipt never came,
+  the old neighbor may have it too. It moves all the same, and counts as newly queued, so that
+  neighbor even takes it again if it's moved back. Holding it back instead could strand an alarm.
+
 ## Rules that must always hold
 1. While drift stays within its stated bound, a call spans the neighbor's listening moment.
 2. An aimed call is no longer than drift makes it have to be.
@@ -11,13 +16,16 @@
 8. A station is awake at each of its listening moments, and its answers report them truly.
 9. Over any stretch of the station's clock, failed tries to lost neighbors take at most that
    stretch's share of the allowance, plus one day's, plus one try for each neighbor. The one try for
-   a first urgent reading is outside that.
+   a first urgent reading is outside that, and a move earns none.
 10. The allowance never holds back a reading for a neighbor that isn't lost.
 11. A station never gives up on a lost neighbor that has readings waiting, or on a full one.
 12. A station takes each reading from a sender only once, unless it has restarted or forgotten that
-    sender. A new reading is never mistaken for a repeat, even if either station has restarted.
+    sender. A new reading is never mistaken for a repeat, even after a move or a restart.
 13. A backlog of routine readings never makes a relay refuse an alarm, or a sender pause one.
 14. A station only allocates when it starts.
+15. After a move, each reading that was waiting is still waiting, unchanged, for exactly one of the
+    two neighbors.
+16. The readings of a kind that move keep their order.
 
 ## Other rules
 - The aim uses the harshest temperature since the neighbor last answered, even if it's milder now.
@@ -36,6 +44,9 @@
   new reading, and never drops an old one. Readings of one kind are sent in order.
 - A try is a call and the batches that follow it. It fails if it gets no receipt at all, and giving
   way to a busy channel is no try. Eight failed tries in a row make a neighbor lost, until a receipt.
+- A move calls off a call that hasn't begun, if what's left isn't due. One that has begun runs on. If
+  that's answered and no batch is left to send, it's no failure, but is charged as if it were.
+- A receipt for readings that have moved counts as any other, but only drops those that stayed.
 - A call with no answer, or a batch with no receipt, is followed by a random pause. Its limit starts
   at two periods and doubles, up to 2 hours by default. An answer shortens the limit, and a receipt
   resets it.
@@ -44,7 +55,8 @@
   That neighbor then waits until the allowance has paid for that try and all earlier ones, so lost
   neighbors share it try by try. A station starts with a day's allowance saved.
 - An urgent reading ends a pause if it's the only urgent one waiting for that neighbor. If that one is
-  lost, it gets one try outside the allowance, at once or right after a try that's under way.
+  lost, it gets one try outside the allowance, at once or right after a try that's under way. A moved
+  one only ends the pause, and a neighbor whose alarms all move away loses a try that they had earned.
 - A station listens before each call. If it hears anything, it pauses for up to a period.
 - Neighbors that are due take turns: those with urgent readings first, and among them the one whose
   last turn was longest ago. While the station waits for that one to wake, it calls any other that
@@ -61,5 +73,7 @@
   However short the pause, that kind causes no further batch in the same try.
 - Readings that are pausing fill the spare places in the other kind's batches. If they're all refused
   again there, their pause stays as it was. A new reading of either kind doesn't end it.
+- Moves can take 245 readings of a kind from a neighbor's unconfirmed batches, while always leaving it
+  some. Then no more of that kind are sent until a receipt comes for those that were left.
 - A station remembers the senders whose last batches were the latest, even if it refused those.
 - Queues, rhythms and senders are only in memory, so a restart loses them.
