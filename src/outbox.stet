@@ -13,6 +13,8 @@ pub fn Outbox.new(capacity: Capacity, relay_room: u16 = 0) -> Outbox {
 
 pub fn Outbox.size(self) -> Int { @urgent.size + @routine.size }
 
+pub fn Outbox.sizes(self) -> Portion { Portion { urgent: @urgent.size, routine: @routine.size } }
+
 pub fn Outbox.lane(self, kind: Kind) -> read Queue {
   if kind is :urgent { @urgent } else { @routine }
 }
@@ -89,6 +91,15 @@ pub fn Outbox.drop(edit self, portion: Portion) {
 
   @urgent.drop_oldest(portion.urgent)
   @routine.drop_oldest(portion.routine)
+}
+
+// Moves the oldest of each kind, as many as fit in the other's capacity, and returns how many.
+pub fn Outbox.move(edit self, now: Uptime, edit to: Outbox) -> Portion {
+  room = Portion { urgent: to.urgent.room(false), routine: to.routine.room(false) }
+  moved = @sizes().limited_to(room)
+  @urgent.move_oldest(now, moved.urgent, edit to.urgent)
+  @routine.move_oldest(now, moved.routine, edit to.routine)
+  moved
 }
 
 pub spec fn Outbox.has_limits(self, capacity: Capacity, relay_room: u16) -> Bool {

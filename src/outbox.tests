@@ -65,3 +65,27 @@ test "an outbox agrees with a plain list" (steps: List<Step>) {
     expect outbox.size() == model.size
   }
 }
+
+fn Queue.values(self) -> List<Int> {
+  List.filled_by(@size, index => Int(@at(index).reading.value))
+}
+
+test "the oldest of each kind move, behind those that were there, as far as the capacity" {
+  var from = Outbox.new(4), to = Outbox.new(4, 8)
+  for value in 1..=4 { expect from.push(0s, numbered(value)) }
+  expect from.push(0s, numbered(5, true))
+  for value in 6..=8 { expect to.push(0s, numbered(value), is_relayed: value == 8) }
+
+  expect from.move(1h, edit to) == Portion { urgent: 1, routine: 2 }
+  expect from.routine.values() == [3, 4] and from.urgent.values() == []
+  expect to.routine.values() == [6, 7, 8, 1, 2] and to.urgent.values() == [5]
+  expect from.move(1h, edit to) == nothing
+}
+
+test "a moved reading frees its relay room, becomes the host's and is held afresh" {
+  var from = Outbox.new(8, 1), to = Outbox.new(8, 1)
+  expect from.push(0s, numbered(1), is_relayed: true)
+  _ = from.move(1h, edit to)
+  expect from.relay_room().routine == 1 and to.relay_room().routine == 1
+  expect to.routine.room(false) == 7 and to.due(:routine, 30m) == 90m
+}

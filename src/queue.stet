@@ -76,6 +76,17 @@ pub fn Queue.drop_oldest(edit self, count: Size) {
   @relayed -= relayed
 }
 
+// Makes the oldest entries the newest of another queue, as if its host had queued them now.
+pub fn Queue.move_oldest(edit self, now: Uptime, count: Size, edit to: Queue) {
+  proved require count <= @size and count <= to.room(false)
+
+  for index in 0..count {
+    _ = to.push(Entry { reading: @at(index).reading, queued_at: now })
+  }
+
+  @drop_oldest(count)
+}
+
 fn Queue.place(self, index: Size) -> Size {
   require index <= @places.size
 

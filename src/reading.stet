@@ -36,6 +36,11 @@ pub fn Portion.is_within(self, other: Portion) -> Bool {
   @urgent <= other.urgent and @routine <= other.routine
 }
 
+// As many of each kind as are in both.
+pub fn Portion.limited_to(self, other: Portion) -> Portion {
+  Portion { urgent: min(@urgent, other.urgent), routine: min(@routine, other.routine) }
+}
+
 // Fills the unused places of an array.
 pub const blank = Reading { station: 0, sensor: 0, taken_at: 0, value: 0 }
 
