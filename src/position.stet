@@ -1,13 +1,18 @@
 // Numbers the readings that one station sends another, so that a repeat can be told from a new one.
 //
-// Each kind is numbered apart, since a batch may hold any mix of them. A sender only moves on when
-// it has a receipt, so its neighbor is never more than a batch ahead, and the numbers can wrap.
+// Each kind is numbered apart, since a batch may hold any mix of them. A sender sends its oldest
+// readings until it has a receipt, so its neighbor is never more than a batch ahead, and the
+// numbers can wrap. The neighbor is only behind if the sender has skipped some, as doubt.stet
+// explains.
 //
 // A station that restarts counts from zero again, and has nothing of its own to tell it from its
 // earlier self. So each answer gives the epoch of the caller's last batch, and a station that has
 // just started takes the other one.
 
-import ./reading { Kind, Portion, nothing }
+import ./reading { Kind, Portion, max_batch, nothing }
+
+// A neighbor that was any further behind would seem to be ahead.
+pub const most_skipped = 255 - max_batch
 
 // The number of the next reading of each kind.
 pub data Position { epoch: Bool, urgent: u8 = 0, routine: u8 = 0 }
@@ -25,7 +30,12 @@ pub fn Position.after(self, portion: Portion) -> Position {
 pub fn Position.repeats(self, reached: Position?) -> Portion {
   end = reached else return nothing
   if end.epoch != @epoch { return nothing }
-  Portion { urgent: Int(end.urgent -% @urgent), routine: Int(end.routine -% @routine) }
+  Portion { urgent: lead(end.urgent, @urgent), routine: lead(end.routine, @routine) }
+}
+
+// How far one number is ahead of another, or 0 if it's behind.
+fn lead(end: u8, start: u8) -> Size {
+  if end -% start <= max_batch { end -% start } else { 0 }
 }
 
 // What a station makes of a batch. It takes the readings that it confirms, apart from the repeats.

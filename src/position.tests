@@ -8,3 +8,9 @@ test "nothing is a repeat from a stranger, or in another epoch" (start: Position
   expect start.repeats(none) == nothing
   expect start.repeats(Position { ..end, epoch: not start.epoch }) == nothing
 }
+
+test "nothing is a repeat from a sender that has skipped ahead" {
+  reached = Position { epoch: true, urgent: u8(each(0, 250, 255)), routine: 247 }
+  start = reached.after(Portion { urgent: each(1, 10, 245), routine: each(0, 1, 245) })
+  expect start.repeats(reached) == nothing
+}

@@ -36,6 +36,15 @@ pub fn Portion.is_within(self, other: Portion) -> Bool {
   @urgent <= other.urgent and @routine <= other.routine
 }
 
+pub fn Portion.plus(self, other: Portion) -> Portion {
+  Portion { urgent: @urgent + other.urgent, routine: @routine + other.routine }
+}
+
+// As many of each kind as are in this one and not in the other.
+pub fn Portion.less(self, other: Portion) -> Portion {
+  Portion { urgent: max(@urgent - other.urgent, 0), routine: max(@routine - other.routine, 0) }
+}
+
 // As many of each kind as are in both.
 pub fn Portion.limited_to(self, other: Portion) -> Portion {
   Portion { urgent: min(@urgent, other.urgent), routine: min(@routine, other.routine) }
