@@ -2,6 +2,7 @@
 
 import random { Rng }
 import ./allowance { charge }
+import ./doubt { Doubt }
 import ./drift { Ppm, slip }
 import ./frame { Answer, Delivery, answer_size }
 import ./outbox { Outbox }
@@ -47,10 +48,15 @@ pub type Link {
   // The batch that was sent last, until its receipt comes.
   pub readonly unconfirmed: Portion = nothing,
   pub readonly sequence: u8 = 0,
-  // The numbers of the oldest readings that are waiting. The first answer settles the epoch.
+  // The numbers of the oldest readings that are waiting. The first answer settles the epoch, and so
+  // does one that finds that the doubt calls for a new one.
   pub readonly position: Position = Position { epoch: false },
   pub readonly has_answered: Bool = false,
-} where unconfirmed.urgent <= outbox.urgent.size and unconfirmed.routine <= outbox.routine.size
+  pub readonly doubt: Doubt = Doubt.new(),
+}
+  // What's left of the last batch is in doubt, and what's in doubt is still waiting.
+  claim @doubt.drops(@unconfirmed).is_within(@doubt.sent) and @doubt.sent.is_within(@outbox.sizes())
+
   // What was refused is still waiting, so a first urgent reading never finds its kind paused.
   claim if @urgent_refusals.is_full { @outbox.urgent.size > 0 }
 
@@ -70,12 +76,31 @@ pub fn Link.queue(edit self, now: Uptime, reading: Reading, is_relayed: Bool = f
 
   // Later ones leave the pause alone, or a stream of them would jam a busy neighbor for good.
   if is_first_urgent {
-    @backoff = 0s
-    @paused_until = 0s
+    @end_pause()
     @has_new_alarm = true
   }
 
   true
+}
+
+fn Link.end_pause(edit self) {
+  @backoff = 0s
+  @paused_until = 0s
+}
+
+// Moves as many readings as fit to another link, and returns how many.
+pub fn Link.move(edit self, now: Uptime, edit to: Link) -> Portion {
+  had_urgent = to.outbox.has_urgent()
+  moved = @outbox.move(now, edit to.outbox)
+  @position = @position.after(@doubt.skips(moved))
+  @doubt = @doubt.after_move(moved)
+  @urgent_refusals.note_waiting(@outbox.urgent.size)
+  @routine_refusals.note_waiting(@outbox.routine.size)
+
+  // The try that an alarm has earned is no use to routine readings, and doesn't move with it.
+  if not @outbox.has_urgent() { @has_new_alarm = false }
+  if moved.urgent > 0 and not had_urgent { to.end_pause() }
+  moved
 }
 
 // Queues readings that were taken from another station.
@@ -212,8 +237,16 @@ pub fn measure(now: Uptime, answer: Answer, ppm: Ppm, radio: Radio) -> Rhythm {
   Rhythm { woke_at: now - ago, uncertainty, period: answer.period, ppm }
 }
 
+// Whether the next answer is to settle the epoch.
+pub fn Link.needs_epoch(self) -> Bool { not @has_answered or @doubt.calls_for_new_epoch() }
+
 pub fn Link.learn(edit self, now: Uptime, answer: Answer, ppm: Ppm, settings: Settings) {
-  if not @has_answered { @position.epoch = not answer.last_epoch }
+  if @needs_epoch() {
+    @position.epoch = not answer.last_epoch
+    @doubt = Doubt.new()
+    @unconfirmed = nothing
+  }
+
   @has_answered = true
 
   // No station has a longer period, so such an answer says nothing about when this one listens.
@@ -236,29 +269,34 @@ pub fn Link.first_kind(self, now: Uptime) -> Kind {
   if @offers(:urgent, now) { :urgent } else { :routine }
 }
 
+// What the next frame would carry.
+pub fn Link.portion(self, now: Uptime) -> Portion {
+  @outbox.portion(@first_kind(now), @doubt.free_numbers())
+}
+
 // Fills the next frame. Its readings stay in the outbox until confirm is called.
 pub fn Link.start_batch(edit self, now: Uptime) -> Delivery {
-  require @outbox.size() > 0
+  require @portion(now) != nothing
 
-  claim result.batch == @outbox.batch(@first_kind(now))
-    and @unconfirmed == @outbox.portion(@first_kind(now))
+  claim result.batch == @outbox.batch(@first_kind(now), @doubt.free_numbers())
+    and @unconfirmed == @portion(now)
   claim result.sequence == @sequence and @sequence != old @sequence
 
   // Alarms have first call on the places. If they're held by a refusal, routine readings have.
   claim if @urgent_refusals.paused_until <= now and not @urgent_refusals.is_in_this_try {
-    @unconfirmed.urgent == min(@outbox.urgent.size, 10)
+    @unconfirmed.urgent == min(@outbox.urgent.size, min(10, 245 - @doubt.skipped.urgent))
   } else {
-    @unconfirmed.routine == min(@outbox.routine.size, 10)
+    @unconfirmed.routine == min(@outbox.routine.size, min(10, 245 - @doubt.skipped.routine))
   }
 
-  first = @first_kind(now)
-  @unconfirmed = @outbox.portion(first)
+  @unconfirmed = @portion(now)
+  @doubt = @doubt.after_batch(@unconfirmed)
   @sequence = @sequence +% 1
   Delivery {
     sequence: @sequence,
     has_more: @has_more(),
     start: @position,
-    batch: @outbox.batch(first),
+    batch: @outbox.batch(@first_kind(now), @doubt.free_numbers()),
   }
 }
 
@@ -269,7 +307,7 @@ pub fn Link.has_more(self) -> Bool { @outbox.size() > @unconfirmed.urgent + @unc
 pub fn Link.confirm(edit self, now: Uptime, confirmed: Portion, settings: Settings, edit rng: Rng) {
   require confirmed.is_within(@unconfirmed)
 
-  claim @outbox.keeps(old @outbox, confirmed)
+  claim @outbox.keeps(old @outbox, (old @doubt).drops(confirmed))
 
   sent = replace(edit @unconfirmed, nothing)
   period = @period(settings)
@@ -289,8 +327,14 @@ pub fn Link.confirm(edit self, now: Uptime, confirmed: Portion, settings: Settin
     settings.longest_pause,
     edit rng,
   )
-  @outbox.drop(confirmed)
-  @position = @position.after(confirmed)
+  dropped = @doubt.drops(confirmed)
+  @outbox.drop(dropped)
+  @position = @position.after(dropped)
+  @doubt = @doubt.after_receipt(sent, confirmed)
+
+  // What was refused may have been moved away.
+  @urgent_refusals.note_waiting(@outbox.urgent.size)
+  @routine_refusals.note_waiting(@outbox.routine.size)
   @backoff = 0s
   @failures = 0
   @latest_try = :confirmed

@@ -143,3 +143,79 @@ test "a batch without a kind doesn't change whether the neighbor is full for it"
   link.offer(1m, 10, 10, edit rng)
   expect not link.refusals(:routine).is_full
 }
+
+// A link that has room for just so many more readings of each kind.
+fn link_with_room(room: Size) -> Link {
+  var link = Link.new(3, 64)
+  for _ in room..64 { expect link.queue(0s, depth) and link.queue(0s, slide) }
+  link
+}
+
+test "a move only ends a refusal if it leaves none of that kind" {
+  var link = answered_link(), other = link_with_room(1), rng = random.new(1)
+  for reading in [slide, depth, depth] { expect link.queue(11s, reading) }
+  link.offer(1m, 0, 0, edit rng)
+  before = link.refusals(:routine)
+  expect link.move(1m, edit other) == Portion { urgent: 1, routine: 1 }
+  expect link.refusals(:urgent) == Refusals.new()
+  expect link.refusals(:routine) == before and before.is_full
+}
+
+// Fails ten tries in a row at 1h, the last two of which are charged.
+fn Link.lose(edit self, edit rng: Rng) {
+  var repaid_at = 1h
+  for _ in 0..10 {
+    @take_turn(1h - 4s)
+    @begin_try()
+    @time_out(1h, edit repaid_at, defaults, edit rng)
+  }
+}
+
+test "a first alarm that's moved ends a pause, but still waits for the allowance" {
+  var link = answered_link(), lost = answered_link(), rng = random.new(1)
+  expect lost.queue(11s, depth)
+  lost.lose(edit rng)
+  expect link.queue(1h, slide)
+  _ = link.move(1h, edit lost)
+  expect lost.paused_until == 0s and lost.due(30m) == 1h + 576s
+
+  lost.lose(edit rng)
+  paused_until = lost.paused_until
+  expect link.queue(1h, slide)
+  _ = link.move(1h, edit lost)
+  expect lost.paused_until == paused_until and paused_until > 1h
+}
+
+test "routine readings don't get the try that was earned by an alarm that has moved" {
+  var lost = answered_link(), other = link_with_room(1), rng = random.new(1)
+  for _ in 0..2 { expect lost.queue(11s, depth) }
+  lost.lose(edit rng)
+  expect lost.queue(1h, slide) and not lost.is_rationed()
+  _ = lost.move(1h, edit other)
+  expect lost.due(0s) == 1h + 576s
+}
+
+test "a receipt for readings that have moved drops no others in their place" {
+  var link = answered_link(), other = link_with_room(2), rng = random.new(1)
+  for value in 0..3 {
+    expect link.queue(11s, Reading { ..depth, value: i32(value) })
+  }
+
+  start = link.start_batch(1m).start
+  expect link.queue(1m, depth)
+  _ = link.move(1m, edit other)
+  link.confirm(1m, Portion { urgent: 0, routine: 3 }, defaults, edit rng)
+
+  next = link.start_batch(1m)
+  expect next.batch.readings() == [depth] and next.start == Position { ..start, routine: 3 }
+}
+
+test "a neighbor that refuses readings that have all moved isn't full" {
+  var link = answered_link(), other = link_with_room(1), rng = random.new(1)
+  reading = each(depth, slide)
+  expect link.queue(11s, reading)
+  _ = link.start_batch(1m)
+  _ = link.move(1m, edit other)
+  link.confirm(1m, nothing, defaults, edit rng)
+  expect link.refusals(reading.kind()) == Refusals.new()
+}

@@ -1,7 +1,7 @@
 // The readings that wait for one neighbor, and the rule for when they're worth a wake-up.
 
 import ./queue { Capacity, Entry, Queue }
-import ./reading { Batch, Kind, Portion, Reading, max_batch, nothing, of_kind }
+import ./reading { Batch, Kind, Portion, Reading, any_batch, max_batch, nothing, of_kind }
 import ./rhythm { Uptime }
 
 // Urgent readings have a queue of their own, so that a backlog can neither delay nor exclude them.
@@ -57,25 +57,28 @@ pub fn Outbox.due(self, kind: Kind, hold: Duration) -> Duration? {
 }
 
 // What the next frame carries: as many as fit of one kind, and the other in the room that's left.
-pub fn Outbox.portion(self, first: Kind) -> Portion {
+pub fn Outbox.portion(self, first: Kind, limit: Portion = any_batch) -> Portion {
   claim result.urgent <= @urgent.size and result.routine <= @routine.size
-  claim result.urgent + result.routine == min(@size(), max_batch)
-  claim result.count(first) == min(@lane(first).size, max_batch)
+  claim result.is_within(limit)
+  claim result.urgent + result.routine
+    == min(min(@urgent.size, limit.urgent) + min(@routine.size, limit.routine), max_batch)
+  claim result.count(first) == min(min(@lane(first).size, limit.count(first)), max_batch)
 
-  reserved = if first is :routine { min(@routine.size, max_batch) } else { 0 }
-  urgent = min(@urgent.size, max_batch - reserved)
-  Portion { urgent, routine: min(@routine.size, max_batch - urgent) }
+  ready = @sizes().limited_to(limit)
+  reserved = if first is :routine { min(ready.routine, max_batch) } else { 0 }
+  urgent = min(ready.urgent, max_batch - reserved)
+  Portion { urgent, routine: min(ready.routine, max_batch - urgent) }
 }
 
-pub fn Outbox.batch(self, first: Kind) -> Batch {
-  spec counts = @portion(first)
+pub fn Outbox.batch(self, first: Kind, limit: Portion = any_batch) -> Batch {
+  spec counts = @portion(first, limit)
   claim result.size == counts.urgent + counts.routine
   claim every i in 0..counts.urgent { result.readings()[i] == @urgent.at(i).reading }
   claim every i in 0..counts.routine {
     result.readings()[counts.urgent + i] == @routine.at(i).reading
   }
 
-  portion = @portion(first)
+  portion = @portion(first, limit)
   var batch = Batch.new()
   for index in 0..portion.urgent { batch.push(@urgent.at(index).reading) }
   for index in 0..portion.routine { batch.push(@routine.at(index).reading) }

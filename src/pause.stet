@@ -26,6 +26,11 @@ pub fn Refusals.new() -> Refusals { Refusals {} }
 
 pub fn Refusals.begin_try(edit self) { @is_in_this_try = false }
 
+// A neighbor isn't full for a kind that has none waiting for it.
+pub fn Refusals.note_waiting(edit self, count: Size) {
+  if count == 0 { self = Refusals.new() }
+}
+
 // Takes note of a receipt, given how many of this kind its batch had and how many it confirms.
 pub fn Refusals.note(
   edit self,

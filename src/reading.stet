@@ -28,6 +28,9 @@ pub data Portion { urgent: Size, routine: Size }
 
 pub const nothing = Portion { urgent: 0, routine: 0 }
 
+// As many of each kind as a batch could have.
+pub const any_batch = Portion { urgent: max_batch, routine: max_batch }
+
 pub fn Portion.count(self, kind: Kind) -> Size {
   if kind is :urgent { @urgent } else { @routine }
 }
