@@ -20,6 +20,7 @@ import ./src/station
 pub type Station = station.Station
 pub type Action = station.Action
 pub type Calls = station.Calls
+pub type MoveError = station.MoveError
 pub type QueueError = station.QueueError
 pub type SetupError = station.SetupError
 pub type Uptime = rhythm.Uptime

@@ -229,7 +229,7 @@ fn Station.continue_call(edit self, now: Uptime, call: Call) -> Action? {
 
 fn Station.repeat_call(edit self, now: Uptime, window: Window) -> Action {
   proved require @phase is :awaits_quiet(_) | :calls(_)
-  proved require @has_batch_for_callee() and @links[@callee].is_spanned_by(window, @ppm, @settings)
+  proved require @callee < @links.size and @links[@callee].is_spanned_by(window, @ppm, @settings)
 
   if @phase is :awaits_quiet(_) { @links[@callee].begin_try() }
   @phase = :calls(Call { window, repeated_at: now })
@@ -237,16 +237,17 @@ fn Station.repeat_call(edit self, now: Uptime, window: Window) -> Action {
 }
 
 fn Station.send_batch(edit self, now: Uptime) -> Action {
-  proved require @phase is :owes_batch and @has_batch_for_callee()
+  proved require @phase is :owes_batch and @callee < @links.size and @links[@callee].has_batch(now)
 
   // The frame holds just the readings that its receipt can drop.
   spec first = (old @links)[old @callee].first_kind(now)
-  claim @links[@callee].unconfirmed == @links[@callee].outbox.portion(first)
+  spec limit = (old @links)[old @callee].doubt.free_numbers()
+  claim @links[@callee].unconfirmed == @links[@callee].outbox.portion(first, limit)
   claim result == @send(@links[@callee].address, :batch(Delivery {
     sequence: @links[@callee].sequence,
     has_more: @links[@callee].has_more(),
     start: @links[@callee].position,
-    batch: @links[@callee].outbox.batch(first),
+    batch: @links[@callee].outbox.batch(first, limit),
   }))
 
   delivery = @links[@callee].start_batch(now)

@@ -188,6 +188,11 @@ pub fn Link.is_in_line(self, now: Uptime, hold: Duration, cutoff: Duration?) -> 
 
 pub fn Link.take_turn(edit self, now: Uptime) { @turn_at = now }
 
+// Whether what's waiting now was due when the last turn began.
+pub fn Link.deserves_turn(self, hold: Duration) -> Bool {
+  @due(hold) is some(due) and due <= @turn_at
+}
+
 // A turn becomes a try with its first frame, since the station may give way until then.
 pub fn Link.begin_try(edit self) {
   claim not @urgent_refusals.is_in_this_try and not @routine_refusals.is_in_this_try
@@ -274,6 +279,11 @@ pub fn Link.portion(self, now: Uptime) -> Portion {
   @outbox.portion(@first_kind(now), @doubt.free_numbers())
 }
 
+// Whether there's a batch to send in the try that's under way. A move may have left none.
+pub fn Link.has_batch(self, now: Uptime) -> Bool {
+  (@offers(:urgent, now) or @offers(:routine, now)) and @portion(now) != nothing
+}
+
 // Fills the next frame. Its readings stay in the outbox until confirm is called.
 pub fn Link.start_batch(edit self, now: Uptime) -> Delivery {
   require @portion(now) != nothing
@@ -355,15 +365,20 @@ pub fn Link.time_out(
   edit rng: Rng,
 ) {
   if @latest_try is not :confirmed { @failures = min(@failures + 1, failures_to_lose) }
-  if @latest_try is :charged {
-    // The radio has been on since the turn began.
-    all_repaid_at = charge(all_repaid_at, @turn_at, now, settings.allowance)
-    @repaid_at = all_repaid_at
-  }
+  @charge_try(now, edit all_repaid_at, settings)
 
   // An alarm that came during this try may have had little of it, so it gets its own at once.
   if @is_lost() and @has_new_alarm { return }
   @pause(now, settings, edit rng)
+}
+
+// Charges a try that has just ended, if it was to a lost neighbor and had no receipt.
+pub fn Link.charge_try(edit self, now: Uptime, edit all_repaid_at: Duration, settings: Settings) {
+  if @latest_try is not :charged { return }
+
+  // The radio has been on since the turn began.
+  all_repaid_at = charge(all_repaid_at, @turn_at, now, settings.allowance)
+  @repaid_at = all_repaid_at
 }
 
 // Pauses after a failed try.

@@ -7,10 +7,6 @@ spec fn Station.has_outboxes_of(self, before: Station) -> Bool {
     and every i, link in @links { identical(link.outbox, before.links[i].outbox) }
 }
 
-spec fn Station.has_batch_for_callee(self) -> Bool {
-  @callee < @links.size and @links[@callee].outbox.size() > 0
-}
-
 // Whether the same receipts would drop the same readings.
 spec fn Station.has_batches_of(self, before: Station) -> Bool {
   @links.size == before.links.size and every i, link in @links {

@@ -68,6 +68,17 @@ QueueError is Shown {
   }
 }
 
+pub type MoveError = unknown_neighbor | same_neighbor
+
+MoveError is Shown {
+  fn text(self) -> Text {
+    match self {
+      :unknown_neighbor => "one of those addresses isn't one of the station's neighbors"
+      :same_neighbor => "readings can only be moved to another neighbor"
+    }
+  }
+}
+
 type Phase =
   | idle
   | owes_answer(Address)
@@ -79,8 +90,6 @@ type Phase =
   | awaits_receipt(Sent)
 
 fn Phase.owes_reply(self) -> Bool { self is :owes_answer(_) | :owes_receipt(_) | :owes_batch }
-
-spec fn Phase.has_batch_to_send(self) -> Bool { self is :awaits_quiet(_) | :calls(_) | :owes_batch }
 
 data Expected { caller: Address, until: Duration }
 data Received { caller: Address, receipt: Receipt, has_more: Bool, is_all_urgent: Bool }
@@ -116,14 +125,11 @@ pub type Station {
   repaid_at: Duration = -24h,
   rng: Rng,
 }
-  claim if @phase.has_batch_to_send() {
+  // No call begins with nothing to send, though a move can leave it with nothing later.
+  claim if @phase is :awaits_quiet(_) {
     @callee < @links.size and @links[@callee].outbox.size() > 0
   }
-  claim if @phase is :awaits_receipt(_) { @callee < @links.size }
-
-  claim if @phase is :awaits_receipt(sent) and sent.has_more {
-    @callee < @links.size and @links[@callee].has_more()
-  }
+  claim if @phase is :calls(_) | :owes_batch | :awaits_receipt(_) { @callee < @links.size }
 
   // No batch is sent until an answer has settled its epoch.
   claim if @phase is :owes_batch | :awaits_receipt(_) {
@@ -331,6 +337,23 @@ pub fn Station.queue(edit self, now: Uptime, to: Address, reading: Reading) fail
 
   index = @links.find_where(link => link.address == to) else fail :unknown_neighbor
   if not @links[index].queue(now, reading) { fail :full }
+}
+
+// Sends what's waiting for one neighbor by another, and returns how many readings moved. Those are
+// the oldest of each kind, as many as fit in the capacity, and they're queued as the host's are.
+pub fn Station.move(edit self, now: Uptime, from: Address, to: Address) -> Int fails MoveError {
+  source = @links.find_where(link => link.address == from) else fail :unknown_neighbor
+  target = @links.find_where(link => link.address == to) else fail :unknown_neighbor
+  if source == target { fail :same_neighbor }
+
+  moved = @links.edit_two(source, target, (giver, taker) => giver.move(now, edit taker))
+
+  // A call that has begun runs on, so that it's counted and charged like any other.
+  if @phase is :awaits_quiet(_) and source == @callee and not @links[source].deserves_turn(@hold) {
+    @phase = :idle
+  }
+
+  moved.urgent + moved.routine
 }
 
 // How many readings a neighbor has yet to confirm, or none if it isn't one.
@@ -738,7 +761,12 @@ fn Station.continue_exchange(edit self, now: Uptime) -> Action? {
     }
     :awaits_quiet(check) => return @start_call(now, check)
     :calls(call) => return @continue_call(now, call)
-    :owes_batch => return @send_batch(now)
+    :owes_batch => {
+      if @links[@callee].has_batch(now) { return @send_batch(now) }
+
+      // The neighbor has answered, so this is no failure, but the allowance still has to pay.
+      @links[@callee].charge_try(now, edit @repaid_at, @settings)
+    }
     :awaits_receipt(sent) => {
       if now < sent.until { return :listen(sent.until) }
       @links[@callee].time_out(now, edit @repaid_at, @settings, edit @rng)

@@ -642,3 +642,88 @@ test "alarms that are pausing don't hold up another neighbor's routine readings"
   refused_at = station.meter.now
   expect station.next_frame() == (refused_at + quiet, Message { to: 3, from: us, body: :call })
 }
+
+// A station with an alarm for neighbor 2, which has failed so many tries, and none for 3.
+fn after_failures(count: Int) -> Station {
+  var station = Station.new(us, [2, 3], 0s, 25)
+  station.queue(0s, 2, slide)
+  for _ in 0..count { station.time_out() }
+  station
+}
+
+test "a move calls off a call that hasn't begun, unless what's left is due too" {
+  var station = Station.new(us, [2, 3], 0s, 25, Settings { capacity: 4 })
+  station.queue(0s, 2, slide)
+  for _ in 0..3 { station.queue(0s, 3, slide) }
+  left = each(List<Reading>(), [depth], [slide])
+  for reading in left { station.queue(0s, 2, reading) }
+  for _ in 0..4 { station.queue(0s, 3, depth) }
+
+  expect station.next(0s) == :listen(quiet)
+  expect station.move(1ms, 2, 3) == 1
+  expect station.next_frame().1.to == if left == [slide] { 2 } else { 3 }
+}
+
+test "a call that has begun runs on after a move, and fails like any other" {
+  var station = after_failures(8)
+  (start, _) = station.next_frame()
+  expect station.move(start + 1ms, 2, 3) == 1
+  station.time_out()
+  expect station.meter.now > start + 4s and station.calls.unanswered == 9
+  expect station.links[0].repaid_at != 0s
+  expect station.take_call() == 3
+}
+
+test "an answered call that a move has left with no batch is charged, but is no failure" {
+  failures = each(7, 8)
+  var station = after_failures(failures)
+  _ = station.next_frame()
+  is_answered = each(false, true)
+  if is_answered { station.answer() }
+  expect station.move(station.meter.now, 2, 3) == 1
+  if not is_answered { station.answer() }
+
+  expect station.next_frame().1 == Message { to: 3, from: us, body: :call }
+  expect station.is_lost(2) == (failures == 8) and (station.repaid_at > -24h) == (failures == 8)
+}
+
+test "a receipt for a reading that has moved still finds a lost neighbor" {
+  var station = after_failures(8)
+  _ = station.next_frame()
+  station.answer()
+  (now, _) = station.next_frame()
+  expect station.move(now + 3ms, 2, 3) == 1
+  station.queue(now + 3ms, 2, slide)
+  _ = station.hear_from(now + 5ms, 2, receipt_of(1, 1, 0))
+  expect station.is_lost(2) == false and station.waiting(2) == 1 and station.waiting(3) == 1
+}
+
+test "a move doesn't get refused readings a batch of their own" {
+  var station = Station.new(us, [2, 3], 0s, 25, Settings { capacity: 10 })
+  for _ in 0..10 {
+    station.queue(0s, 2, slide)
+    station.queue(0s, 2, depth)
+    station.queue(0s, 3, slide)
+  }
+
+  _ = station.next_frame()
+  station.answer()
+  expect station.take_batch(urgent: 0) == [slide; 10]
+  expect station.move(station.meter.now, 2, 3) == 10
+  expect station.next_frame().1 == Message { to: 3, from: us, body: :call }
+}
+
+test "the largest queues move whole" {
+  set_time_limit(120s)
+  var station = Station.new(us, [2, 3], 0s, 25, Settings { capacity: 65_535 })
+  for value in 0..2 * 65_535 {
+    station.queue(0s, 2, Reading { ..depth, value: i32(value), is_urgent: value < 65_535 })
+  }
+
+  expect station.move(0s, 2, 3) == 2 * 65_535 and station.waiting(2) == 0
+  _ = station.next_frame()
+  station.answer(3)
+  var arrived = List<Reading>()
+  while station.waiting(3) != 0 { arrived.append(station.take_batch()) }
+  expect arrived.map(reading => Int(reading.value)) == List.filled_by(2 * 65_535, value => value)
+}
