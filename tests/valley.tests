@@ -41,6 +41,14 @@ pub fn Valley.queue(edit self, from: Address, to: Address, readings: [Reading]) 
   if host.action is :sleep(_) { host.until = now }
 }
 
+pub fn Valley.move(edit self, at: Address, from: Address, to: Address) -> Int {
+  now = @now
+  edit host = @host(at)
+  count = host.station.move(now - host.started_at, from, to)
+  if host.action is not :send(_) { host.until = now }
+  count
+}
+
 // Replaces the station that has this one's address.
 pub fn Valley.restart(edit self, station: Station) {
   now = @now

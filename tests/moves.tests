@@ -1,0 +1,139 @@
+import ../wakeup { Address, Settings, Station }
+import ./valley { Valley, alarms, depths }
+
+fn collector(address: Address) -> Station { Station.new(address, [], 0s, -10) }
+
+fn sender(settings: Settings = Settings {}, uplink: Address? = none) -> Station {
+  Station.new(2, [1, 3], 0s, -10, settings, uplink)
+}
+
+// Each station has a rhythm of its own.
+fn valley_of(stations: [Station], buried: [Address] = []) -> Valley {
+  var valley = Valley.new(stations)
+  for address in buried { valley.host(address).is_buried = true }
+  for station in stations {
+    valley.restart(station)
+    valley.run_for(700ms)
+  }
+
+  valley
+}
+
+// Station 2, with collectors 1 and 3.
+fn fork(buried: [Address] = [], settings: Settings = Settings {}) -> Valley {
+  valley_of([collector(1), sender(settings), collector(3)], buried)
+}
+
+// How many readings wait at station 2 for neighbor 1, and how many for 3.
+fn waiting(valley: Valley) -> (Int?, Int?) {
+  (valley.host(2).station.waiting(1), valley.host(2).station.waiting(3))
+}
+
+fn move_when_asleep(edit valley: Valley, from: Address, to: Address) -> Int {
+  while valley.host(2).action is not :sleep(_) { valley.run_for(1ms) }
+  valley.move(2, from, to)
+}
+
+test "what waits for a lost neighbor goes by another, and the lost one is left alone" {
+  var valley = fork([1])
+  valley.queue(2, 1, depths(0, 30) + alarms(0, 2))
+  valley.run_for(2h)
+  expect valley.host(2).station.is_lost(1) == true
+  expect move_when_asleep(edit valley, 1, 3) == 32 and waiting(valley) == (0, 32)
+
+  expect not valley.run_until_lost(10s, message => message.to == 1)
+  expect valley.host(3).arrived.first_items(2) == alarms(0, 2)
+  expect not valley.run_until_lost(50s, message => message.to == 1)
+  expect valley.host(3).arrived == alarms(0, 2) + depths(0, 30)
+  expect not valley.run_until_lost(24h, message => message.to == 1)
+  expect valley.host(2).station.is_lost(1) == true
+}
+
+test "as many move as fit, behind those that were waiting" {
+  var valley = fork([1, 3], Settings { capacity: 4 })
+  valley.queue(2, 1, depths(0, 4) + alarms(0, 1))
+  valley.queue(2, 3, depths(10, 12))
+  valley.run_for(1m)
+  expect move_when_asleep(edit valley, 1, 3) == 3 and waiting(valley) == (2, 5)
+  expect move_when_asleep(edit valley, 1, 3) == 0
+
+  for edit host in valley.hosts { host.is_buried = false }
+  valley.run_for(5h)
+  expect valley.host(1).arrived == depths(2, 4)
+  expect valley.host(3).arrived == alarms(0, 1) + depths(10, 12) + depths(0, 2)
+}
+
+test "a move needs two different neighbors" {
+  var valley = fork()
+  expect move_when_asleep(edit valley, 1, 3) == 0
+  valley.queue(2, 1, depths(0, 1))
+  expect valley.move(2, 1, 9) fails :unknown_neighbor
+  expect valley.move(2, 9, 1) fails :unknown_neighbor
+  expect valley.move(2, 1, 1) fails :same_neighbor
+  expect waiting(valley) == (1, 0)
+}
+
+test "a move frees a relay's room, and the relay keeps its uplink" {
+  relay = sender(Settings { relay_room: 4 }, uplink: 1)
+  var valley = valley_of([collector(1), relay, collector(3), Station.new(5, [2], 0s, -10)], [1])
+  valley.queue(5, 2, depths(0, 6))
+  valley.run_for(1h)
+  expect waiting(valley) == (4, 0)
+  expect move_when_asleep(edit valley, 1, 3) == 4
+
+  valley.run_for(5h)
+  expect valley.host(3).arrived == depths(0, 4)
+  expect waiting(valley) == (2, 0) and valley.host(5).station.waiting(2) == 0
+}
+
+test "alarms that a full relay has refused go by another neighbor" {
+  relay = Station.new(1, [0], 0s, -10, Settings { relay_room: 4 }, uplink: 0)
+  var valley = valley_of([collector(0), relay, sender(), collector(3)], [0])
+  valley.queue(2, 1, alarms(0, 6))
+  while waiting(valley) == (6, 0) { valley.run_for(1ms) }
+  expect waiting(valley) == (2, 0) and valley.host(2).station.is_full(1, :urgent) == true
+  expect move_when_asleep(edit valley, 1, 3) == 2
+  expect valley.host(2).station.is_full(1, :urgent) == false
+
+  valley.run_for(1h)
+  expect valley.host(3).arrived == alarms(4, 6) and valley.host(1).station.waiting(0) == 4
+}
+
+// Runs until station 2's next call has gone unanswered, or until the end.
+fn fail_a_try(edit valley: Valley, end: Duration) {
+  count = valley.host(2).station.calls.unanswered
+  while valley.host(2).station.calls.unanswered == count and valley.now < end {
+    valley.run_for(10ms + min(valley.host(2).until, end) - valley.now)
+  }
+}
+
+fn radio_time(valley: Valley, address: Address) -> Duration {
+  meter = valley.host(address).station.meter
+  meter.listening + meter.sending
+}
+
+test "an alarm that's moved to and fro between lost neighbors keeps within the allowance" {
+  var valley = fork([1, 3])
+  valley.queue(2, 1, alarms(0, 1))
+  var from: Address = 1, to: Address = 3
+  for _ in 0..16 {
+    fail_a_try(edit valley, 1h)
+    expect move_when_asleep(edit valley, from, to) == 1
+    swap(edit from, edit to)
+  }
+
+  expect valley.host(2).station.is_lost(1) == true and valley.host(2).station.is_lost(3) == true
+  end = valley.now + 24h
+  before = radio_time(valley, 2)
+  listened_before = radio_time(valley, 1)
+  while valley.now < end {
+    fail_a_try(edit valley, end)
+    expect move_when_asleep(edit valley, from, to) == 1
+    swap(edit from, edit to)
+  }
+
+  // A station that makes no tries shows what the listening times take.
+  tries = radio_time(valley, 2) - before - (radio_time(valley, 1) - listened_before)
+  expect 39m < tries < 41m
+  expect valley.host(2).station.waiting(from) == 1
+}
