@@ -1,3 +1,4 @@
+import ../src/frame { Message }
 import ../wakeup { Address, Settings, Station }
 import ./valley { Valley, alarms, depths }
 
@@ -136,4 +137,76 @@ test "an alarm that's moved to and fro between lost neighbors keeps within the a
   tries = radio_time(valley, 2) - before - (radio_time(valley, 1) - listened_before)
   expect 39m < tries < 41m
   expect valley.host(2).station.waiting(from) == 1
+}
+
+fn is_batch_for_1(message: Message) -> Bool { message.to == 1 and message.body is :batch(_) }
+
+fn is_receipt_from_1(message: Message) -> Bool { message.from == 1 and message.body is :receipt(_) }
+
+test "a move from an unconfirmed batch loses no later reading, and repeats none that stays" {
+  is_heard = each(false, true)
+  room = each(2, 4, 6)
+  var valley = fork([3], Settings { capacity: 6 })
+  valley.queue(2, 1, alarms(0, 1))
+  valley.run_for(1m)
+  valley.queue(2, 1, alarms(1, 5))
+  valley.lose_next(message => if is_heard {
+    is_receipt_from_1(message)
+  } else {
+    is_batch_for_1(message)
+  })
+
+  valley.run_for(each(0s, 20ms))
+
+  valley.queue(2, 3, alarms(100 + room, 106))
+  moved = min(room, 4)
+  expect valley.move(2, 1, 3) == moved
+  valley.queue(2, 1, alarms(5, 7))
+  valley.host(3).is_buried = false
+  valley.run_for(1h)
+  expect valley.host(1).arrived == alarms(0, 1) + alarms(if is_heard { 1 } else { 1 + moved }, 7)
+  expect valley.host(3).arrived == alarms(100 + room, 106) + alarms(1, 1 + moved)
+}
+
+test "a reading that's moved back counts as a new one" {
+  var valley = fork()
+  valley.queue(2, 1, alarms(0, 1))
+  valley.lose_next(is_receipt_from_1)
+  expect valley.move(2, 1, 3) == 1 and valley.move(2, 3, 1) == 1
+  valley.run_for(1m)
+  expect valley.host(1).arrived == alarms(0, 1) + alarms(0, 1) and waiting(valley) == (0, 0)
+}
+
+// Each round leaves one reading of a batch behind, so the skipped numbers would go all the way
+// round.
+test "however many moves split unconfirmed batches, no reading is lost or taken twice" {
+  is_heard = each(false, true)
+  rounds = each(26..=30)
+  quick = Settings { capacity: 10, longest_urgent_pause: 1s, allowance: 24h }
+  var valley = fork([], quick)
+  valley.queue(2, 1, alarms(0, 1))
+  valley.run_for(1m)
+  valley.queue(2, 1, alarms(1, 2))
+  for round in 0..rounds {
+    valley.queue(2, 1, alarms(2 + 9 * round, 11 + 9 * round))
+    loop {
+      valley.lose_next(message => if is_heard {
+        is_receipt_from_1(message)
+      } else {
+        is_batch_for_1(message)
+      })
+
+      if waiting(valley).1 == 0 { break }
+    }
+
+    valley.queue(2, 3, alarms(-1, 0))
+    expect valley.move(2, 1, 3) == 9
+  }
+
+  valley.queue(2, 1, alarms(2 + 9 * rounds, 11 + 9 * rounds))
+  valley.run_for(1m)
+  arrived = valley.host(1).arrived
+  expect arrived.last_items(10) == alarms(1 + 9 * rounds, 11 + 9 * rounds)
+  expect Set.of(arrived.map(alarm => alarm.value)).size == arrived.size
+  expect valley.host(3).arrived.filter(alarm => alarm.value >= 0) == alarms(1, 1 + 9 * rounds)
 }
