@@ -5,7 +5,7 @@
 // stay have to keep theirs, or they could be taken twice.
 
 import ./position { most_skipped }
-import ./reading { Portion, nothing }
+import ./reading { Kind, Portion, any_batch, max_batch, nothing }
 
 pub type Doubt {
   // How many of the oldest waiting readings the neighbor may have taken.
@@ -15,6 +15,10 @@ pub type Doubt {
   // How many of those were skipped since the last batch, whose receipt still counts them.
   pub readonly withdrawn: Portion = nothing,
 }
+  claim every kind: Kind {
+    @sent.count(kind) + @withdrawn.count(kind) <= max_batch
+      and @sent.count(kind) + @skipped.count(kind) <= most_skipped
+  }
 
 pub fn Doubt.new() -> Doubt { Doubt {} }
 
@@ -27,6 +31,8 @@ pub fn Doubt.free_numbers(self) -> Portion {
 pub fn Doubt.calls_for_new_epoch(self) -> Bool { @sent == nothing and @skipped != nothing }
 
 pub fn Doubt.after_batch(self, batch: Portion) -> Doubt {
+  proved require batch.is_within(any_batch) and batch.is_within(@free_numbers())
+
   Doubt { sent: @sent.plus(batch.less(@sent)), skipped: @skipped }
 }
 

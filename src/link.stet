@@ -90,6 +90,8 @@ fn Link.end_pause(edit self) {
 
 // Moves as many readings as fit to another link, and returns how many.
 pub fn Link.move(edit self, now: Uptime, edit to: Link) -> Portion {
+  claim @has_given(old self, result) and to.has_been_given(old to, old self, result, now)
+
   had_urgent = to.outbox.has_urgent()
   moved = @outbox.move(now, edit to.outbox)
   @position = @position.after(@doubt.skips(moved))
@@ -281,6 +283,11 @@ pub fn Link.portion(self, now: Uptime) -> Portion {
 
 // Whether there's a batch to send in the try that's under way. A move may have left none.
 pub fn Link.has_batch(self, now: Uptime) -> Bool {
+  // Numbers only run out when they call for a new epoch, so a new call always has a batch.
+  claim if not @doubt.calls_for_new_epoch() {
+    result == (@offers(:urgent, now) or @offers(:routine, now))
+  }
+
   (@offers(:urgent, now) or @offers(:routine, now)) and @portion(now) != nothing
 }
 
@@ -410,4 +417,34 @@ spec fn Link.heeds_first_alarm(self, before: Link) -> Bool {
   is_first = before.outbox.urgent.size == 0 and @outbox.urgent.size > 0
   @has_new_alarm == (before.has_new_alarm or is_first)
     and @paused_until == if is_first { 0s } else { before.paused_until }
+}
+
+// Whether this is an earlier link, after just these readings have moved away.
+pub spec fn Link.has_given(self, before: Link, moved: Portion) -> Bool {
+  @outbox.leaves(before.outbox, moved)
+    and @position == before.position.after(before.doubt.skips(moved))
+    and @doubt == before.doubt.after_move(moved)
+    and @has_new_alarm == (before.has_new_alarm and @outbox.urgent.size > 0)
+    and (@backoff, @paused_until) == (before.backoff, before.paused_until)
+    and every kind: Kind {
+      @refusals(kind)
+        == if @outbox.lane(kind).size == 0 { Refusals.new() } else { before.refusals(kind) }
+    }
+}
+
+// Whether this is an earlier link, after just these readings have moved to it. A first urgent one
+// ends the pause, but earns no try.
+pub spec fn Link.has_been_given(
+  self,
+  before: Link,
+  from: Link,
+  moved: Portion,
+  now: Uptime,
+) -> Bool {
+  is_first = before.outbox.urgent.size == 0 and moved.urgent > 0
+  @outbox.takes_over(before.outbox, from.outbox, moved, now)
+    and @has_standing_of(before)
+    and (@doubt, @has_new_alarm) == (before.doubt, before.has_new_alarm)
+    and (@backoff, @paused_until)
+      == if is_first { (0s, 0s) } else { (before.backoff, before.paused_until) }
 }

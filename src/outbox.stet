@@ -98,6 +98,8 @@ pub fn Outbox.drop(edit self, portion: Portion) {
 
 // Moves the oldest of each kind, as many as fit in the other's capacity, and returns how many.
 pub fn Outbox.move(edit self, now: Uptime, edit to: Outbox) -> Portion {
+  claim @leaves(old self, result) and to.takes_over(old to, old self, result, now)
+
   room = Portion { urgent: to.urgent.room(false), routine: to.routine.room(false) }
   moved = @sizes().limited_to(room)
   @urgent.move_oldest(now, moved.urgent, edit to.urgent)
@@ -123,6 +125,25 @@ pub spec fn Outbox.adds(self, before: Outbox, entry: Entry) -> Bool {
 pub spec fn Outbox.relays(self, before: Outbox, readings: [Reading], now: Uptime) -> Bool {
   @urgent.relays(before.urgent, of_kind(readings, :urgent), now)
     and @routine.relays(before.routine, of_kind(readings, :routine), now)
+}
+
+// Whether this is an earlier outbox with just a portion of another added, in order, as the host's.
+pub spec fn Outbox.takes_over(
+  self,
+  before: Outbox,
+  from: Outbox,
+  moved: Portion,
+  now: Uptime,
+) -> Bool {
+  @urgent.takes_over(before.urgent, from.urgent, moved.urgent, now)
+    and @routine.takes_over(before.routine, from.routine, moved.routine, now)
+}
+
+// Whether this outbox holds just what an earlier one did, in order, apart from a portion.
+pub spec fn Outbox.leaves(self, before: Outbox, gone: Portion) -> Bool {
+  @keeps(before, gone)
+    and @urgent.size == before.urgent.size - gone.urgent
+    and @routine.size == before.routine.size - gone.routine
 }
 
 // Whether this outbox starts with all that an earlier one held, in order, apart from a portion.

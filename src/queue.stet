@@ -80,7 +80,13 @@ pub fn Queue.drop_oldest(edit self, count: Size) {
 pub fn Queue.move_oldest(edit self, now: Uptime, count: Size, edit to: Queue) {
   proved require count <= @size and count <= to.room(false)
 
+  claim to.takes_over(old to, old self, count, now)
+  claim @size == old @size - count
+  claim every index in 0..@size { @at(index) == (old self).at(index + count) }
+
   for index in 0..count {
+    invariant to.takes_over(old to, self, index, now)
+
     _ = to.push(Entry { reading: @at(index).reading, queued_at: now })
   }
 
@@ -110,5 +116,16 @@ pub spec fn Queue.relays(self, before: Queue, readings: [Reading], now: Uptime) 
     and (every index in 0..before.size { @at(index) == before.at(index) })
     and every index, reading in readings {
       @at(before.size + index) == Entry { reading, queued_at: now, is_relayed: true }
+    }
+}
+
+// Whether this is an earlier queue with just the oldest of another added, in order, as the host's.
+pub spec fn Queue.takes_over(self, before: Queue, from: Queue, count: Size, now: Uptime) -> Bool {
+  count <= from.size
+    and @size == before.size + count
+    and (@relayed, @capacity, @relay_room) == (before.relayed, before.capacity, before.relay_room)
+    and (every index in 0..before.size { @at(index) == before.at(index) })
+    and every index in 0..count {
+      @at(before.size + index) == Entry { reading: from.at(index).reading, queued_at: now }
     }
 }

@@ -40,6 +40,8 @@ pub fn Portion.is_within(self, other: Portion) -> Bool {
 }
 
 pub fn Portion.plus(self, other: Portion) -> Portion {
+  proved require Size.of(max(@urgent + other.urgent, @routine + other.routine)) is not none
+
   Portion { urgent: @urgent + other.urgent, routine: @routine + other.routine }
 }
 

@@ -10,7 +10,9 @@ spec fn Station.has_outboxes_of(self, before: Station) -> Bool {
 // Whether the same receipts would drop the same readings.
 spec fn Station.has_batches_of(self, before: Station) -> Bool {
   @links.size == before.links.size and every i, link in @links {
-    link.sequence == before.links[i].sequence and link.unconfirmed == before.links[i].unconfirmed
+    link.sequence == before.links[i].sequence
+      and link.unconfirmed == before.links[i].unconfirmed
+      and link.doubt == before.links[i].doubt
   }
 }
 
@@ -65,8 +67,8 @@ spec fn Station.is_batch(self, now: Uptime, message: Message) -> Bool {
   message is Message { to, from, body: :batch(delivery) }
     and (to, from, delivery.sequence) == (link.address, @address, link.sequence)
     and delivery.start == link.position
-    and delivery.batch == link.outbox.batch(link.first_kind(now))
-    and link.unconfirmed == link.outbox.portion(link.first_kind(now))
+    and delivery.batch == link.outbox.batch(link.first_kind(now), link.doubt.free_numbers())
+    and link.unconfirmed == link.portion(now)
 }
 
 spec fn Station.receipt_for(self, received: Received) -> Message {
@@ -250,5 +252,40 @@ spec fn Station.times_out(self, now: Uptime) -> Bool {
       call.repeated_at >= call.window.until and now >= call.repeated_at + @waits.for_answer
     :awaits_receipt(sent) => now >= sent.until
     else => false
+  }
+}
+
+// Whether the call that's being made, if there is one, has readings to follow it with.
+spec fn Station.has_readings_for_call(self) -> Bool {
+  link = @links.get(@callee) else return true
+  now = @meter.now
+  match @phase {
+    :awaits_quiet(_) => link.has_unpaused(:urgent, now) or link.has_unpaused(:routine, now)
+    :calls(_) => link.offers(:urgent, now) or link.offers(:routine, now)
+    :owes_batch => link.has_batch(now)
+    else => true
+  }
+}
+
+// Whether a batch is owed now, but a move has left none to send.
+spec fn Station.runs_dry(self, now: Uptime) -> Bool {
+  @phase is :owes_batch
+    and now >= @reply_at
+    and @links.get(@callee) is some(link)
+    and not link.has_batch(now)
+}
+
+// As many of each kind as are waiting for one neighbor and fit in the other's capacity.
+spec fn Station.movable(self, from: Link, to: Link) -> Portion {
+  (urgent, routine) = (to.outbox.urgent, to.outbox.routine)
+  Portion {
+    urgent: min(
+      from.outbox.urgent.size,
+      max(@settings.capacity - (urgent.size - urgent.relayed), 0),
+    ),
+    routine: min(
+      from.outbox.routine.size,
+      max(@settings.capacity - (routine.size - routine.relayed), 0),
+    ),
   }
 }

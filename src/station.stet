@@ -8,10 +8,12 @@ part calling, receiving, rules
 
 import random { Rng }
 import ./allowance { charge }
+import ./doubt { Doubt }
 import ./drift { Celsius, Ppm }
 import ./frame { Answer, Body, Delivery, Frame, Message, Receipt, decode, encode }
 import ./link { Link, measure }
 import ./meter { Meter, Mode }
+import ./pause { Refusals }
 import ./position { Intake, Position }
 import ./queue { Entry }
 import ./radio { Waits }
@@ -131,6 +133,10 @@ pub type Station {
   }
   claim if @phase is :calls(_) | :owes_batch | :awaits_receipt(_) { @callee < @links.size }
 
+  claim every pub method except [move] {
+    if (old self).has_readings_for_call() { @has_readings_for_call() }
+  }
+
   // No batch is sent until an answer has settled its epoch.
   claim if @phase is :owes_batch | :awaits_receipt(_) {
     @callee < @links.size and @links[@callee].has_answered
@@ -202,7 +208,7 @@ pub type Station {
   }
 
   // An urgent reading earns a try outside the allowance if it's the first, and nothing else does.
-  claim every pub method except [next] {
+  claim every pub method except [next, move] {
     every i, link in old @links {
       is_first = link.outbox.urgent.size == 0 and @links[i].outbox.urgent.size > 0
       @links[i].has_new_alarm == (link.has_new_alarm or is_first)
@@ -214,9 +220,10 @@ pub type Station {
     every i, link in @links { link.paused_until <= max((old @links)[i].paused_until, 0s) }
   }
 
-  // Only hear changes what's known of senders, how readings are numbered, or what was refused.
+  // Only hear changes what's known of senders, and only hear and move change how readings are
+  // numbered or what was refused.
   claim every pub method except [hear] { identical(@senders, old @senders) }
-  claim every pub method except [hear] {
+  claim every pub method except [hear, move] {
     every i, link in @links { link.has_standing_of((old @links)[i]) }
   }
 
@@ -229,7 +236,8 @@ pub type Station {
     every i, link in @links { link.turn_at == (old @links)[i].turn_at }
   }
 
-  claim every pub method except [next, hear] { @has_batches_of(old self) and @meter == old @meter }
+  claim every pub method except [next, hear, move] { @has_batches_of(old self) }
+  claim every pub method except [next, hear] { @meter == old @meter }
   claim every pub method except [hear] {
     if @phase is :owes_receipt(_) { @phase == old @phase }
   }
@@ -272,6 +280,7 @@ pub fn Station.new(
 
   claim if succeeds {
     result.links.all(link => not link.has_answered)
+      and result.links.all(link => link.doubt == Doubt.new())
       and result.links.all(link => not link.refusals(:urgent).is_full)
       and result.links.all(link => not link.refusals(:routine).is_full)
       and every sender: Address { result.senders.reached(sender) is none }
@@ -342,6 +351,40 @@ pub fn Station.queue(edit self, now: Uptime, to: Address, reading: Reading) fail
 // Sends what's waiting for one neighbor by another, and returns how many readings moved. Those are
 // the oldest of each kind, as many as fit in the capacity, and they're queued as the host's are.
 pub fn Station.move(edit self, now: Uptime, from: Address, to: Address) -> Int fails MoveError {
+  spec are_neighbors =
+    (old @links).any(link => link.address == from) and (old @links).any(link => link.address == to)
+  claim (fails :unknown_neighbor) == not are_neighbors
+  claim (fails :same_neighbor) == (are_neighbors and from == to)
+  claim if fails { identical(self, old self) }
+
+  // What one neighbor gives up is just what the other is given, unchanged and in order.
+  claim if succeeds {
+    every i, giver in old @links {
+      every j, taker in old @links {
+        if giver.address == from and taker.address == to {
+          portion = @movable(giver, taker)
+          result == portion.urgent + portion.routine
+            and @links[i].has_given(giver, portion)
+            and @links[j].has_been_given(taker, giver, portion, now)
+        }
+      }
+    }
+  }
+
+  claim every i, link in old @links {
+    link.address == from or link.address == to or identical(@links[i], link)
+  }
+
+  // Rhythms stay, and so does any exchange that has begun.
+  claim every i, link in old @links {
+    (@links[i].rhythm, @links[i].has_answered) == (link.rhythm, link.has_answered)
+      and (@links[i].sequence, @links[i].unconfirmed) == (link.sequence, link.unconfirmed)
+  }
+
+  claim @phase == old @phase or (old @phase is :awaits_quiet(_) and @phase is :idle)
+  claim never allocates
+  claim terminates
+
   source = @links.find_where(link => link.address == from) else fail :unknown_neighbor
   target = @links.find_where(link => link.address == to) else fail :unknown_neighbor
   if source == target { fail :same_neighbor }
@@ -500,19 +543,20 @@ pub fn Station.next(edit self, now: Uptime) -> Action {
   }
 
   // A try fails if it times out with no receipt. Only then is it charged, from the start of its
-  // turn.
+  // turn, or if a move has left it with no batch.
   spec times_out = (old self).times_out(now)
+  spec gives_up = times_out or (old self).runs_dry(now)
   claim every i, link in old @links {
     has_failed = times_out and i == old @callee and link.latest_try != :confirmed
     @links[i].failures == if has_failed { min(link.failures + 1, 8) } else { link.failures }
   }
 
   claim every i, link in old @links {
-    is_charged = times_out and i == old @callee and link.latest_try == :charged
+    is_charged = gives_up and i == old @callee and link.latest_try == :charged
     @links[i].repaid_at == if is_charged { @repaid_at } else { link.repaid_at }
   }
 
-  claim if times_out
+  claim if gives_up
       and (old @links).get(old @callee) is some(link)
       and link.latest_try == :charged {
     @repaid_at == charge(old @repaid_at, link.turn_at, now, @settings.allowance)
@@ -534,9 +578,13 @@ pub fn Station.next(edit self, now: Uptime) -> Action {
     result.sent()?.body is not some(:answer(_))
   }
 
-  // An answer is followed by a batch.
+  // An answer is followed by a batch, unless a move has left none.
   claim if old @phase is :owes_batch and now >= old @reply_at {
-    result.sent()?.body is some(:batch(_)) and @phase is :awaits_receipt(_)
+    if (old self).runs_dry(now) and not (old self).has_readings_for_call() {
+      @phase is :idle | :awaits_quiet(_) and result is not :send(_)
+    } else {
+      result.sent()?.body is some(:batch(_)) and @phase is :awaits_receipt(_)
+    }
   }
 
   // The station listens for a batch or a receipt until its wait is over, and no longer.
@@ -561,6 +609,14 @@ pub fn Station.next(edit self, now: Uptime) -> Action {
     @is_batch(now, message) and @links[@callee].sequence != (old @links)[@callee].sequence
   } else {
     @has_batches_of(old self)
+  }
+
+  // From then on, the neighbor may have those readings.
+  claim if result.sent()?.body is some(:batch(_)) {
+    every i, link in old @links {
+      @links[i].doubt
+        == if i == @callee { link.doubt.after_batch(link.portion(now)) } else { link.doubt }
+    }
   }
 
   // A receipt is sent when it's owed, and at no other time.
@@ -625,36 +681,44 @@ pub fn Station.hear(edit self, now: Uptime, bytes: [u8]) -> Batch {
   }
 
   // Readings only leave on the receipt for the batch that they were in, and it drops exactly those
-  // that it confirms.
+  // that it confirms and that haven't moved.
   spec arrival = (old self).awaited_batch(bytes)
   spec confirms = (old self).confirmed_by(bytes)
   claim @links.size == old @links.size
   claim every i, link in old @links {
     if i == @callee and confirms is some(confirmed) {
-      @links[i].outbox.keeps(link.outbox, confirmed)
-        and @links[i].outbox.size() == link.outbox.size() - confirmed.urgent - confirmed.routine
+      @links[i].outbox.leaves(link.outbox, link.doubt.drops(confirmed))
     } else {
       identical(@links[i].outbox, link.outbox) or (@uplink == i and arrival is not none)
     }
   }
 
-  // The numbers move on by what's dropped, and the first answer settles the epoch for good.
+  // The numbers move on by what's dropped, and the first answer settles the epoch, until a move
+  // calls for a new one.
   claim every i, link in old @links {
     @links[i].has_answered == (link.has_answered or (i == @callee and awaited is not none))
-      and @links[i].position
+      and (@links[i].position, @links[i].doubt)
         == if i == @callee and confirms is some(confirmed) {
-          link.position.after(confirmed)
-        } else if i == @callee and not link.has_answered and awaited is some(answer) {
-          Position { ..link.position, epoch: not answer.last_epoch }
-        } else {
-          link.position
-        }
+          (
+            link.position.after(link.doubt.drops(confirmed)),
+            link.doubt.after_receipt(link.unconfirmed, confirmed),
+          )
+        } else if i == @callee
+            and (not link.has_answered or link.doubt.calls_for_new_epoch())
+            and awaited is some(answer) {
+              (Position { ..link.position, epoch: not answer.last_epoch }, Doubt.new())
+            } else {
+              (link.position, link.doubt)
+            }
   }
 
-  // Whether a kind is full or paused goes by what that receipt says of that kind alone.
+  // Whether a kind is full or paused goes by what that receipt says of that kind alone, unless none
+  // of it is left.
   claim every i, link in old @links {
     every kind: Kind {
-      if i == @callee and confirms is some(confirmed) {
+      if i == @callee and confirms is not none and @links[i].outbox.lane(kind).size == 0 {
+        @links[i].refusals(kind) == Refusals.new()
+      } else if i == @callee and confirms is some(confirmed) {
         @links[i].refusals(kind).follows(
           link.refusals(kind),
           now,
