@@ -53,10 +53,11 @@ what it says. [examples/firmware.stet](examples/firmware.stet) is a relay's whol
 | `next(now)` | Says whether to sleep, listen or send. Call it when that ends, and after any other call, but never during a send. |
 | `hear(now, bytes)` | Takes a frame that has just ended, and returns the new readings in it. A relay queues them itself, and returns none. Pass a damaged frame as no bytes. |
 | `queue(now, to, reading)` | Keeps a reading until that neighbor confirms it. It fails if your own readings of that kind fill the `capacity`. |
+| `move(now, from, to)` | Moves what's waiting for one neighbor to another, as far as it fits, and returns how many readings moved. |
 | `set_temperature(celsius)` | Widens the aim for the cold, even during a call. Call it with each measurement. |
 | `meter`, `calls`, `waiting(to)` | Time and energy by mode, calls made and missed, and readings still to send. |
 | `is_lost(to)` | Whether eight tries in a row have had no receipt. It stays lost until its next receipt. |
-| `is_full(to, kind)` | Whether its latest receipt for a batch with that kind, `:urgent` or `:routine`, refused any of it. |
+| `is_full(to, kind)` | Whether its latest receipt for a batch with that kind, `:urgent` or `:routine`, refused any of it, and some of that kind still waits. |
 
 `Station.new` also takes [Settings](src/settings.stet): the period, the hold, the allowance, the
 [bound on drift](src/drift.stet), the [radio's speed and latency](src/radio.stet) and more.
@@ -81,7 +82,7 @@ from before relays were added can't exchange readings with these, so update them
   forged one can drop, repeat or delay readings.
 - A reading only arrives twice if its receipt is lost, and the receiver then restarts or forgets the
   sender. It remembers the 16 whose batches were latest. If more report straight to one station, raise
-  its `remembered_senders`, up to 1,000.
+  its `remembered_senders`, up to 1,000. It can also arrive twice if you move it.
 - Every station needs its own address, or one's readings can be taken for another's repeats.
 
 ### Relays
@@ -94,6 +95,34 @@ with its own readings, and gives your loop none of it.
 the sender keeps it. The sender tries that kind again after a pause, which grows up to `longest_pause`
 or `longest_urgent_pause`, and the other kind goes on as usual. In a long outage the sender's own
 queue fills in the end, and then its `queue` fails.
+
+### Moving readings to another neighbor
+If a station has a second neighbor in range, list both in `Station.new`. When one is lost or full, your
+loop can send what's waiting for it by the other. Nothing moves unless you ask.
+
+```stet
+if station.is_lost(1) == true or station.is_full(1, :urgent) == true {
+  moved = station.move(now, 1, 3)
+  Log.line("{moved} readings now wait for station 3")
+}
+```
+
+Call `move` whenever you could call `queue`. It fails, and changes nothing, if either address isn't a
+neighbor or the two are the same.
+
+- Of each kind, the oldest move, as many as fit in the new neighbor's `capacity`. The rest stay in
+  order, so move again later if `waiting(from)` isn't 0.
+- A moved reading is as if you'd queued it then, even if a relay took it from another station. It goes
+  behind those that are waiting, its hold starts again, and it frees the room that it had. But a moved
+  alarm earns a lost neighbor no try outside the allowance.
+- A neighbor that's left with none of a kind is no longer full for it. A lost one stays lost, and isn't
+  called while nothing waits for it, so queue it a reading now and then to find out if it's back.
+- A relay keeps its uplink, and goes on queueing what it takes for that one. Don't move readings to a
+  neighbor that relays them back.
+- If a reading was in a batch whose receipt hasn't come, the old neighbor may have it already. Then it
+  arrives by both, or twice by the old one if you move it back. Have the collector allow for that.
+- Update a station's neighbors before it moves anything. The frames are the same, but after such a
+  move, a neighbor from before moving was added can take new readings for repeats, and so lose them.
 
 ### Energy and the allowance
 A station's radio uses under 100 mAh in a winter of 180 days while its neighbors can be reached.
@@ -114,10 +143,10 @@ its relay uses about 725 mAh, and a station behind that relay 45 to 50. Shorter 
   40 seconds on average, and at worst a few minutes.
 - The pause after a failed try, which is at most `longest_urgent_pause`, or 10 minutes by default.
 - Room at a relay that's full of other alarms, and then a pause that has the same limit.
-- Its share of the allowance, if its neighbor is lost. The first alarm still gets one try at once. By
-  default the lost neighbors share a try about every 5 minutes, so with five, each has one every 24.
-  That grows in proportion with a longer `longest_period` or a smaller allowance: at 1 second, they
-  share a try every 4 days.
+- Its share of the allowance, if its neighbor is lost. The first alarm still gets one try at once,
+  unless it was moved there. By default the lost neighbors share a try about every 5 minutes, so with
+  five, each has one every 24. That grows in proportion with a longer `longest_period` or a smaller
+  allowance: at 1 second, they share a try every 4 days.
 
 ## What's proved
 - **A call spans the listening moment,** and the neighbor is awake for one of its frames. That takes
@@ -126,7 +155,8 @@ its relay uses about 725 mAh, and a station behind that relay 45 to 50. Shorter 
      making one, waiting for a receipt or about to reply, and the answer gives its true period and
      latest moment.
   2. The rhythm that's learned from an answer holds that moment within its uncertainty. An answer
-     whose period is longer than `longest_period` changes no rhythm, but the batch still follows it.
+     whose period is longer than `longest_period` changes no rhythm, but the batch still follows it,
+     unless a move has left none.
   3. A rhythm's bound is at least that of the harshest temperature reported since the answer. Below
      25 °C, colder never lowers the bound.
   4. If each of the neighbor's periods is within that bound, a call's window holds one of its
@@ -143,7 +173,8 @@ its relay uses about 725 mAh, and a station behind that relay 45 to 50. Shorter 
   a failed try or a refused alarm (for at most `longest_urgent_pause`) or for a busy channel (for at
   most a period), or their neighbor is lost and waits for the allowance. While any are due, the
   station starts no routine call, except that one lost neighbor's alarm only goes ahead of another
-  lost one once. They go first in each frame, unless a refusal holds them.
+  lost one once. They go first in each frame, unless a refusal holds them, or moves have taken over
+  235 from that neighbor's batches without its confirming them.
 - **Routine readings are due** once the oldest has waited the hold, less at most a sixteenth, or the
   host's fill half the capacity, or those from others fill half the relay room, and any pause or wait
   for the allowance is over.
@@ -153,18 +184,24 @@ its relay uses about 725 mAh, and a station behind that relay 45 to 50. Shorter 
   have had the turn, if that call and one batch would be over by then.
 - **Failed tries to lost neighbors keep within the allowance.** Over any stretch of the station's
   clock, they take at most its share, plus one day's, plus one try for each neighbor. A first urgent
-  reading gets one try outside that. A neighbor is lost from its eighth failed try in a row until its
-  next receipt.
+  reading gets one try outside that, and a move earns none. A neighbor is lost from its eighth failed
+  try in a row until its next receipt.
 - **The allowance never holds back a neighbor that isn't lost,** and a lost one only for as long as it
   takes to pay for one try for each neighbor.
 - **Readings are kept.** `queue` only refuses one for a stranger, or if the host's own of that kind
-  fill the capacity. Readings only leave on that neighbor's receipt for the last batch sent, and
-  exactly those that it confirms leave. A frame reads back as it was written. Apart from repeats, a
-  station confirms just what `hear` has returned or, at a relay, has queued in order for the uplink.
-- **Each reading is taken once.** Whichever frames are lost and whichever station restarts, a reading
-  that its sender has dropped was taken by the neighbor. It's taken at most once more for each time
-  that the neighbor restarts or forgets the sender. A station only forgets a sender to make room for a
-  new one, and then it's the one whose last batch was longest ago.
+  fill the capacity. Unless they're moved, readings only leave on that neighbor's receipt for the last
+  batch sent, and exactly those that it confirms leave. A frame reads back as it was written. Apart
+  from repeats, a station confirms just what `hear` has returned or, at a relay, has queued in order
+  for the uplink.
+- **A move loses and copies nothing.** Of each kind, the oldest that fit in the capacity leave one
+  neighbor's queue and join the end of the other's, unchanged and in order, and the rest stay in order.
+  No rhythm changes, nor whether a neighbor is lost, nor anything of a third neighbor. A move is only
+  refused for a stranger or for the same neighbor twice, and then it changes nothing.
+- **Each reading is taken once.** Whichever frames are lost, whatever is moved and whichever station
+  restarts, a reading that its sender has dropped on a receipt was taken by the neighbor. It's taken at
+  most once more for each time that the neighbor restarts or forgets the sender. A moved reading counts
+  as a new one at its new neighbor. A station only forgets a sender to make room for a new one, and
+  then it's the one whose last batch was longest ago.
 - **The two kinds are refused apart.** Only a relay refuses readings, and only those of a kind whose
   relay room is full, so a routine backlog never gets an alarm refused. A kind is only full or paused
   by its own refusals, and the other is due just as before. A pause is at most that kind's longest.
@@ -173,9 +210,9 @@ its relay uses about 725 mAh, and a station behind that relay 45 to 50. Shorter 
 - **Sleeping, listening and sending add up** to the elapsed time, to the microsecond, by the station's
   clock. Each stretch is charged to the action that `next` last returned. Between exchanges, a station
   only listens during its listening times.
-- **A station never panics,** whatever it hears, and `next`, `hear`, `queue` and `set_temperature`
-  never allocate. The exception is a clock that goes back or passes 1,000 years, which is checked at
-  run time, as are the ranges of the settings.
+- **A station never panics,** whatever it hears, and `next`, `hear`, `queue`, `move` and
+  `set_temperature` never allocate. The exception is a clock that goes back or passes 1,000 years,
+  which is checked at run time, as are the ranges of the settings.
 
 ### Where the proofs stop
 - The six steps are proved one by one. Steps 2, 4 and 6 rest on models of the clocks and radios, in
@@ -204,6 +241,9 @@ its relay uses about 725 mAh, and a station behind that relay 45 to 50. Shorter 
   with a new rhythm.
 - That readings cross a relay once each and in order, through lost frames, outages and senders that
   restart, and that an alarm gets past a three-day backlog within 30 seconds (tests/).
+- That every reading reaches a collector when moves come at any moment of an exchange, among lost
+  frames and outages, and that a day of moving an alarm between two lost neighbors takes under
+  41 minutes of tries (tests/).
 - That several neighbors each get their turn, even if one is gone, and that a long routine delivery
   stops for an urgent reading.
 - That lost neighbors get even shares of the tries, whatever waits for them, and are reached once
