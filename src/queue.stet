@@ -85,6 +85,7 @@ pub fn Queue.move_oldest(edit self, now: Uptime, count: Size, edit to: Queue) {
   claim every index in 0..@size { @at(index) == (old self).at(index + count) }
 
   for index in 0..count {
+    // The entries so far have been copied, and none is dropped until all are.
     invariant to.takes_over(old to, self, index, now)
 
     _ = to.push(Entry { reading: @at(index).reading, queued_at: now })
