@@ -36,3 +36,52 @@ The owner has since settled these, and README.md gives the limits that remain.
 7. **A neighbor that answers but never confirms is tried every 18 s,** since an answer shortens the
    pause. That came to at least 83 mAh in a winter, twice the usual.
 8. **A restart loses what was queued,** which is up to 30 minutes of readings, or more in an outage.
+
+## 2027-01-08: review of relays and moves
+Tried: the code against its claims; 3,000 drawn runs of six stations, with 2 million readings and
+200,000 moves at a relay with three neighbors, outages, restarts and up to half the frames lost; 600
+drawn simulations; winters with 30 stations on one relay and with eight hops, all under 60 mAh; and
+moving two queues of 65,535. The drawn runs lost no reading, and moves one way kept each collector's
+readings single and in order. Also tried: README.md's sample for moving in several loops, periods up to
+30 minutes, and the gaps that README.md and NOTES.md name for moves. Below, settings are the defaults
+and no frames are lost, unless it says so.
+
+### Bugs
+1. **Alarms that a full relay refuses can stop the readings for a healthy neighbor for days.** All
+   stations have a `period` and `longest_period` of 15 minutes, and a relay room of 4. Collector 0
+   (buried), its relay 1, station 2 (neighbors 1 and 3) and collector 3 start 7 minutes apart, in that
+   order. Station 2 queues a routine reading for 3, and 3 hours later six alarms for 1. From a day after
+   that, it queues a routine reading for 3 every 10 minutes, for ten days.
+   - All 1,440 should arrive, as they do with four alarms. Neighbor 3 is neither lost nor full, the radio
+     is nearly always asleep, and README.md says that after a refusal "the other kind goes on as usual".
+   - 256 arrived, 256 still waited, and `queue` refused 928. It depends on the rhythms: with starts up to
+     4 minutes apart, none were refused. A period of 1 minute with a `longest_urgent_pause` of 30 s, and
+     starts 20 s apart, left 70 waiting. It didn't show with a period of 4 s.
+2. **Two relays that each follow README.md's sample for moving empty their batteries.** Relays 2 and 3
+   have the uplink 1, which is buried, and each has the other as its second neighbor. Station 2 queues
+   one alarm for 1. Once a minute, each host moves from 1 to the other relay if 1 is lost.
+   - One battery should last the winter (rule 6 in NOTES.md). README.md gives about 725 mAh for a relay
+     whose collector is buried, and says that moving earns no try outside the allowance. It only warns of
+     a neighbor that relays readings back, and neither of these has the other as its uplink.
+   - Each used 2,424 mAh in 180 days, of a battery's 2,400, with about 1,000 failed tries a day where the
+     allowance pays for 300. With the sample run every second, each used 935 mAh in ten days.
+
+### For the owner to decide
+1. **A neighbor from before moving was added loses readings without a sign.** It missed a batch of two
+   alarms, and a move took one of them. It then confirmed the next 255 alarms and gave its host none.
+   README.md says to update first, but the frames are the same, so nothing shows that one was missed.
+2. **README.md's sample can strand an alarm.** If the loop runs it before each `next`, a reading that's
+   queued to find out whether 1 is back is moved before it's tried. Neighbor 1 was dug out and stayed
+   lost. Then 3 was buried, and an alarm queued for 1 was still waiting for 3 a week later.
+3. **Moving alarms away lets each new one have a try outside the allowance.** With 1 buried, an allowance
+   of 1 minute, and an alarm for 1 every 10 minutes, each moved before the next, ten days had 1,612 failed
+   tries. With no moves they had 173. A relay that moves to a neighbor that relays back, as README.md
+   warns against, used 140 mAh in a day over one alarm.
+4. **A moved alarm costs a new one its try.** With an allowance of 1 second, an alarm was moved to a lost
+   neighbor that had just been dug out. One queued for it a minute later took 25 hours, and not 4 seconds.
+5. **Nothing limits moves between two full relays.** With their collector buried, a host that moved its
+   alarms whenever one was full made 420,000 calls in ten days, and used 23 mAh in place of 2.6.
+6. **Others' readings can crowd out a relay's own.** After it moved 256 relayed alarms to a second
+   neighbor, `queue` refused its own alarm for that one.
+7. **A moved reading can arrive twice,** as NOTES.md asks. An alarm whose receipt was lost reached both
+   neighbors.
