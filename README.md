@@ -169,23 +169,27 @@ its relay uses about 725 mAh, and a station behind that relay 45 to 50. Shorter 
 - **An aimed window can't be shorter.** Its ends are where the fastest and slowest clocks within the
   bound would listen, with drift rounded up to 1 µs a period. A call starts at most about two
   latencies before its window, and stops after the first frame that reaches the window's end.
-- **Urgent readings aren't held for a batch.** They're due at once, unless their link is pausing after
-  a failed try or a refused alarm (for at most `longest_urgent_pause`) or for a busy channel (for at
-  most a period), or their neighbor is lost and waits for the allowance. While any are due, the
-  station starts no routine call, except that one lost neighbor's alarm only goes ahead of another
-  lost one once. They go first in each frame, unless a refusal holds them, or moves have taken over
-  235 from that neighbor's batches without its confirming them.
+- **Urgent readings aren't held for a batch.** They're due at once, apart from three waits:
+  - a pause after a failed try or a refused alarm, of at most `longest_urgent_pause`
+  - a pause for a busy channel, of at most a period
+  - the allowance, if their neighbor is lost.
+- **Urgent readings go first.** While any are due, the station starts no routine call. The exception is
+  between two lost neighbors, where one's alarm only goes ahead of the other's routine readings once.
+  Alarms also get the first places in each frame, unless they're pausing after a refusal. They can get
+  fewer places, or none, once you've moved away over 235 that were sent to that neighbor and never
+  confirmed.
 - **Routine readings are due** once the oldest has waited the hold, less at most a sixteenth, or the
   host's fill half the capacity, or those from others fill half the relay room, and any pause or wait
   for the allowance is over.
-- **A station wakes for readings that are due.** The turn goes to the neighbor whose last one was
-  longest ago, urgent readings first. Between exchanges, the station is awake when readings fall due,
-  and in time for that neighbor's first window. It also wakes for any other neighbor that could
-  have had the turn, if that call and one batch would be over by then.
-- **Failed tries to lost neighbors keep within the allowance.** Over any stretch of the station's
-  clock, they take at most its share, plus one day's, plus one try for each neighbor. A first urgent
-  reading gets one try outside that, and a move earns none. A neighbor is lost from its eighth failed
-  try in a row until its next receipt.
+- **A station wakes for the neighbor whose turn it is.** Of those with readings due, that's the one
+  whose last turn was longest ago, urgent readings first. Between exchanges, the station is awake when
+  readings fall due, and in time for that neighbor's first window. It also wakes for any other neighbor
+  that could have had the turn, if that call and one batch would be over by then.
+- **Failed tries to lost neighbors keep within the allowance, apart from a new alarm's.** Over any
+  stretch of the station's clock, they take at most its share, plus one day's, plus one try for each
+  neighbor. An alarm gets one try outside that if it's queued or relayed while no other waits for that
+  neighbor, but not if it's moved there. A neighbor is lost from its eighth failed try in a row until
+  its next receipt.
 - **The allowance never holds back a neighbor that isn't lost,** and a lost one only for as long as it
   takes to pay for one try for each neighbor.
 - **Readings are kept.** `queue` only refuses one for a stranger, or if the host's own of that kind
@@ -193,20 +197,21 @@ its relay uses about 725 mAh, and a station behind that relay 45 to 50. Shorter 
   batch sent, and exactly those that it confirms leave. A frame reads back as it was written. Apart
   from repeats, a station confirms just what `hear` has returned or, at a relay, has queued in order
   for the uplink.
-- **A move loses and copies nothing.** Of each kind, the oldest that fit in the capacity leave one
-  neighbor's queue and join the end of the other's, unchanged and in order, and the rest stay in order.
-  No rhythm changes, nor whether a neighbor is lost, nor anything of a third neighbor. A move is only
-  refused for a stranger or for the same neighbor twice, and then it changes nothing.
-- **Each reading is taken once.** Whichever frames are lost, whatever is moved and whichever station
-  restarts, a reading that its sender has dropped on a receipt was taken by the neighbor. It's taken at
-  most once more for each time that the neighbor restarts or forgets the sender. A moved reading counts
-  as a new one at its new neighbor. A station only forgets a sender to make room for a new one, and
-  then it's the one whose last batch was longest ago.
+- **After a move, each reading waits for just one of the two neighbors.** Of each kind, the oldest that
+  fit in the capacity leave one's queue and join the end of the other's, unchanged and in order, and the
+  rest stay in order. No rhythm changes, nor whether a neighbor is lost, nor anything of a third
+  neighbor. A move is only refused for a stranger or for the same neighbor twice, and then it changes
+  nothing.
+- **Each reading is taken once, unless you move it.** Whichever frames are lost, whatever is moved and
+  whichever station restarts, a reading that its sender has dropped on a receipt was taken by the
+  neighbor. It's taken at most once more for each time that the neighbor restarts or forgets the sender.
+  A moved reading counts as a new one, so both neighbors may take it. A station only forgets a sender to
+  make room for a new one, and then it's the one whose last batch was longest ago.
 - **The two kinds are refused apart.** Only a relay refuses readings, and only those of a kind whose
-  relay room is full, so a routine backlog never gets an alarm refused. A kind is only full or paused
-  by its own refusals, and the other is due just as before. A pause is at most that kind's longest.
-  While they pause, readings only fill the spare places in the other kind's batches. A receipt that
-  refuses everything is no failed try.
+  relay room is full, so a routine backlog never gets an alarm refused. A refusal only makes that kind
+  full and pauses that kind, for at most its longest pause. The other is due just as before, though both
+  share the pause after a failed try. While they pause, refused readings only fill the spare places in
+  the other kind's batches. A receipt that refuses everything is no failed try.
 - **Sleeping, listening and sending add up** to the elapsed time, to the microsecond, by the station's
   clock. Each stretch is charged to the action that `next` last returned. Between exchanges, a station
   only listens during its listening times.
@@ -223,7 +228,14 @@ its relay uses about 725 mAh, and a station behind that relay 45 to 50. Shorter 
   [src/proved_allowance.stet](src/proved_allowance.stet). Each call on a station is proved to keep the
   rules that they suppose of that list, but no proof joins those calls into a run.
 - The same goes for taking each reading once, which is proved of a list of events between two stations,
-  in [src/proved_repeats.stet](src/proved_repeats.stet). It supposes that no frame is forged.
+  in [src/proved_repeats.stet](src/proved_repeats.stet). It supposes that no frame is forged, that no two
+  stations share an address, and that both run this version.
+- Nothing limits how many tries new alarms get outside the allowance. Each time that you move a lost
+  neighbor's alarms away, the next one gets another, even if it's the same alarm relayed back. Two relays
+  that keep moving an alarm to each other can empty their batteries that way.
+- Nothing proves that routine readings that are due get a turn. If the period is longer than
+  `longest_urgent_pause`, alarms that a full relay keeps refusing can hold up another neighbor's routine
+  readings for days.
 - Cold only counts from when it's reported, so a call that ended before then may have been too short.
 - Nothing limits how long an urgent reading waits for an exchange that's under way. That can be a
   routine call to another neighbor, which lasts `longest_period` if that one is gone.
