@@ -85,3 +85,57 @@ and no frames are lost, unless it says so.
    neighbor, `queue` refused its own alarm for that one.
 7. **A moved reading can arrive twice,** as NOTES.md asks. An alarm whose receipt was lost reached both
    neighbors.
+
+## 2027-01-08: review of poor links and the simulator's reports
+Tried: links that work one way; senders that can't hear each other, with up to 30 on one collector and
+along eight hops; bit errors, which spoil long frames most; winters with up to half the frames lost and
+periods up to 15 minutes; 30 alarms at once; urgent pauses down to 0 s; a clear link beside 80 stations
+whose neighbor is gone; slow radios; a 40-day backlog in queues of 65,535; and a simulated century.
+Nothing panicked, and no reading arrived twice. The simulator and tests/ have everyone in range, so the
+first three ran in a caller of my own, with one clock and -10 °C, where overlapping frames are damaged
+for any listener in range of both. Those runs also kept each sender's readings of a kind in order.
+Below, unless it says otherwise, settings are the defaults, only collisions lose frames, a winter is 180
+days, and each sender queues a reading every 10 minutes, of which 0.2% are alarms.
+
+### Bugs
+1. **Senders that can't hear a relay's answers empty the relay's battery.** Relay 1 has collector 0 as
+   its uplink, and six stations send to it. From the second day they no longer hear it, though it still
+   hears them. Its link to 0 works all winter.
+   - It should last the winter (rule 6 in NOTES.md). Its only neighbor can be reached, so README.md
+     promises under 100 mAh. With eight senders that do hear it, it used 47.
+   - It used 2,599 mAh, of a battery's 2,400, and sent 173 million answers. One such sender took it to
+     469 mAh, and eight to 3,431. A sender itself used about 690, and the relay never had a lost neighbor.
+   - The simulator shows it too, if an unlike `radio` is what deafens the senders. Take a default
+     `Scenario` with collector 0 and eight sites that send to it, whose `radio.latency` is 0 s. The
+     collector used 2,701 mAh, and 369 with one such site.
+2. **With long periods, senders that can't hear each other keep jamming their collector.** All stations
+   have a `period` and `longest_period` of 5 minutes. Eight send to one collector, and start and sample
+   at drawn times. Each has a clear link with it both ways, and none hears another sender.
+   - Each should use under 100 mAh, since its neighbor can be reached, and README.md doesn't ask that
+     senders be in range of each other. When they are, each uses at most 13 mAh, no reading is refused,
+     and no alarm takes over 40 minutes.
+   - They used up to 1,183 mAh in a winter, and counted the collector as lost 1,080 times. `queue` refused
+     162 readings, and one alarm took 58 hours. Another seed gave 1,182 mAh and 726 refused. With 15
+     senders, 22,457 were refused and an alarm took six days. Four used up to 75 mAh, and 15 with periods
+     of 1 minute up to 174. It didn't show with a period of 4 s, even with 30 senders.
+3. **The simulator reports missed calls on a sound link if a site samples late.** Site 1 (`error_ppm` 20)
+   sends to collector 0 (`error_ppm` -20), with a `loss` of 0. The collector's `first_sample` is 180 days,
+   as for a site with no sensors.
+   - No call should go unanswered, as none does with a `first_sample` of 0 s. The crystals are within the
+     bound and in the same weather, and the collector makes no calls, so what it measures can't matter.
+   - The report had 1,417 unanswered calls, 456 sweeps in place of 1, and 50.2 mAh in place of 46.3. With
+     a `first_sample` of 30 days, 254 went unanswered.
+
+### For the owner to decide
+1. **On a weak link, routine readings slow the alarms that they go along with.** With 0.4% of bits wrong,
+   alarms alone took 2 minutes on average. With routine readings too, they took 2.4 hours, and at worst
+   10, and `queue` refused over half the readings. With 0.2%, it was 30 s against 49 s.
+2. **A long `longest_period` slows alarms between stations that listen every 4 s.** With it at 1 hour, two
+   stations raised their first alarms to one collector. Raised together, they took 67 minutes and 12 mAh
+   each. Raised 100 ms apart, one took 44 minutes. By default they take at most 15 s and 5 s.
+3. **README.md's "under 100 mAh" names no settings.** A pair with 2% of frames lost each used about 140 mAh
+   with a period of 1 s, 275 at 9,600 bits a second and 2,080 at 1,200.
+4. **A neighbor that comes and goes has no limit on its cost,** as README.md says. With half the frames
+   lost, a sender used 172 mAh. With 30% lost and periods of 15 minutes, it used 332.
+5. **A simulated site's times can miss the scenario's `length` by up to a period.** With a period of
+   1 hour, a scenario of 10 minutes metered 42 minutes with seed 1, and 6 with seed 2.
