@@ -26,6 +26,8 @@
 15. After a move, each reading that was waiting is still waiting, unchanged, for exactly one of the
     two neighbors.
 16. The readings of a kind that move keep their order.
+17. However long a caller goes on calling without sending a batch, it costs the station only a few
+    answers at each listening moment.
 
 ## Other rules
 - The aim uses the harshest temperature since the neighbor last answered, even if it's milder now.
@@ -64,7 +66,8 @@
   for the one whose turn it is.
 - A lost neighbor's routine readings only let an alarm for another lost neighbor go ahead once.
 - A station doesn't answer others from its call's first frame until its last receipt, or while it
-  owes a reply. Otherwise it answers any address.
+  owes a reply. Otherwise it answers any address, but at each listening moment, a caller gets at most
+  three answers that bring no batch, and at most three callers get such answers.
 - A reading is confirmed as soon as `hear` has returned it, so from then on it's the host's to keep.
 - A relay queues all that it takes for its uplink, even if it came from the uplink. Of each kind in a
   batch, it takes the oldest that fit, and refuses the rest. That's a receipt even if it takes none.

@@ -9,6 +9,7 @@ fn Station.receive(edit self, now: Uptime, from: Address, delivery: Delivery) ->
   claim @has_taken(old self, now, from, delivery, result)
 
   intake = @intake(from, delivery)
+  @answers.note_batch(from)
   @senders.remember(now, from, intake.reached)
   @phase = :owes_receipt(Received {
     caller: from,

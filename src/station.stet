@@ -8,6 +8,7 @@ part calling, receiving, rules
 
 import random { Rng }
 import ./allowance { charge }
+import ./answers { Answers }
 import ./doubt { Doubt }
 import ./drift { Celsius, Ppm }
 import ./frame { Answer, Body, Delivery, Frame, Message, Receipt, decode, encode }
@@ -117,6 +118,7 @@ pub type Station {
   // The link that a relay passes readings on to.
   uplink: Size?,
   senders: Senders,
+  answers: Answers = Answers.new(),
   // The link that's being called, or was called last.
   callee: Size = 0,
   // The last moment to begin the aimed call to the neighbor whose turn it is.
@@ -225,6 +227,11 @@ pub type Station {
   claim every pub method except [hear] { identical(@senders, old @senders) }
   claim every pub method except [hear, move] {
     every i, link in @links { link.has_standing_of((old @links)[i]) }
+  }
+
+  // No answer is owed unless hear has counted it.
+  claim every pub method except [hear] {
+    @answers == old @answers and if @phase is :owes_answer(_) { @phase == old @phase }
   }
 
   // Only next begins a call or sends a batch, and only hear can make a receipt due.
@@ -642,12 +649,25 @@ pub fn Station.hear(edit self, now: Uptime, bytes: [u8]) -> Batch {
 
   claim @meter.continues(old @meter, now) and @meter.mode == old @meter.mode
 
-  // A call is answered, unless the station has sent one of its own or already owes a reply.
+  // A call is answered, unless the station has sent one of its own or already owes a reply, or too
+  // many answers at this listening moment have brought no batch. Only its sender's batch takes an
+  // answer off that count.
+  spec moment = (old self).moment_number(now)
   claim if old @phase is :idle | :awaits_batch(_) | :awaits_quiet(_)
       and decode(bytes) is some(Message { to, from, body: :call })
-      and to == @address {
-    @phase == :owes_answer(from) and @reply_at == now + @waits.for_radio
+      and to == @address
+      and (old @answers).allows(moment, from) {
+    @phase == :owes_answer(from)
+      and @reply_at == now + @waits.for_radio
+      and @answers.adds(old @answers, moment, from)
+  } else if (old self).awaited_batch(bytes) is some((from, _)) {
+    @answers.clears(old @answers, from)
+  } else {
+    @answers == old @answers and if @phase is :owes_answer(_) { @phase == old @phase }
   }
+
+  // A call that goes unanswered keeps the station awake no longer.
+  claim if @phase is :awaits_batch(_) { @phase == old @phase }
 
   claim if (old @phase).owes_reply() { @phase == old @phase and @reply_at == old @reply_at }
 
@@ -780,7 +800,9 @@ pub fn Station.hear(edit self, now: Uptime, bytes: [u8]) -> Batch {
   @reply_at = now + @waits.for_radio
   match (@phase, message.body) {
     // A caller that missed the answer calls again.
-    (:idle | :awaits_batch(_), :call) => @phase = :owes_answer(message.from)
+    (:idle | :awaits_batch(_), :call) => if @answers.grant(@moment_number(now), message.from) {
+      @phase = :owes_answer(message.from)
+    }
     (:awaits_batch(expected), :batch(delivery)) if message.from == expected.caller =>
       return @receive(now, message.from, delivery)
     (:calls(_), :answer(answer)) if message.from == @links[@callee].address => {
@@ -860,6 +882,16 @@ fn Station.since_wake(self, now: Uptime) -> Duration {
   claim @schedule().is_moment(now.micros() - result.micros())
 
   (now - @meter.started_at) % @settings.period
+}
+
+// Counts from the start to the latest listening moment that the station has woken for.
+fn Station.moment_number(self, now: Uptime) -> Int {
+  proved require now >= @meter.started_at
+
+  spec time = now.micros() + @schedule().early
+  claim @schedule().moment(result) <= time < @schedule().moment(result + 1)
+
+  (now + @waits.for_radio - @meter.started_at) / @settings.period
 }
 
 fn Station.send(self, to: Address, body: Body) -> Action {

@@ -90,6 +90,38 @@ test "a caller that missed the answer gets another, and one that goes quiet is g
   expect station.next(until) is :sleep(_)
 }
 
+// Whether a call that's heard at this time gets an answer.
+fn Station.answers_call(edit self, now: Uptime, from: Address = them) -> Bool {
+  _ = @hear_from(now, from, :call)
+  @next(now + 300us).body() is some(:answer(_))
+}
+
+test "a caller that sends no batch gets three answers, and more at the next listening moment" {
+  var station = Station.new(us, [], 0s, 25)
+  for moment in [0s, 4s] {
+    for count in 0..4 {
+      expect station.answers_call(moment + count * 4ms) == (count < 3)
+    }
+
+    expect station.next(moment + 22ms) is :sleep(_)
+  }
+
+  // The station wakes a little ahead of the moment itself.
+  expect station.answers_call(8s - 100us)
+}
+
+test "a caller that has used up its answers leaves another its own, and gains none by its batch" {
+  var station = Station.new(us, [], 0s, 25)
+  for count in 0..3 { expect station.answers_call(count * 4ms) }
+  for count in 1..=20 {
+    now = count * 12ms
+    expect not station.answers_call(now)
+    expect station.answers_call(now + 1ms, 3) and station.answers_call(now + 4ms, 3)
+    expect station.hear_from(now + 8ms, 3, delivery_of([depth], 0, routine: u8(count))) == [depth]
+    expect station.next(now + 9ms).body() == receipt_of(0, 0, 1)
+  }
+}
+
 test "noise, calls to others and uninvited batches are ignored" {
   var station = Station.new(us, [], 0s, 25)
   expect station.hear(1ms, "noise").size == 0
