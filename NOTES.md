@@ -15,8 +15,9 @@
 7. Nothing that's heard on the air can crash a station.
 8. A station is awake at each of its listening moments, and its answers report them truly.
 9. Over any stretch of the station's clock, failed tries to lost neighbors take at most that
-   stretch's share of the allowance, plus one day's, plus one try for each neighbor. The one try for
-   a first urgent reading is outside that, and a move earns none.
+   stretch's share of the allowance, plus one day's, plus one try for each neighbor. From becoming
+   lost until its next receipt, a neighbor gets at most one try outside that, whatever is queued,
+   moved or relayed.
 10. The allowance never holds back a reading for a neighbor that isn't lost.
 11. A station never gives up on a lost neighbor that has readings waiting, or on a full one.
 12. A station takes each reading from a sender only once, unless it has restarted or forgotten that
@@ -57,8 +58,9 @@
   That neighbor then waits until the allowance has paid for that try and all earlier ones, so lost
   neighbors share it try by try. A station starts with a day's allowance saved.
 - An urgent reading ends a pause if it's the only urgent one waiting for that neighbor. If that one is
-  lost, it gets one try outside the allowance, at once or right after a try that's under way. A moved
-  one only ends the pause, and a neighbor whose alarms all move away loses a try that they had earned.
+  lost and hasn't had its try outside the allowance, it gets it, at once or right after a try that's
+  under way. A moved one only ends the pause. If a neighbor's alarms all move away before that try
+  begins, it's kept for a later alarm.
 - A station listens before each call. If it hears anything, it pauses for up to a period.
 - Neighbors that are due take turns: those with urgent readings first, and among them the one whose
   last turn was longest ago. While the station waits for that one to wake, it calls any other that

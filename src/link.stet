@@ -35,8 +35,10 @@ pub type Link {
   // The tries in a row that got no receipt.
   pub readonly failures: Int where 0 <= it <= failures_to_lose = 0,
   pub readonly latest_try: Attempt = :free,
-  // Whether the first urgent reading was queued since that try began.
+  // Whether the first urgent reading was queued since that try began, and has earned another.
   pub readonly has_new_alarm: Bool = false,
+  // Whether it has had a try outside the allowance since it became lost.
+  pub readonly has_had_free_try: Bool = false,
   // When the allowance will have paid for the last try that was charged. A receipt leaves this, or
   // a neighbor that came and went could run up a debt without end.
   pub readonly repaid_at: Duration = 0s,
@@ -56,6 +58,9 @@ pub type Link {
 }
   // What's left of the last batch is in doubt, and what's in doubt is still waiting.
   claim @doubt.drops(@unconfirmed).is_within(@doubt.sent) and @doubt.sent.is_within(@outbox.sizes())
+
+  // Only a lost neighbor can have used up its try outside the allowance, and then it's owed none.
+  claim if @has_had_free_try { @failures == failures_to_lose and not @has_new_alarm }
 
   // What was refused is still waiting, so a first urgent reading never finds its kind paused.
   claim if @urgent_refusals.is_full { @outbox.urgent.size > 0 }
@@ -77,7 +82,7 @@ pub fn Link.queue(edit self, now: Uptime, reading: Reading, is_relayed: Bool = f
   // Later ones leave the pause alone, or a stream of them would jam a busy neighbor for good.
   if is_first_urgent {
     @end_pause()
-    @has_new_alarm = true
+    @has_new_alarm = not @has_had_free_try
   }
 
   true
@@ -200,6 +205,7 @@ pub fn Link.begin_try(edit self) {
   claim not @urgent_refusals.is_in_this_try and not @routine_refusals.is_in_this_try
 
   @latest_try = if @is_rationed() { :charged } else { :free }
+  if @is_lost() and @has_new_alarm { @has_had_free_try = true }
   @has_new_alarm = false
   @urgent_refusals.begin_try()
   @routine_refusals.begin_try()
@@ -354,6 +360,7 @@ pub fn Link.confirm(edit self, now: Uptime, confirmed: Portion, settings: Settin
   @routine_refusals.note_waiting(@outbox.routine.size)
   @backoff = 0s
   @failures = 0
+  @has_had_free_try = false
   @latest_try = :confirmed
 }
 
@@ -412,11 +419,17 @@ pub spec fn Link.has_standing_of(self, before: Link) -> Bool {
     and @routine_refusals.has_pause_of(before.routine_refusals)
 }
 
-// Whether a first urgent reading has ended the pause and earned a try, and nothing else has.
+// Whether a first urgent reading has ended the pause and earned any try that's left to earn, and
+// nothing else has.
 spec fn Link.heeds_first_alarm(self, before: Link) -> Bool {
   is_first = before.outbox.urgent.size == 0 and @outbox.urgent.size > 0
-  @has_new_alarm == (before.has_new_alarm or is_first)
+  @has_new_alarm == (before.has_new_alarm or (is_first and not before.has_had_free_try))
     and @paused_until == if is_first { 0s } else { before.paused_until }
+}
+
+// Whether no pause holds it back, and only the allowance can, once it has had its try outside that.
+pub spec fn Link.is_due_for_first_alarm(self, now: Uptime, hold: Duration) -> Bool {
+  @paused_until == 0s and @is_due(now, hold) == (not @has_had_free_try or @repaid_at <= now)
 }
 
 // Whether this is an earlier link, after just these readings have moved away.

@@ -186,6 +186,19 @@ test "a first alarm that's moved ends a pause, but still waits for the allowance
   expect lost.paused_until == paused_until and paused_until > 1h
 }
 
+test "a lost neighbor that has had its try outside the allowance gets another after a receipt" {
+  var lost = answered_link(), other = answered_link(), rng = random.new(1)
+  for _ in 0..2 {
+    expect lost.queue(11s, depth)
+    lost.lose(edit rng)
+    expect lost.queue(1h, slide) and lost.due(30m) == 0s
+    lost.begin_try()
+    _ = lost.move(1h, edit other)
+    expect lost.queue(1h, slide) and lost.due(30m) == 1h + 576s
+    lost.offer(2h, 10, 10, edit rng)
+  }
+}
+
 test "routine readings don't get the try that was earned by an alarm that has moved" {
   var lost = answered_link(), other = link_with_room(1), rng = random.new(1)
   for _ in 0..2 { expect lost.queue(11s, depth) }

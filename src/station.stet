@@ -209,11 +209,23 @@ pub type Station {
     }
   }
 
-  // An urgent reading earns a try outside the allowance if it's the first, and nothing else does.
+  // For as long as a neighbor stays lost, nothing gives back the try that it had outside the
+  // allowance. Only next can use that up.
+  claim every pub method {
+    every i, link in old @links {
+      if link.has_had_free_try and @links[i].is_lost() { @links[i].has_had_free_try }
+    }
+  }
+
+  claim every pub method except [next] {
+    every i, link in old @links { link.has_had_free_try or not @links[i].has_had_free_try }
+  }
+
+  // An urgent reading earns that try if it's the first, and nothing else does.
   claim every pub method except [next, move] {
     every i, link in old @links {
       is_first = link.outbox.urgent.size == 0 and @links[i].outbox.urgent.size > 0
-      @links[i].has_new_alarm == (link.has_new_alarm or is_first)
+      @links[i].has_new_alarm == (link.has_new_alarm or (is_first and not link.has_had_free_try))
     }
   }
 
@@ -344,7 +356,7 @@ pub fn Station.queue(edit self, now: Uptime, to: Address, reading: Reading) fail
   // A pause that routine readings brought about never holds up an urgent one.
   claim every i, link in old @links {
     if link.outbox.urgent.size == 0 and @links[i].outbox.urgent.size > 0 {
-      @links[i].is_due(now, @hold)
+      @links[i].is_due_for_first_alarm(now, @hold)
     }
   }
 
@@ -549,6 +561,16 @@ pub fn Station.next(edit self, now: Uptime) -> Action {
     }
   }
 
+  // A lost neighbor only has one try that isn't to be charged.
+  claim every i, link in old @links {
+    is_begun = i == @callee and @phase is :calls(_) and old @phase is not :calls(_)
+    if is_begun and link.failures >= 8 and @links[i].latest_try != :charged {
+      not link.has_had_free_try and @links[i].has_had_free_try
+    } else {
+      @links[i].has_had_free_try == link.has_had_free_try
+    }
+  }
+
   // A try fails if it times out with no receipt. Only then is it charged, from the start of its
   // turn, or if a move has left it with no batch.
   spec times_out = (old self).times_out(now)
@@ -691,7 +713,7 @@ pub fn Station.hear(edit self, now: Uptime, bytes: [u8]) -> Batch {
   // reading ends one, just as if the host had queued it.
   claim every i, link in old @links {
     if link.outbox.urgent.size == 0 and @links[i].outbox.urgent.size > 0 {
-      @links[i].is_due(now, @hold)
+      @links[i].is_due_for_first_alarm(now, @hold)
     } else {
       @links[i].paused_until == link.paused_until
         or (i == @callee
