@@ -1,9 +1,7 @@
 # Notes
 
 ## Open questions
-- Is it right that a moved reading can arrive twice? If it was in a batch whose receipt never came,
-  the old neighbor may have it too. It moves all the same, and counts as newly queued, so that
-  neighbor even takes it again if it's moved back. Holding it back instead could strand an alarm.
+None.
 
 ## Rules that must always hold
 1. While drift stays within its stated bound, a call spans the neighbor's listening moment.
