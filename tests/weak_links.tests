@@ -55,3 +55,35 @@ test "with 0.4% of bits wrong, alarms take under 15 minutes on average" {
   delays = valley.host(1).delays(:urgent)
   expect delays.size == 60 and delays.sum() / 60 < 15m
 }
+
+type Count = Int where 1 <= it <= 9
+
+// So many routine readings are queued, and after so many ticks, some alarms.
+data Round { routine: Int where 0 <= it <= 25, ticks: u8, urgent: Count }
+
+test "alarms that would get through by themselves do, whatever routine readings wait" (
+  most: Count,
+  rounds: List<Round>,
+) {
+  var valley = pair(Settings {
+    period: 200ms,
+    longest_period: 200ms,
+    hold: 1s,
+    longest_pause: 2s,
+    longest_urgent_pause: 1s,
+    allowance: 24h,
+  })
+
+  var raised = 0
+  for round in rounds {
+    valley.queue(2, 1, depths(0, round.routine)) catch :full {}
+    run_with_limit(edit valley, Int(round.ticks) * 10ms, most)
+    count = min(round.urgent, most)
+    valley.queue(2, 1, alarms(raised, raised + count))
+    raised += count
+
+    // That's time for a try that's under way and two more, with the pauses between them.
+    run_with_limit(edit valley, 3s, most)
+    expect valley.host(1).arrived.filter(reading => reading.is_urgent) == alarms(0, raised)
+  }
+}
