@@ -27,6 +27,7 @@ None.
 16. The readings of a kind that move keep their order.
 17. However long a caller goes on calling without sending a batch, it costs the station only a few
     answers at each listening moment.
+18. Routine readings can't keep an alarm from arriving.
 
 ## Other rules
 - The aim uses the harshest temperature since the neighbor last answered, even if it's milder now.
@@ -41,6 +42,8 @@ None.
 - Routine readings are due once the oldest has waited the hold, less a random part of up to a
   sixteenth. They're due at once when the host's fill half the capacity, or those from others fill
   half the relay room. They also go along with any urgent reading.
+- From when a batch with an alarm has had no receipt until that neighbor's next receipt, no batch for
+  it has both kinds. If its alarms are pausing after a refusal, routine readings go without them.
 - Each neighbor has one queue for urgent readings and one for routine ones. A full queue refuses the
   new reading, and never drops an old one. Readings of one kind are sent in order.
 - A try is a call and the batches that follow it. It fails if it gets no receipt at all, and giving

@@ -241,7 +241,7 @@ fn Station.send_batch(edit self, now: Uptime) -> Action {
 
   // The frame holds just the readings that its receipt can drop.
   spec first = (old @links)[old @callee].first_kind(now)
-  spec limit = (old @links)[old @callee].doubt.free_numbers()
+  spec limit = (old @links)[old @callee].batch_limit(now)
   claim @links[@callee].unconfirmed == @links[@callee].outbox.portion(first, limit)
   claim result == @send(@links[@callee].address, :batch(Delivery {
     sequence: @links[@callee].sequence,

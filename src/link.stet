@@ -50,6 +50,8 @@ pub type Link {
   // The batch that was sent last, until its receipt comes.
   pub readonly unconfirmed: Portion = nothing,
   pub readonly sequence: u8 = 0,
+  // Whether a batch with an alarm has gone unconfirmed since the last receipt.
+  pub readonly sends_alarms_alone: Bool = false,
   // The numbers of the oldest readings that are waiting. The first answer settles the epoch, and so
   // does one that finds that the doubt calls for a new one.
   pub readonly position: Position = Position { epoch: false },
@@ -282,9 +284,26 @@ pub fn Link.first_kind(self, now: Uptime) -> Kind {
   if @offers(:urgent, now) { :urgent } else { :routine }
 }
 
+// The most of each kind that the next frame may carry. A weak link loses long frames most, so once
+// an alarm has been lost in one, the two kinds don't share a frame.
+pub fn Link.batch_limit(self, now: Uptime) -> Portion {
+  free = @doubt.free_numbers()
+  first = @first_kind(now)
+  if not @sends_alarms_alone or @outbox.portion(first, free).count(first) == 0 { return free }
+  if first is :urgent { Portion { ..free, routine: 0 } } else { Portion { ..free, urgent: 0 } }
+}
+
 // What the next frame would carry.
 pub fn Link.portion(self, now: Uptime) -> Portion {
-  @outbox.portion(@first_kind(now), @doubt.free_numbers())
+  // The kinds either go apart, or fill the frame between them.
+  spec ready = @outbox.sizes().limited_to(@doubt.free_numbers())
+  claim if @sends_alarms_alone {
+    result.urgent == 0 or result.routine == 0
+  } else {
+    result.urgent + result.routine == min(ready.urgent + ready.routine, 10)
+  }
+
+  @outbox.portion(@first_kind(now), @batch_limit(now))
 }
 
 // Whether there's a batch to send in the try that's under way. A move may have left none.
@@ -301,7 +320,7 @@ pub fn Link.has_batch(self, now: Uptime) -> Bool {
 pub fn Link.start_batch(edit self, now: Uptime) -> Delivery {
   require @portion(now) != nothing
 
-  claim result.batch == @outbox.batch(@first_kind(now), @doubt.free_numbers())
+  claim result.batch == @outbox.batch(@first_kind(now), @batch_limit(now))
     and @unconfirmed == @portion(now)
   claim result.sequence == @sequence and @sequence != old @sequence
 
@@ -319,7 +338,7 @@ pub fn Link.start_batch(edit self, now: Uptime) -> Delivery {
     sequence: @sequence,
     has_more: @has_more(),
     start: @position,
-    batch: @outbox.batch(@first_kind(now), @doubt.free_numbers()),
+    batch: @outbox.batch(@first_kind(now), @batch_limit(now)),
   }
 }
 
@@ -361,12 +380,17 @@ pub fn Link.confirm(edit self, now: Uptime, confirmed: Portion, settings: Settin
   @backoff = 0s
   @failures = 0
   @has_had_free_try = false
+  @sends_alarms_alone = false
   @latest_try = :confirmed
 }
 
 pub fn Link.count_miss(edit self) {
   @misses = min(@misses + 1, misses_to_forget)
   if @misses == misses_to_forget { @rhythm = none }
+}
+
+pub fn Link.note_missing_receipt(edit self) {
+  if @unconfirmed.urgent > 0 { @sends_alarms_alone = true }
 }
 
 // Ends a try whose call went unanswered, or whose last batch went unconfirmed. all_repaid_at is

@@ -132,6 +132,18 @@ test "refused alarms only fill the spare places, and routine batches leave their
   expect link.due(0s) == resumes_at
 }
 
+test "while alarms go alone, those that are pausing leave routine readings a batch of their own" {
+  var link = answered_link(), rng = random.new(1)
+  expect link.queue(11s, slide)
+  link.offer(1m, 0, 0, edit rng)
+  expect link.queue(1m, depth)
+  link.begin_try()
+  expect link.start_batch(1m).batch.readings() == [slide, depth]
+  link.note_missing_receipt()
+  expect link.start_batch(1m).batch.readings() == [depth]
+  expect link.start_batch(2m).batch.readings() == [slide]
+}
+
 test "a batch without a kind doesn't change whether the neighbor is full for it" {
   var link = answered_link(), rng = random.new(1)
   expect link.queue(11s, depth)

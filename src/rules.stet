@@ -67,7 +67,7 @@ spec fn Station.is_batch(self, now: Uptime, message: Message) -> Bool {
   message is Message { to, from, body: :batch(delivery) }
     and (to, from, delivery.sequence) == (link.address, @address, link.sequence)
     and delivery.start == link.position
-    and delivery.batch == link.outbox.batch(link.first_kind(now), link.doubt.free_numbers())
+    and delivery.batch == link.outbox.batch(link.first_kind(now), link.batch_limit(now))
     and link.unconfirmed == link.portion(now)
 }
 

@@ -205,7 +205,9 @@ pub type Station {
 
   claim every pub method except [next, hear] {
     every i, link in old @links {
-      @links[i].failures == link.failures and @links[i].latest_try == link.latest_try
+      @links[i].failures == link.failures
+        and @links[i].latest_try == link.latest_try
+        and @links[i].sends_alarms_alone == link.sends_alarms_alone
     }
   }
 
@@ -593,6 +595,13 @@ pub fn Station.next(edit self, now: Uptime) -> Action {
     @repaid_at == old @repaid_at
   }
 
+  // Alarms go alone once the wait is over for the receipt of a batch that had one.
+  claim every i, link in old @links {
+    is_unconfirmed = times_out and i == old @callee and old @phase is :awaits_receipt(_)
+    @links[i].sends_alarms_alone
+      == (link.sends_alarms_alone or (is_unconfirmed and link.unconfirmed.urgent > 0))
+  }
+
   // A reply that's owed is kept until it can be sent.
   claim if (old @phase).owes_reply() and now < old @reply_at {
     @phase == old @phase and @reply_at == old @reply_at and result == :listen(@reply_at)
@@ -790,6 +799,12 @@ pub fn Station.hear(edit self, now: Uptime, bytes: [u8]) -> Batch {
     }
   }
 
+  // It also lets routine readings go along with alarms again.
+  claim every i, link in old @links {
+    @links[i].sends_alarms_alone
+      == (link.sends_alarms_alone and not (i == @callee and confirms is not none))
+  }
+
   // The rest of a delivery follows its receipt, unless it was refused, or it's routine and another
   // neighbor's urgent readings are due.
   claim if old @phase is :awaits_receipt(sent) and confirms is not none {
@@ -877,6 +892,7 @@ fn Station.continue_exchange(edit self, now: Uptime) -> Action? {
     }
     :awaits_receipt(sent) => {
       if now < sent.until { return :listen(sent.until) }
+      @links[@callee].note_missing_receipt()
       @links[@callee].time_out(now, edit @repaid_at, @settings, edit @rng)
     }
   }

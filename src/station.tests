@@ -567,6 +567,33 @@ fn Station.lose_batch(edit self) {
   @time_out()
 }
 
+test "alarms go alone from when a batch with one has no receipt, until the next receipt" {
+  var station = acquainted()
+  for _ in 0..2 {
+    station.queue(station.meter.now, them, depth)
+    station.queue(station.meter.now, them, slide)
+    station.lose_batch()
+    if each(false, true) { station.time_out() }
+    station.queue(station.meter.now, them, slide)
+    _ = station.next_frame()
+    station.answer()
+    expect station.take_batch() == [slide, slide]
+    station.queue(station.meter.now, them, slide)
+    expect station.take_batch() == [slide, depth]
+  }
+}
+
+test "an unanswered call or a lost routine batch doesn't part alarms from routine readings" {
+  var station = acquainted()
+  station.queue(2s, them, depth)
+  station.lose_batch()
+  station.queue(station.meter.now, them, slide)
+  station.time_out()
+  _ = station.next_frame()
+  station.answer()
+  expect station.take_batch() == [slide, depth]
+}
+
 test "a neighbor is lost after eight failed tries, until it confirms a batch" {
   var station = Station.new(us, [them, 3], 0s, 25)
   station.queue(0s, them, slide)
