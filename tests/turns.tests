@@ -37,3 +37,39 @@ test "alarms that a full relay refuses don't stop the readings for a healthy nei
   expect valley.host(3).delays(:routine)[1..].all(delay => delay < 3h)
   expect valley.host(2).station.waiting(1) == 2
 }
+
+type Millis = Int where 200 <= it <= 2_000
+type Burst = Int where 1 <= it <= 60
+
+test "routine readings wait for refused alarms once at most, whatever the rhythms and pauses" (
+  millis: Millis,
+  gap: Millis,
+  pause: u8,
+  bursts: List<(Millis, Burst)>,
+) {
+  period = millis * 1ms
+  settings = Settings {
+    period,
+    longest_period: period,
+    hold: 0s,
+    longest_urgent_pause: Int(pause) * 10ms,
+    allowance: 1s,
+    relay_room: 1,
+  }
+
+  // By the end of this, the relay has used up its allowance and leaves the channel clear.
+  var valley = fork(settings, gap * 1ms), count = 0
+  valley.queue(2, 1, alarms(0, 2))
+  valley.run_for(2m)
+  expect valley.host(2).station.is_full(1, :urgent) == true
+
+  for (wait, burst) in bursts {
+    valley.run_for(wait * 1ms)
+    valley.queue(2, 3, depths(count, count + burst))
+    count += burst
+
+    // Each neighbor can take a period to wake, and the rest is for the exchanges.
+    valley.run_for(period * 2 + 150ms)
+    expect valley.host(3).arrived == depths(0, count)
+  }
+}
