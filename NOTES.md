@@ -28,6 +28,7 @@ None.
 17. However long a caller goes on calling without sending a batch, it costs the station only a few
     answers at each listening moment.
 18. Routine readings can't keep an alarm from arriving.
+19. Refused alarms can't keep another neighbor's routine readings from their turn.
 
 ## Other rules
 - The aim uses the harshest temperature since the neighbor last answered, even if it's milder now.
@@ -68,6 +69,8 @@ None.
   could have had the turn, if there's time for the call and one batch. If that runs long, it sweeps
   for the one whose turn it is.
 - A lost neighbor's routine readings only let an alarm for another lost neighbor go ahead once.
+- Any neighbor's routine readings only let alarms for one that's full for alarms go ahead once. Those
+  alarms don't cut short a routine delivery either, whether the station is sending it or taking it.
 - A station doesn't answer others from its call's first frame until its last receipt, or while it
   owes a reply. Otherwise it answers any address, but at each listening moment, a caller gets at most
   three answers that bring no batch, and at most three callers get such answers.

@@ -112,31 +112,45 @@ fn draw_hold(longest: Uptime, edit rng: Rng) -> Duration {
   longest - rng.below(longest.micros() / 16 + 1) * 1us
 }
 
-// While urgent readings are due, routine ones wait, unless they're for a lost neighbor and were due
-// by this time. So an alarm for one lost neighbor only goes ahead of another once, and can't take
-// all the tries. It's none if no urgent readings are due.
-fn Station.routine_cutoff(self, now: Uptime) -> Duration? {
+// While urgent readings are due, routine ones wait. But alarms that may never get through only go
+// ahead once, or they could take all the turns. That goes for those that their neighbor has
+// refused, and for a lost neighbor's against another lost one. It's none if no urgent readings are
+// due.
+fn Station.routine_cutoff(self, now: Uptime) -> Cutoff? {
   claim every link in @links { link.is_in_line(now, @hold, result) == @may_call(now, link) }
 
-  var cutoff: Duration? = none
+  var due_by: Duration? = none, is_only_for_lost = false
   for index, link in @links {
-    // So far, only lost neighbors have alarms due, and cutoff is the earliest of their last turns.
+    // So far, only full or lost neighbors have alarms due, and due_by is the earliest of their last
+    // turns.
     invariant every i in 0..index {
       if @links[i].has_alarm_due(now) {
-        @links[i].is_rationed() and cutoff is some(time) and time <= @links[i].turn_at
+        (@links[i].refusals(:urgent).is_full or (@links[i].is_rationed() and is_only_for_lost))
+          and due_by is some(time)
+          and time <= @links[i].turn_at
       }
     }
 
-    invariant if cutoff is some(time) {
+    invariant if due_by is some(time) {
       any i in 0..index { @links[i].has_alarm_due(now) and @links[i].turn_at == time }
     }
 
+    invariant if is_only_for_lost {
+      any i in 0..index {
+        @links[i].has_alarm_due(now) and not @links[i].refusals(:urgent).is_full
+      }
+    }
+
     if not link.has_alarm_due(now) { continue }
-    if not link.is_rationed() { return -1us }
-    cutoff = min(cutoff else link.turn_at, link.turn_at)
+    if not link.refusals(:urgent).is_full {
+      if not link.is_rationed() { return Cutoff { due_by: -1us, is_only_for_lost } }
+      is_only_for_lost = true
+    }
+
+    due_by = min(due_by else link.turn_at, link.turn_at)
   }
 
-  cutoff
+  Cutoff { due_by: try due_by, is_only_for_lost }
 }
 
 // Picks the link whose last turn was longest ago, among those that may be called.
@@ -200,15 +214,22 @@ fn Station.soonest(self, now: Uptime, first: Size) -> Size {
   best
 }
 
-// Whether an urgent reading is waiting, for a neighbor that no pause or allowance holds back.
+// Whether an urgent reading is waiting, for a neighbor that isn't full for it, and that no pause or
+// allowance holds back.
 spec fn Station.is_urgent_ready(self, now: Uptime, apart_from: Address?) -> Bool {
-  any link in @links { link.address != apart_from and link.has_alarm_due(now) }
+  any link in @links {
+    link.address != apart_from and link.has_alarm_due(now) and not link.refusals(:urgent).is_full
+  }
 }
 
+// Whether a routine delivery should stop for an alarm. Refused ones may be due all the time, and
+// would cut every delivery to one batch.
 fn Station.is_urgent_due(self, now: Uptime, apart_from: Address? = none) -> Bool {
   claim result == @is_urgent_ready(now, apart_from)
 
-  @links.any(link => link.address != apart_from and link.has_alarm_due(now))
+  @links.any(link => {
+    link.address != apart_from and link.has_alarm_due(now) and not link.refusals(:urgent).is_full
+  })
 }
 
 // The last frame starts at the window's end or after it, since one that began before the neighbor

@@ -187,12 +187,16 @@ pub fn Link.offers(self, kind: Kind, now: Uptime) -> Bool {
   @has_unpaused(kind, now) and not @refusals(kind).is_in_this_try
 }
 
+// Which routine readings needn't wait for the alarms that are due.
+pub data Cutoff { due_by: Duration, is_only_for_lost: Bool }
+
 // Whether the neighbor may be called next, given the station's cutoff for routine readings.
-pub fn Link.is_in_line(self, now: Uptime, hold: Duration, cutoff: Duration?) -> Bool {
+pub fn Link.is_in_line(self, now: Uptime, hold: Duration, cutoff: Cutoff?) -> Bool {
   due = @due(hold) else return false
   if due > now { return false }
-  time = cutoff else return true
-  @has_unpaused(:urgent, now) or (@is_lost() and due <= time)
+  limit = cutoff else return true
+  @has_unpaused(:urgent, now)
+    or (due <= limit.due_by and (@is_lost() or not limit.is_only_for_lost))
 }
 
 pub fn Link.take_turn(edit self, now: Uptime) { @turn_at = now }

@@ -195,12 +195,14 @@ spec fn Station.is_up_when_due(self, now: Uptime, until: Duration) -> Bool {
   }
 }
 
-// Whether a neighbor may be called next: it's due, and it isn't going ahead of urgent readings. A
-// lost one may go ahead of those for another, if that has had a turn since this one fell due.
+// Whether a neighbor may be called next: it's due, and it isn't going ahead of urgent readings. It
+// may go ahead of those for another that has had a turn since this one fell due, if that one is
+// full for them or both are lost.
 spec fn Station.may_call(self, now: Uptime, link: Link) -> Bool {
   link.due(@hold) is some(due) and due <= now and every other in @links {
     if not link.has_unpaused(:urgent, now) and other.has_alarm_due(now) {
-      link.is_lost() and other.is_rationed() and due <= other.turn_at
+      due <= other.turn_at
+        and (other.refusals(:urgent).is_full or (link.is_lost() and other.is_rationed()))
     }
   }
 }

@@ -12,7 +12,7 @@ import ./answers { Answers }
 import ./doubt { Doubt }
 import ./drift { Celsius, Ppm }
 import ./frame { Answer, Body, Delivery, Frame, Message, Receipt, decode, encode }
-import ./link { Link, measure }
+import ./link { Cutoff, Link, measure }
 import ./meter { Meter, Mode }
 import ./pause { Refusals }
 import ./position { Intake, Position }
@@ -805,8 +805,8 @@ pub fn Station.hear(edit self, now: Uptime, bytes: [u8]) -> Batch {
       == (link.sends_alarms_alone and not (i == @callee and confirms is not none))
   }
 
-  // The rest of a delivery follows its receipt, unless it was refused, or it's routine and another
-  // neighbor's urgent readings are due.
+  // The rest of a delivery follows its receipt, unless it was refused, or it's routine and urgent
+  // readings are due for another neighbor that isn't full for them.
   claim if old @phase is :awaits_receipt(sent) and confirms is not none {
     link = @links[@callee]
     goes_on = link.offers(:urgent, now)

@@ -702,6 +702,48 @@ test "alarms that are pausing don't hold up another neighbor's routine readings"
   expect station.next_frame() == (refused_at + quiet, Message { to: 3, from: us, body: :call })
 }
 
+// Neighbor 2 has refused an alarm, which is due again at once.
+fn with_refused_alarm() -> Station {
+  var station = Station.new(us, [2, 3, 4], 0s, 25, Settings { hold: 0s, longest_urgent_pause: 0s })
+  station.queue(0s, 2, slide)
+  expect station.refuse_alarms() == 2
+  station
+}
+
+// Answers the next call, takes just the routine readings of its batch, and returns the neighbor.
+fn Station.refuse_alarms(edit self) -> Address {
+  neighbor = @next_frame().1.to
+  @answer(neighbor)
+  _ = @take_batch(urgent: 0)
+  neighbor
+}
+
+test "refused alarms go ahead of routine readings once, and don't cut their delivery short" {
+  var station = with_refused_alarm()
+  for _ in 0..25 { station.queue(station.meter.now, 3, depth) }
+  expect station.refuse_alarms() == 2 and station.refuse_alarms() == 3
+  expect station.take_batch().size == 10 and station.take_batch().size == 5
+  expect station.refuse_alarms() == 2
+}
+
+test "other alarms still go ahead of routine readings that refused ones have kept waiting" {
+  var station = with_refused_alarm()
+  station.queue(station.meter.now, 3, depth)
+  expect station.refuse_alarms() == 2
+  station.queue(station.meter.now, 4, slide)
+  expect station.take_call() == 4 and station.take_call() == 3
+}
+
+test "refused alarms don't cut short a routine delivery from another station" {
+  var station = with_refused_alarm()
+  expect station.answers_call(1s, 5)
+  for count in 0..3 {
+    now = 1s + 5ms * (count + 1)
+    expect station.hear_from(now, 5, delivery_of([depth], 0, true, u8(count))) == [depth]
+    expect station.next(now + 1ms).body() == receipt_of(0, 0, 1)
+  }
+}
+
 // A station with an alarm for neighbor 2, which has failed so many tries, and none for 3.
 fn after_failures(count: Int) -> Station {
   var station = Station.new(us, [2, 3], 0s, 25)

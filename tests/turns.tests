@@ -47,17 +47,25 @@ test "routine readings wait for refused alarms once at most, whatever the rhythm
   pause: u8,
   bursts: List<(Millis, Burst)>,
 ) {
+  expect_turns(millis, gap, pause, bursts)
+}
+
+test "routine readings get their turn when the collector wakes just after the relay" {
+  expect_turns(959, 487, 141, List.filled_by(100, index => (Millis(200 + index * 17), Burst(51))))
+}
+
+fn expect_turns(millis: Millis, gap: Millis, pause: u8, bursts: [(Millis, Burst)]) {
   period = millis * 1ms
   settings = Settings {
     period,
-    longest_period: period,
+    longest_period: 3s,
     hold: 0s,
     longest_urgent_pause: Int(pause) * 10ms,
     allowance: 1s,
     relay_room: 1,
   }
 
-  // By the end of this, the relay has used up its allowance and leaves the channel clear.
+  // By the end of this, the relay owes days of its allowance, and leaves the channel clear.
   var valley = fork(settings, gap * 1ms), count = 0
   valley.queue(2, 1, alarms(0, 2))
   valley.run_for(2m)
@@ -68,8 +76,9 @@ test "routine readings wait for refused alarms once at most, whatever the rhythm
     valley.queue(2, 3, depths(count, count + burst))
     count += burst
 
-    // Each neighbor can take a period to wake, and the rest is for the exchanges.
-    valley.run_for(period * 2 + 150ms)
+    // The alarms can fall due just before the collector wakes, and then each neighbor can take
+    // another period to. The rest is for the exchanges.
+    valley.run_for(period * 3 + 150ms)
     expect valley.host(3).arrived == depths(0, count)
   }
 }
