@@ -1,0 +1,36 @@
+// Runs winters with long periods, in which a collector's senders can't hear each other.
+
+import ../tests/valley { Valley }
+import ../wakeup { Address, Period, Settings, Station }
+
+fn check(holds: Bool, rule: Str) {
+  if not holds { panic("broken: {rule}") }
+}
+
+fn the_senders_get_through(count: Int, period: Period, seed: Int) {
+  settings = Settings { period, longest_period: period }
+  senders = List.filled_by(count, index => Address(index + 1))
+  stations = senders.map(sender => Station.new(sender, [0], 0s, -10, settings))
+  var valley = Valley.drawn([Station.new(0, [], 0s, -10, settings)] + stations, seed)
+  for sender in senders {
+    valley.add_sampler(sender, 0)
+    valley.host(sender).deaf_to = senders
+  }
+
+  valley.sample_for(24h * 180)
+  used = senders.map(sender => valley.mah(sender)).max() else 0.0
+  refused = valley.samplers.sum(sampler => sampler.refused)
+  delays = valley.host(0).delays(:urgent)
+  Console.print(
+    "{count} with periods of {period}: {used.to_fixed(0)} mAh, {refused} refused, alarms took "
+      + "{(delays.sum() / delays.size).seconds()}s on average and {(delays.max() else 0s).seconds()}s at worst"
+  )
+
+  check(used < 100.0, "collisions cost each sender little")
+  check(refused == 0, "no reading is refused")
+}
+
+fn main() {
+  for seed in 1..=3 { the_senders_get_through(8, 5m, seed) }
+  the_senders_get_through(15, 1m, 1)
+}
