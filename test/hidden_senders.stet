@@ -1,5 +1,6 @@
 // Runs winters with long periods, in which a collector's senders can't hear each other.
 
+import random
 import ../tests/valley { Valley }
 import ../wakeup { Address, Period, Settings, Station }
 
@@ -33,4 +34,11 @@ fn the_senders_get_through(count: Int, period: Period, seed: Int) {
 fn main() {
   for seed in 1..=3 { the_senders_get_through(8, 5m, seed) }
   the_senders_get_through(15, 1m, 1)
+
+  // Other networks that are as busy, with all the senders' periods adding up to about 40 minutes.
+  var rng = random.new(1)
+  for seed in 1..=6 {
+    count = 8 + rng.below(9)
+    the_senders_get_through(count, (1_800 + rng.below(601)) / count * 1s, seed)
+  }
 }

@@ -1,0 +1,42 @@
+// Station 1 samples and sends to collector 0, which restarts with a new rhythm.
+
+import ../wakeup { Period, Radio, Settings, Station }
+import ./valley { Valley }
+
+// Runs until the restart, which is on the third day.
+fn restarted(settings: Settings, new_period: Period, seed: Int) -> Valley {
+  stations = [Station.new(0, [], 0s, -10, settings), Station.new(1, [0], 0s, -10, settings)]
+  var valley = Valley.drawn(stations, seed)
+  valley.add_sampler(1, 0)
+  valley.sample_for(48h + valley.rng.below(24h.micros()) * 1us)
+  valley.restart(Station.new(0, [], 0s, -10, Settings { ..settings, period: new_period }))
+  valley
+}
+
+// Whether none has been refused, and the first so many readings have all arrived.
+fn has_caught_up(valley: Valley, count: Int) -> Bool {
+  arrived = Set.of(valley.host(0).arrived.map(reading => Int(reading.value)))
+  valley.samplers[0].refused == 0 and List.filled_by(count, value => value).all(v => arrived.has(v))
+}
+
+test "a collector with a period of 5 minutes is found again after a restart" {
+  var valley = restarted(Settings { period: 5m, longest_period: 5m }, 5m, each(1..=10))
+  valley.sample_for(24h * 6 - valley.now)
+  expect has_caught_up(valley, 5 * 144)
+}
+
+type Minutes = Int where 1 <= it <= 60
+
+// With so slow a radio, a sweep has few frames.
+test "whatever its periods, a collector that restarts is found before a reading is refused" (
+  before: Minutes,
+  after: Minutes,
+  seed: u16,
+) {
+  radio = Radio { bits_per_second: 300 }
+  settings = Settings { period: before * 1m, longest_period: max(before, after) * 1m, radio }
+  var valley = restarted(settings, after * 1m, seed)
+  taken = valley.samplers[0].taken
+  valley.sample_for(32h)
+  expect has_caught_up(valley, taken)
+}
