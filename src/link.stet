@@ -14,10 +14,6 @@ import ./reading { Address, Batch, Kind, Portion, Reading, nothing }
 import ./rhythm { Instant, Period, Rhythm, Uptime, Window, sweep }
 import ./settings { Settings }
 
-// One missed call is most likely noise. After this many in a row, the neighbor may have restarted
-// or drifted beyond the bound, so its rhythm is no longer trusted.
-const misses_to_forget = 3
-
 const failures_to_lose = 8
 
 // What a try comes to if it times out: a failure, one that the allowance pays for, or neither,
@@ -30,8 +26,8 @@ pub type Link {
   pub readonly rhythm: Rhythm? = none,
   // When it last had a turn. Until then, this is earlier than any reading of the clock.
   pub readonly turn_at: Duration = -1us,
-  // The calls in a row that went unanswered.
-  misses: Int where 0 <= it <= misses_to_forget = 0,
+  // The calls in a row that went unanswered while the rhythm was known.
+  misses: Int = 0,
   // The tries in a row that got no receipt.
   pub readonly failures: Int where 0 <= it <= failures_to_lose = 0,
   pub readonly latest_try: Attempt = :free,
@@ -388,9 +384,10 @@ pub fn Link.confirm(edit self, now: Uptime, confirmed: Portion, settings: Settin
   @latest_try = :confirmed
 }
 
-pub fn Link.count_miss(edit self) {
-  @misses = min(@misses + 1, misses_to_forget)
-  if @misses == misses_to_forget { @rhythm = none }
+pub fn Link.count_miss(edit self, now: Uptime) {
+  rhythm = @rhythm else return
+  @misses.increment_capped()
+  if @misses >= rhythm.misses_to_forget(now) { @rhythm = none }
 }
 
 pub fn Link.note_missing_receipt(edit self) {

@@ -42,11 +42,25 @@ test "cold widens the aim until the next answer, even if it gets milder" {
 
 test "a rhythm is forgotten after three missed calls in a row" {
   var link = answered_link()
-  for _ in 0..2 { link.count_miss() }
+  for _ in 0..2 { link.count_miss(1m) }
   link.learn(20s, Answer { period: 2s, since_wake: 2ms }, 100, defaults)
-  for _ in 0..2 { link.count_miss() }
+  for _ in 0..2 { link.count_miss(1m) }
   expect link.rhythm is not none
-  link.count_miss()
+  link.count_miss(1m)
+  expect link.rhythm is none
+}
+
+test "a long rhythm takes one more miss for each 10 seconds of its period, until it's a day old" {
+  (period, now, misses) =
+    each((9s, 1h, 3), (10s, 1h, 4), (5m, 24h - 1s, 33), (5m, 24h, 3), (1h, 1h, 363))
+
+  var link = Link.new(2, 64)
+  link.learn(1880us, Answer { period, since_wake: 0s }, 100, Settings { longest_period: 1h })
+  for _ in 0..misses {
+    expect link.rhythm is not none
+    link.count_miss(now)
+  }
+
   expect link.rhythm is none
 }
 

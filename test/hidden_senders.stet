@@ -22,13 +22,12 @@ fn the_senders_get_through(count: Int, period: Period, seed: Int) {
   used = senders.map(sender => valley.mah(sender)).max() else 0.0
   refused = valley.samplers.sum(sampler => sampler.refused)
   delays = valley.host(0).delays(:urgent)
-  Console.print(
-    "{count} with periods of {period}: {used.to_fixed(0)} mAh, {refused} refused, alarms took "
-      + "{(delays.sum() / delays.size).seconds()}s on average and {(delays.max() else 0s).seconds()}s at worst"
-  )
-
+  average = delays.sum() / delays.size
+  Console.print("{count} with periods of {period}: {used.to_fixed(0)} mAh, and {refused} refused.")
+  Console.print("  An alarm took {average.seconds() / 60} minutes on average.")
   check(used < 100.0, "collisions cost each sender little")
   check(refused == 0, "no reading is refused")
+  check(average < 40m, "alarms are no slower than README.md says")
 }
 
 fn main() {
