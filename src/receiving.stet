@@ -7,6 +7,11 @@ fn Station.receive(edit self, now: Uptime, from: Address, delivery: Delivery) ->
   proved require @phase is :awaits_batch(_)
 
   claim @has_taken(old self, now, from, delivery, result)
+  claim every i, link in old @links {
+    if link.outbox.urgent.size == 0 and @links[i].outbox.urgent.size > 0 {
+      @links[i].is_due_for_first_alarm(now, @hold)
+    }
+  }
 
   intake = @intake(from, delivery)
   @answers.note_batch(from)
