@@ -35,8 +35,9 @@ None.
   Heat above 25 °C widens it as cold does.
 - A call sweeps a whole period if the rhythm is unknown, if drift has made aiming no shorter, or if
   the station was too late for its aim.
-- Three unanswered calls in a row forget a rhythm. Until it's a day old, it takes one more for each
-  whole 10 seconds of its period, so a neighbor that has restarted can be lost before it's found.
+- Three unanswered calls in a row forget a rhythm. It takes one more for each whole 10 seconds of its
+  period, if it's under a day old and the longest pause for what's waiting is longer than that period.
+  So a neighbor that has restarted can count as lost before it's found.
 - An answer whose period is longer than `longest_period` is followed by the batch. It teaches no
   rhythm, and lengthens no pause or sweep. A known rhythm and its count of unanswered calls stay.
 - A harsher temperature that's reported during a call lengthens a sweep, and turns an aimed call

@@ -242,7 +242,7 @@ fn Station.continue_call(edit self, now: Uptime, call: Call) -> Action? {
   if call.repeated_at < call.window.until { return @repeat_call(now, call.window) }
 
   @calls.unanswered.increment_capped()
-  @links[@callee].count_miss(now)
+  @links[@callee].count_miss(now, @settings)
   @links[@callee].time_out(now, edit @repaid_at, @settings, edit @rng)
   @phase = :idle
   none

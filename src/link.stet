@@ -384,10 +384,10 @@ pub fn Link.confirm(edit self, now: Uptime, confirmed: Portion, settings: Settin
   @latest_try = :confirmed
 }
 
-pub fn Link.count_miss(edit self, now: Uptime) {
+pub fn Link.count_miss(edit self, now: Uptime, settings: Settings) {
   rhythm = @rhythm else return
   @misses.increment_capped()
-  if @misses >= rhythm.misses_to_forget(now) { @rhythm = none }
+  if @misses >= rhythm.misses_to_forget(now, @longest_pause(settings)) { @rhythm = none }
 }
 
 pub fn Link.note_missing_receipt(edit self) {
@@ -422,14 +422,13 @@ pub fn Link.charge_try(edit self, now: Uptime, edit all_repaid_at: Duration, set
 
 // Pauses after a failed try.
 fn Link.pause(edit self, now: Uptime, settings: Settings, edit rng: Rng) {
-  longest = if @outbox.has_urgent() {
-    settings.longest_urgent_pause
-  } else {
-    settings.longest_pause
-  }
-
+  longest = @longest_pause(settings)
   period = @period(settings)
   @paused_until = now + draw_pause(edit @backoff, period, longest, edit rng)
+}
+
+fn Link.longest_pause(self, settings: Settings) -> Uptime {
+  if @outbox.has_urgent() { settings.longest_urgent_pause } else { settings.longest_pause }
 }
 
 // Gives way to another station that's on the air. That's no failure, so the pauses don't grow.

@@ -42,11 +42,11 @@ test "cold widens the aim until the next answer, even if it gets milder" {
 
 test "a rhythm is forgotten after three missed calls in a row" {
   var link = answered_link()
-  for _ in 0..2 { link.count_miss(1m) }
+  for _ in 0..2 { link.count_miss(1m, defaults) }
   link.learn(20s, Answer { period: 2s, since_wake: 2ms }, 100, defaults)
-  for _ in 0..2 { link.count_miss(1m) }
+  for _ in 0..2 { link.count_miss(1m, defaults) }
   expect link.rhythm is not none
-  link.count_miss(1m)
+  link.count_miss(1m, defaults)
   expect link.rhythm is none
 }
 
@@ -58,10 +58,19 @@ test "a long rhythm takes one more miss for each 10 seconds of its period, until
   link.learn(1880us, Answer { period, since_wake: 0s }, 100, Settings { longest_period: 1h })
   for _ in 0..misses {
     expect link.rhythm is not none
-    link.count_miss(now)
+    link.count_miss(now, defaults)
   }
 
   expect link.rhythm is none
+}
+
+test "a rhythm takes no more misses if no pause can skip one of its moments" {
+  (period, is_kept) = each((10m - 1s, true), (10m, false))
+  var link = Link.new(2, 64)
+  link.learn(1880us, Answer { period, since_wake: 0s }, 100, Settings { longest_period: 1h })
+  expect link.queue(1s, slide)
+  for _ in 0..3 { link.count_miss(1h, defaults) }
+  expect (link.rhythm is not none) == is_kept
 }
 
 test "a receipt drops what was sent, and not what was queued meanwhile" {

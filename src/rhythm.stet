@@ -68,10 +68,11 @@ pub fn Rhythm.periods_until(self, now: Instant) -> Int {
 // or drifted beyond the bound, so the rhythm is no longer trusted.
 //
 // With a long period, senders that can't hear each other share few moments and often collide, and
-// the sweep that follows costs far more than another aim. So it takes more misses, but only for a
-// day, which leaves time to find a neighbor that has restarted before the queues fill.
-pub fn Rhythm.misses_to_forget(self, now: Uptime) -> Int {
+// the sweep that follows costs far more than another aim. So it takes more misses, if the pauses
+// are long enough to send them to different moments. That only lasts a day, which leaves time to
+// find a neighbor that has restarted before the queues fill.
+pub fn Rhythm.misses_to_forget(self, now: Uptime, longest_pause: Duration) -> Int {
   claim if @period <= 4s or now - @woke_at >= 24h { result == 3 }
 
-  if now - @woke_at < 24h { 3 + @period / 10s } else { 3 }
+  if longest_pause > @period and now - @woke_at < 24h { 3 + @period / 10s } else { 3 }
 }
