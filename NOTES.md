@@ -1,7 +1,9 @@
 # Notes
 
 ## Open questions
-None.
+- Is it right that long periods make an alarm slower after its neighbor restarts? It takes about
+  4 hours with a period of 5 minutes, even on a clear link. Forgetting the rhythm sooner lets senders
+  that can't hear each other jam their collector.
 
 ## Rules that must always hold
 1. While drift stays within its stated bound, a call spans the neighbor's listening moment.
@@ -27,7 +29,8 @@ None.
 16. The readings of a kind that move keep their order.
 17. However long a caller goes on calling without sending a batch, it costs the station only a few
     answers at each listening moment.
-18. Routine readings can't keep an alarm from arriving.
+18. Routine readings can't keep an alarm from arriving. Rule 12 outranks this once moves have taken
+    245 alarms from unconfirmed batches, as below.
 19. Refused alarms can't keep another neighbor's routine readings from their turn.
 
 ## Other rules

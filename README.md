@@ -15,10 +15,10 @@ about 20 seconds. Ridge and Gully report through Saddle to Valley, with a readin
 It ends with what each radio used:
 
     mAh                        Valley     Saddle      Ridge      Gully
-    aimed and batched            39.1       42.5       45.8       47.1
-    not aimed                    42.9      103.0      100.9      100.6
-    not batched                  40.4       46.0       46.9       47.9
-    neither                      47.3      620.2      552.6      553.2
+    aimed and batched            39.1       42.5       45.9       47.1
+    not aimed                    42.9      103.1      100.5      101.3
+    not batched                  40.4       46.0       46.9       48.0
+    neither                      44.0      620.3      552.9      551.7
 
 ## Use it
 Add the package to your program with `stet add PATH snow/wakeup`, where PATH is this folder.
@@ -125,16 +125,50 @@ neighbor or the two are the same.
   move, a neighbor from before moving was added can take new readings for repeats, and so lose them.
 
 ### Energy and the allowance
-A station's radio uses under 100 mAh in a winter of 180 days while its neighbors can be reached.
+A station's radio uses under 100 mAh in a winter of 180 days while its neighbors can be reached. That's
+with the default `Settings` and `Power`, a reading from each station every 10 minutes, and about 2% of
+frames lost. A period of 1 second takes it to about 140, a radio of 9,600 bits a second to 280, and
+losing half the frames takes a sender to 180. Simulate your own settings before you rely on them.
 
 `allowance` is the radio time a day for failed tries to all lost neighbors together, from 1 second to
 24 hours. Up to a day's can be saved, and each neighbor can be one try ahead. With the default radio,
 each minute of it adds about 35 mAh a winter if it's all used, so the default of 20 minutes adds about
-700. It doesn't cover the eight tries before a neighbor is lost, so nothing limits the cost of one
-that keeps coming and going.
+700. It doesn't cover the eight tries before a neighbor is lost, or one more for an alarm before its
+next receipt, so nothing limits the cost of one that keeps coming and going.
 
 A full relay isn't lost, so calls to it are outside the allowance. With a collector buried all winter,
 its relay uses about 725 mAh, and a station behind that relay 45 to 50. Shorter pauses cost more.
+
+A sender that can't hear a station still costs it three answers, and a wait for a batch, at each
+listening moment that its calls span. With default settings that's about 3 mAh a winter for each such
+sender, which itself uses 700 and keeps the channel busy for 20 minutes a day. It grows with that
+sender's `allowance` and with shorter pauses, to about 225 mAh for one that never stops calling.
+
+### Senders that can't hear each other
+Senders that can't hear each other don't give way, and collide when they aim at the same moment. With
+the default period that's rare. With long ones there are few moments to share, so alarms get slow.
+These are from simulated winters, with a reading from each sender every 10 minutes:
+
+| Senders | Period | An alarm on average | At worst | mAh | Readings refused |
+|-|-|-|-|-|-|
+| 8 | 4 seconds | under a minute | under a minute | 45 | none |
+| 8 | 1 minute | 1 to 2 minutes | half an hour | 20 | none |
+| 15 | 1 minute | 3 to 4 minutes | over an hour | 30 | none |
+| 8 | 5 minutes | 23 minutes | a day and a half | 45 | none |
+| 15 | 5 minutes | an hour | two days | 75 | hundreds a winter |
+
+- Where alarms matter, give the collector or relay that they send to a short period, at best the
+  default. Or place the senders where they hear each other, or share them among more collectors.
+- Keep the number of such senders times that period under 40 minutes, or readings can be refused.
+- Keep `longest_urgent_pause` at two periods or more, and at four for periods over 5 minutes. If it's no
+  longer than one, two senders with alarms can jam each other for days.
+
+A sender can't tell these collisions from a restart, so with periods of 10 seconds or more it keeps to
+a rhythm for more missed calls, for up to a day. That makes it slower to find a neighbor that has
+restarted, even if it's the only sender, and the neighbor may count as lost meanwhile. With a period of
+1 minute, an alarm then takes about 40 minutes and routine readings 5 hours. With 5 minutes, they take
+4 hours and about a day, so keep a `capacity` of well over a day's readings. A very small `allowance`
+makes it slower still.
 
 ### What an alarm can wait for
 - Its neighbor to wake, and another urgent call that it would run into.
@@ -142,18 +176,23 @@ its relay uses about 725 mAh, and a station behind that relay 45 to 50. Shorter 
 - A busy channel. If eight stations raise an alarm to one neighbor in the same instant, they take about
   40 seconds on average, and at worst a few minutes.
 - The pause after a failed try, which is at most `longest_urgent_pause`, or 10 minutes by default.
-- Room at a relay that's full of other alarms, and then a pause that has the same limit.
+- A weak link, which loses long frames most. Routine readings go along with an alarm until such a batch
+  has had no receipt, and then alarms go alone until the next one. With 0.4% of bits wrong, they take
+  about 4 minutes on average, but routine readings back up and over half are refused.
+- Room at a relay that's full of other alarms. It's tried again after a pause of at most
+  `longest_urgent_pause`, and takes turns with other neighbors' routine readings.
 - Its share of the allowance, if its neighbor is lost. The first alarm still gets one try at once,
-  unless it was moved there. By default the lost neighbors share a try about every 5 minutes, so with
-  five, each has one every 24. That grows in proportion with a longer `longest_period` or a smaller
-  allowance: at 1 second, they share a try every 4 days.
+  unless it was moved there, but there's only one such try until the next receipt. By default the
+  lost neighbors share a try about every 5 minutes, so with five, each has one every 24. That grows in
+  proportion with a longer `longest_period` or a smaller allowance: at 1 second, they share a try every
+  4 days.
 
 ## What's proved
 - **A call spans the listening moment,** and the neighbor is awake for one of its frames. That takes
   these steps.
   1. A station never sleeps through one of its own listening times. It answers a call unless it's
-     making one, waiting for a receipt or about to reply, and the answer gives its true period and
-     latest moment.
+     making one, waiting for a receipt or about to reply, or has reached the limit on answers below.
+     The answer gives its true period and latest moment.
   2. The rhythm that's learned from an answer holds that moment within its uncertainty. An answer
      whose period is longer than `longest_period` changes no rhythm, but the batch still follows it,
      unless a move has left none.
@@ -166,6 +205,9 @@ its relay uses about 725 mAh, and a station behind that relay 45 to 50. Shorter 
      window's end unless it's answered.
   6. One of those frames falls wholly inside the neighbor's listening time, and the caller listens
      long enough for the answer.
+- **A caller that sends no batch gets only three answers at each listening moment,** and only three such
+  callers get any. The counts start afresh as the station wakes for its next moment, and a batch clears
+  its own sender's. A call that goes unanswered doesn't lengthen the wait for a batch.
 - **An aimed window can't be shorter.** Its ends are where the fastest and slowest clocks within the
   bound would listen, with drift rounded up to 1 µs a period. A call starts at most about two
   latencies before its window, and stops after the first frame that reaches the window's end.
@@ -173,11 +215,16 @@ its relay uses about 725 mAh, and a station behind that relay 45 to 50. Shorter 
   - a pause after a failed try or a refused alarm, of at most `longest_urgent_pause`
   - a pause for a busy channel, of at most a period
   - the allowance, if their neighbor is lost.
-- **Urgent readings go first.** While any are due, the station starts no routine call. The exception is
-  between two lost neighbors, where one's alarm only goes ahead of the other's routine readings once.
+- **Urgent readings go first.** While any are due, the station starts no routine call, with two
+  exceptions. Alarms for a neighbor that's full for alarms only keep another's routine readings out of
+  line until it has had one turn since those fell due, and don't stop a routine delivery that's being
+  sent. A lost neighbor's alarms likewise only go ahead of another lost one's routine readings once.
   Alarms also get the first places in each frame, unless they're pausing after a refusal. They can get
   fewer places, or none, once you've moved away over 235 that were sent to that neighbor and never
   confirmed.
+- **Alarms go without routine readings** from when a batch with one has had no receipt until that
+  neighbor's next receipt. At other times, the two kinds fill each frame between them, as far as
+  moves have left them numbers.
 - **Routine readings are due** once the oldest has waited the hold, less at most a sixteenth, or the
   host's fill half the capacity, or those from others fill half the relay room, and any pause or wait
   for the allowance is over.
@@ -185,11 +232,11 @@ its relay uses about 725 mAh, and a station behind that relay 45 to 50. Shorter 
   whose last turn was longest ago, urgent readings first. Between exchanges, the station is awake when
   readings fall due, and in time for that neighbor's first window. It also wakes for any other neighbor
   that could have had the turn, if that call and one batch would be over by then.
-- **Failed tries to lost neighbors keep within the allowance, apart from a new alarm's.** Over any
+- **Failed tries to lost neighbors keep within the allowance, apart from one for an alarm.** Over any
   stretch of the station's clock, they take at most its share, plus one day's, plus one try for each
   neighbor. An alarm gets one try outside that if it's queued or relayed while no other waits for that
   neighbor, but not if it's moved there. A neighbor is lost from its eighth failed try in a row until
-  its next receipt.
+  its next receipt, and in that time it gets at most one such try, whatever is queued, moved or relayed.
 - **The allowance never holds back a neighbor that isn't lost,** and a lost one only for as long as it
   takes to pay for one try for each neighbor.
 - **Readings are kept.** `queue` only refuses one for a stranger, or if the host's own of that kind
@@ -230,12 +277,11 @@ its relay uses about 725 mAh, and a station behind that relay 45 to 50. Shorter 
 - The same goes for taking each reading once, which is proved of a list of events between two stations,
   in [src/proved_repeats.stet](src/proved_repeats.stet). It supposes that no frame is forged, that no two
   stations share an address, and that both run this version.
-- Nothing limits how many tries new alarms get outside the allowance. Each time that you move a lost
-  neighbor's alarms away, the next one gets another, even if it's the same alarm relayed back. Two relays
-  that keep moving an alarm to each other can empty their batteries that way.
-- Nothing proves that routine readings that are due get a turn. If the period is longer than
-  `longest_urgent_pause`, alarms that a full relay keeps refusing can hold up another neighbor's routine
-  readings for days.
+- The limit on answers and the one try outside the allowance are proved of each call on a station, by
+  the count that it keeps. That they hold over a whole run is only tested.
+- Nothing proves that routine readings that are due get a turn in the end. Alarms that haven't been
+  refused go first for as long as any are due, and one that you move counts as not refused until its
+  new neighbor refuses it.
 - Cold only counts from when it's reported, so a call that ended before then may have been too short.
 - Nothing limits how long an urgent reading waits for an exchange that's under way. That can be a
   routine call to another neighbor, which lasts `longest_period` if that one is gone.
@@ -250,7 +296,9 @@ its relay uses about 725 mAh, and a station behind that relay 45 to 50. Shorter 
   10 minutes and no radio loss, no call goes unanswered, and each urgent reading arrives within
   5 seconds.
 - Recovery from lost frames, collisions, outages, drift beyond the bound and a neighbor that restarts
-  with a new rhythm.
+  with a new rhythm. With periods from a minute to an hour, that's found within 32 hours (tests/).
+- That alarms get through a link that loses long batches, whatever routine readings wait, and that
+  refused alarms hold up another neighbor's routine readings for about three periods at most (tests/).
 - That readings cross a relay once each and in order, through lost frames, outages and senders that
   restart, and that an alarm gets past a three-day backlog within 30 seconds (tests/).
 - That every reading reaches a collector when moves come at any moment of an exchange, among lost
@@ -259,10 +307,13 @@ its relay uses about 725 mAh, and a station behind that relay 45 to 50. Shorter 
 - That several neighbors each get their turn, even if one is gone, and that a long routine delivery
   stops for an urgent reading.
 - That lost neighbors get even shares of the tries, whatever waits for them, and are reached once
-  they're dug out. Alarms that are always due still keep routine readings waiting, unless both
-  neighbors are lost.
+  they're dug out. Alarms that are always due still keep routine readings waiting, unless they've been
+  refused or both neighbors are lost.
 - Energy: under 100 mAh a winter for each of five stations that lose 2% of frames (test/winter.stet).
   It's under 800 mAh with four neighbors gone all winter, or with one and periods of 20 s.
   A station, its relay and their collector each use under 60 mAh. With the collector buried, the
   station uses under 100 and the relay under 800 (test/relays.stet).
+  A relay with six senders that can't hear it uses under 100 (test/deaf_senders.stet), as do eight
+  senders with periods of 5 minutes that can't hear each other (test/hidden_senders.stet). Two relays
+  that keep moving an alarm to each other use under 850 (test/moves.stet).
   The figures cover the radio alone, and nothing here has been run on real hardware.

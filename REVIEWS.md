@@ -46,7 +46,7 @@ readings single and in order. Also tried: README.md's sample for moving in sever
 30 minutes, and the gaps that README.md and NOTES.md name for moves. Below, settings are the defaults
 and no frames are lost, unless it says so.
 
-### Bugs
+### Bugs, both fixed
 1. **Alarms that a full relay refuses can stop the readings for a healthy neighbor for days.** All
    stations have a `period` and `longest_period` of 15 minutes, and a relay room of 4. Collector 0
    (buried), its relay 1, station 2 (neighbors 1 and 3) and collector 3 start 7 minutes apart, in that
@@ -67,6 +67,7 @@ and no frames are lost, unless it says so.
      allowance pays for 300. With the sample run every second, each used 935 mAh in ten days.
 
 ### For the owner to decide
+The owner has since had 3 changed, and lets the rest stand.
 1. **A neighbor from before moving was added loses readings without a sign.** It missed a batch of two
    alarms, and a move took one of them. It then confirmed the next 255 alarms and gave its host none.
    README.md says to update first, but the frames are the same, so nothing shows that one was missed.
@@ -98,6 +99,7 @@ Below, unless it says otherwise, settings are the defaults, only collisions lose
 days, and each sender queues a reading every 10 minutes, of which 0.2% are alarms.
 
 ### Bugs
+The first two are fixed, and the owner lets the third stand.
 1. **Senders that can't hear a relay's answers empty the relay's battery.** Relay 1 has collector 0 as
    its uplink, and six stations send to it. From the second day they no longer hear it, though it still
    hears them. Its link to 0 works all winter.
@@ -127,6 +129,7 @@ days, and each sender queues a reading every 10 minutes, of which 0.2% are alarm
      a `first_sample` of 30 days, 254 went unanswered.
 
 ### For the owner to decide
+The owner has since had 1 and 3 changed, and lets the rest stand.
 1. **On a weak link, routine readings slow the alarms that they go along with.** With 0.4% of bits wrong,
    alarms alone took 2 minutes on average. With routine readings too, they took 2.4 hours, and at worst
    10, and `queue` refused over half the readings. With 0.2%, it was 30 s against 49 s.
