@@ -122,6 +122,15 @@ test "a caller that has used up its answers leaves another its own, and gains no
   }
 }
 
+test "a fourth caller is only answered once one of the first three has sent a batch" {
+  var station = Station.new(us, [], 0s, 25)
+  expect station.answers_call(1ms, 2) and station.answers_call(4ms, 3)
+  expect station.answers_call(7ms, 4) and not station.answers_call(10ms, 5)
+  expect station.hear_from(14ms, 4, delivery_of([depth], 0, true)) == [depth]
+  expect station.next(15ms).body() == receipt_of(0, 0, 1)
+  expect station.answers_call(17ms, 5)
+}
+
 test "noise, calls to others and uninvited batches are ignored" {
   var station = Station.new(us, [], 0s, 25)
   expect station.hear(1ms, "noise").size == 0
@@ -212,10 +221,10 @@ test "routine readings share one aimed call, once the oldest has been held" {
   expect station.calls == Calls { aimed: 1, sweeps: 1 } and station.waiting(them) == 0
 }
 
-test "cold makes the call start earlier" {
+test "cold makes the call start earlier, and so does heat" {
   var station = acquainted()
   station.queue(10m, them, depth)
-  station.set_temperature(-25)
+  station.set_temperature(each(-25, 75))
   expect station.next_frame().0 == 40m + 1s - 288ms - 609us
 }
 

@@ -1,5 +1,5 @@
 import ../src/frame { Message }
-import ../wakeup { Address, Settings, Station }
+import ../wakeup { Address, MoveError, Settings, Station }
 import ./valley { Valley, alarms, depths }
 
 fn collector(address: Address) -> Station { Station.new(address, [], 0s, -10) }
@@ -72,6 +72,27 @@ test "a move needs two different neighbors" {
   expect valley.move(2, 9, 1) fails :unknown_neighbor
   expect valley.move(2, 1, 1) fails :same_neighbor
   expect waiting(valley) == (1, 0)
+}
+
+test "a move that's refused says why, and a stranger counts before the same address twice" {
+  var station = sender()
+  expect station.move(0s, 9, 9) fails :unknown_neighbor
+  expect station.move(0s, 1, 1) fails :same_neighbor
+  expect "{MoveError.unknown_neighbor}"
+    == "one of those addresses isn't one of the station's neighbors"
+  expect "{MoveError.same_neighbor}" == "readings can only be moved to another neighbor"
+}
+
+test "relayed alarms that are moved fill the capacity for the relay's own" {
+  stations = [collector(1), sender(uplink: 1), collector(3), Station.new(5, [2], 0s, -10)]
+  var valley = valley_of(stations, [1])
+  valley.queue(5, 2, alarms(0, 256))
+  valley.run_for(1h)
+  expect valley.move(2, 1, 3) == 256
+  expect valley.queue(2, 3, alarms(256, 257)) fails :full
+  valley.queue(2, 3, depths(0, 1))
+  valley.queue(2, 1, alarms(256, 257))
+  expect waiting(valley) == (1, 257)
 }
 
 test "a move frees a relay's room, and the relay keeps its uplink" {

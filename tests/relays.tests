@@ -140,3 +140,15 @@ test "a relay queues for its uplink alone, which has to be a neighbor" {
   valley.run_for(1m)
   expect waiting(valley) == (0, 1) and valley.host(1).station.waiting(3) == 0
 }
+
+test "a relay passes an alarm from its uplink back to it, once" {
+  stations = [Station.new(0, [1], 0s, -10), Station.new(1, [0], 0s, -10, uplink: 0)]
+  var valley = Valley.staggered(stations, 1300ms)
+  valley.queue(0, 1, alarms(0, 1))
+  valley.run_for(1m)
+  expect valley.host(0).arrived == alarms(0, 1)
+
+  valley.run_for(1h)
+  expect valley.host(0).arrived == alarms(0, 1) and valley.host(1).arrived == []
+  expect valley.host(0).station.waiting(1) == 0 and valley.host(1).station.waiting(0) == 0
+}

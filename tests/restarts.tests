@@ -1,7 +1,7 @@
 // Station 1 samples and sends to collector 0, which restarts with a new rhythm.
 
-import ../wakeup { Period, Radio, Settings, Station }
-import ./valley { Valley }
+import ../wakeup { Calls, Period, Radio, Settings, Station }
+import ./valley { Valley, alarms }
 
 // Runs until the restart, which is on the third day.
 fn restarted(settings: Settings, new_period: Period, seed: Int) -> Valley {
@@ -23,6 +23,30 @@ test "a collector with a period of 5 minutes is found again after a restart" {
   var valley = restarted(Settings { period: 5m, longest_period: 5m }, 5m, each(1..=10))
   valley.sample_for(24h * 6 - valley.now)
   expect has_caught_up(valley, 5 * 144)
+}
+
+test "with periods of 5 minutes, it takes 33 aimed calls and a sweep to find it" {
+  settings = Settings { period: 5m, longest_period: 5m }
+  collector = Station.new(0, [], 0s, -10, settings)
+  var valley = Valley.staggered([collector, Station.new(1, [0], 0s, -10, settings)], 1m)
+  valley.queue(1, 0, alarms(0, 1))
+  valley.run_for(each(5m + 10s, 17m, 30m - 10s) - valley.now)
+  expect valley.host(0).arrived == alarms(0, 1)
+
+  valley.restart(collector)
+  valley.queue(1, 0, alarms(1, 2))
+  for misses in 1..=33 {
+    while valley.host(1).station.calls.unanswered < misses {
+      expect valley.now < 24h
+      valley.run_for(1s)
+    }
+
+    expect valley.host(1).station.is_lost(0) == (misses >= 8)
+  }
+
+  valley.run_for(1h)
+  expect valley.host(1).station.calls == Calls { aimed: 33, sweeps: 2, unanswered: 33 }
+  expect valley.host(0).arrived == alarms(0, 2) and valley.host(1).station.is_lost(0) == false
 }
 
 type Minutes = Int where 1 <= it <= 60
