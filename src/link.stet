@@ -6,11 +6,12 @@ import ./doubt { Doubt }
 import ./drift { Ppm, slip }
 import ./frame { Answer, Delivery, answer_size }
 import ./outbox { Outbox }
-import ./pause { Refusals, draw_pause }
+import ./pause { Pause }
 import ./position { Position }
 import ./queue { Capacity }
 import ./radio { Radio, rounding }
 import ./reading { Address, Batch, Kind, Portion, Reading, nothing }
+import ./refusals { Refusals }
 import ./rhythm { Instant, Period, Rhythm, Uptime, Window, sweep }
 import ./settings { Settings }
 
@@ -38,11 +39,9 @@ pub type Link {
   // When the allowance will have paid for the last try that was charged. A receipt leaves this, or
   // a neighbor that came and went could run up a debt without end.
   pub readonly repaid_at: Duration = 0s,
-  // The longest that the last pause could have been. It's zero unless the last try failed.
-  backoff: Uptime = 0s,
-  pub readonly paused_until: Duration = 0s,
-  urgent_refusals: Refusals = Refusals.new(),
-  routine_refusals: Refusals = Refusals.new(),
+  // The pause after a failed try or a busy channel, which holds back both kinds.
+  pub readonly pause: Pause = Pause.new(),
+  refusals_by_kind: [Refusals; 2] = [Refusals.new(); 2],
   // The batch that was sent last, until its receipt comes.
   pub readonly unconfirmed: Portion = nothing,
   pub readonly sequence: u8 = 0,
@@ -61,7 +60,7 @@ pub type Link {
   claim if @has_had_free_try { @failures == failures_to_lose and not @has_new_alarm }
 
   // What was refused is still waiting, so a first urgent reading never finds its kind paused.
-  claim if @urgent_refusals.is_full { @outbox.urgent.size > 0 }
+  claim if @refusals(:urgent).is_full { @outbox.urgent.size > 0 }
 
 pub fn Link.new(address: Address, capacity: Capacity, relay_room: u16 = 0) -> Link {
   Link { address, outbox: Outbox.new(capacity, relay_room) }
@@ -72,23 +71,18 @@ pub fn Link.queue(edit self, now: Uptime, reading: Reading, is_relayed: Bool = f
   claim @outbox.keeps(old @outbox, nothing) and @unconfirmed == old @unconfirmed
   claim @outbox.size() == (old @outbox).size() + Int(result)
   claim if result and reading.is_urgent { @outbox.has_urgent() }
-  claim if result and reading.is_urgent and not (old @outbox).has_urgent() { @paused_until == 0s }
+  claim if result and reading.is_urgent and not (old @outbox).has_urgent() { @pause.until == 0s }
 
   is_first_urgent = reading.is_urgent and not @outbox.has_urgent()
   if not @outbox.push(now, reading, is_relayed) { return false }
 
   // Later ones leave the pause alone, or a stream of them would jam a busy neighbor for good.
   if is_first_urgent {
-    @end_pause()
+    @pause = Pause.new()
     @has_new_alarm = not @has_had_free_try
   }
 
   true
-}
-
-fn Link.end_pause(edit self) {
-  @backoff = 0s
-  @paused_until = 0s
 }
 
 // Moves as many readings as fit to another link, and returns how many.
@@ -99,12 +93,13 @@ pub fn Link.move(edit self, now: Uptime, edit to: Link) -> Portion {
   moved = @outbox.move(now, edit to.outbox)
   @position = @position.after(@doubt.skips(moved))
   @doubt = @doubt.after_move(moved)
-  @urgent_refusals.note_waiting(@outbox.urgent.size)
-  @routine_refusals.note_waiting(@outbox.routine.size)
+  for kind in Kind.all {
+    @refusals_by_kind[Int(kind)].note_waiting(@outbox.lane(kind).size)
+  }
 
   // The try that an alarm has earned is no use to routine readings, and doesn't move with it.
   if not @outbox.has_urgent() { @has_new_alarm = false }
-  if moved.urgent > 0 and not had_urgent { to.end_pause() }
+  if moved.urgent > 0 and not had_urgent { to.pause = Pause.new() }
   moved
 }
 
@@ -130,25 +125,25 @@ pub fn Link.is_rationed(self) -> Bool { @is_lost() and not @has_new_alarm }
 // When the pause is over, and any wait for the allowance.
 pub fn Link.ready_at(self) -> Duration {
   // The allowance holds back neither a neighbor that isn't lost, nor an alarm's first try.
-  claim if @failures < 8 or @has_new_alarm { result == @paused_until }
-  claim @paused_until <= result <= max(@paused_until, @repaid_at)
+  claim if @failures < 8 or @has_new_alarm { result == @pause.until }
+  claim @pause.until <= result <= max(@pause.until, @repaid_at)
 
-  if @is_rationed() { max(@paused_until, @repaid_at) } else { @paused_until }
+  if @is_rationed() { max(@pause.until, @repaid_at) } else { @pause.until }
 }
 
-pub fn Link.refusals(self, kind: Kind) -> Refusals {
-  if kind is :urgent { @urgent_refusals } else { @routine_refusals }
-}
+pub fn Link.refusals(self, kind: Kind) -> Refusals { @refusals_by_kind[Int(kind)] }
 
 // When readings of one kind are worth a call, or none if there are none to send.
 pub fn Link.kind_due(self, kind: Kind, hold: Duration) -> Duration? {
-  max(try @outbox.due(kind, hold), @refusals(kind).paused_until)
+  max(try @outbox.due(kind, hold), @refusals(kind).pause.until)
 }
 
 // When the neighbor should be called, or none if there's nothing to send.
 pub fn Link.due(self, hold: Duration) -> Duration? {
   claim (result is none) == (@outbox.size() == 0)
-  claim if @outbox.has_urgent() and not @urgent_refusals.is_full { result == max(@ready_at(), 0s) }
+  claim if @outbox.has_urgent() and not @refusals(:urgent).is_full {
+    result == max(@ready_at(), 0s)
+  }
 
   routine = @kind_due(:routine, hold)
   either = try (@kind_due(:urgent, hold) else routine)
@@ -159,7 +154,7 @@ pub fn Link.is_due(self, now: Uptime, hold: Duration) -> Bool {
   // Each kind waits for the pause after its own refusal, and not for the other's.
   claim result
     == (@ready_at() <= now and any kind: Kind {
-      @outbox.due(kind, hold) is some(due) and due <= now and @refusals(kind).paused_until <= now
+      @outbox.due(kind, hold) is some(due) and due <= now and @refusals(kind).pause.until <= now
     })
 
   @due(hold) is some(due) and due <= now
@@ -167,13 +162,13 @@ pub fn Link.is_due(self, now: Uptime, hold: Duration) -> Bool {
 
 // Whether readings of a kind are waiting, and aren't pausing after a refusal.
 pub fn Link.has_unpaused(self, kind: Kind, now: Uptime) -> Bool {
-  @outbox.lane(kind).size > 0 and @refusals(kind).paused_until <= now
+  @outbox.lane(kind).size > 0 and @refusals(kind).pause.until <= now
 }
 
 // Whether an urgent reading is waiting, which no pause or allowance holds back.
 pub fn Link.has_alarm_due(self, now: Uptime) -> Bool {
   claim result
-    == (@outbox.urgent.size > 0 and max(@urgent_refusals.paused_until, @ready_at()) <= now)
+    == (@outbox.urgent.size > 0 and max(@refusals(:urgent).pause.until, @ready_at()) <= now)
 
   @has_unpaused(:urgent, now) and @ready_at() <= now
 }
@@ -204,13 +199,12 @@ pub fn Link.deserves_turn(self, hold: Duration) -> Bool {
 
 // A turn becomes a try with its first frame, since the station may give way until then.
 pub fn Link.begin_try(edit self) {
-  claim not @urgent_refusals.is_in_this_try and not @routine_refusals.is_in_this_try
+  claim every kind: Kind { not @refusals(kind).is_in_this_try }
 
   @latest_try = if @is_rationed() { :charged } else { :free }
   if @is_lost() and @has_new_alarm { @has_had_free_try = true }
   @has_new_alarm = false
-  @urgent_refusals.begin_try()
-  @routine_refusals.begin_try()
+  for edit refusals in @refusals_by_kind { refusals.begin_try() }
 }
 
 // When to call, given the bound on drift at the present temperature.
@@ -271,7 +265,7 @@ pub fn Link.learn(edit self, now: Uptime, answer: Answer, ppm: Ppm, settings: Se
   }
 
   // The neighbor is back, so a batch that's lost now is worth trying again soon.
-  @backoff = min(@backoff, @period(settings) * 4)
+  @pause.lower_limit(@period(settings) * 4)
 }
 
 // Drift that a cold spell has caused stays when it gets milder, so only an answer lowers the bound.
@@ -325,7 +319,7 @@ pub fn Link.start_batch(edit self, now: Uptime) -> Delivery {
   claim result.sequence == @sequence and @sequence != old @sequence
 
   // Alarms have first call on the places. If they're held by a refusal, routine readings have.
-  claim if @urgent_refusals.paused_until <= now and not @urgent_refusals.is_in_this_try {
+  claim if @refusals(:urgent).pause.until <= now and not @refusals(:urgent).is_in_this_try {
     @unconfirmed.urgent == min(@outbox.urgent.size, min(10, 245 - @doubt.skipped.urgent))
   } else {
     @unconfirmed.routine == min(@outbox.routine.size, min(10, 245 - @doubt.skipped.routine))
@@ -351,33 +345,23 @@ pub fn Link.confirm(edit self, now: Uptime, confirmed: Portion, settings: Settin
 
   claim @outbox.keeps(old @outbox, (old @doubt).drops(confirmed))
 
-  sent = replace(edit @unconfirmed, nothing)
   period = @period(settings)
-  @urgent_refusals.note(
-    now,
-    sent.urgent,
-    confirmed.urgent,
-    period,
-    settings.longest_urgent_pause,
-    edit rng,
-  )
-  @routine_refusals.note(
-    now,
-    sent.routine,
-    confirmed.routine,
-    period,
-    settings.longest_pause,
-    edit rng,
-  )
+  sent = replace(edit @unconfirmed, nothing)
   dropped = @doubt.drops(confirmed)
   @outbox.drop(dropped)
   @position = @position.after(dropped)
   @doubt = @doubt.after_receipt(sent, confirmed)
 
-  // What was refused may have been moved away.
-  @urgent_refusals.note_waiting(@outbox.urgent.size)
-  @routine_refusals.note_waiting(@outbox.routine.size)
-  @backoff = 0s
+  for kind in Kind.all {
+    edit refusals = @refusals_by_kind[Int(kind)]
+    longest = settings.longest_pause_for(kind)
+    refusals.note(now, sent.count(kind), confirmed.count(kind), period, longest, edit rng)
+
+    // What was refused may have been moved away.
+    refusals.note_waiting(@outbox.lane(kind).size)
+  }
+
+  @pause.lower_limit(0s)
   @failures = 0
   @has_had_free_try = false
   @sends_alarms_alone = false
@@ -408,7 +392,7 @@ pub fn Link.time_out(
 
   // An alarm that came during this try may have had little of it, so it gets its own at once.
   if @is_lost() and @has_new_alarm { return }
-  @pause(now, settings, edit rng)
+  @back_off(now, settings, edit rng)
 }
 
 // Charges a try that has just ended, if it was to a lost neighbor and had no receipt.
@@ -421,26 +405,22 @@ pub fn Link.charge_try(edit self, now: Uptime, edit all_repaid_at: Duration, set
 }
 
 // Pauses after a failed try.
-fn Link.pause(edit self, now: Uptime, settings: Settings, edit rng: Rng) {
-  longest = @longest_pause(settings)
-  period = @period(settings)
-  @paused_until = now + draw_pause(edit @backoff, period, longest, edit rng)
+fn Link.back_off(edit self, now: Uptime, settings: Settings, edit rng: Rng) {
+  @pause.back_off(now, @period(settings), @longest_pause(settings), edit rng)
 }
 
 fn Link.longest_pause(self, settings: Settings) -> Uptime {
-  if @outbox.has_urgent() { settings.longest_urgent_pause } else { settings.longest_pause }
+  settings.longest_pause_for(if @outbox.has_urgent() { :urgent } else { :routine })
 }
 
-// Gives way to another station that's on the air. That's no failure, so the pauses don't grow.
 pub fn Link.give_way(edit self, now: Uptime, settings: Settings, edit rng: Rng) {
-  @paused_until = now + rng.below(@period(settings).micros() + 1) * 1us
+  @pause.give_way(now, @period(settings), edit rng)
 }
 
 // Whether this link numbers its readings as an earlier one did, and has had the same refusals.
 pub spec fn Link.has_standing_of(self, before: Link) -> Bool {
   (@position, @has_answered) == (before.position, before.has_answered)
-    and @urgent_refusals.has_pause_of(before.urgent_refusals)
-    and @routine_refusals.has_pause_of(before.routine_refusals)
+    and every kind: Kind { @refusals(kind).has_pause_of(before.refusals(kind)) }
 }
 
 // Whether a first urgent reading has ended the pause and earned any try that's left to earn, and
@@ -448,12 +428,12 @@ pub spec fn Link.has_standing_of(self, before: Link) -> Bool {
 spec fn Link.heeds_first_alarm(self, before: Link) -> Bool {
   is_first = before.outbox.urgent.size == 0 and @outbox.urgent.size > 0
   @has_new_alarm == (before.has_new_alarm or (is_first and not before.has_had_free_try))
-    and @paused_until == if is_first { 0s } else { before.paused_until }
+    and @pause.until == if is_first { 0s } else { before.pause.until }
 }
 
 // Whether no pause holds it back, and only the allowance can, once it has had its try outside that.
 pub spec fn Link.is_due_for_first_alarm(self, now: Uptime, hold: Duration) -> Bool {
-  @paused_until == 0s and @is_due(now, hold) == (not @has_had_free_try or @repaid_at <= now)
+  @pause.until == 0s and @is_due(now, hold) == (not @has_had_free_try or @repaid_at <= now)
 }
 
 // Whether this is an earlier link, after just these readings have moved away.
@@ -462,7 +442,7 @@ pub spec fn Link.has_given(self, before: Link, moved: Portion) -> Bool {
     and @position == before.position.after(before.doubt.skips(moved))
     and @doubt == before.doubt.after_move(moved)
     and @has_new_alarm == (before.has_new_alarm and @outbox.urgent.size > 0)
-    and (@backoff, @paused_until) == (before.backoff, before.paused_until)
+    and @pause == before.pause
     and every kind: Kind {
       @refusals(kind)
         == if @outbox.lane(kind).size == 0 { Refusals.new() } else { before.refusals(kind) }
@@ -482,6 +462,5 @@ pub spec fn Link.has_been_given(
   @outbox.takes_over(before.outbox, from.outbox, moved, now)
     and @has_standing_of(before)
     and (@doubt, @has_new_alarm) == (before.doubt, before.has_new_alarm)
-    and (@backoff, @paused_until)
-      == if is_first { (0s, 0s) } else { (before.backoff, before.paused_until) }
+    and @pause == if is_first { Pause.new() } else { before.pause }
 }

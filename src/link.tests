@@ -87,7 +87,7 @@ test "pauses double up to a limit, which is lower for urgent readings" (seed: u1
   var link = answered_link(), rng = random.new(seed), longest = 0s
   expect link.queue(11s, reading)
   for tries in 1..=40 {
-    link.pause(1h, defaults, edit rng)
+    link.back_off(1h, defaults, edit rng)
     pause = (try link.due(0s)) - 1h
     expect 0s <= pause <= min(2s * (1 << tries), limit)
     longest = max(longest, pause)
@@ -99,10 +99,10 @@ test "pauses double up to a limit, which is lower for urgent readings" (seed: u1
 test "the first urgent reading ends a pause, but a second one doesn't" {
   var link = answered_link(), rng = random.new(1)
   expect link.queue(11s, depth)
-  for _ in 0..20 { link.pause(1h, defaults, edit rng) }
+  for _ in 0..20 { link.back_off(1h, defaults, edit rng) }
   expect link.queue(1h, slide)
   expect link.due(30m) == 0s
-  link.pause(1h, defaults, edit rng)
+  link.back_off(1h, defaults, edit rng)
   expect link.queue(1h, slide)
   expect link.due(30m) is some(due) and 1h < due <= 1h + 4s
 }
@@ -110,9 +110,9 @@ test "the first urgent reading ends a pause, but a second one doesn't" {
 test "an answer shortens the pauses that an outage has built up" (seed: u16) {
   var link = answered_link(), rng = random.new(seed)
   expect link.queue(11s, depth)
-  for _ in 0..20 { link.pause(1h, defaults, edit rng) }
+  for _ in 0..20 { link.back_off(1h, defaults, edit rng) }
   link.learn(3h, Answer { period: 2s, since_wake: 2ms }, 100, defaults)
-  link.pause(3h, defaults, edit rng)
+  link.back_off(3h, defaults, edit rng)
   expect link.due(0s) is some(due) and due <= 3h + 16s
 }
 
@@ -212,13 +212,13 @@ test "a first alarm that's moved ends a pause, but still waits for the allowance
   lost.lose(edit rng)
   expect link.queue(1h, slide)
   _ = link.move(1h, edit lost)
-  expect lost.paused_until == 0s and lost.due(30m) == 1h + 576s
+  expect lost.pause.until == 0s and lost.due(30m) == 1h + 576s
 
   lost.lose(edit rng)
-  paused_until = lost.paused_until
+  before = lost.pause
   expect link.queue(1h, slide)
   _ = link.move(1h, edit lost)
-  expect lost.paused_until == paused_until and paused_until > 1h
+  expect lost.pause == before and before.until > 1h
 }
 
 test "a lost neighbor that has had its try outside the allowance gets another after a receipt" {

@@ -4,6 +4,7 @@ import ./allowance { Allowance }
 import ./drift { Drift }
 import ./queue { Capacity }
 import ./radio { Radio }
+import ./reading { Kind }
 import ./rhythm { Period, Uptime }
 import ./senders { SenderCount }
 
@@ -30,4 +31,8 @@ pub data Settings {
   // these two.
   drift: Drift = Drift {},
   radio: Radio = Radio {},
+}
+
+internal fn Settings.longest_pause_for(self, kind: Kind) -> Uptime {
+  if kind is :urgent { @longest_urgent_pause } else { @longest_pause }
 }

@@ -14,11 +14,11 @@ import ./drift { Celsius, Ppm }
 import ./frame { Answer, Body, Delivery, Frame, Message, Receipt, decode, encode }
 import ./link { Cutoff, Link, measure }
 import ./meter { Meter, Mode }
-import ./pause { Refusals }
 import ./position { Intake, Position }
 import ./queue { Entry }
 import ./radio { Waits }
 import ./reading { Address, Batch, Kind, Portion, Reading, nothing }
+import ./refusals { Refusals }
 import ./rhythm { Rhythm, Uptime, Window }
 import ./senders { Senders }
 import ./settings { Settings }
@@ -233,7 +233,7 @@ pub type Station {
 
   // Only next and hear can start a pause or lengthen one.
   claim every pub method except [next, hear] {
-    every i, link in @links { link.paused_until <= max((old @links)[i].paused_until, 0s) }
+    every i, link in @links { link.pause.until <= max((old @links)[i].pause.until, 0s) }
   }
 
   // Only hear changes what's known of senders, and only hear and move change how readings are
@@ -545,11 +545,11 @@ pub fn Station.next(edit self, now: Uptime) -> Action {
 
   // A pause only follows a try that has timed out, and not if a lost neighbor's alarm is owed one.
   claim every i, link in old @links {
-    @links[i].paused_until == link.paused_until
+    @links[i].pause.until == link.pause.until
       or (i == old @callee
         and old @phase is :calls(_) | :awaits_receipt(_)
         and not (@links[i].is_lost() and link.has_new_alarm)
-        and @links[i].paused_until <= now + @pause_limit(link))
+        and @links[i].pause.until <= now + @pause_limit(link))
   }
 
   // A try to a lost neighbor is one to be charged, unless it's the one that an alarm has earned.
@@ -724,10 +724,10 @@ pub fn Station.hear(edit self, now: Uptime, bytes: [u8]) -> Batch {
     if link.outbox.urgent.size == 0 and @links[i].outbox.urgent.size > 0 {
       @links[i].is_due_for_first_alarm(now, @hold)
     } else {
-      @links[i].paused_until == link.paused_until
+      @links[i].pause.until == link.pause.until
         or (i == @callee
           and old @phase is :awaits_quiet(_)
-          and @links[i].paused_until <= now + (link.rhythm?.period else @settings.longest_period))
+          and @links[i].pause.until <= now + (link.rhythm?.period else @settings.longest_period))
     }
   }
 

@@ -418,7 +418,7 @@ test "an urgent reading whose pause ends doesn't wait for another neighbor's rou
   station.queue(0s, 3, slide)
   _ = station.next(0s)
   _ = station.hear(1ms, "")
-  resumes_at = station.links[1].paused_until
+  resumes_at = station.links[1].pause.until
 
   // The routine neighbor next listens a whole period from now, which is after the pause.
   station.links[0].learn(2ms, Answer { period: 4s, since_wake: 0s }, 60, station.settings)
