@@ -125,7 +125,8 @@ fn Station.routine_cutoff(self, now: Uptime) -> Cutoff? {
     // turns.
     invariant every i in 0..index {
       if @links[i].has_alarm_due(now) {
-        (@links[i].refusals(:urgent).is_full or (@links[i].is_rationed() and is_only_for_lost))
+        (@links[i].refusals(:urgent).is_full
+            or (@links[i].tries.is_rationed() and is_only_for_lost))
           and due_by is some(time)
           and time <= @links[i].turn_at
       }
@@ -143,7 +144,7 @@ fn Station.routine_cutoff(self, now: Uptime) -> Cutoff? {
 
     if not link.has_alarm_due(now) { continue }
     if not link.refusals(:urgent).is_full {
-      if not link.is_rationed() { return Cutoff { due_by: -1us, is_only_for_lost } }
+      if not link.tries.is_rationed() { return Cutoff { due_by: -1us, is_only_for_lost } }
       is_only_for_lost = true
     }
 

@@ -1,7 +1,6 @@
 // All that a station keeps about one neighbor: its rhythm, what's waiting for it, and when to call.
 
 import random { Rng }
-import ./allowance { charge }
 import ./doubt { Doubt }
 import ./drift { Ppm, slip }
 import ./frame { Answer, Delivery, answer_size }
@@ -14,12 +13,7 @@ import ./reading { Address, Batch, Kind, Portion, Reading, nothing }
 import ./refusals { Refusals }
 import ./rhythm { Instant, Period, Rhythm, Uptime, Window, sweep }
 import ./settings { Settings }
-
-const failures_to_lose = 8
-
-// What a try comes to if it times out: a failure, one that the allowance pays for, or neither,
-// because it has had a receipt.
-pub type Attempt = free | charged | confirmed
+import ./tries { Tries }
 
 pub type Link {
   pub readonly address: Address,
@@ -29,16 +23,7 @@ pub type Link {
   pub readonly turn_at: Duration = -1us,
   // The calls in a row that went unanswered while the rhythm was known.
   misses: Int = 0,
-  // The tries in a row that got no receipt.
-  pub readonly failures: Int where 0 <= it <= failures_to_lose = 0,
-  pub readonly latest_try: Attempt = :free,
-  // Whether the first urgent reading was queued since that try began, and has earned another.
-  pub readonly has_new_alarm: Bool = false,
-  // Whether it has had a try outside the allowance since it became lost.
-  pub readonly has_had_free_try: Bool = false,
-  // When the allowance will have paid for the last try that was charged. A receipt leaves this, or
-  // a neighbor that came and went could run up a debt without end.
-  pub readonly repaid_at: Duration = 0s,
+  pub readonly tries: Tries = Tries.new(),
   // The pause after a failed try or a busy channel, which holds back both kinds.
   pub readonly pause: Pause = Pause.new(),
   refusals_by_kind: [Refusals; 2] = [Refusals.new(); 2],
@@ -55,9 +40,6 @@ pub type Link {
 }
   // What's left of the last batch is in doubt, and what's in doubt is still waiting.
   claim @doubt.drops(@unconfirmed).is_within(@doubt.sent) and @doubt.sent.is_within(@outbox.sizes())
-
-  // Only a lost neighbor can have used up its try outside the allowance, and then it's owed none.
-  claim if @has_had_free_try { @failures == failures_to_lose and not @has_new_alarm }
 
   // What was refused is still waiting, so a first urgent reading never finds its kind paused.
   claim if @refusals(:urgent).is_full { @outbox.urgent.size > 0 }
@@ -79,7 +61,7 @@ pub fn Link.queue(edit self, now: Uptime, reading: Reading, is_relayed: Bool = f
   // Later ones leave the pause alone, or a stream of them would jam a busy neighbor for good.
   if is_first_urgent {
     @pause = Pause.new()
-    @has_new_alarm = not @has_had_free_try
+    @tries.earn_extra()
   }
 
   true
@@ -98,7 +80,7 @@ pub fn Link.move(edit self, now: Uptime, edit to: Link) -> Portion {
   }
 
   // The try that an alarm has earned is no use to routine readings, and doesn't move with it.
-  if not @outbox.has_urgent() { @has_new_alarm = false }
+  if not @outbox.has_urgent() { @tries.give_up_extra() }
   if moved.urgent > 0 and not had_urgent { to.pause = Pause.new() }
   moved
 }
@@ -117,18 +99,13 @@ pub fn Link.relay(edit self, now: Uptime, batch: Batch) {
   }
 }
 
-pub fn Link.is_lost(self) -> Bool { @failures == failures_to_lose }
-
-// Whether the next try has to come out of the allowance.
-pub fn Link.is_rationed(self) -> Bool { @is_lost() and not @has_new_alarm }
-
 // When the pause is over, and any wait for the allowance.
 pub fn Link.ready_at(self) -> Duration {
-  // The allowance holds back neither a neighbor that isn't lost, nor an alarm's first try.
-  claim if @failures < 8 or @has_new_alarm { result == @pause.until }
-  claim @pause.until <= result <= max(@pause.until, @repaid_at)
+  // The allowance only holds back a lost neighbor, and not one that's owed its extra try.
+  claim if @tries.failures < 8 or @tries.extra is :earned { result == @pause.until }
+  claim @pause.until <= result <= max(@pause.until, @tries.repaid_at)
 
-  if @is_rationed() { max(@pause.until, @repaid_at) } else { @pause.until }
+  if @tries.is_rationed() { max(@pause.until, @tries.repaid_at) } else { @pause.until }
 }
 
 pub fn Link.refusals(self, kind: Kind) -> Refusals { @refusals_by_kind[Int(kind)] }
@@ -187,7 +164,7 @@ pub fn Link.is_in_line(self, now: Uptime, hold: Duration, cutoff: Cutoff?) -> Bo
   if due > now { return false }
   limit = cutoff else return true
   @has_unpaused(:urgent, now)
-    or (due <= limit.due_by and (@is_lost() or not limit.is_only_for_lost))
+    or (due <= limit.due_by and (@tries.is_lost() or not limit.is_only_for_lost))
 }
 
 pub fn Link.take_turn(edit self, now: Uptime) { @turn_at = now }
@@ -201,9 +178,7 @@ pub fn Link.deserves_turn(self, hold: Duration) -> Bool {
 pub fn Link.begin_try(edit self) {
   claim every kind: Kind { not @refusals(kind).is_in_this_try }
 
-  @latest_try = if @is_rationed() { :charged } else { :free }
-  if @is_lost() and @has_new_alarm { @has_had_free_try = true }
-  @has_new_alarm = false
+  @tries.begin()
   for edit refusals in @refusals_by_kind { refusals.begin_try() }
 }
 
@@ -362,10 +337,8 @@ pub fn Link.confirm(edit self, now: Uptime, confirmed: Portion, settings: Settin
   }
 
   @pause.lower_limit(0s)
-  @failures = 0
-  @has_had_free_try = false
   @sends_alarms_alone = false
-  @latest_try = :confirmed
+  @tries.note_receipt()
 }
 
 pub fn Link.count_miss(edit self, now: Uptime, settings: Settings) {
@@ -387,21 +360,18 @@ pub fn Link.time_out(
   settings: Settings,
   edit rng: Rng,
 ) {
-  if @latest_try is not :confirmed { @failures = min(@failures + 1, failures_to_lose) }
+  @tries.note_timeout()
   @charge_try(now, edit all_repaid_at, settings)
 
   // An alarm that came during this try may have had little of it, so it gets its own at once.
-  if @is_lost() and @has_new_alarm { return }
+  if @tries.is_owed_extra() { return }
   @back_off(now, settings, edit rng)
 }
 
 // Charges a try that has just ended, if it was to a lost neighbor and had no receipt.
 pub fn Link.charge_try(edit self, now: Uptime, edit all_repaid_at: Duration, settings: Settings) {
-  if @latest_try is not :charged { return }
-
   // The radio has been on since the turn began.
-  all_repaid_at = charge(all_repaid_at, @turn_at, now, settings.allowance)
-  @repaid_at = all_repaid_at
+  @tries.settle(@turn_at, now, edit all_repaid_at, settings.allowance)
 }
 
 // Pauses after a failed try.
@@ -427,21 +397,24 @@ pub spec fn Link.has_standing_of(self, before: Link) -> Bool {
 // nothing else has.
 spec fn Link.heeds_first_alarm(self, before: Link) -> Bool {
   is_first = before.outbox.urgent.size == 0 and @outbox.urgent.size > 0
-  @has_new_alarm == (before.has_new_alarm or (is_first and not before.has_had_free_try))
+  extra = before.tries.extra
+  @tries.extra == (if is_first { extra.after_first_alarm() } else { extra })
     and @pause.until == if is_first { 0s } else { before.pause.until }
 }
 
-// Whether no pause holds it back, and only the allowance can, once it has had its try outside that.
+// Whether no pause holds it back, and only the allowance can, once it has had its extra try.
 pub spec fn Link.is_due_for_first_alarm(self, now: Uptime, hold: Duration) -> Bool {
-  @pause.until == 0s and @is_due(now, hold) == (not @has_had_free_try or @repaid_at <= now)
+  @pause.until == 0s
+    and @is_due(now, hold) == (@tries.extra is not :used or @tries.repaid_at <= now)
 }
 
 // Whether this is an earlier link, after just these readings have moved away.
 pub spec fn Link.has_given(self, before: Link, moved: Portion) -> Bool {
+  loses_extra = before.tries.extra is :earned and @outbox.urgent.size == 0
   @outbox.leaves(before.outbox, moved)
     and @position == before.position.after(before.doubt.skips(moved))
     and @doubt == before.doubt.after_move(moved)
-    and @has_new_alarm == (before.has_new_alarm and @outbox.urgent.size > 0)
+    and @tries.extra == (if loses_extra { :unearned } else { before.tries.extra })
     and @pause == before.pause
     and every kind: Kind {
       @refusals(kind)
@@ -461,6 +434,6 @@ pub spec fn Link.has_been_given(
   is_first = before.outbox.urgent.size == 0 and moved.urgent > 0
   @outbox.takes_over(before.outbox, from.outbox, moved, now)
     and @has_standing_of(before)
-    and (@doubt, @has_new_alarm) == (before.doubt, before.has_new_alarm)
+    and (@doubt, @tries) == (before.doubt, before.tries)
     and @pause == if is_first { Pause.new() } else { before.pause }
 }

@@ -131,7 +131,7 @@ test "pauses after refusals double up to the kind's limit, until some are taken"
   for tries in 1..=40 {
     link.offer(now, 0, 0, edit rng)
     length = (try link.due(0s)) - now
-    expect 0s <= length <= min(2s * (1 << tries), limit) and link.failures == 0
+    expect 0s <= length <= min(2s * (1 << tries), limit) and link.tries.failures == 0
     longest = max(longest, length)
     now += length
   }
@@ -238,7 +238,7 @@ test "routine readings don't get the try that was earned by an alarm that has mo
   var lost = answered_link(), other = link_with_room(1), rng = random.new(1)
   for _ in 0..2 { expect lost.queue(11s, depth) }
   lost.lose(edit rng)
-  expect lost.queue(1h, slide) and not lost.is_rationed()
+  expect lost.queue(1h, slide) and not lost.tries.is_rationed()
   _ = lost.move(1h, edit other)
   expect lost.due(0s) == 1h + 576s
 }

@@ -202,7 +202,8 @@ spec fn Station.may_call(self, now: Uptime, link: Link) -> Bool {
   link.due(@hold) is some(due) and due <= now and every other in @links {
     if not link.has_unpaused(:urgent, now) and other.has_alarm_due(now) {
       due <= other.turn_at
-        and (other.refusals(:urgent).is_full or (link.is_lost() and other.is_rationed()))
+        and (other.refusals(:urgent).is_full
+          or (link.tries.is_lost() and other.tries.is_rationed()))
     }
   }
 }

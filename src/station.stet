@@ -189,45 +189,44 @@ pub type Station {
   // A try that the allowance may have to pay for only begins once the neighbor's last is repaid.
   claim if @links.get(@callee) is some(link) {
     is_charged = match @phase {
-      :awaits_quiet(_) => link.is_rationed()
-      :calls(_) | :owes_batch | :awaits_receipt(_) => link.latest_try == :charged
+      :awaits_quiet(_) => link.tries.is_rationed()
+      :calls(_) | :owes_batch | :awaits_receipt(_) => link.tries.latest == :charged
       else => false
     }
 
-    if is_charged { link.repaid_at <= link.turn_at }
+    if is_charged { link.tries.repaid_at <= link.turn_at }
   }
 
   // Only next charges the allowance, and only next and hear can change how a try has gone.
   claim every pub method except [next] {
     @repaid_at == old @repaid_at
-      and every i, link in @links { link.repaid_at == (old @links)[i].repaid_at }
+      and every i, link in @links { link.tries.repaid_at == (old @links)[i].tries.repaid_at }
   }
 
   claim every pub method except [next, hear] {
     every i, link in old @links {
-      @links[i].failures == link.failures
-        and @links[i].latest_try == link.latest_try
+      @links[i].tries.failures == link.tries.failures
+        and @links[i].tries.latest == link.tries.latest
         and @links[i].sends_alarms_alone == link.sends_alarms_alone
     }
   }
 
-  // For as long as a neighbor stays lost, nothing gives back the try that it had outside the
-  // allowance. Only next can use that up.
+  // For as long as a neighbor stays lost, nothing gives back its extra try.
   claim every pub method {
     every i, link in old @links {
-      if link.has_had_free_try and @links[i].is_lost() { @links[i].has_had_free_try }
+      if link.tries.extra is :used and @links[i].tries.is_lost() { @links[i].tries.extra is :used }
     }
   }
 
-  claim every pub method except [next] {
-    every i, link in old @links { link.has_had_free_try or not @links[i].has_had_free_try }
-  }
-
-  // An urgent reading earns that try if it's the first, and nothing else does.
+  // An urgent reading earns that try if it's the first, and nothing else does. Only next uses it.
   claim every pub method except [next, move] {
     every i, link in old @links {
       is_first = link.outbox.urgent.size == 0 and @links[i].outbox.urgent.size > 0
-      @links[i].has_new_alarm == (link.has_new_alarm or (is_first and not link.has_had_free_try))
+      @links[i].tries.extra == match link.tries.extra {
+        :unearned => if is_first { :earned } else { :unearned }
+        :earned => :earned
+        :used => if @links[i].tries.is_lost() { :used } else { :unearned }
+      }
     }
   }
 
@@ -289,8 +288,8 @@ pub fn Station.new(
       and (result.address, result.settings, result.meter.started_at) == (address, settings, now)
       and result.ppm == settings.drift.at(celsius)
       and result.links.size == neighbors.size
-      and result.links.all(link => link.rhythm is none and link.failures == 0)
-      and result.links.all(link => link.repaid_at == 0s and not link.has_new_alarm)
+      and result.links.all(link => link.rhythm is none and link.tries.failures == 0)
+      and result.links.all(link => link.tries.repaid_at == 0s and link.tries.extra is :unearned)
       and result.repaid_at == -24h
       and every i, link in result.links { link.address == neighbors[i] and link.outbox.size() == 0 }
   }
@@ -431,9 +430,11 @@ pub fn Station.waiting(self, neighbor: Address) -> Int? {
 // Whether a neighbor has confirmed nothing in its last eight tries, or none if it isn't one.
 pub fn Station.is_lost(self, neighbor: Address) -> Bool? {
   claim (result is none) == not @links.any(link => link.address == neighbor)
-  claim every link in @links { link.address != neighbor or result == (link.failures >= 8) }
+  claim every link in @links {
+    link.address != neighbor or result == (link.tries.failures >= 8)
+  }
 
-  (try @links.first_where(link => link.address == neighbor)).is_lost()
+  (try @links.first_where(link => link.address == neighbor)).tries.is_lost()
 }
 
 // Whether a neighbor refused any of a kind, in its latest receipt for a batch that had that kind.
@@ -548,28 +549,19 @@ pub fn Station.next(edit self, now: Uptime) -> Action {
     @links[i].pause.until == link.pause.until
       or (i == old @callee
         and old @phase is :calls(_) | :awaits_receipt(_)
-        and not (@links[i].is_lost() and link.has_new_alarm)
+        and not (@links[i].tries.is_lost() and link.tries.extra is :earned)
         and @links[i].pause.until <= now + @pause_limit(link))
   }
 
-  // A try to a lost neighbor is one to be charged, unless it's the one that an alarm has earned.
+  // A try to a lost neighbor is one to be charged, unless it's the extra one, which it uses up.
   claim every i, link in old @links {
+    (tries, was) = (@links[i].tries, link.tries)
     if i == @callee and @phase is :calls(_) and old @phase is not :calls(_) {
-      is_charged = link.failures >= 8 and not link.has_new_alarm
-      @links[i].latest_try == (if is_charged { :charged } else { :free })
-        and not @links[i].has_new_alarm
+      is_lost = was.failures >= 8
+      tries.latest == (if is_lost and was.extra is not :earned { :charged } else { :uncharged })
+        and tries.extra == (if is_lost and was.extra is not :unearned { :used } else { :unearned })
     } else {
-      @links[i].latest_try == link.latest_try and @links[i].has_new_alarm == link.has_new_alarm
-    }
-  }
-
-  // A lost neighbor only has one try that isn't to be charged.
-  claim every i, link in old @links {
-    is_begun = i == @callee and @phase is :calls(_) and old @phase is not :calls(_)
-    if is_begun and link.failures >= 8 and @links[i].latest_try != :charged {
-      not link.has_had_free_try and @links[i].has_had_free_try
-    } else {
-      @links[i].has_had_free_try == link.has_had_free_try
+      (tries.latest, tries.extra) == (was.latest, was.extra)
     }
   }
 
@@ -578,18 +570,19 @@ pub fn Station.next(edit self, now: Uptime) -> Action {
   spec times_out = (old self).times_out(now)
   spec gives_up = times_out or (old self).runs_dry(now)
   claim every i, link in old @links {
-    has_failed = times_out and i == old @callee and link.latest_try != :confirmed
-    @links[i].failures == if has_failed { min(link.failures + 1, 8) } else { link.failures }
+    has_failed = times_out and i == old @callee and link.tries.latest != :confirmed
+    @links[i].tries.failures
+      == if has_failed { min(link.tries.failures + 1, 8) } else { link.tries.failures }
   }
 
   claim every i, link in old @links {
-    is_charged = gives_up and i == old @callee and link.latest_try == :charged
-    @links[i].repaid_at == if is_charged { @repaid_at } else { link.repaid_at }
+    is_charged = gives_up and i == old @callee and link.tries.latest == :charged
+    @links[i].tries.repaid_at == if is_charged { @repaid_at } else { link.tries.repaid_at }
   }
 
   claim if gives_up
       and (old @links).get(old @callee) is some(link)
-      and link.latest_try == :charged {
+      and link.tries.latest == :charged {
     @repaid_at == charge(old @repaid_at, link.turn_at, now, @settings.allowance)
   } else {
     @repaid_at == old @repaid_at
@@ -793,9 +786,10 @@ pub fn Station.hear(edit self, now: Uptime, bytes: [u8]) -> Batch {
   // ends one or adds to it.
   claim every i, link in old @links {
     if i == @callee and confirms is not none {
-      @links[i].failures == 0 and @links[i].latest_try == :confirmed
+      @links[i].tries.failures == 0 and @links[i].tries.latest == :confirmed
     } else {
-      @links[i].failures == link.failures and @links[i].latest_try == link.latest_try
+      @links[i].tries.failures == link.tries.failures
+        and @links[i].tries.latest == link.tries.latest
     }
   }
 

@@ -780,7 +780,7 @@ test "a call that has begun runs on after a move, and fails like any other" {
   expect station.move(start + 1ms, 2, 3) == 1
   station.time_out()
   expect station.meter.now > start + 4s and station.calls.unanswered == 9
-  expect station.links[0].repaid_at != 0s
+  expect station.links[0].tries.repaid_at != 0s
   expect station.take_call() == 3
 }
 
