@@ -264,11 +264,11 @@ fn Station.send_batch(edit self, now: Uptime) -> Action {
   // The frame holds just the readings that its receipt can drop.
   spec first = (old @links)[old @callee].first_kind(now)
   spec limit = (old @links)[old @callee].batch_limit(now)
-  claim @links[@callee].unconfirmed == @links[@callee].outbox.portion(first, limit)
+  claim @links[@callee].numbering.unconfirmed == @links[@callee].outbox.portion(first, limit)
   claim result == @send(@links[@callee].address, :batch(Delivery {
-    sequence: @links[@callee].sequence,
+    sequence: @links[@callee].numbering.sequence,
     has_more: @links[@callee].has_more(),
-    start: @links[@callee].position,
+    start: @links[@callee].numbering.position,
     batch: @links[@callee].outbox.batch(first, limit),
   }))
 
@@ -282,8 +282,8 @@ fn Station.is_awaited(self, from: Address, receipt: Receipt) -> Bool {
 
   link = @links[@callee]
   from == link.address
-    and receipt.sequence == link.sequence
-    and receipt.confirmed.is_within(link.unconfirmed)
+    and receipt.sequence == link.numbering.sequence
+    and receipt.confirmed.is_within(link.numbering.unconfirmed)
 }
 
 // Whether the callee should have another batch. Routine ones give way to another neighbor's alarms.

@@ -1,12 +1,11 @@
 // All that a station keeps about one neighbor: its rhythm, what's waiting for it, and when to call.
 
 import random { Rng }
-import ./doubt { Doubt }
 import ./drift { Ppm, slip }
 import ./frame { Answer, Delivery, answer_size }
+import ./numbering { Numbering }
 import ./outbox { Outbox }
 import ./pause { Pause }
-import ./position { Position }
 import ./queue { Capacity }
 import ./radio { Radio, rounding }
 import ./reading { Address, Batch, Kind, Portion, Reading, nothing }
@@ -27,19 +26,12 @@ pub type Link {
   // The pause after a failed try or a busy channel, which holds back both kinds.
   pub readonly pause: Pause = Pause.new(),
   refusals_by_kind: [Refusals; 2] = [Refusals.new(); 2],
-  // The batch that was sent last, until its receipt comes.
-  pub readonly unconfirmed: Portion = nothing,
-  pub readonly sequence: u8 = 0,
+  pub readonly numbering: Numbering = Numbering.new(),
   // Whether a batch with an alarm has gone unconfirmed since the last receipt.
   pub readonly sends_alarms_alone: Bool = false,
-  // The numbers of the oldest readings that are waiting. The first answer settles the epoch, and so
-  // does one that finds that the doubt calls for a new one.
-  pub readonly position: Position = Position { epoch: false },
-  pub readonly has_answered: Bool = false,
-  pub readonly doubt: Doubt = Doubt.new(),
 }
-  // What's left of the last batch is in doubt, and what's in doubt is still waiting.
-  claim @doubt.drops(@unconfirmed).is_within(@doubt.sent) and @doubt.sent.is_within(@outbox.sizes())
+  // What's in doubt is still waiting.
+  claim @numbering.doubt.sent.is_within(@outbox.sizes())
 
   // What was refused is still waiting, so a first urgent reading never finds its kind paused.
   claim if @refusals(:urgent).is_full { @outbox.urgent.size > 0 }
@@ -50,7 +42,7 @@ pub fn Link.new(address: Address, capacity: Capacity, relay_room: u16 = 0) -> Li
 
 // Returns false if there's no room.
 pub fn Link.queue(edit self, now: Uptime, reading: Reading, is_relayed: Bool = false) -> Bool {
-  claim @outbox.keeps(old @outbox, nothing) and @unconfirmed == old @unconfirmed
+  claim @outbox.keeps(old @outbox, nothing) and @numbering.unconfirmed == old @numbering.unconfirmed
   claim @outbox.size() == (old @outbox).size() + Int(result)
   claim if result and reading.is_urgent { @outbox.has_urgent() }
   claim if result and reading.is_urgent and not (old @outbox).has_urgent() { @pause.until == 0s }
@@ -73,8 +65,7 @@ pub fn Link.move(edit self, now: Uptime, edit to: Link) -> Portion {
 
   had_urgent = to.outbox.has_urgent()
   moved = @outbox.move(now, edit to.outbox)
-  @position = @position.after(@doubt.skips(moved))
-  @doubt = @doubt.after_move(moved)
+  @numbering.note_move(moved)
   for kind in Kind.all {
     @refusals_by_kind[Int(kind)].note_waiting(@outbox.lane(kind).size)
   }
@@ -221,17 +212,8 @@ pub fn measure(now: Uptime, answer: Answer, ppm: Ppm, radio: Radio) -> Rhythm {
   Rhythm { woke_at: now - ago, uncertainty, period: answer.period, ppm }
 }
 
-// Whether the next answer is to settle the epoch.
-pub fn Link.needs_epoch(self) -> Bool { not @has_answered or @doubt.calls_for_new_epoch() }
-
 pub fn Link.learn(edit self, now: Uptime, answer: Answer, ppm: Ppm, settings: Settings) {
-  if @needs_epoch() {
-    @position.epoch = not answer.last_epoch
-    @doubt = Doubt.new()
-    @unconfirmed = nothing
-  }
-
-  @has_answered = true
+  @numbering.note_answer(answer.last_epoch)
 
   // No station has a longer period, so such an answer says nothing about when this one listens.
   if answer.period <= settings.longest_period {
@@ -256,7 +238,7 @@ pub fn Link.first_kind(self, now: Uptime) -> Kind {
 // The most of each kind that the next frame may carry. A weak link loses long frames most, so once
 // an alarm has been lost in one, the two kinds don't share a frame.
 pub fn Link.batch_limit(self, now: Uptime) -> Portion {
-  free = @doubt.free_numbers()
+  free = @numbering.doubt.free_numbers()
   first = @first_kind(now)
   if not @sends_alarms_alone or @outbox.portion(first, free).count(first) == 0 { return free }
   if first is :urgent { Portion { ..free, routine: 0 } } else { Portion { ..free, urgent: 0 } }
@@ -265,7 +247,7 @@ pub fn Link.batch_limit(self, now: Uptime) -> Portion {
 // What the next frame would carry.
 pub fn Link.portion(self, now: Uptime) -> Portion {
   // The kinds either go apart, or fill the frame between them.
-  spec ready = @outbox.sizes().limited_to(@doubt.free_numbers())
+  spec ready = @outbox.sizes().limited_to(@numbering.doubt.free_numbers())
   claim if @sends_alarms_alone {
     result.urgent == 0 or result.routine == 0
   } else {
@@ -278,7 +260,7 @@ pub fn Link.portion(self, now: Uptime) -> Portion {
 // Whether there's a batch to send in the try that's under way. A move may have left none.
 pub fn Link.has_batch(self, now: Uptime) -> Bool {
   // Numbers only run out when they call for a new epoch, so a new call always has a batch.
-  claim if not @doubt.calls_for_new_epoch() {
+  claim if not @numbering.doubt.calls_for_new_epoch() {
     result == (@offers(:urgent, now) or @offers(:routine, now))
   }
 
@@ -290,43 +272,41 @@ pub fn Link.start_batch(edit self, now: Uptime) -> Delivery {
   require @portion(now) != nothing
 
   claim result.batch == @outbox.batch(@first_kind(now), @batch_limit(now))
-    and @unconfirmed == @portion(now)
-  claim result.sequence == @sequence and @sequence != old @sequence
+    and @numbering.unconfirmed == @portion(now)
+  claim result.sequence == @numbering.sequence and @numbering.sequence != old @numbering.sequence
 
   // Alarms have first call on the places. If they're held by a refusal, routine readings have.
   claim if @refusals(:urgent).pause.until <= now and not @refusals(:urgent).is_in_this_try {
-    @unconfirmed.urgent == min(@outbox.urgent.size, min(10, 245 - @doubt.skipped.urgent))
+    @numbering.unconfirmed.urgent
+      == min(@outbox.urgent.size, min(10, 245 - @numbering.doubt.skipped.urgent))
   } else {
-    @unconfirmed.routine == min(@outbox.routine.size, min(10, 245 - @doubt.skipped.routine))
+    @numbering.unconfirmed.routine
+      == min(@outbox.routine.size, min(10, 245 - @numbering.doubt.skipped.routine))
   }
 
-  @unconfirmed = @portion(now)
-  @doubt = @doubt.after_batch(@unconfirmed)
-  @sequence = @sequence +% 1
+  @numbering.note_batch(@portion(now))
   Delivery {
-    sequence: @sequence,
+    sequence: @numbering.sequence,
     has_more: @has_more(),
-    start: @position,
+    start: @numbering.position,
     batch: @outbox.batch(@first_kind(now), @batch_limit(now)),
   }
 }
 
 // Whether any readings would be left once the last batch is confirmed.
-pub fn Link.has_more(self) -> Bool { @outbox.size() > @unconfirmed.urgent + @unconfirmed.routine }
+pub fn Link.has_more(self) -> Bool {
+  @outbox.size() > @numbering.unconfirmed.urgent + @numbering.unconfirmed.routine
+}
 
 // Takes the receipt for the last batch.
 pub fn Link.confirm(edit self, now: Uptime, confirmed: Portion, settings: Settings, edit rng: Rng) {
-  require confirmed.is_within(@unconfirmed)
+  require confirmed.is_within(@numbering.unconfirmed)
 
-  claim @outbox.keeps(old @outbox, (old @doubt).drops(confirmed))
+  claim @outbox.keeps(old @outbox, (old @numbering.doubt).drops(confirmed))
 
   period = @period(settings)
-  sent = replace(edit @unconfirmed, nothing)
-  dropped = @doubt.drops(confirmed)
-  @outbox.drop(dropped)
-  @position = @position.after(dropped)
-  @doubt = @doubt.after_receipt(sent, confirmed)
-
+  sent = @numbering.unconfirmed
+  @outbox.drop(@numbering.note_receipt(confirmed))
   for kind in Kind.all {
     edit refusals = @refusals_by_kind[Int(kind)]
     longest = settings.longest_pause_for(kind)
@@ -348,7 +328,7 @@ pub fn Link.count_miss(edit self, now: Uptime, settings: Settings) {
 }
 
 pub fn Link.note_missing_receipt(edit self) {
-  if @unconfirmed.urgent > 0 { @sends_alarms_alone = true }
+  if @numbering.unconfirmed.urgent > 0 { @sends_alarms_alone = true }
 }
 
 // Ends a try whose call went unanswered, or whose last batch went unconfirmed. all_repaid_at is
@@ -389,7 +369,8 @@ pub fn Link.give_way(edit self, now: Uptime, settings: Settings, edit rng: Rng) 
 
 // Whether this link numbers its readings as an earlier one did, and has had the same refusals.
 pub spec fn Link.has_standing_of(self, before: Link) -> Bool {
-  (@position, @has_answered) == (before.position, before.has_answered)
+  @numbering.position == before.numbering.position
+    and @numbering.has_answered == before.numbering.has_answered
     and every kind: Kind { @refusals(kind).has_pause_of(before.refusals(kind)) }
 }
 
@@ -412,8 +393,8 @@ pub spec fn Link.is_due_for_first_alarm(self, now: Uptime, hold: Duration) -> Bo
 pub spec fn Link.has_given(self, before: Link, moved: Portion) -> Bool {
   loses_extra = before.tries.extra is :earned and @outbox.urgent.size == 0
   @outbox.leaves(before.outbox, moved)
-    and @position == before.position.after(before.doubt.skips(moved))
-    and @doubt == before.doubt.after_move(moved)
+    and @numbering.position == before.numbering.position.after(before.numbering.doubt.skips(moved))
+    and @numbering.doubt == before.numbering.doubt.after_move(moved)
     and @tries.extra == (if loses_extra { :unearned } else { before.tries.extra })
     and @pause == before.pause
     and every kind: Kind {
@@ -434,6 +415,6 @@ pub spec fn Link.has_been_given(
   is_first = before.outbox.urgent.size == 0 and moved.urgent > 0
   @outbox.takes_over(before.outbox, from.outbox, moved, now)
     and @has_standing_of(before)
-    and (@doubt, @tries) == (before.doubt, before.tries)
+    and (@numbering.doubt, @tries) == (before.numbering.doubt, before.tries)
     and @pause == if is_first { Pause.new() } else { before.pause }
 }

@@ -1,3 +1,5 @@
+import ./position { Position }
+
 const defaults = Settings {}
 const depth = Reading { station: 9, sensor: 0, taken_at: 600, value: 1830 }
 const slide = Reading { ..depth, sensor: 1, is_urgent: true }

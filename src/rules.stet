@@ -10,9 +10,9 @@ spec fn Station.has_outboxes_of(self, before: Station) -> Bool {
 // Whether the same receipts would drop the same readings.
 spec fn Station.has_batches_of(self, before: Station) -> Bool {
   @links.size == before.links.size and every i, link in @links {
-    link.sequence == before.links[i].sequence
-      and link.unconfirmed == before.links[i].unconfirmed
-      and link.doubt == before.links[i].doubt
+    link.numbering.sequence == before.links[i].numbering.sequence
+      and link.numbering.unconfirmed == before.links[i].numbering.unconfirmed
+      and link.numbering.doubt == before.links[i].numbering.doubt
   }
 }
 
@@ -65,10 +65,10 @@ spec fn Station.is_batch(self, now: Uptime, message: Message) -> Bool {
   if @callee >= @links.size { return false }
   link = @links[@callee]
   message is Message { to, from, body: :batch(delivery) }
-    and (to, from, delivery.sequence) == (link.address, @address, link.sequence)
-    and delivery.start == link.position
+    and (to, from, delivery.sequence) == (link.address, @address, link.numbering.sequence)
+    and delivery.start == link.numbering.position
     and delivery.batch == link.outbox.batch(link.first_kind(now), link.batch_limit(now))
-    and link.unconfirmed == link.portion(now)
+    and link.numbering.unconfirmed == link.portion(now)
 }
 
 spec fn Station.receipt_for(self, received: Received) -> Message {
@@ -127,8 +127,9 @@ spec fn Station.confirmed_by(self, bytes: [u8]) -> Portion? {
   message = try decode(bytes)
   :receipt(receipt) = message.body else return none
   is_awaited = @phase is :awaits_receipt(_)
-    and (message.to, message.from, receipt.sequence) == (@address, link.address, link.sequence)
-    and receipt.confirmed.is_within(link.unconfirmed)
+    and (message.to, message.from, receipt.sequence)
+      == (@address, link.address, link.numbering.sequence)
+    and receipt.confirmed.is_within(link.numbering.unconfirmed)
   if is_awaited { receipt.confirmed } else { none }
 }
 

@@ -141,7 +141,7 @@ pub type Station {
 
   // No batch is sent until an answer has settled its epoch.
   claim if @phase is :owes_batch | :awaits_receipt(_) {
-    @callee < @links.size and @links[@callee].has_answered
+    @callee < @links.size and @links[@callee].numbering.has_answered
   }
 
   claim are_waits_for(@waits, @settings)
@@ -299,8 +299,8 @@ pub fn Station.new(
   }
 
   claim if succeeds {
-    result.links.all(link => not link.has_answered)
-      and result.links.all(link => link.doubt == Doubt.new())
+    result.links.all(link => not link.numbering.has_answered)
+      and result.links.all(link => link.numbering.doubt == Doubt.new())
       and result.links.all(link => not link.refusals(:urgent).is_full)
       and result.links.all(link => not link.refusals(:routine).is_full)
       and every sender: Address { result.senders.reached(sender) is none }
@@ -397,8 +397,10 @@ pub fn Station.move(edit self, now: Uptime, from: Address, to: Address) -> Int f
 
   // Rhythms stay, and so does any exchange that has begun.
   claim every i, link in old @links {
-    (@links[i].rhythm, @links[i].has_answered) == (link.rhythm, link.has_answered)
-      and (@links[i].sequence, @links[i].unconfirmed) == (link.sequence, link.unconfirmed)
+    (@links[i].rhythm, @links[i].numbering.has_answered)
+        == (link.rhythm, link.numbering.has_answered)
+      and (@links[i].numbering.sequence, @links[i].numbering.unconfirmed)
+        == (link.numbering.sequence, link.numbering.unconfirmed)
   }
 
   claim @phase == old @phase or (old @phase is :awaits_quiet(_) and @phase is :idle)
@@ -592,7 +594,7 @@ pub fn Station.next(edit self, now: Uptime) -> Action {
   claim every i, link in old @links {
     is_unconfirmed = times_out and i == old @callee and old @phase is :awaits_receipt(_)
     @links[i].sends_alarms_alone
-      == (link.sends_alarms_alone or (is_unconfirmed and link.unconfirmed.urgent > 0))
+      == (link.sends_alarms_alone or (is_unconfirmed and link.numbering.unconfirmed.urgent > 0))
   }
 
   // A reply that's owed is kept until it can be sent.
@@ -637,7 +639,8 @@ pub fn Station.next(edit self, now: Uptime) -> Action {
 
   // What a receipt can drop is settled by the frame that it's for, and by nothing else.
   claim if result.sent() is some(message) and message.body is :batch(_) {
-    @is_batch(now, message) and @links[@callee].sequence != (old @links)[@callee].sequence
+    @is_batch(now, message)
+      and @links[@callee].numbering.sequence != (old @links)[@callee].numbering.sequence
   } else {
     @has_batches_of(old self)
   }
@@ -645,8 +648,12 @@ pub fn Station.next(edit self, now: Uptime) -> Action {
   // From then on, the neighbor may have those readings.
   claim if result.sent()?.body is some(:batch(_)) {
     every i, link in old @links {
-      @links[i].doubt
-        == if i == @callee { link.doubt.after_batch(link.portion(now)) } else { link.doubt }
+      @links[i].numbering.doubt
+        == if i == @callee {
+          link.numbering.doubt.after_batch(link.portion(now))
+        } else {
+          link.numbering.doubt
+        }
     }
   }
 
@@ -731,7 +738,7 @@ pub fn Station.hear(edit self, now: Uptime, bytes: [u8]) -> Batch {
   claim @links.size == old @links.size
   claim every i, link in old @links {
     if i == @callee and confirms is some(confirmed) {
-      @links[i].outbox.leaves(link.outbox, link.doubt.drops(confirmed))
+      @links[i].outbox.leaves(link.outbox, link.numbering.doubt.drops(confirmed))
     } else {
       identical(@links[i].outbox, link.outbox) or (@uplink == i and arrival is not none)
     }
@@ -740,19 +747,20 @@ pub fn Station.hear(edit self, now: Uptime, bytes: [u8]) -> Batch {
   // The numbers move on by what's dropped, and the first answer settles the epoch, until a move
   // calls for a new one.
   claim every i, link in old @links {
-    @links[i].has_answered == (link.has_answered or (i == @callee and awaited is not none))
-      and (@links[i].position, @links[i].doubt)
+    @links[i].numbering.has_answered
+        == (link.numbering.has_answered or (i == @callee and awaited is not none))
+      and (@links[i].numbering.position, @links[i].numbering.doubt)
         == if i == @callee and confirms is some(confirmed) {
           (
-            link.position.after(link.doubt.drops(confirmed)),
-            link.doubt.after_receipt(link.unconfirmed, confirmed),
+            link.numbering.position.after(link.numbering.doubt.drops(confirmed)),
+            link.numbering.doubt.after_receipt(link.numbering.unconfirmed, confirmed),
           )
         } else if i == @callee
-            and (not link.has_answered or link.doubt.calls_for_new_epoch())
+            and (not link.numbering.has_answered or link.numbering.doubt.calls_for_new_epoch())
             and awaited is some(answer) {
-              (Position { ..link.position, epoch: not answer.last_epoch }, Doubt.new())
+              (Position { ..link.numbering.position, epoch: not answer.last_epoch }, Doubt.new())
             } else {
-              (link.position, link.doubt)
+              (link.numbering.position, link.numbering.doubt)
             }
   }
 
@@ -766,7 +774,7 @@ pub fn Station.hear(edit self, now: Uptime, bytes: [u8]) -> Batch {
         @links[i].refusals(kind).follows(
           link.refusals(kind),
           now,
-          link.unconfirmed.count(kind),
+          link.numbering.unconfirmed.count(kind),
           confirmed.count(kind),
           link.rhythm?.period else @settings.longest_period,
           if kind is :urgent { @settings.longest_urgent_pause } else { @settings.longest_pause },
@@ -778,8 +786,9 @@ pub fn Station.hear(edit self, now: Uptime, bytes: [u8]) -> Batch {
   }
 
   claim every i, link in old @links {
-    @links[i].sequence == link.sequence
-      and (@links[i].unconfirmed == link.unconfirmed or @links[i].unconfirmed == nothing)
+    @links[i].numbering.sequence == link.numbering.sequence
+      and (@links[i].numbering.unconfirmed == link.numbering.unconfirmed
+        or @links[i].numbering.unconfirmed == nothing)
   }
 
   // That receipt ends a run of failures, even if it confirms nothing. Nothing else that's heard
