@@ -2,9 +2,9 @@
 // They take a call as far as a window that holds a listening moment, and src/proved_waits.stet goes
 // on from there.
 
+import ./src/aim { measure }
 import ./src/drift { Ppm }
 import ./src/frame { Answer }
-import ./src/link { measure }
 import ./src/radio { Latency, Radio }
 import ./src/rhythm { Instant, Period, Rhythm, Uptime, Window }
 

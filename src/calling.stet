@@ -28,7 +28,7 @@ fn Station.plan(edit self, now: Uptime) -> Action {
     check.window == @first_window(now, @links[@callee])
       or (old @begin_by is some(time)
         and time < now
-        and check.window == @links[@callee].sweep(now + @lead(), @ppm, @settings))
+        and check.window == @links[@callee].aim.sweep(now + @lead(), @ppm, @settings))
   }
 
   // If it aimed again, a host that's always late would never call at all, and a neighbor that
@@ -38,7 +38,7 @@ fn Station.plan(edit self, now: Uptime) -> Action {
   index = if has_overslept { first } else { @soonest(now, first) }
   lead = @lead()
   window = if has_overslept {
-    @links[index].sweep(now + lead, @ppm, @settings)
+    @links[index].aim.sweep(now + lead, @ppm, @settings)
   } else {
     @first_window(now, @links[index])
   }
@@ -76,7 +76,7 @@ fn Station.lead(self) -> Duration { @waits.for_quiet + @waits.for_radio }
 
 // The first window that there's still time to begin a call for.
 fn Station.first_window(self, now: Uptime, link: Link) -> Window {
-  link.window(now + @lead(), @ppm, @settings)
+  link.aim.window(now + @lead(), @ppm, @settings)
 }
 
 // How long it can take from the end of one call's window to the start of the next. There's the wait
@@ -92,14 +92,15 @@ fn Station.start_call(edit self, now: Uptime, check: Check) -> Action {
   claim if now >= check.until {
     @phase is :calls(call)
       and (call.window == check.window
-        or (now > check.window.from and call.window == @links[@callee].sweep(now, @ppm, @settings)))
+        or (now > check.window.from
+          and call.window == @links[@callee].aim.sweep(now, @ppm, @settings)))
   }
 
   if now < check.until { return :listen(check.until) }
 
   // A host that's too late for the window gets one that starts now.
   is_in_time = now <= check.window.from
-  window = if is_in_time { check.window } else { @links[@callee].sweep(now, @ppm, @settings) }
+  window = if is_in_time { check.window } else { @links[@callee].aim.sweep(now, @ppm, @settings) }
   if window.is_aimed { @calls.aimed.increment_capped() } else { @calls.sweeps.increment_capped() }
   @repeat_call(now, window)
 }
@@ -251,7 +252,8 @@ fn Station.continue_call(edit self, now: Uptime, call: Call) -> Action? {
 
 fn Station.repeat_call(edit self, now: Uptime, window: Window) -> Action {
   proved require @phase is :awaits_quiet(_) | :calls(_)
-  proved require @callee < @links.size and @links[@callee].is_spanned_by(window, @ppm, @settings)
+  proved require @callee < @links.size
+    and @links[@callee].aim.is_spanned_by(window, @ppm, @settings)
 
   if @phase is :awaits_quiet(_) { @links[@callee].begin_try() }
   @phase = :calls(Call { window, repeated_at: now })

@@ -1,27 +1,25 @@
 // All that a station keeps about one neighbor: its rhythm, what's waiting for it, and when to call.
 
 import random { Rng }
-import ./drift { Ppm, slip }
-import ./frame { Answer, Delivery, answer_size }
+import ./aim { Aim }
+import ./drift { Ppm }
+import ./frame { Answer, Delivery }
 import ./numbering { Numbering }
 import ./outbox { Outbox }
 import ./pause { Pause }
 import ./queue { Capacity }
-import ./radio { Radio, rounding }
 import ./reading { Address, Batch, Kind, Portion, Reading, nothing }
 import ./refusals { Refusals }
-import ./rhythm { Instant, Period, Rhythm, Uptime, Window, sweep }
+import ./rhythm { Uptime }
 import ./settings { Settings }
 import ./tries { Tries }
 
 pub type Link {
   pub readonly address: Address,
   pub readonly outbox: Outbox,
-  pub readonly rhythm: Rhythm? = none,
+  pub readonly aim: Aim = Aim.new(),
   // When it last had a turn. Until then, this is earlier than any reading of the clock.
   pub readonly turn_at: Duration = -1us,
-  // The calls in a row that went unanswered while the rhythm was known.
-  misses: Int = 0,
   pub readonly tries: Tries = Tries.new(),
   // The pause after a failed try or a busy channel, which holds back both kinds.
   pub readonly pause: Pause = Pause.new(),
@@ -173,62 +171,15 @@ pub fn Link.begin_try(edit self) {
   for edit refusals in @refusals_by_kind { refusals.begin_try() }
 }
 
-// When to call, given the bound on drift at the present temperature.
-pub fn Link.window(self, now: Instant, ppm: Ppm, settings: Settings) -> Window {
-  rhythm = @rhythm else return @sweep(now, ppm, settings)
-  rhythm.window(now)
-}
-
-pub fn Link.sweep(self, now: Instant, ppm: Ppm, settings: Settings) -> Window {
-  sweep(now, @period(settings), ppm)
-}
-
-// What becomes of a call's window if the bound on drift changes once the call has begun. A wider
-// aim would have had to start earlier, so only a whole period is still sure to hold a moment.
-pub fn Link.stretch(self, window: Window, ppm: Ppm, settings: Settings) -> Window {
-  if window.is_aimed and @rhythm is some(rhythm) and ppm <= rhythm.ppm { return window }
-  period = @period(settings)
-  until = max(window.until, window.from + period + slip(period, ppm))
-  Window { from: window.from, until, is_aimed: false }
-}
-
-// Whether a window is one that proved.stet shows to hold one of this neighbor's moments: an aim by
-// the rhythm as it's known now, or a sweep that's long enough for this bound.
-pub spec fn Link.is_spanned_by(self, window: Window, ppm: Ppm, settings: Settings) -> Bool {
-  if window.is_aimed {
-    @rhythm is some(rhythm) and any now: Instant { rhythm.window(now) == window }
-  } else {
-    window.covers(@rhythm?.period else settings.longest_period, ppm)
-  }
-}
-
-fn Link.period(self, settings: Settings) -> Period { @rhythm?.period else settings.longest_period }
-
-// The rhythm that's given by an answer that ended now, or up to one latency ago.
-pub fn measure(now: Uptime, answer: Answer, ppm: Ppm, radio: Radio) -> Rhythm {
-  // The answer may also have begun one latency after it was written, so this is the middle.
-  ago = answer.since_wake + radio.airtime(answer_size) + radio.latency
-  uncertainty = radio.latency + slip(ago + radio.latency, ppm) + rounding
-  Rhythm { woke_at: now - ago, uncertainty, period: answer.period, ppm }
-}
-
 pub fn Link.learn(edit self, now: Uptime, answer: Answer, ppm: Ppm, settings: Settings) {
   @numbering.note_answer(answer.last_epoch)
-
-  // No station has a longer period, so such an answer says nothing about when this one listens.
-  if answer.period <= settings.longest_period {
-    @rhythm = measure(now, answer, ppm, settings.radio)
-    @misses = 0
-  }
+  @aim.learn(now, answer, ppm, settings)
 
   // The neighbor is back, so a batch that's lost now is worth trying again soon.
-  @pause.lower_limit(@period(settings) * 4)
+  @pause.lower_limit(@aim.period(settings) * 4)
 }
 
-// Drift that a cold spell has caused stays when it gets milder, so only an answer lowers the bound.
-pub fn Link.widen(edit self, ppm: Ppm) {
-  if edit @rhythm is some(rhythm) { rhythm.ppm = max(rhythm.ppm, ppm) }
-}
+pub fn Link.widen(edit self, ppm: Ppm) { @aim.widen(ppm) }
 
 // The kind that has first call on the next frame's places.
 pub fn Link.first_kind(self, now: Uptime) -> Kind {
@@ -304,7 +255,7 @@ pub fn Link.confirm(edit self, now: Uptime, confirmed: Portion, settings: Settin
 
   claim @outbox.keeps(old @outbox, (old @numbering.doubt).drops(confirmed))
 
-  period = @period(settings)
+  period = @aim.period(settings)
   sent = @numbering.unconfirmed
   @outbox.drop(@numbering.note_receipt(confirmed))
   for kind in Kind.all {
@@ -322,9 +273,7 @@ pub fn Link.confirm(edit self, now: Uptime, confirmed: Portion, settings: Settin
 }
 
 pub fn Link.count_miss(edit self, now: Uptime, settings: Settings) {
-  rhythm = @rhythm else return
-  @misses.increment_capped()
-  if @misses >= rhythm.misses_to_forget(now, @longest_pause(settings)) { @rhythm = none }
+  @aim.count_miss(now, @longest_pause(settings))
 }
 
 pub fn Link.note_missing_receipt(edit self) {
@@ -356,7 +305,7 @@ pub fn Link.charge_try(edit self, now: Uptime, edit all_repaid_at: Duration, set
 
 // Pauses after a failed try.
 fn Link.back_off(edit self, now: Uptime, settings: Settings, edit rng: Rng) {
-  @pause.back_off(now, @period(settings), @longest_pause(settings), edit rng)
+  @pause.back_off(now, @aim.period(settings), @longest_pause(settings), edit rng)
 }
 
 fn Link.longest_pause(self, settings: Settings) -> Uptime {
@@ -364,7 +313,7 @@ fn Link.longest_pause(self, settings: Settings) -> Uptime {
 }
 
 pub fn Link.give_way(edit self, now: Uptime, settings: Settings, edit rng: Rng) {
-  @pause.give_way(now, @period(settings), edit rng)
+  @pause.give_way(now, @aim.period(settings), edit rng)
 }
 
 // Whether this link numbers its readings as an earlier one did, and has had the same refusals.

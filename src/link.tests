@@ -11,68 +11,13 @@ fn answered_link() -> Link {
   link
 }
 
-fn Link.width(self, now: Uptime) -> Duration {
-  window = @window(now, 100, defaults)
-  window.until - window.from
-}
-
-test "a stranger is called for the network's longest period" {
-  expect Link.new(2, 64).window(1m, 100, defaults)
-    == Window { from: 1m, until: 1m + 4s + 400us, is_aimed: false }
-}
-
-test "an answer gives the neighbor's own period and listening moment" {
-  expect answered_link().window(11s, 100, defaults)
-    == Window { from: 12s - 403us, until: 12s + 403us, is_aimed: true }
-}
-
-test "an answer that's heard just after the start can tell of a moment before it" {
-  var link = Link.new(2, 64)
-  link.learn(3ms, Answer { period: 4s, since_wake: 3s }, 0, defaults)
-  expect link.window(3ms, 0, defaults).from == 1s + 1120us - 202us
-}
-
-test "cold widens the aim until the next answer, even if it gets milder" {
-  var link = answered_link()
-  mild = link.width(1009s)
-  link.widen(200)
-  link.widen(60)
-  expect link.width(1009s) == mild + 200ms
-  link.learn(1010s + 3880us, Answer { period: 2s, since_wake: 2ms }, 100, defaults)
-  expect link.width(2009s) == mild
-}
-
-test "a rhythm is forgotten after three missed calls in a row" {
-  var link = answered_link()
-  for _ in 0..2 { link.count_miss(1m, defaults) }
-  link.learn(20s, Answer { period: 2s, since_wake: 2ms }, 100, defaults)
-  for _ in 0..2 { link.count_miss(1m, defaults) }
-  expect link.rhythm is not none
-  link.count_miss(1m, defaults)
-  expect link.rhythm is none
-}
-
-test "a long rhythm takes one more miss for each 10 seconds of its period, until it's a day old" {
-  (period, now, misses) =
-    each((9s, 1h, 3), (10s, 1h, 4), (5m, 24h - 1s, 33), (5m, 24h, 3), (1h, 1h, 363))
-
-  var link = Link.new(2, 64)
-  link.learn(1880us, Answer { period, since_wake: 0s }, 100, Settings { longest_period: 1h })
-  for _ in 0..misses {
-    expect link.rhythm is not none
-    link.count_miss(now, defaults)
-  }
-
-  expect link.rhythm is none
-}
-
 test "a rhythm takes no more misses if no pause can skip one of its moments" {
   (period, is_kept) = each((10m - 1s, true), (10m, false))
   var link = Link.new(2, 64)
   link.learn(1880us, Answer { period, since_wake: 0s }, 100, Settings { longest_period: 1h })
   expect link.queue(1s, slide)
   for _ in 0..3 { link.count_miss(1h, defaults) }
-  expect (link.rhythm is not none) == is_kept
+  expect (link.aim.rhythm is not none) == is_kept
 }
 
 test "a receipt drops what was sent, and not what was queued meanwhile" {

@@ -7,12 +7,13 @@
 part calling, receiving, rules
 
 import random { Rng }
+import ./aim { measure }
 import ./allowance { charge }
 import ./answers { Answers }
 import ./doubt { Doubt }
 import ./drift { Celsius, Ppm }
 import ./frame { Answer, Body, Delivery, Frame, Message, Receipt, decode, encode }
-import ./link { Cutoff, Link, measure }
+import ./link { Cutoff, Link }
 import ./meter { Meter, Mode }
 import ./position { Intake, Position }
 import ./queue { Entry }
@@ -168,22 +169,24 @@ pub type Station {
   // A rhythm's bound covers the present temperature, and only an answer can lower it. So it covers
   // every temperature that has been reported since the answer.
   claim every link in @links {
-    if link.rhythm is some(rhythm) { rhythm.ppm >= @ppm }
+    if link.aim.rhythm is some(rhythm) { rhythm.ppm >= @ppm }
   }
   claim every pub method except [set_temperature] { @ppm == old @ppm }
   claim every pub method except [hear, set_temperature] {
-    every i, link in @links { link.rhythm is none or link.rhythm == (old @links)[i].rhythm }
+    every i, link in @links {
+      link.aim.rhythm is none or link.aim.rhythm == (old @links)[i].aim.rhythm
+    }
   }
 
   // Sweeps, pauses and the wait for an aim all go by a rhythm's period. So whatever is heard,
   // that's no longer than the one that a stranger is taken to have.
   claim every link in @links {
-    if link.rhythm is some(rhythm) { rhythm.period <= @settings.longest_period }
+    if link.aim.rhythm is some(rhythm) { rhythm.period <= @settings.longest_period }
   }
 
   // A call's window allows for the bound as it is now, and not just as it was when the call began.
   claim if @phase.window() is some(window) {
-    @callee < @links.size and @links[@callee].is_spanned_by(window, @ppm, @settings)
+    @callee < @links.size and @links[@callee].aim.is_spanned_by(window, @ppm, @settings)
   }
 
   // A try that the allowance may have to pay for only begins once the neighbor's last is repaid.
@@ -288,7 +291,7 @@ pub fn Station.new(
       and (result.address, result.settings, result.meter.started_at) == (address, settings, now)
       and result.ppm == settings.drift.at(celsius)
       and result.links.size == neighbors.size
-      and result.links.all(link => link.rhythm is none and link.tries.failures == 0)
+      and result.links.all(link => link.aim.rhythm is none and link.tries.failures == 0)
       and result.links.all(link => link.tries.repaid_at == 0s and link.tries.extra is :unearned)
       and result.repaid_at == -24h
       and every i, link in result.links { link.address == neighbors[i] and link.outbox.size() == 0 }
@@ -397,8 +400,8 @@ pub fn Station.move(edit self, now: Uptime, from: Address, to: Address) -> Int f
 
   // Rhythms stay, and so does any exchange that has begun.
   claim every i, link in old @links {
-    (@links[i].rhythm, @links[i].numbering.has_answered)
-        == (link.rhythm, link.numbering.has_answered)
+    (@links[i].aim.rhythm, @links[i].numbering.has_answered)
+        == (link.aim.rhythm, link.numbering.has_answered)
       and (@links[i].numbering.sequence, @links[i].numbering.unconfirmed)
         == (link.numbering.sequence, link.numbering.unconfirmed)
   }
@@ -454,13 +457,14 @@ pub fn Station.is_full(self, neighbor: Address, kind: Kind) -> Bool? {
 pub fn Station.set_temperature(edit self, celsius: Celsius) {
   claim @has_outboxes_of(old self) and @ppm == @settings.drift.at(celsius)
   claim every i, link in old @links {
-    @links[i].rhythm == link.rhythm.map(rhythm => Rhythm { ..rhythm, ppm: max(rhythm.ppm, @ppm) })
+    @links[i].aim.rhythm
+      == link.aim.rhythm.map(rhythm => Rhythm { ..rhythm, ppm: max(rhythm.ppm, @ppm) })
   }
 
   // A call that's under way is never cut short, and its aim is kept if that's still wide enough.
   claim @phase.continues(old @phase)
   claim if (old @phase).window() is some(window) and window.is_aimed {
-    @links[@callee].rhythm != (old @links)[@callee].rhythm or @phase == old @phase
+    @links[@callee].aim.rhythm != (old @links)[@callee].aim.rhythm or @phase == old @phase
   }
 
   claim never allocates
@@ -469,8 +473,9 @@ pub fn Station.set_temperature(edit self, celsius: Celsius) {
 
   // This comes first, since it compares the new bound with the one that the call was aimed by.
   match edit @phase {
-    :awaits_quiet(check) => check.window = @links[@callee].stretch(check.window, @ppm, @settings)
-    :calls(call) => call.window = @links[@callee].stretch(call.window, @ppm, @settings)
+    :awaits_quiet(check) =>
+      check.window = @links[@callee].aim.stretch(check.window, @ppm, @settings)
+    :calls(call) => call.window = @links[@callee].aim.stretch(call.window, @ppm, @settings)
     else => {}
   }
 
@@ -710,11 +715,11 @@ pub fn Station.hear(edit self, now: Uptime, bytes: [u8]) -> Batch {
   }
 
   claim every i, link in old @links {
-    @links[i].rhythm
+    @links[i].aim.rhythm
       == if awaited is some(answer) and i == @callee and answer.period <= @settings.longest_period {
         measure(now, answer, @ppm, @settings.radio)
       } else {
-        link.rhythm
+        link.aim.rhythm
       }
   }
 
@@ -727,7 +732,8 @@ pub fn Station.hear(edit self, now: Uptime, bytes: [u8]) -> Batch {
       @links[i].pause.until == link.pause.until
         or (i == @callee
           and old @phase is :awaits_quiet(_)
-          and @links[i].pause.until <= now + (link.rhythm?.period else @settings.longest_period))
+          and @links[i].pause.until
+            <= now + (link.aim.rhythm?.period else @settings.longest_period))
     }
   }
 
@@ -776,7 +782,7 @@ pub fn Station.hear(edit self, now: Uptime, bytes: [u8]) -> Batch {
           now,
           link.numbering.unconfirmed.count(kind),
           confirmed.count(kind),
-          link.rhythm?.period else @settings.longest_period,
+          link.aim.rhythm?.period else @settings.longest_period,
           if kind is :urgent { @settings.longest_urgent_pause } else { @settings.longest_pause },
         )
       } else {
