@@ -113,127 +113,6 @@ fn draw_hold(longest: Uptime, edit rng: Rng) -> Duration {
   longest - rng.below(longest.micros() / 16 + 1) * 1us
 }
 
-// While urgent readings are due, routine ones wait. But alarms that may never get through only go
-// ahead once, or they could take all the turns. That goes for those that their neighbor has
-// refused, and for a lost neighbor's against another lost one. It's none if no urgent readings are
-// due.
-fn Station.routine_cutoff(self, now: Uptime) -> Cutoff? {
-  claim every link in @links { link.is_in_line(now, @hold, result) == @may_call(now, link) }
-
-  var due_by: Duration? = none, is_only_for_lost = false
-  for index, link in @links {
-    // So far, only full or lost neighbors have alarms due, and due_by is the earliest of their last
-    // turns.
-    invariant every i in 0..index {
-      if @links[i].has_alarm_due(now) {
-        (@links[i].refusals(:urgent).is_full
-            or (@links[i].tries.is_rationed() and is_only_for_lost))
-          and due_by is some(time)
-          and time <= @links[i].turn_at
-      }
-    }
-
-    invariant if due_by is some(time) {
-      any i in 0..index { @links[i].has_alarm_due(now) and @links[i].turn_at == time }
-    }
-
-    invariant if is_only_for_lost {
-      any i in 0..index {
-        @links[i].has_alarm_due(now) and not @links[i].refusals(:urgent).is_full
-      }
-    }
-
-    if not link.has_alarm_due(now) { continue }
-    if not link.refusals(:urgent).is_full {
-      if not link.tries.is_rationed() { return Cutoff { due_by: -1us, is_only_for_lost } }
-      is_only_for_lost = true
-    }
-
-    due_by = min(due_by else link.turn_at, link.turn_at)
-  }
-
-  Cutoff { due_by: try due_by, is_only_for_lost }
-}
-
-// Picks the link whose last turn was longest ago, among those that may be called.
-fn Station.choose(self, now: Uptime) -> Size? {
-  claim if result is some(index) { index < @links.size and @has_turn(now, @links[index]) }
-  claim if result is none {
-    every link in @links { not link.is_due(now, @hold) }
-  }
-
-  cutoff = @routine_cutoff(now)
-  var best: Size? = none
-  for index, link in @links {
-    // Of the links so far, best is the one that would have the turn.
-    invariant if best is some(at) { at < index and @may_call(now, @links[at]) }
-    invariant every i in 0..index {
-      if @may_call(now, @links[i]) { best is some(at) and @links[at].turn_at <= @links[i].turn_at }
-    }
-
-    if not link.is_in_line(now, @hold, cutoff) { continue }
-    if best is some(other) and @links[other].turn_at <= link.turn_at { continue }
-    best = index
-  }
-
-  best
-}
-
-// The link to call next, while it's the turn of the one at first. Another goes ahead if it may be
-// called, and its call would be over in time.
-fn Station.soonest(self, now: Uptime, first: Size) -> Size {
-  proved require first < @links.size and @may_call(now, @links[first])
-
-  claim result < @links.size and @may_go(now, @links[result], @links[first])
-  claim every link in @links {
-    if @may_go(now, link, @links[first]) {
-      @first_window(now, @links[result]).from <= @first_window(now, link).from
-    }
-  }
-
-  cutoff = @routine_cutoff(now)
-  turn_from = @first_window(now, @links[first]).from
-  var best = first, best_from = turn_from
-  for index, link in @links {
-    // Of the links so far that may go, none has an earlier window than best.
-    invariant best < @links.size
-      and best_from == @first_window(now, @links[best]).from
-      and best_from <= turn_from
-      and every i in 0..index {
-        if @may_go(now, @links[i], @links[first]) {
-          best_from <= @first_window(now, @links[i]).from
-        }
-      }
-
-    if not link.is_in_line(now, @hold, cutoff) { continue }
-    window = @first_window(now, link)
-    if window.from < best_from and window.until + @handover() <= turn_from {
-      best = index
-      best_from = window.from
-    }
-  }
-
-  best
-}
-
-// Whether an urgent reading is waiting, for a neighbor that isn't full for it, and that no pause or
-// allowance holds back.
-spec fn Station.is_urgent_ready(self, now: Uptime, apart_from: Address?) -> Bool {
-  any link in @links {
-    link.address != apart_from and link.has_alarm_due(now) and not link.refusals(:urgent).is_full
-  }
-}
-
-// Whether a routine delivery should stop for an alarm. Refused ones may be due all the time, and
-// would cut every delivery to one batch.
-fn Station.is_urgent_due(self, now: Uptime, apart_from: Address? = none) -> Bool {
-  claim result == @is_urgent_ready(now, apart_from)
-
-  @links.any(link => {
-    link.address != apart_from and link.has_alarm_due(now) and not link.refusals(:urgent).is_full
-  })
-}
-
 // The last frame starts at the window's end or after it, since one that began before the neighbor
 // woke wouldn't be heard.
 fn Station.continue_call(edit self, now: Uptime, call: Call) -> Action? {
@@ -294,5 +173,5 @@ fn Station.has_more_to_offer(self, now: Uptime) -> Bool {
 
   link = @links[@callee]
   link.offers(:urgent, now)
-    or (link.offers(:routine, now) and not @is_urgent_due(now, apart_from: link.address))
+    or (link.offers(:routine, now) and not @has_unrefused_alarm_due(now, apart_from: link.address))
 }

@@ -131,8 +131,8 @@ pub fn Link.has_unpaused(self, kind: Kind, now: Uptime) -> Bool {
   @outbox.lane(kind).size > 0 and @refusals(kind).pause.until <= now
 }
 
-// Whether an urgent reading is waiting, which no pause or allowance holds back.
-pub fn Link.has_alarm_due(self, now: Uptime) -> Bool {
+// Whether an alarm is waiting that no pause or allowance holds back, even one that was refused.
+pub fn Link.has_any_alarm_due(self, now: Uptime) -> Bool {
   claim result
     == (@outbox.urgent.size > 0 and max(@refusals(:urgent).pause.until, @ready_at()) <= now)
 
@@ -142,18 +142,6 @@ pub fn Link.has_alarm_due(self, now: Uptime) -> Bool {
 // Whether readings of a kind are worth a batch, in the try that's under way.
 pub fn Link.offers(self, kind: Kind, now: Uptime) -> Bool {
   @has_unpaused(kind, now) and not @refusals(kind).is_in_this_try
-}
-
-// Which routine readings needn't wait for the alarms that are due.
-pub data Cutoff { due_by: Duration, is_only_for_lost: Bool }
-
-// Whether the neighbor may be called next, given the station's cutoff for routine readings.
-pub fn Link.is_in_line(self, now: Uptime, hold: Duration, cutoff: Cutoff?) -> Bool {
-  due = @due(hold) else return false
-  if due > now { return false }
-  limit = cutoff else return true
-  @has_unpaused(:urgent, now)
-    or (due <= limit.due_by and (@tries.is_lost() or not limit.is_only_for_lost))
 }
 
 pub fn Link.take_turn(edit self, now: Uptime) { @turn_at = now }
@@ -328,7 +316,7 @@ pub spec fn Link.has_standing_of(self, before: Link) -> Bool {
 spec fn Link.heeds_first_alarm(self, before: Link) -> Bool {
   is_first = before.outbox.urgent.size == 0 and @outbox.urgent.size > 0
   extra = before.tries.extra
-  @tries.extra == (if is_first { extra.after_first_alarm() } else { extra })
+  @tries.extra == (if is_first and extra is :unearned { :earned } else { extra })
     and @pause.until == if is_first { 0s } else { before.pause.until }
 }
 

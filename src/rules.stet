@@ -196,12 +196,22 @@ spec fn Station.is_up_when_due(self, now: Uptime, until: Duration) -> Bool {
   }
 }
 
+// Whether an urgent reading is waiting, for a neighbor that isn't full for it, and that no pause or
+// allowance holds back.
+spec fn Station.is_unrefused_alarm_ready(self, now: Uptime, apart_from: Address?) -> Bool {
+  any link in @links {
+    link.address != apart_from
+      and link.has_any_alarm_due(now)
+      and not link.refusals(:urgent).is_full
+  }
+}
+
 // Whether a neighbor may be called next: it's due, and it isn't going ahead of urgent readings. It
 // may go ahead of those for another that has had a turn since this one fell due, if that one is
 // full for them or both are lost.
 spec fn Station.may_call(self, now: Uptime, link: Link) -> Bool {
   link.due(@hold) is some(due) and due <= now and every other in @links {
-    if not link.has_unpaused(:urgent, now) and other.has_alarm_due(now) {
+    if not link.has_unpaused(:urgent, now) and other.has_any_alarm_due(now) {
       due <= other.turn_at
         and (other.refusals(:urgent).is_full
           or (link.tries.is_lost() and other.tries.is_rationed()))

@@ -4,7 +4,7 @@
 //   caller   (listens)  call  call  call          batch           batch
 //   callee                    (wakes)     answer         receipt         receipt
 
-part calling, receiving, rules
+part calling, receiving, rules, turns
 
 import random { Rng }
 import ./aim { measure }
@@ -13,7 +13,7 @@ import ./answers { Answers }
 import ./doubt { Doubt }
 import ./drift { Celsius, Ppm }
 import ./frame { Answer, Body, Delivery, Frame, Message, Receipt, decode, encode }
-import ./link { Cutoff, Link }
+import ./link { Link }
 import ./meter { Meter, Mode }
 import ./position { Intake, Position }
 import ./queue { Entry }
@@ -819,7 +819,7 @@ pub fn Station.hear(edit self, now: Uptime, bytes: [u8]) -> Batch {
   claim if old @phase is :awaits_receipt(sent) and confirms is not none {
     link = @links[@callee]
     goes_on = link.offers(:urgent, now)
-      or (link.offers(:routine, now) and not @is_urgent_ready(now, link.address))
+      or (link.offers(:routine, now) and not @is_unrefused_alarm_ready(now, link.address))
     @phase == if sent.has_more and goes_on { :owes_batch } else { :idle }
   }
 
@@ -887,7 +887,7 @@ fn Station.continue_exchange(edit self, now: Uptime) -> Action? {
       expected = Expected { caller: received.caller, until: now + @waits.for_batch }
 
       // Urgent readings come first, so after a routine one, the rest can wait for ours.
-      goes_on = received.has_more and (received.is_all_urgent or not @is_urgent_due(now))
+      goes_on = received.has_more and (received.is_all_urgent or not @has_unrefused_alarm_due(now))
       @phase = if goes_on { :awaits_batch(expected) } else { :idle }
       return @send(received.caller, :receipt(received.receipt))
     }

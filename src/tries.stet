@@ -72,8 +72,3 @@ pub fn Tries.settle(
   all_repaid_at = charge(all_repaid_at, from, now, allowance)
   @repaid_at = all_repaid_at
 }
-
-// What becomes of the extra try if a first alarm is queued or relayed.
-pub spec fn ExtraTry.after_first_alarm(self) -> ExtraTry {
-  if self is :used { :used } else { :earned }
-}
