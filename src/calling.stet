@@ -1,4 +1,4 @@
-// The caller's side of an exchange: whom to call, when, and for how long.
+// The caller's side of an exchange: when to call, for how long, and what to send.
 
 part of station
 
@@ -139,6 +139,13 @@ fn Station.repeat_call(edit self, now: Uptime, window: Window) -> Action {
   @send(@links[@callee].address, :call)
 }
 
+fn Station.hear_answer(edit self, now: Uptime, answer: Answer) {
+  proved require @phase is :calls(_)
+
+  @links[@callee].learn(now, answer, @ppm, @settings)
+  @phase = :owes_batch
+}
+
 fn Station.send_batch(edit self, now: Uptime) -> Action {
   proved require @phase is :owes_batch and @callee < @links.size and @links[@callee].has_batch(now)
 
@@ -165,6 +172,15 @@ fn Station.is_awaited(self, from: Address, receipt: Receipt) -> Bool {
   from == link.address
     and receipt.sequence == link.numbering.sequence
     and receipt.confirmed.is_within(link.numbering.unconfirmed)
+}
+
+fn Station.hear_receipt(edit self, now: Uptime, sent: Sent, receipt: Receipt) {
+  proved require @phase is :awaits_receipt(_) and @is_awaited(@links[@callee].address, receipt)
+
+  @phase = :idle
+  @links[@callee].confirm(now, receipt.confirmed, @settings, edit @rng)
+  @hold = draw_hold(@settings.hold, edit @rng)
+  if sent.has_more and @has_more_to_offer(now) { @phase = :owes_batch }
 }
 
 // Whether the callee should have another batch. Routine ones give way to another neighbor's alarms.

@@ -1,12 +1,62 @@
-// The callee's side of an exchange: what it takes of a batch.
+// The callee's side of an exchange: when it listens, whom it answers, and what it takes of a batch.
 
 part of station
+
+// Sleeps or listens, by the station's own rhythm.
+fn Station.rest(self, now: Uptime) -> Action {
+  proved require now >= @meter.started_at
+
+  claim @schedule().allows(now, result)
+
+  woke_at = now - @since_wake(now)
+  moment = if now < woke_at + @waits.for_call { woke_at } else { woke_at + @settings.period }
+
+  // The radio may be late, and has to be listening by the moment itself.
+  wake_at = moment - @waits.for_radio
+  if now < wake_at { :sleep(wake_at) } else { :listen(moment + @waits.for_call) }
+}
+
+// The listening moments are whole periods after the start.
+fn Station.since_wake(self, now: Uptime) -> Duration {
+  claim @schedule().is_moment(now.micros() - result.micros())
+
+  (now - @meter.started_at) % @settings.period
+}
+
+// Counts from the start to the latest listening moment that the station has woken for.
+fn Station.moment_number(self, now: Uptime) -> Int {
+  proved require now >= @meter.started_at
+
+  spec time = now.micros() + @schedule().early
+  claim @schedule().moment(result) <= time < @schedule().moment(result + 1)
+
+  (now + @waits.for_radio - @meter.started_at) / @settings.period
+}
+
+fn Station.hear_call(edit self, now: Uptime, from: Address) {
+  proved require now >= @meter.started_at
+
+  if @answers.grant(@moment_number(now), from) { @phase = :owes_answer(from) }
+}
+
+fn Station.send_answer(edit self, now: Uptime, caller: Address) -> Action {
+  proved require now >= @meter.started_at
+
+  @phase = :awaits_batch(Expected { caller, until: now + @waits.for_batch })
+  @send(caller, :answer(Answer {
+    period: @settings.period,
+    since_wake: @since_wake(now),
+    last_epoch: @senders.last_epoch(caller),
+  }))
+}
 
 // Takes the new readings of a batch that there's room for, and returns those that are the host's.
 fn Station.receive(edit self, now: Uptime, from: Address, delivery: Delivery) -> Batch {
   proved require @phase is :awaits_batch(_)
 
   claim @has_taken(old self, now, from, delivery, result)
+
+  // hear claims this too, but its proof takes a long search unless it's stated here.
   claim every i, link in old @links {
     if link.outbox.urgent.size == 0 and @links[i].outbox.urgent.size > 0 {
       @links[i].is_due_for_first_alarm(now, @hold)
@@ -51,4 +101,13 @@ fn Station.intake(self, from: Address, delivery: Delivery) -> Intake {
   offered = delivery.batch.portion()
   room = if @uplink is some(index) { @links[index].outbox.relay_room() } else { offered }
   delivery.start.intake(offered, @senders.reached(from), room)
+}
+
+fn Station.send_receipt(edit self, now: Uptime, received: Received) -> Action {
+  expected = Expected { caller: received.caller, until: now + @waits.for_batch }
+
+  // Urgent readings come first, so after a routine one, the rest can wait for ours.
+  goes_on = received.has_more and (received.is_all_urgent or not @has_unrefused_alarm_due(now))
+  @phase = if goes_on { :awaits_batch(expected) } else { :idle }
+  @send(received.caller, :receipt(received.receipt))
 }

@@ -846,21 +846,13 @@ pub fn Station.hear(edit self, now: Uptime, bytes: [u8]) -> Batch {
   @reply_at = now + @waits.for_radio
   match (@phase, message.body) {
     // A caller that missed the answer calls again.
-    (:idle | :awaits_batch(_), :call) => if @answers.grant(@moment_number(now), message.from) {
-      @phase = :owes_answer(message.from)
-    }
+    (:idle | :awaits_batch(_), :call) => @hear_call(now, message.from)
     (:awaits_batch(expected), :batch(delivery)) if message.from == expected.caller =>
       return @receive(now, message.from, delivery)
-    (:calls(_), :answer(answer)) if message.from == @links[@callee].address => {
-      @links[@callee].learn(now, answer, @ppm, @settings)
-      @phase = :owes_batch
-    }
-    (:awaits_receipt(sent), :receipt(receipt)) if @is_awaited(message.from, receipt) => {
-      @phase = :idle
-      @links[@callee].confirm(now, receipt.confirmed, @settings, edit @rng)
-      @hold = draw_hold(@settings.hold, edit @rng)
-      if sent.has_more and @has_more_to_offer(now) { @phase = :owes_batch }
-    }
+    (:calls(_), :answer(answer)) if message.from == @links[@callee].address =>
+      @hear_answer(now, answer)
+    (:awaits_receipt(sent), :receipt(receipt)) if @is_awaited(message.from, receipt) =>
+      @hear_receipt(now, sent, receipt)
     else => {}
   }
 
@@ -874,23 +866,9 @@ fn Station.continue_exchange(edit self, now: Uptime) -> Action? {
   if @phase.owes_reply() and now < @reply_at { return :listen(@reply_at) }
   match @phase {
     :idle => return none
-    :owes_answer(caller) => {
-      @phase = :awaits_batch(Expected { caller, until: now + @waits.for_batch })
-      return @send(caller, :answer(Answer {
-        period: @settings.period,
-        since_wake: @since_wake(now),
-        last_epoch: @senders.last_epoch(caller),
-      }))
-    }
+    :owes_answer(caller) => return @send_answer(now, caller)
     :awaits_batch(expected) => if now < expected.until { return :listen(expected.until) }
-    :owes_receipt(received) => {
-      expected = Expected { caller: received.caller, until: now + @waits.for_batch }
-
-      // Urgent readings come first, so after a routine one, the rest can wait for ours.
-      goes_on = received.has_more and (received.is_all_urgent or not @has_unrefused_alarm_due(now))
-      @phase = if goes_on { :awaits_batch(expected) } else { :idle }
-      return @send(received.caller, :receipt(received.receipt))
-    }
+    :owes_receipt(received) => return @send_receipt(now, received)
     :awaits_quiet(check) => return @start_call(now, check)
     :calls(call) => return @continue_call(now, call)
     :owes_batch => {
@@ -908,37 +886,6 @@ fn Station.continue_exchange(edit self, now: Uptime) -> Action? {
 
   @phase = :idle
   none
-}
-
-// Sleeps or listens, by the station's own rhythm.
-fn Station.rest(self, now: Uptime) -> Action {
-  proved require now >= @meter.started_at
-
-  claim @schedule().allows(now, result)
-
-  woke_at = now - @since_wake(now)
-  moment = if now < woke_at + @waits.for_call { woke_at } else { woke_at + @settings.period }
-
-  // The radio may be late, and has to be listening by the moment itself.
-  wake_at = moment - @waits.for_radio
-  if now < wake_at { :sleep(wake_at) } else { :listen(moment + @waits.for_call) }
-}
-
-// The listening moments are whole periods after the start.
-fn Station.since_wake(self, now: Uptime) -> Duration {
-  claim @schedule().is_moment(now.micros() - result.micros())
-
-  (now - @meter.started_at) % @settings.period
-}
-
-// Counts from the start to the latest listening moment that the station has woken for.
-fn Station.moment_number(self, now: Uptime) -> Int {
-  proved require now >= @meter.started_at
-
-  spec time = now.micros() + @schedule().early
-  claim @schedule().moment(result) <= time < @schedule().moment(result + 1)
-
-  (now + @waits.for_radio - @meter.started_at) / @settings.period
 }
 
 fn Station.send(self, to: Address, body: Body) -> Action {
