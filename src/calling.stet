@@ -7,7 +7,13 @@ fn Station.plan(edit self, now: Uptime) -> Action {
   proved require @phase is :idle and now >= @meter.started_at
 
   claim if @phase is :idle { @schedule().allows(now, result) } else { result is :listen(_) }
-  claim @attends_to_readings(now, result)
+  claim @attends_to_readings(now, result) and @has_readings_for_call(now)
+
+  // Of all that's kept about the neighbors, it only changes the turn of the one that it calls.
+  claim @links.size == old @links.size and every i, link in old @links {
+    is_called = @phase is :awaits_quiet(_) and i == @callee
+    @links[i].has_only_turn_changed(link, if is_called { now } else { link.turn_at })
+  }
 
   // It calls the neighbor whose turn it is, or one that won't hold that one up.
   claim if @phase is :awaits_quiet(_) {
@@ -134,6 +140,9 @@ fn Station.repeat_call(edit self, now: Uptime, window: Window) -> Action {
   proved require @callee < @links.size
     and @links[@callee].aim.is_spanned_by(window, @ppm, @settings)
 
+  claim @is_call(result) and @phase == :calls(Call { window, repeated_at: now })
+  claim @after_next(old self, now, result).rations_the_try()
+
   if @phase is :awaits_quiet(_) { @links[@callee].begin_try() }
   @phase = :calls(Call { window, repeated_at: now })
   @send(@links[@callee].address, :call)
@@ -176,6 +185,10 @@ fn Station.is_awaited(self, from: Address, receipt: Receipt) -> Bool {
 
 fn Station.hear_receipt(edit self, now: Uptime, sent: Sent, receipt: Receipt) {
   proved require @phase is :awaits_receipt(_) and @is_awaited(@links[@callee].address, receipt)
+
+  claim @links.size == old @links.size and @callee == old @callee
+  claim @links[@callee].tries.failures == 0 and @links[@callee].tries.latest == :confirmed
+  claim every i, link in old @links { i == @callee or identical(@links[i], link) }
 
   @phase = :idle
   @links[@callee].confirm(now, receipt.confirmed, @settings, edit @rng)

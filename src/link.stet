@@ -304,11 +304,18 @@ pub fn Link.give_way(edit self, now: Uptime, settings: Settings, edit rng: Rng) 
   @pause.give_way(now, @aim.period(settings), edit rng)
 }
 
-// Whether this link numbers its readings as an earlier one did, and has had the same refusals.
-pub spec fn Link.has_standing_of(self, before: Link) -> Bool {
+pub spec fn Link.has_only_turn_changed(self, before: Link, turn_at: Duration) -> Bool {
+  identical(self, Link { ..before, turn_at })
+}
+
+// Whether this link numbers its readings as an earlier one did.
+pub spec fn Link.has_numbers_of(self, before: Link) -> Bool {
   @numbering.position == before.numbering.position
     and @numbering.has_answered == before.numbering.has_answered
-    and every kind: Kind { @refusals(kind).has_pause_of(before.refusals(kind)) }
+}
+
+pub spec fn Link.has_refusals_of(self, before: Link) -> Bool {
+  every kind: Kind { @refusals(kind).has_pause_of(before.refusals(kind)) }
 }
 
 // Whether a first urgent reading has ended the pause and earned any try that's left to earn, and
@@ -351,7 +358,8 @@ pub spec fn Link.has_been_given(
 ) -> Bool {
   is_first = before.outbox.urgent.size == 0 and moved.urgent > 0
   @outbox.takes_over(before.outbox, from.outbox, moved, now)
-    and @has_standing_of(before)
+    and @has_numbers_of(before)
+    and @has_refusals_of(before)
     and (@numbering.doubt, @tries) == (before.numbering.doubt, before.tries)
     and @pause == if is_first { Pause.new() } else { before.pause }
 }

@@ -42,6 +42,11 @@ fn Station.hear_call(edit self, now: Uptime, from: Address) {
 fn Station.send_answer(edit self, now: Uptime, caller: Address) -> Action {
   proved require now >= @meter.started_at
 
+  claim @is_answer(now, caller, result) and identical(self, Station {
+    ..old self,
+    phase: :awaits_batch(Expected { caller, until: now + @waits.for_batch }),
+  })
+
   @phase = :awaits_batch(Expected { caller, until: now + @waits.for_batch })
   @send(caller, :answer(Answer {
     period: @settings.period,
@@ -104,6 +109,11 @@ fn Station.intake(self, from: Address, delivery: Delivery) -> Intake {
 }
 
 fn Station.send_receipt(edit self, now: Uptime, received: Received) -> Action {
+  claim result == @send(received.caller, :receipt(received.receipt))
+  claim identical(self, Station { ..old self, phase: @phase })
+  claim @phase is :idle
+    or @phase == :awaits_batch(Expected { caller: received.caller, until: now + @waits.for_batch })
+
   expected = Expected { caller: received.caller, until: now + @waits.for_batch }
 
   // Urgent readings come first, so after a routine one, the rest can wait for ours.

@@ -4,7 +4,9 @@
 //   caller   (listens)  call  call  call          batch           batch
 //   callee                    (wakes)     answer         receipt         receipt
 
-part calling, receiving, rules, turns
+part calling, receiving, turns, rules
+part rules/listening, rules/aiming, rules/turns, rules/allowance, rules/pauses
+part rules/batches, rules/answering, rules/replies
 
 import random { Rng }
 import ./aim { measure }
@@ -20,7 +22,7 @@ import ./queue { Entry }
 import ./radio { Waits }
 import ./reading { Address, Batch, Kind, Portion, Reading, nothing }
 import ./refusals { Refusals }
-import ./rhythm { Rhythm, Uptime, Window }
+import ./rhythm { Period, Rhythm, Uptime, Window }
 import ./senders { Senders }
 import ./settings { Settings }
 
@@ -130,21 +132,7 @@ pub type Station {
   repaid_at: Duration = -24h,
   rng: Rng,
 }
-  // No call begins with nothing to send, though a move can leave it with nothing later.
-  claim if @phase is :awaits_quiet(_) {
-    @callee < @links.size and @links[@callee].outbox.size() > 0
-  }
-  claim if @phase is :calls(_) | :owes_batch | :awaits_receipt(_) { @callee < @links.size }
-
-  claim every pub method except [move] {
-    if (old self).has_readings_for_call() { @has_readings_for_call() }
-  }
-
-  // No batch is sent until an answer has settled its epoch.
-  claim if @phase is :owes_batch | :awaits_receipt(_) {
-    @callee < @links.size and @links[@callee].numbering.has_answered
-  }
-
+  // What Station.new sets up stays that way.
   claim are_waits_for(@waits, @settings)
   claim @waits.for_radio + @waits.for_call < @settings.period
   claim @settings.hold - @settings.hold / 16 <= @hold <= @settings.hold
@@ -166,104 +154,38 @@ pub type Station {
       and every i, link in @links { link.address == (old @links)[i].address }
   }
 
-  // A rhythm's bound covers the present temperature, and only an answer can lower it. So it covers
-  // every temperature that has been reported since the answer.
-  claim every link in @links {
-    if link.aim.rhythm is some(rhythm) { rhythm.ppm >= @ppm }
-  }
-  claim every pub method except [set_temperature] { @ppm == old @ppm }
-  claim every pub method except [hear, set_temperature] {
-    every i, link in @links {
-      link.aim.rhythm is none or link.aim.rhythm == (old @links)[i].aim.rhythm
-    }
-  }
+  // rules/listening.stet
+  claim every pub method except [next, hear] { @since(old self).leaves_the_meter() }
 
-  // Sweeps, pauses and the wait for an aim all go by a rhythm's period. So whatever is heard,
-  // that's no longer than the one that a stranger is taken to have.
-  claim every link in @links {
-    if link.aim.rhythm is some(rhythm) { rhythm.period <= @settings.longest_period }
-  }
+  // rules/aiming.stet
+  claim @has_sound_rhythms()
+  claim @has_sound_window()
+  claim every pub method except [set_temperature] { @since(old self).leaves_the_bound() }
+  claim every pub method except [hear, set_temperature] { @since(old self).alters_no_rhythm() }
 
-  // A call's window allows for the bound as it is now, and not just as it was when the call began.
-  claim if @phase.window() is some(window) {
-    @callee < @links.size and @links[@callee].aim.is_spanned_by(window, @ppm, @settings)
-  }
+  // rules/turns.stet
+  claim every pub method except [next] { @since(old self).begins_no_call() }
 
-  // A try that the allowance may have to pay for only begins once the neighbor's last is repaid.
-  claim if @links.get(@callee) is some(link) {
-    is_charged = match @phase {
-      :awaits_quiet(_) => link.tries.is_rationed()
-      :calls(_) | :owes_batch | :awaits_receipt(_) => link.tries.latest == :charged
-      else => false
-    }
+  // rules/allowance.stet
+  claim @has_paid_before_trying()
+  claim every pub method except [next] { @since(old self).charges_nothing() }
+  claim every pub method except [next, hear] { @since(old self).leaves_the_failures() }
+  claim every pub method except [next, move] { @since(old self).earns_extra_tries() }
 
-    if is_charged { link.tries.repaid_at <= link.turn_at }
-  }
+  // rules/pauses.stet
+  claim every pub method except [next, hear] { @since(old self).lengthens_no_pause() }
+  claim every pub method except [hear, move] { @since(old self).leaves_the_refusals() }
 
-  // Only next charges the allowance, and only next and hear can change how a try has gone.
-  claim every pub method except [next] {
-    @repaid_at == old @repaid_at
-      and every i, link in @links { link.tries.repaid_at == (old @links)[i].tries.repaid_at }
-  }
+  // rules/batches.stet
+  claim @is_ready_to_send()
+  claim every pub method except [move] { @since(old self).keeps_readings_for_the_call() }
+  claim every pub method except [next, hear, move] { @since(old self).leaves_the_batches() }
+  claim every pub method except [hear, move] { @since(old self).leaves_the_numbers() }
+  claim every pub method except [next, hear] { @since(old self).leaves_the_kinds() }
 
-  claim every pub method except [next, hear] {
-    every i, link in old @links {
-      @links[i].tries.failures == link.tries.failures
-        and @links[i].tries.latest == link.tries.latest
-        and @links[i].sends_alarms_alone == link.sends_alarms_alone
-    }
-  }
-
-  // For as long as a neighbor stays lost, nothing gives back its extra try.
-  claim every pub method {
-    every i, link in old @links {
-      if link.tries.extra is :used and @links[i].tries.is_lost() { @links[i].tries.extra is :used }
-    }
-  }
-
-  // An urgent reading earns that try if it's the first, and nothing else does. Only next uses it.
-  claim every pub method except [next, move] {
-    every i, link in old @links {
-      is_first = link.outbox.urgent.size == 0 and @links[i].outbox.urgent.size > 0
-      @links[i].tries.extra == match link.tries.extra {
-        :unearned => if is_first { :earned } else { :unearned }
-        :earned => :earned
-        :used => if @links[i].tries.is_lost() { :used } else { :unearned }
-      }
-    }
-  }
-
-  // Only next and hear can start a pause or lengthen one.
-  claim every pub method except [next, hear] {
-    every i, link in @links { link.pause.until <= max((old @links)[i].pause.until, 0s) }
-  }
-
-  // Only hear changes what's known of senders, and only hear and move change how readings are
-  // numbered or what was refused.
-  claim every pub method except [hear] { identical(@senders, old @senders) }
-  claim every pub method except [hear, move] {
-    every i, link in @links { link.has_standing_of((old @links)[i]) }
-  }
-
-  // No answer is owed unless hear has counted it.
-  claim every pub method except [hear] {
-    @answers == old @answers and if @phase is :owes_answer(_) { @phase == old @phase }
-  }
-
-  // Only next begins a call or sends a batch, and only hear can make a receipt due.
-  claim every pub method except [next] {
-    @callee == old @callee and if @phase is :calls(_) { old @phase is :calls(_) }
-  }
-
-  claim every pub method except [next] {
-    every i, link in @links { link.turn_at == (old @links)[i].turn_at }
-  }
-
-  claim every pub method except [next, hear, move] { @has_batches_of(old self) }
-  claim every pub method except [next, hear] { @meter == old @meter }
-  claim every pub method except [hear] {
-    if @phase is :owes_receipt(_) { @phase == old @phase }
-  }
+  // rules/answering.stet
+  claim every pub method except [hear] { @since(old self).grants_no_answer() }
+  claim every pub method except [hear] { @since(old self).takes_no_batch() }
 
 // The neighbors are those that this station may send to. It answers anyone. With an uplink it's a
 // relay, and queues all that it takes for that neighbor. Its first listening moment is now, and
@@ -487,187 +409,44 @@ pub fn Station.set_temperature(edit self, celsius: Celsius) {
 pub fn Station.next(edit self, now: Uptime) -> Action {
   require now >= @meter.now
 
-  claim @meter.continues(old @meter, now) and @meter.mode == result.mode()
-  claim @has_outboxes_of(old self)
+  // rules/listening.stet
+  claim @after_next(old self, now, result).keeps_listening_times()
+  claim @after_next(old self, now, result).meters_the_time()
 
-  // The station sleeps through none of its listening times, and between exchanges it's only
-  // awake for those.
-  claim if result is :sleep(_) or (@phase is :idle and result is :listen(_)) {
-    @schedule().allows(now, result)
-  }
+  // rules/aiming.stet
+  claim @after_next(old self, now, result).listens_just_ahead()
+  claim @after_next(old self, now, result).calls_after_the_quiet()
+  claim @after_next(old self, now, result).calls_in_time()
+  claim @after_next(old self, now, result).repeats_the_call()
+  claim @after_next(old self, now, result).keeps_the_callee()
 
-  // Unless it's in an exchange, the station is either calling for readings or will wake in time to.
-  claim if old @phase is :idle {
-    @phase is :idle | :awaits_quiet(_) and result is not :send(_)
-  }
+  // rules/turns.stet
+  claim @after_next(old self, now, result).listens_first()
+  claim @after_next(old self, now, result).attends_to_readings()
+  claim @after_next(old self, now, result).counts_the_turn()
 
-  claim if result is not :send(_)
-      and @phase is :idle | :awaits_quiet(_)
-      and old @phase is not :awaits_quiet(_) {
-    @attends_to_readings(now, result)
-  }
+  // rules/allowance.stet
+  claim @after_next(old self, now, result).rations_the_try()
+  claim @after_next(old self, now, result).counts_a_failure()
+  claim @after_next(old self, now, result).charges_a_failure()
 
-  claim if result is :sleep(_) { @phase is :idle }
+  // rules/pauses.stet
+  claim @after_next(old self, now, result).pauses_after_a_failure()
 
-  // A neighbor uses up its turn when the station begins a call to it, and at no other time.
-  claim every i, link in old @links {
-    is_called = i == @callee and @phase is :awaits_quiet(_) and old @phase is not :awaits_quiet(_)
-    @links[i].turn_at == if is_called { now } else { link.turn_at }
-  }
+  // rules/batches.stet
+  claim @after_next(old self, now, result).sends_the_batch()
+  claim @after_next(old self, now, result).notes_the_batch()
+  claim @after_next(old self, now, result).keeps_the_readings()
+  claim @after_next(old self, now, result).parts_the_kinds()
 
-  // Listening for quiet leads to a call.
-  claim if old @phase is :awaits_quiet(check) {
-    @callee == old @callee
-      and if now < check.until {
-        @phase == old @phase and result == :listen(check.until)
-      } else {
-        @phase is :calls(_)
-      }
-  }
+  // rules/answering.stet
+  claim @after_next(old self, now, result).sends_the_answer()
+  claim @after_next(old self, now, result).sends_the_receipt()
 
-  // That call starts no earlier than a host that's late twice would need.
-  claim if @phase is :awaits_quiet(check) and old @phase is not :awaits_quiet(_) {
-    check.until == now + @waits.for_quiet
-      and check.window.from <= check.until + @waits.for_radio * 2
-  }
-
-  // A call's first frame is sent no later than its window's start.
-  claim if @phase is :calls(call) and old @phase is not :calls(_) {
-    @is_call(result) and call.repeated_at == now and now <= call.window.from
-  }
-
-  // A call goes on, frame after frame, until one has been sent at its window's end or later, and
-  // then stops. The station listens for an answer to each.
-  claim if old @phase is :calls(call) {
-    if now < call.repeated_at + @waits.for_answer {
-      @phase == old @phase and result == :listen(call.repeated_at + @waits.for_answer)
-    } else if call.repeated_at < call.window.until {
-      @phase == :calls(Call { ..call, repeated_at: now }) and @is_call(result)
-    } else {
-      @phase is :idle | :awaits_quiet(_) and result is not :send(_)
-    }
-  }
-
-  // All the frames of a call go to the neighbor that its window was worked out for.
-  claim if @phase is not :idle | :awaits_quiet(_) { @callee == old @callee }
-
-  // A pause only follows a try that has timed out, and not if a lost neighbor's alarm is owed one.
-  claim every i, link in old @links {
-    @links[i].pause.until == link.pause.until
-      or (i == old @callee
-        and old @phase is :calls(_) | :awaits_receipt(_)
-        and not (@links[i].tries.is_lost() and link.tries.extra is :earned)
-        and @links[i].pause.until <= now + @pause_limit(link))
-  }
-
-  // A try to a lost neighbor is one to be charged, unless it's the extra one, which it uses up.
-  claim every i, link in old @links {
-    (tries, was) = (@links[i].tries, link.tries)
-    if i == @callee and @phase is :calls(_) and old @phase is not :calls(_) {
-      is_lost = was.failures >= 8
-      tries.latest == (if is_lost and was.extra is not :earned { :charged } else { :uncharged })
-        and tries.extra == (if is_lost and was.extra is not :unearned { :used } else { :unearned })
-    } else {
-      (tries.latest, tries.extra) == (was.latest, was.extra)
-    }
-  }
-
-  // A try fails if it times out with no receipt. Only then is it charged, from the start of its
-  // turn, or if a move has left it with no batch.
-  spec times_out = (old self).times_out(now)
-  spec gives_up = times_out or (old self).runs_dry(now)
-  claim every i, link in old @links {
-    has_failed = times_out and i == old @callee and link.tries.latest != :confirmed
-    @links[i].tries.failures
-      == if has_failed { min(link.tries.failures + 1, 8) } else { link.tries.failures }
-  }
-
-  claim every i, link in old @links {
-    is_charged = gives_up and i == old @callee and link.tries.latest == :charged
-    @links[i].tries.repaid_at == if is_charged { @repaid_at } else { link.tries.repaid_at }
-  }
-
-  claim if gives_up
-      and (old @links).get(old @callee) is some(link)
-      and link.tries.latest == :charged {
-    @repaid_at == charge(old @repaid_at, link.turn_at, now, @settings.allowance)
-  } else {
-    @repaid_at == old @repaid_at
-  }
-
-  // Alarms go alone once the wait is over for the receipt of a batch that had one.
-  claim every i, link in old @links {
-    is_unconfirmed = times_out and i == old @callee and old @phase is :awaits_receipt(_)
-    @links[i].sends_alarms_alone
-      == (link.sends_alarms_alone or (is_unconfirmed and link.numbering.unconfirmed.urgent > 0))
-  }
-
-  // A reply that's owed is kept until it can be sent.
-  claim if (old @phase).owes_reply() and now < old @reply_at {
-    @phase == old @phase and @reply_at == old @reply_at and result == :listen(@reply_at)
-  }
-
-  // An answer is sent when it's owed, and tells of the same listening times.
-  claim if old @phase is :owes_answer(caller) and now >= old @reply_at {
-    @is_answer(now, caller, result)
-      and @phase is :awaits_batch(expected)
-      and expected.caller == caller
-  } else {
-    result.sent()?.body is not some(:answer(_))
-  }
-
-  // An answer is followed by a batch, unless a move has left none.
-  claim if old @phase is :owes_batch and now >= old @reply_at {
-    if (old self).runs_dry(now) and not (old self).has_readings_for_call() {
-      @phase is :idle | :awaits_quiet(_) and result is not :send(_)
-    } else {
-      result.sent()?.body is some(:batch(_)) and @phase is :awaits_receipt(_)
-    }
-  }
-
-  // The station listens for a batch or a receipt until its wait is over, and no longer.
-  claim if (old @phase).deadline() is some(until) {
-    if now < until {
-      @phase == old @phase and result == :listen(until)
-    } else {
-      @phase is :idle | :awaits_quiet(_)
-    }
-  }
-
-  claim if @phase != old @phase {
-    match @phase {
-      :awaits_batch(expected) => expected.until == now + @waits.for_batch
-      :awaits_receipt(sent) => sent.until == now + @waits.for_receipt
-      else => true
-    }
-  }
-
-  // What a receipt can drop is settled by the frame that it's for, and by nothing else.
-  claim if result.sent() is some(message) and message.body is :batch(_) {
-    @is_batch(now, message)
-      and @links[@callee].numbering.sequence != (old @links)[@callee].numbering.sequence
-  } else {
-    @has_batches_of(old self)
-  }
-
-  // From then on, the neighbor may have those readings.
-  claim if result.sent()?.body is some(:batch(_)) {
-    every i, link in old @links {
-      @links[i].numbering.doubt
-        == if i == @callee {
-          link.numbering.doubt.after_batch(link.portion(now))
-        } else {
-          link.numbering.doubt
-        }
-    }
-  }
-
-  // A receipt is sent when it's owed, and at no other time.
-  claim if old @phase is :owes_receipt(received) and now >= old @reply_at {
-    result.sent() == @receipt_for(received)
-  } else {
-    result.sent()?.body is not some(:receipt(_))
-  }
+  // rules/replies.stet
+  claim @after_next(old self, now, result).holds_the_reply()
+  claim @after_next(old self, now, result).sets_the_deadline()
+  claim @after_next(old self, now, result).keeps_the_deadline()
 
   claim never allocates
   claim terminates
@@ -683,154 +462,35 @@ pub fn Station.next(edit self, now: Uptime) -> Action {
 pub fn Station.hear(edit self, now: Uptime, bytes: [u8]) -> Batch {
   require now >= @meter.now
 
-  claim @meter.continues(old @meter, now) and @meter.mode == old @meter.mode
+  // rules/listening.stet
+  claim @after_hear(old self, now, bytes, result).meters_the_time()
 
-  // A call is answered, unless the station has sent one of its own or already owes a reply, or too
-  // many answers at this listening moment have brought no batch. Only its sender's batch takes an
-  // answer off that count.
-  spec moment = (old self).moment_number(now)
-  claim if old @phase is :idle | :awaits_batch(_) | :awaits_quiet(_)
-      and decode(bytes) is some(Message { to, from, body: :call })
-      and to == @address
-      and (old @answers).allows(moment, from) {
-    @phase == :owes_answer(from)
-      and @reply_at == now + @waits.for_radio
-      and @answers.adds(old @answers, moment, from)
-  } else if (old self).awaited_batch(bytes) is some((from, _)) {
-    @answers.clears(old @answers, from)
-  } else {
-    @answers == old @answers and if @phase is :owes_answer(_) { @phase == old @phase }
-  }
+  // rules/aiming.stet
+  claim @after_hear(old self, now, bytes, result).learns_the_rhythm()
+  claim @after_hear(old self, now, bytes, result).ends_a_call_on_its_answer()
 
-  // A call that goes unanswered keeps the station awake no longer.
-  claim if @phase is :awaits_batch(_) { @phase == old @phase }
+  // rules/turns.stet
+  claim @after_hear(old self, now, bytes, result).goes_on_with_the_delivery()
 
-  claim if (old @phase).owes_reply() { @phase == old @phase and @reply_at == old @reply_at }
+  // rules/allowance.stet
+  claim @after_hear(old self, now, bytes, result).ends_the_failures()
 
-  // Only the callee's answer ends a call early, and only that changes a rhythm, if its period is
-  // one that a station may have.
-  spec awaited = (old self).awaited_answer(bytes)
-  claim if old @phase is :calls(_) {
-    @phase == if awaited is none { old @phase } else { :owes_batch }
-  }
+  // rules/pauses.stet
+  claim @after_hear(old self, now, bytes, result).pauses_for_a_busy_channel()
+  claim @after_hear(old self, now, bytes, result).notes_refusals()
 
-  claim every i, link in old @links {
-    @links[i].aim.rhythm
-      == if awaited is some(answer) and i == @callee and answer.period <= @settings.longest_period {
-        measure(now, answer, @ppm, @settings.radio)
-      } else {
-        link.aim.rhythm
-      }
-  }
+  // rules/batches.stet
+  claim @after_hear(old self, now, bytes, result).drops_what_is_confirmed()
+  claim @after_hear(old self, now, bytes, result).moves_the_numbers_on()
+  claim @after_hear(old self, now, bytes, result).joins_the_kinds()
 
-  // A pause only follows a busy channel, and lasts at most the neighbor's period. A first urgent
-  // reading ends one, just as if the host had queued it.
-  claim every i, link in old @links {
-    if link.outbox.urgent.size == 0 and @links[i].outbox.urgent.size > 0 {
-      @links[i].is_due_for_first_alarm(now, @hold)
-    } else {
-      @links[i].pause.until == link.pause.until
-        or (i == @callee
-          and old @phase is :awaits_quiet(_)
-          and @links[i].pause.until
-            <= now + (link.aim.rhythm?.period else @settings.longest_period))
-    }
-  }
+  // rules/answering.stet
+  claim @after_hear(old self, now, bytes, result).grants_an_answer()
+  claim @after_hear(old self, now, bytes, result).lengthens_no_wait()
+  claim @after_hear(old self, now, bytes, result).takes_the_batch()
 
-  // Readings only leave on the receipt for the batch that they were in, and it drops exactly those
-  // that it confirms and that haven't moved.
-  spec arrival = (old self).awaited_batch(bytes)
-  spec confirms = (old self).confirmed_by(bytes)
-  claim @links.size == old @links.size
-  claim every i, link in old @links {
-    if i == @callee and confirms is some(confirmed) {
-      @links[i].outbox.leaves(link.outbox, link.numbering.doubt.drops(confirmed))
-    } else {
-      identical(@links[i].outbox, link.outbox) or (@uplink == i and arrival is not none)
-    }
-  }
-
-  // The numbers move on by what's dropped, and the first answer settles the epoch, until a move
-  // calls for a new one.
-  claim every i, link in old @links {
-    @links[i].numbering.has_answered
-        == (link.numbering.has_answered or (i == @callee and awaited is not none))
-      and (@links[i].numbering.position, @links[i].numbering.doubt)
-        == if i == @callee and confirms is some(confirmed) {
-          (
-            link.numbering.position.after(link.numbering.doubt.drops(confirmed)),
-            link.numbering.doubt.after_receipt(link.numbering.unconfirmed, confirmed),
-          )
-        } else if i == @callee
-            and (not link.numbering.has_answered or link.numbering.doubt.calls_for_new_epoch())
-            and awaited is some(answer) {
-              (Position { ..link.numbering.position, epoch: not answer.last_epoch }, Doubt.new())
-            } else {
-              (link.numbering.position, link.numbering.doubt)
-            }
-  }
-
-  // Whether a kind is full or paused goes by what that receipt says of that kind alone, unless none
-  // of it is left.
-  claim every i, link in old @links {
-    every kind: Kind {
-      if i == @callee and confirms is not none and @links[i].outbox.lane(kind).size == 0 {
-        @links[i].refusals(kind) == Refusals.new()
-      } else if i == @callee and confirms is some(confirmed) {
-        @links[i].refusals(kind).follows(
-          link.refusals(kind),
-          now,
-          link.numbering.unconfirmed.count(kind),
-          confirmed.count(kind),
-          link.aim.rhythm?.period else @settings.longest_period,
-          if kind is :urgent { @settings.longest_urgent_pause } else { @settings.longest_pause },
-        )
-      } else {
-        @links[i].refusals(kind) == link.refusals(kind)
-      }
-    }
-  }
-
-  claim every i, link in old @links {
-    @links[i].numbering.sequence == link.numbering.sequence
-      and (@links[i].numbering.unconfirmed == link.numbering.unconfirmed
-        or @links[i].numbering.unconfirmed == nothing)
-  }
-
-  // That receipt ends a run of failures, even if it confirms nothing. Nothing else that's heard
-  // ends one or adds to it.
-  claim every i, link in old @links {
-    if i == @callee and confirms is not none {
-      @links[i].tries.failures == 0 and @links[i].tries.latest == :confirmed
-    } else {
-      @links[i].tries.failures == link.tries.failures
-        and @links[i].tries.latest == link.tries.latest
-    }
-  }
-
-  // It also lets routine readings go along with alarms again.
-  claim every i, link in old @links {
-    @links[i].sends_alarms_alone
-      == (link.sends_alarms_alone and not (i == @callee and confirms is not none))
-  }
-
-  // The rest of a delivery follows its receipt, unless it was refused, or it's routine and urgent
-  // readings are due for another neighbor that isn't full for them.
-  claim if old @phase is :awaits_receipt(sent) and confirms is not none {
-    link = @links[@callee]
-    goes_on = link.offers(:urgent, now)
-      or (link.offers(:routine, now) and not @is_unrefused_alarm_ready(now, link.address))
-    @phase == if sent.has_more and goes_on { :owes_batch } else { :idle }
-  }
-
-  // The batch that was asked for is taken. No other is, and no other is owed a receipt.
-  claim if arrival is some((from, delivery)) {
-    @has_taken(old self, now, from, delivery, result)
-  } else {
-    result.size == 0
-      and identical(@senders, old @senders)
-      and if @phase is :owes_receipt(_) { @phase == old @phase }
-  }
+  // rules/replies.stet
+  claim @after_hear(old self, now, bytes, result).holds_the_reply()
 
   claim never allocates
   claim terminates
@@ -862,6 +522,30 @@ pub fn Station.hear(edit self, now: Uptime, bytes: [u8]) -> Batch {
 // Returns none if there's no exchange, or it has just ended.
 fn Station.continue_exchange(edit self, now: Uptime) -> Action? {
   proved require now >= @meter.now
+
+  claim if result is none { @phase is :idle } else { old @phase is not :idle }
+  claim result is not some(:sleep(_))
+  claim if result is some(:listen(_)) { @phase == old @phase }
+
+  // These promises of next's are kept here, and are too slow to prove together with plan. For them,
+  // the end of an exchange is as good as a sleep.
+  spec action = result else Action.sleep(now)
+  claim if (old self).has_readings_for_call(@meter.now) { @has_readings_for_call(now) }
+  claim @since(old self).alters_no_rhythm()
+  claim @since(old self).leaves_the_refusals()
+  claim @since(old self).leaves_the_numbers()
+  claim @after_next(old self, now, action).keeps_the_readings()
+  claim @after_next(old self, now, action).rations_the_try()
+  claim @after_next(old self, now, action).counts_a_failure()
+  claim @after_next(old self, now, action).charges_a_failure()
+  claim @after_next(old self, now, action).pauses_after_a_failure()
+  claim @after_next(old self, now, action).sends_the_batch()
+  claim @after_next(old self, now, action).notes_the_batch()
+  claim @after_next(old self, now, action).parts_the_kinds()
+  claim @after_next(old self, now, action).sends_the_answer()
+  claim @after_next(old self, now, action).sends_the_receipt()
+  claim @after_next(old self, now, action).sets_the_deadline()
+  claim @after_next(old self, now, action).keeps_the_deadline()
 
   if @phase.owes_reply() and now < @reply_at { return :listen(@reply_at) }
   match @phase {
