@@ -122,7 +122,7 @@ fn draw_hold(longest: Uptime, edit rng: Rng) -> Duration {
 // The last frame starts at the window's end or after it, since one that began before the neighbor
 // woke wouldn't be heard.
 fn Station.continue_call(edit self, now: Uptime, call: Call) -> Action? {
-  proved require @phase == :calls(call)
+  proved require @phase == :calls(call) and @callee < @links.size
 
   answer_by = call.repeated_at + @waits.for_answer
   if now < answer_by { return :listen(answer_by) }
@@ -149,7 +149,7 @@ fn Station.repeat_call(edit self, now: Uptime, window: Window) -> Action {
 }
 
 fn Station.hear_answer(edit self, now: Uptime, answer: Answer) {
-  proved require @phase is :calls(_)
+  proved require @phase is :calls(_) and @callee < @links.size
 
   @links[@callee].learn(now, answer, @ppm, @settings)
   @phase = :owes_batch
@@ -184,7 +184,8 @@ fn Station.is_awaited(self, from: Address, receipt: Receipt) -> Bool {
 }
 
 fn Station.hear_receipt(edit self, now: Uptime, sent: Sent, receipt: Receipt) {
-  proved require @phase is :awaits_receipt(_) and @is_awaited(@links[@callee].address, receipt)
+  proved require @phase is :awaits_receipt(_) and @callee < @links.size
+  proved require @is_awaited(@links[@callee].address, receipt)
 
   claim @links.size == old @links.size and @callee == old @callee
   claim @links[@callee].tries.failures == 0 and @links[@callee].tries.latest == :confirmed

@@ -8,10 +8,9 @@ part of station
 // must have been due by.
 type RoutineLine = everybody | due_by(Duration) | lost_and_due_by(Duration) | nobody
 
-// Whom one neighbor's alarms leave in line. Readings that were due by its last turn have already
+// Whom a neighbor's due alarms leave in line. Readings that were due by its last turn have already
 // let it go ahead once.
-fn line_left_by(link: Link, now: Uptime) -> RoutineLine {
-  if not link.has_any_alarm_due(now) { return :everybody }
+fn line_left_by(link: Link) -> RoutineLine {
   if link.refusals(:urgent).is_full { return :due_by(link.turn_at) }
   if link.tries.is_rationed() { return :lost_and_due_by(link.turn_at) }
   :nobody
@@ -41,7 +40,7 @@ fn is_in_line(link: Link, now: Uptime, hold: Duration, line: RoutineLine) -> Boo
 }
 
 // Whom all the alarms that are due leave in line.
-fn Station.routine_line(self, now: Uptime) -> RoutineLine {
+inline fn Station.routine_line(self, now: Uptime) -> RoutineLine {
   claim every link in @links { is_in_line(link, now, @hold, result) == @may_call(now, link) }
 
   var line = RoutineLine.everybody
@@ -49,11 +48,14 @@ fn Station.routine_line(self, now: Uptime) -> RoutineLine {
     // The line has those that each of the links so far leaves in it.
     invariant every other in @links {
       is_in_line(other, now, @hold, line)
-        == (other.is_due(now, @hold)
-          and every i in 0..index { is_in_line(other, now, @hold, line_left_by(@links[i], now)) })
+        == (other.is_due(now, @hold) and every i in 0..index {
+          not @links[i].has_any_alarm_due(now)
+            or is_in_line(other, now, @hold, line_left_by(@links[i]))
+        })
     }
 
-    line = line.shared_with(line_left_by(link, now))
+    if not link.has_any_alarm_due(now) { continue }
+    line = line.shared_with(line_left_by(link))
     if line is :nobody { break }
   }
 
