@@ -22,7 +22,7 @@ type Node {
   station: Station,
   clock: StationClock,
   activity: Activity = :sleeping,
-  // When the host reads its clock for the next step. The radio follows at the node's alarm.
+  // When the host reads its clock for the next step. The radio follows at the node's timer.
   looks_at: Int = 0,
   samples_at: Int,
   restarts_at: Int,
@@ -60,7 +60,7 @@ type Network {
   scenario: Scenario,
   nodes: List<Node>,
   // When each node has something to do. They're kept apart from the nodes for a quick search.
-  alarms: List<Int>,
+  timers: List<Int>,
   rng: Rng,
   // A reading's taken_at is its position here.
   taken: List<Taken> = [],
@@ -70,8 +70,8 @@ type Network {
 
 pub fn run(scenario: Scenario) -> Report fails SetupError {
   var network = Network.new(scenario)
-  while network.alarms.find_min_by(alarm => alarm) is some(index) {
-    time = network.alarms[index]
+  while network.timers.find_min_by(time => time) is some(index) {
+    time = network.timers[index]
     if time >= scenario.length.micros() { break }
     if network.nodes[index].activity is :sending(sent) {
       network.end_frame(index, time, sent)
@@ -102,7 +102,7 @@ fn Network.new(scenario: Scenario) -> Network {
     nodes.push(Node { site, neighbors, station, clock, samples_at, restarts_at })
   }
 
-  Network { scenario, alarms: List.filled(nodes.size, 0), nodes, rng }
+  Network { scenario, timers: List.filled(nodes.size, 0), nodes, rng }
 }
 
 // Asks a station what to do next, and starts its radio on that.
@@ -149,9 +149,9 @@ fn start_station(site: Site, neighbors: [Address], celsius: F64) -> Station {
 // the clock is read either at the event or at the last moment.
 fn Network.follow(edit self, index: Size, event: Int, time: Int) {
   edit node = @nodes[index]
-  alarm = max(event + @rng.below(node.site.settings.radio.latency.micros() + 1), time)
-  node.looks_at = if alarm % 2 == 0 { event } else { alarm }
-  @alarms[index] = alarm
+  acts_at = max(event + @rng.below(node.site.settings.radio.latency.micros() + 1), time)
+  node.looks_at = if acts_at % 2 == 0 { event } else { acts_at }
+  @timers[index] = acts_at
 }
 
 fn Network.start_frame(edit self, index: Size, time: Int, frame: Frame) {
@@ -166,7 +166,7 @@ fn Network.start_frame(edit self, index: Size, time: Int, frame: Frame) {
   }
 
   @nodes[index].activity = :sending(Transmission { frame, from: time, is_buried, is_garbled })
-  @alarms[index] = ends_at
+  @timers[index] = ends_at
 }
 
 // A frame is only heard by a radio that was listening from its first bit to its last.

@@ -23,16 +23,14 @@ pub fn Outbox.has_urgent(self) -> Bool { @urgent.size > 0 }
 
 // How many more readings from others fit.
 pub fn Outbox.relay_room(self) -> Portion {
-  Portion { urgent: @urgent.room(true), routine: @routine.room(true) }
+  Portion { urgent: @urgent.room_for_relayed(), routine: @routine.room_for_relayed() }
 }
 
 // Returns false if there's no room.
 pub fn Outbox.push(edit self, now: Uptime, reading: Reading, is_relayed: Bool = false) -> Bool {
-  claim result == ((old self).lane(reading.kind()).room(is_relayed) > 0)
-  claim if result {
-    @adds(old self, Entry { reading, queued_at: now, is_relayed })
-  }
-
+  spec entry = Entry { reading, queued_at: now, is_relayed }
+  claim result == (old self).lane(reading.kind()).has_room_for(entry)
+  claim if result { @adds(old self, entry) }
   claim @size() == (old self).size() + Int(result)
   claim @keeps(old self, nothing)
 
@@ -46,8 +44,8 @@ pub fn Outbox.due(self, kind: Kind, hold: Duration) -> Duration? {
   claim (result is none) == (@lane(kind).size == 0)
   claim if kind is :urgent and @urgent.size > 0 { result == 0s }
   claim if kind is :routine and @routine.size > 0 {
-    is_half_full = @routine.room(false) <= @routine.size - @routine.relayed
-      or (@routine.relay_room > 0 and @routine.room(true) <= @routine.relayed)
+    is_half_full = @routine.room_for_own() <= @routine.size - @routine.relayed
+      or (@routine.relay_room > 0 and @routine.room_for_relayed() <= @routine.relayed)
     result == if is_half_full { 0s } else { @routine.at(0).queued_at + hold }
   }
 
@@ -100,7 +98,7 @@ pub fn Outbox.drop(edit self, portion: Portion) {
 pub fn Outbox.move(edit self, now: Uptime, edit to: Outbox) -> Portion {
   claim @leaves(old self, result) and to.takes_over(old to, old self, result, now)
 
-  room = Portion { urgent: to.urgent.room(false), routine: to.routine.room(false) }
+  room = Portion { urgent: to.urgent.room_for_own(), routine: to.routine.room_for_own() }
   moved = @sizes().limited_to(room)
   @urgent.move_oldest(now, moved.urgent, edit to.urgent)
   @routine.move_oldest(now, moved.routine, edit to.routine)

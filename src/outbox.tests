@@ -87,5 +87,5 @@ test "a moved reading frees its relay room, becomes the host's and is held afres
   expect from.push(0s, numbered(1), is_relayed: true)
   _ = from.move(1h, edit to)
   expect from.relay_room().routine == 1 and to.relay_room().routine == 1
-  expect to.routine.room(false) == 7 and to.due(:routine, 30m) == 90m
+  expect to.routine.room_for_own() == 7 and to.due(:routine, 30m) == 90m
 }

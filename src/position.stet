@@ -7,7 +7,8 @@
 //
 // A station that restarts counts from zero again, and has nothing of its own to tell it from its
 // earlier self. So each answer gives the epoch of the caller's last batch, and a station that has
-// just started takes the other one.
+// just started takes the other one. So does one whose moves have skipped numbers, once no reading
+// that's waiting has to keep its own.
 
 import ./reading { Kind, Portion, max_batch, nothing }
 

@@ -17,13 +17,13 @@ spec fn is_call_for(window: Window, repeats: [Repeat], waits: Waits, radio: Radi
     and repeats[0].given_at <= window.from.micros()
     and repeats[repeats.size - 1].given_at >= window.until.micros()
     and every i, repeat in repeats {
-      alarm = if i == 0 {
+      due_at = if i == 0 {
         repeat.given_at
       } else {
         repeats[i - 1].given_at + waits.for_answer.micros()
       }
 
-      alarm <= repeat.given_at <= repeat.sent_at <= alarm + radio.latency.micros()
+      due_at <= repeat.given_at <= repeat.sent_at <= due_at + radio.latency.micros()
     }
 }
 

@@ -28,9 +28,13 @@ pub fn Queue.new(capacity: Capacity, relay_room: u16) -> Queue {
   Queue { capacity, relay_room, places }
 }
 
-// How many more entries fit, from others or from the host.
-pub fn Queue.room(self, is_relayed: Bool) -> Size {
-  if is_relayed { @relay_room - @relayed } else { @capacity - (@size - @relayed) }
+// How many more of the host's entries fit.
+pub fn Queue.room_for_own(self) -> Size { @capacity - (@size - @relayed) }
+
+pub fn Queue.room_for_relayed(self) -> Size { @relay_room - @relayed }
+
+pub fn Queue.has_room_for(self, entry: Entry) -> Bool {
+  if entry.is_relayed { @room_for_relayed() > 0 } else { @room_for_own() > 0 }
 }
 
 pub fn Queue.is_half_full(self) -> Bool {
@@ -46,12 +50,12 @@ pub fn Queue.at(self, index: Size) -> Entry {
 
 // Returns false if there's no room.
 pub fn Queue.push(edit self, entry: Entry) -> Bool {
-  claim result == ((old self).room(entry.is_relayed) > 0)
+  claim result == (old self).has_room_for(entry)
   claim @capacity == old @capacity and @relay_room == old @relay_room
   claim if result { @size == old @size + 1 and @at(old @size) == entry } else { @size == old @size }
   claim every index in 0..old @size { @at(index) == (old self).at(index) }
 
-  if @room(entry.is_relayed) == 0 { return false }
+  if not @has_room_for(entry) { return false }
   @places[@place(@size)] = entry
   @size += 1
   @relayed += Int(entry.is_relayed)
@@ -78,7 +82,7 @@ pub fn Queue.drop_oldest(edit self, count: Size) {
 
 // Makes the oldest entries the newest of another queue, as if its host had queued them now.
 pub fn Queue.move_oldest(edit self, now: Uptime, count: Size, edit to: Queue) {
-  proved require count <= @size and count <= to.room(false)
+  proved require count <= @size and count <= to.room_for_own()
 
   claim to.takes_over(old to, old self, count, now)
   claim @size == old @size - count

@@ -15,7 +15,7 @@ pub data Radio {
   bits_per_second: BitRate = 100_000,
   // What the radio adds to each frame: its preamble, length and checksum.
   overhead_bytes: u8 = 8,
-  // The most time from an alarm, or the end of a frame, until the radio is doing the next thing.
+  // The most time from the end of a sleep, a listen or a frame until the radio does the next thing.
   latency: Latency = 200us,
 }
 

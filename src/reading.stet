@@ -3,7 +3,8 @@
 // A station's address on the air.
 pub type Address = u16
 
-// The link layer only looks at is_urgent. The other fields mean whatever the network agrees on.
+// The link layer only looks at is_urgent, and an "alarm" is a reading that has it set. The other
+// fields mean whatever the network agrees on.
 pub data Reading {
   // Where it was measured, which needn't be the station that passes it on.
   station: Address,

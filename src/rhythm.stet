@@ -64,15 +64,24 @@ pub fn Rhythm.periods_until(self, now: Instant) -> Int {
   behind.micros().ceil_div(shortest_period.micros())
 }
 
-// One missed call is most likely noise. After this many in a row, the neighbor may have restarted
-// or drifted beyond the bound, so the rhythm is no longer trusted.
+// One missed call is most likely noise, and this many in a row may not be.
+const fewest_misses = 3
+
+// A long rhythm takes one more miss for each of these in its period, until it reaches this age.
+const period_per_miss = 10s
+const longest_patience = 24h
+
+// How many missed calls in a row it takes to stop trusting this rhythm, since the neighbor may have
+// restarted or drifted beyond the bound.
 //
 // With a long period, senders that can't hear each other share few moments and often collide, and
 // the sweep that follows costs far more than another aim. So it takes more misses, if the pauses
 // are long enough to send them to different moments. That only lasts a day, which leaves time to
 // find a neighbor that has restarted before the queues fill.
 pub fn Rhythm.misses_to_forget(self, now: Uptime, longest_pause: Duration) -> Int {
-  claim if @period <= 4s or now - @woke_at >= 24h { result == 3 }
+  claim result >= 3
+  claim (result == 3) == (@period < 10s or now - @woke_at >= 24h or longest_pause <= @period)
 
-  if longest_pause > @period and now - @woke_at < 24h { 3 + @period / 10s } else { 3 }
+  is_patient = longest_pause > @period and now - @woke_at < longest_patience
+  if is_patient { fewest_misses + @period / period_per_miss } else { fewest_misses }
 }
