@@ -148,13 +148,6 @@ fn Station.repeat_call(edit self, now: Uptime, window: Window) -> Action {
   @send(@links[@callee].address, :call)
 }
 
-fn Station.hear_answer(edit self, now: Uptime, answer: Answer) {
-  proved require @phase is :calls(_) and @callee < @links.size
-
-  @links[@callee].learn(now, answer, @ppm, @settings)
-  @phase = :owes_batch
-}
-
 fn Station.send_batch(edit self, now: Uptime) -> Action {
   proved require @phase is :owes_batch and @callee < @links.size and @links[@callee].has_batch(now)
 
@@ -181,20 +174,6 @@ fn Station.is_awaited(self, from: Address, receipt: Receipt) -> Bool {
   from == link.address
     and receipt.sequence == link.numbering.sequence
     and receipt.confirmed.is_within(link.numbering.unconfirmed)
-}
-
-fn Station.hear_receipt(edit self, now: Uptime, sent: Sent, receipt: Receipt) {
-  proved require @phase is :awaits_receipt(_) and @callee < @links.size
-  proved require @is_awaited(@links[@callee].address, receipt)
-
-  claim @links.size == old @links.size and @callee == old @callee
-  claim @links[@callee].tries.failures == 0 and @links[@callee].tries.latest == :confirmed
-  claim every i, link in old @links { i == @callee or identical(@links[i], link) }
-
-  @phase = :idle
-  @links[@callee].confirm(now, receipt.confirmed, @settings, edit @rng)
-  @hold = draw_hold(@settings.hold, edit @rng)
-  if sent.has_more and @has_more_to_offer(now) { @phase = :owes_batch }
 }
 
 // Whether the callee should have another batch. Routine ones give way to another neighbor's alarms.

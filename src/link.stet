@@ -160,6 +160,8 @@ pub fn Link.begin_try(edit self) {
 }
 
 pub fn Link.learn(edit self, now: Uptime, answer: Answer, ppm: Ppm, settings: Settings) {
+  claim @numbering.follows_answer(old @numbering, answer.last_epoch)
+
   @numbering.note_answer(answer.last_epoch)
   @aim.learn(now, answer, ppm, settings)
 
@@ -241,7 +243,12 @@ pub fn Link.has_more(self) -> Bool {
 pub fn Link.confirm(edit self, now: Uptime, confirmed: Portion, settings: Settings, edit rng: Rng) {
   require confirmed.is_within(@numbering.unconfirmed)
 
-  claim @outbox.keeps(old @outbox, (old @numbering.doubt).drops(confirmed))
+  claim @outbox.leaves(old @outbox, (old @numbering.doubt).drops(confirmed))
+  claim @numbering.follows_receipt(old @numbering, confirmed)
+  claim @has_noted_refusals(old self, now, confirmed, settings)
+  claim @pause.until == old @pause.until and not @sends_alarms_alone
+  claim @tries.failures == 0 and @tries.latest == :confirmed
+  claim @tries.extra == if old @tries.extra is :used { :unearned } else { old @tries.extra }
 
   period = @aim.period(settings)
   sent = @numbering.unconfirmed
@@ -316,6 +323,31 @@ pub spec fn Link.has_numbers_of(self, before: Link) -> Bool {
 
 pub spec fn Link.has_refusals_of(self, before: Link) -> Bool {
   every kind: Kind { @refusals(kind).has_pause_of(before.refusals(kind)) }
+}
+
+// Whether each kind is full or paused just as a receipt says of that kind alone, unless none of it
+// is left.
+pub spec fn Link.has_noted_refusals(
+  self,
+  before: Link,
+  now: Uptime,
+  confirmed: Portion,
+  settings: Settings,
+) -> Bool {
+  every kind: Kind {
+    if @outbox.lane(kind).size == 0 {
+      @refusals(kind) == Refusals.new()
+    } else {
+      @refusals(kind).follows(
+        before.refusals(kind),
+        now,
+        before.numbering.unconfirmed.count(kind),
+        confirmed.count(kind),
+        before.aim.rhythm?.period else settings.longest_period,
+        if kind is :urgent { settings.longest_urgent_pause } else { settings.longest_pause },
+      )
+    }
+  }
 }
 
 // Whether a first urgent reading has ended the pause and earned any try that's left to earn, and

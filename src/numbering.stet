@@ -53,3 +53,21 @@ pub fn Numbering.note_move(edit self, moved: Portion) {
   @position = @position.after(@doubt.skips(moved))
   @doubt = @doubt.after_move(moved)
 }
+
+// Whether this is an earlier numbering, after an answer. The first settles the epoch, until a move
+// calls for a new one.
+pub spec fn Numbering.follows_answer(self, before: Numbering, last_epoch: Bool) -> Bool {
+  if before.has_answered and not before.doubt.calls_for_new_epoch() { return self == before }
+  self == Numbering {
+    position: Position { ..before.position, epoch: not last_epoch },
+    has_answered: true,
+    sequence: before.sequence,
+  }
+}
+
+// Whether this is an earlier numbering, moved on by what a receipt drops.
+pub spec fn Numbering.follows_receipt(self, before: Numbering, confirmed: Portion) -> Bool {
+  @position == before.position.after(before.doubt.drops(confirmed))
+    and @doubt == before.doubt.after_receipt(before.unconfirmed, confirmed)
+    and (@has_answered, @unconfirmed, @sequence) == (before.has_answered, nothing, before.sequence)
+}

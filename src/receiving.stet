@@ -61,11 +61,10 @@ fn Station.receive(edit self, now: Uptime, from: Address, delivery: Delivery) ->
 
   claim @has_taken(old self, now, from, delivery, result)
 
-  // hear claims this too, but its proof takes a long search unless it's stated here.
+  // hear claims these too, but its proof takes a long search unless they're stated here.
+  claim @since(old self).earns_extra_tries()
   claim every i, link in old @links {
-    if link.outbox.urgent.size == 0 and @links[i].outbox.urgent.size > 0 {
-      @links[i].is_due_for_first_alarm(now, @hold)
-    }
+    if has_first_alarm(link, @links[i]) { @links[i].is_due_for_first_alarm(now, @hold) }
   }
 
   intake = @intake(from, delivery)

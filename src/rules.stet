@@ -1,8 +1,8 @@
 // The terms that a Station's claims share. Nothing here runs.
 //
-// Each file in rules/ has all that's promised of one rule. A promise is a method of Next or Hear,
-// of Change if it's made of several methods, or of Station if it holds between all calls.
-// station.stet claims each one of the methods that make it.
+// Each file in rules/ has all that's promised of one rule. A promise about one call is a method
+// of Next or Hear, or of Change if several of Station's methods make it. One that holds between all
+// calls is a method of Station. station.stet has the claims that say who makes each promise.
 
 part of station
 
@@ -25,14 +25,34 @@ spec fn Station.after_next(self, before: Station, now: Uptime, action: Action) -
   Next { before, after: self, now, action }
 }
 
-// One call of hear, and the readings that it gave the host.
-spec data Hear { before: Station, after: Station, now: Uptime, bytes: [u8], given: Batch }
-  where before.links.size == after.links.size
+// One call of hear.
+spec data Hear {
+  before: Station,
+  after: Station,
+  now: Uptime,
+  message: Message?,
+  // What was heard, if it was the reply that the station was waiting for.
+  answer: Answer?,
+  arrival: (Address, Delivery)?,
+  confirmed: Portion?,
+  // The readings that the host was given.
+  given: Batch,
+} where before.links.size == after.links.size and before.meter.now <= now
 
 spec fn Station.after_hear(self, before: Station, now: Uptime, bytes: [u8], given: Batch) -> Hear {
-  require before.links.size == @links.size
+  require before.links.size == @links.size and before.meter.now <= now
+  require bytes.size <= Size.max_items()
 
-  Hear { before, after: self, now, bytes, given }
+  Hear {
+    before,
+    after: self,
+    now,
+    message: decode(bytes),
+    answer: before.awaited_answer(bytes),
+    arrival: before.awaited_batch(bytes),
+    confirmed: before.confirmed_by(bytes),
+    given,
+  }
 }
 
 // Whether the station just goes on listening.
@@ -42,16 +62,6 @@ spec fn Next.waits_until(self, until: Duration) -> Bool {
 
 spec fn Next.is_between_exchanges(self) -> Bool {
   @after.phase is :idle | :awaits_quiet(_) and @action is not :send(_)
-}
-
-// The answer that was heard, if it was awaited from the neighbor at this index.
-spec fn Hear.answer_from(self, index: Int) -> Answer? {
-  if index == @before.callee { @before.awaited_answer(@bytes) } else { none }
-}
-
-// What was confirmed, if a receipt was heard that was awaited from the neighbor at this index.
-spec fn Hear.receipt_from(self, index: Int) -> Portion? {
-  if index == @before.callee { @before.confirmed_by(@bytes) } else { none }
 }
 
 // Whether an alarm now waits for a neighbor that had none.

@@ -21,8 +21,7 @@ import ./position { Intake, Position }
 import ./queue { Entry }
 import ./radio { Waits }
 import ./reading { Address, Batch, Kind, Portion, Reading, nothing }
-import ./refusals { Refusals }
-import ./rhythm { Period, Rhythm, Uptime, Window }
+import ./rhythm { Rhythm, Uptime, Window }
 import ./senders { Senders }
 import ./settings { Settings }
 
@@ -281,9 +280,7 @@ pub fn Station.queue(edit self, now: Uptime, to: Address, reading: Reading) fail
 
   // A pause that routine readings brought about never holds up an urgent one.
   claim every i, link in old @links {
-    if link.outbox.urgent.size == 0 and @links[i].outbox.urgent.size > 0 {
-      @links[i].is_due_for_first_alarm(now, @hold)
-    }
+    if has_first_alarm(link, @links[i]) { @links[i].is_due_for_first_alarm(now, @hold) }
   }
 
   claim @phase == old @phase
@@ -509,10 +506,16 @@ pub fn Station.hear(edit self, now: Uptime, bytes: [u8]) -> Batch {
     (:idle | :awaits_batch(_), :call) => @hear_call(now, message.from)
     (:awaits_batch(expected), :batch(delivery)) if message.from == expected.caller =>
       return @receive(now, message.from, delivery)
-    (:calls(_), :answer(answer)) if message.from == @links[@callee].address =>
-      @hear_answer(now, answer)
-    (:awaits_receipt(sent), :receipt(receipt)) if @is_awaited(message.from, receipt) =>
-      @hear_receipt(now, sent, receipt)
+    (:calls(_), :answer(answer)) if message.from == @links[@callee].address => {
+      @links[@callee].learn(now, answer, @ppm, @settings)
+      @phase = :owes_batch
+    }
+    (:awaits_receipt(sent), :receipt(receipt)) if @is_awaited(message.from, receipt) => {
+      @phase = :idle
+      @links[@callee].confirm(now, receipt.confirmed, @settings, edit @rng)
+      @hold = draw_hold(@settings.hold, edit @rng)
+      if sent.has_more and @has_more_to_offer(now) { @phase = :owes_batch }
+    }
     else => {}
   }
 

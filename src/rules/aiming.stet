@@ -35,11 +35,13 @@ spec fn Hear.learns_the_rhythm(self) -> Bool {
   settings = @after.settings
   every i, link in @before.links {
     @after.links[i].aim.rhythm
-      == if @answer_from(i) is some(answer) and answer.period <= settings.longest_period {
-        measure(@now, answer, @after.ppm, settings.radio)
-      } else {
-        link.aim.rhythm
-      }
+      == if i == @before.callee
+          and @answer is some(answer)
+          and answer.period <= settings.longest_period {
+            measure(@now, answer, @after.ppm, settings.radio)
+          } else {
+            link.aim.rhythm
+          }
   }
 }
 
@@ -88,7 +90,7 @@ spec fn Next.keeps_the_callee(self) -> Bool {
 // Only the callee's answer ends a call early.
 spec fn Hear.ends_a_call_on_its_answer(self) -> Bool {
   if @before.phase is :calls(_) {
-    @after.phase == if @before.awaited_answer(@bytes) is none { @before.phase } else { :owes_batch }
+    @after.phase == if @answer is none { @before.phase } else { :owes_batch }
   }
 }
 

@@ -67,7 +67,7 @@ spec fn Change.charges_nothing(self) -> Bool {
 spec fn Hear.ends_the_failures(self) -> Bool {
   every i, link in @before.links {
     tries = @after.links[i].tries
-    if @receipt_from(i) is not none {
+    if i == @before.callee and @confirmed is not none {
       tries.failures == 0 and tries.latest == :confirmed
     } else {
       tries.failures == link.tries.failures and tries.latest == link.tries.latest

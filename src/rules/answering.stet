@@ -6,17 +6,15 @@ part of station
 // many answers at this listening moment have brought no batch. Only its sender's batch takes an
 // answer off that count.
 spec fn Hear.grants_an_answer(self) -> Bool {
-  require @now >= @before.meter.now
-
   moment = @before.moment_number(@now)
   if @before.phase is :idle | :awaits_batch(_) | :awaits_quiet(_)
-      and decode(@bytes) is some(Message { to, from, body: :call })
+      and @message is some(Message { to, from, body: :call })
       and to == @after.address
       and @before.answers.allows(moment, from) {
     @after.phase == :owes_answer(from)
       and @after.reply_at == @now + @after.waits.for_radio
       and @after.answers.adds(@before.answers, moment, from)
-  } else if @before.awaited_batch(@bytes) is some((from, _)) {
+  } else if @arrival is some((from, _)) {
     @after.answers.clears(@before.answers, from)
   } else {
     @after.since(@before).grants_no_answer()
@@ -46,7 +44,7 @@ spec fn Next.sends_the_answer(self) -> Bool {
 
 // The batch that was asked for is taken. No other is, and no other is owed a receipt.
 spec fn Hear.takes_the_batch(self) -> Bool {
-  if @before.awaited_batch(@bytes) is some((from, delivery)) {
+  if @arrival is some((from, delivery)) {
     @after.has_taken(@before, @now, from, delivery, @given)
   } else {
     @given.size == 0 and @after.since(@before).takes_no_batch()

@@ -58,35 +58,25 @@ spec fn Next.keeps_the_readings(self) -> Bool { @after.has_outboxes_of(@before) 
 spec fn Hear.drops_what_is_confirmed(self) -> Bool {
   every i, link in @before.links {
     outbox = @after.links[i].outbox
-    if @receipt_from(i) is some(confirmed) {
+    if i == @before.callee and @confirmed is some(confirmed) {
       outbox.leaves(link.outbox, link.numbering.doubt.drops(confirmed))
     } else {
-      identical(outbox, link.outbox)
-        or (@after.uplink == i and @before.awaited_batch(@bytes) is not none)
+      identical(outbox, link.outbox) or (@after.uplink == i and @arrival is not none)
     }
   }
 }
 
-// The numbers move on by what's dropped, and the first answer settles the epoch, until a move calls
-// for a new one.
+// Only the callee's answer and its receipt change the numbering.
 spec fn Hear.moves_the_numbers_on(self) -> Bool {
   every i, link in @before.links {
-    (numbering, was) = (@after.links[i].numbering, link.numbering)
-    needs_epoch = not was.has_answered or was.doubt.calls_for_new_epoch()
-    (position, doubt) = if @receipt_from(i) is some(confirmed) {
-      (
-        was.position.after(was.doubt.drops(confirmed)),
-        was.doubt.after_receipt(was.unconfirmed, confirmed),
-      )
-    } else if needs_epoch and @answer_from(i) is some(answer) {
-      (Position { ..was.position, epoch: not answer.last_epoch }, Doubt.new())
+    numbering = @after.links[i].numbering
+    if i == @before.callee and @confirmed is some(confirmed) {
+      numbering.follows_receipt(link.numbering, confirmed)
+    } else if i == @before.callee and @answer is some(answer) {
+      numbering.follows_answer(link.numbering, answer.last_epoch)
     } else {
-      (was.position, was.doubt)
+      numbering == link.numbering
     }
-
-    (numbering.position, numbering.doubt, numbering.sequence) == (position, doubt, was.sequence)
-      and numbering.has_answered == (was.has_answered or @answer_from(i) is not none)
-      and (numbering.unconfirmed == was.unconfirmed or numbering.unconfirmed == nothing)
   }
 }
 
@@ -107,7 +97,8 @@ spec fn Next.parts_the_kinds(self) -> Bool {
 // A receipt lets routine readings go along with alarms again.
 spec fn Hear.joins_the_kinds(self) -> Bool {
   every i, link in @before.links {
-    @after.links[i].sends_alarms_alone == (link.sends_alarms_alone and @receipt_from(i) is none)
+    @after.links[i].sends_alarms_alone
+      == (link.sends_alarms_alone and not (i == @before.callee and @confirmed is not none))
   }
 }
 

@@ -26,7 +26,8 @@ spec fn Hear.pauses_for_a_busy_channel(self) -> Bool {
       after.pause.until == link.pause.until
         or (i == @after.callee
           and @before.phase is :awaits_quiet(_)
-          and after.pause.until <= @now + @after.period_of(link))
+          and after.pause.until
+            <= @now + (link.aim.rhythm?.period else @after.settings.longest_period))
     }
   }
 }
@@ -35,37 +36,19 @@ spec fn Change.lengthens_no_pause(self) -> Bool {
   every i, link in @before.links { @after.links[i].pause.until <= link.pause.until }
 }
 
-// Whether a kind is full or paused goes by what a receipt says of that kind alone, unless none of
-// it is left.
+// Only a receipt changes what was refused.
 spec fn Hear.notes_refusals(self) -> Bool {
-  settings = @after.settings
   every i, link in @before.links {
-    after = @after.links[i]
-    every kind: Kind {
-      if @receipt_from(i) is not none and after.outbox.lane(kind).size == 0 {
-        after.refusals(kind) == Refusals.new()
-      } else if @receipt_from(i) is some(confirmed) {
-        after.refusals(kind).follows(
-          link.refusals(kind),
-          @now,
-          link.numbering.unconfirmed.count(kind),
-          confirmed.count(kind),
-          @after.period_of(link),
-          if kind is :urgent { settings.longest_urgent_pause } else { settings.longest_pause },
-        )
-      } else {
-        after.refusals(kind) == link.refusals(kind)
-      }
+    if i == @before.callee and @confirmed is some(confirmed) {
+      @after.links[i].has_noted_refusals(link, @now, confirmed, @after.settings)
+    } else {
+      every kind: Kind { @after.links[i].refusals(kind) == link.refusals(kind) }
     }
   }
 }
 
 spec fn Change.leaves_the_refusals(self) -> Bool {
   every i, link in @before.links { @after.links[i].has_refusals_of(link) }
-}
-
-spec fn Station.period_of(self, link: Link) -> Period {
-  link.aim.rhythm?.period else @settings.longest_period
 }
 
 spec fn Station.pause_limit(self, link: Link) -> Duration {

@@ -32,7 +32,7 @@ spec fn Change.begins_no_call(self) -> Bool {
 // The rest of a delivery follows its receipt, unless it was refused, or it's routine and alarms are
 // due for another neighbor that isn't full for them.
 spec fn Hear.goes_on_with_the_delivery(self) -> Bool {
-  if @before.phase is :awaits_receipt(sent) and @before.confirmed_by(@bytes) is not none {
+  if @before.phase is :awaits_receipt(sent) and @confirmed is not none {
     link = @after.links[@before.callee]
     goes_on = link.offers(:urgent, @now)
       or (link.offers(:routine, @now) and not @after.is_unrefused_alarm_ready(@now, link.address))
