@@ -1,7 +1,7 @@
 // Relay 2's neighbors 1 and 3 never answer, and station 4 sends to it.
 
 import ../wakeup { Address, Reading, Settings, Station }
-import ./valley { Valley }
+import ./support/valley { Valley }
 
 type Event = queue(Bool, Bool) | relay(Bool) | move(Bool) | wait(u8)
 type Events = List<Event> where it.size <= 12

@@ -3,7 +3,7 @@
 import random
 import ../src/frame { Message }
 import ../wakeup { Reading, Settings, Station }
-import ./valley { Valley, alarms, depths }
+import ./support/valley { Valley, alarms, depths }
 
 fn pair(settings: Settings = Settings {}) -> Valley {
   stations = [Station.new(1, [], 0s, -10, settings), Station.new(2, [1], 0s, -10, settings)]

@@ -1,6 +1,6 @@
 // Runs a winter in which a relay's six senders no longer hear it, though it still hears them.
 
-import ../tests/valley { Valley }
+import ./support/valley { Valley }
 import ../wakeup { Address, Station }
 
 fn check(holds: Bool, rule: Str) {

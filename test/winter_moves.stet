@@ -1,6 +1,6 @@
 // Runs stations whose hosts keep moving alarms away from neighbor 1, which is buried.
 
-import ../tests/valley { Valley, alarms }
+import ./support/valley { Valley, alarms }
 import ../wakeup { Address, Settings, Station }
 
 fn check(holds: Bool, rule: Str) {

@@ -1,7 +1,7 @@
 // Runs winters with long periods, in which a collector's senders can't hear each other.
 
 import random
-import ../tests/valley { Valley }
+import ./support/valley { Valley }
 import ../wakeup { Address, Period, Settings, Station }
 
 fn check(holds: Bool, rule: Str) {

@@ -1,5 +1,5 @@
 import ../wakeup { Address, Settings, Station }
-import ./valley { Valley, alarms, depths }
+import ./support/valley { Valley, alarms, depths }
 
 fn collector(settings: Settings = Settings {}) -> Station { Station.new(0, [], 0s, -10, settings) }
 

@@ -1,4 +1,4 @@
-import ../wakeup { Settings }
+import ../../wakeup { Settings }
 
 // Stations 1 and 2 each raise an alarm for collector 0, and sweep at almost the same time.
 fn two_alarms(deaf: [(Address, Address)]) -> Valley {

@@ -1,7 +1,7 @@
 // Station 2 has alarms that relay 1 keeps refusing, and routine readings for collector 3.
 
 import ../wakeup { Reading, Settings, Station }
-import ./valley { Valley, alarms, depths }
+import ./support/valley { Valley, alarms, depths }
 
 // The relay's own collector is buried.
 fn fork(settings: Settings, gap: Duration) -> Valley {

@@ -1,6 +1,6 @@
 import ../src/frame { Message }
 import ../wakeup { Address, MoveError, Settings, Station }
-import ./valley { Valley, alarms, depths }
+import ./support/valley { Valley, alarms, depths }
 
 fn collector(address: Address) -> Station { Station.new(address, [], 0s, -10) }
 

@@ -1,6 +1,6 @@
 import random
 import ../wakeup { Capacity, Kind, Reading, Settings, Station }
-import ./valley { Valley, alarms, depths }
+import ./support/valley { Valley, alarms, depths }
 
 // Station 2 sends to relay 1, whose uplink is collector 0. Each has a rhythm of its own.
 fn chain(relay_room: Capacity = 256) -> Valley {

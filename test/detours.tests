@@ -3,7 +3,7 @@
 
 import random
 import ../wakeup { Address, Capacity, Reading, Settings, Station }
-import ./valley { Valley }
+import ./support/valley { Valley }
 
 type Route = relay | direct
 type Burst = Int where 1 <= it <= 25

@@ -2,8 +2,8 @@
 // who hears whom and which frames are lost, and see what each host is given.
 
 import random { Rng }
-import ../src/frame { Message, decode }
-import ../wakeup { Action, Address, Frame, Kind, Reading, Station }
+import ../../src/frame { Message, decode }
+import ../../wakeup { Action, Address, Frame, Kind, Reading, Station }
 
 pub data Host {
   station: Station,

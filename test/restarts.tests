@@ -1,7 +1,7 @@
 // Station 1 samples and sends to collector 0, which restarts with a new rhythm.
 
 import ../wakeup { Calls, Period, Radio, Settings, Station }
-import ./valley { Valley, alarms }
+import ./support/valley { Valley, alarms }
 
 // Runs until the restart, which is on the third day.
 fn restarted(settings: Settings, new_period: Period, seed: Int) -> Valley {

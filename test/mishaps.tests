@@ -2,7 +2,7 @@
 
 import random
 import ../wakeup { Address, Capacity, Reading, Settings, Station }
-import ./valley { Valley }
+import ./support/valley { Valley }
 
 type Source = Address where 1 <= it <= 3
 type Sender = Address where 2 <= it <= 3
