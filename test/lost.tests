@@ -1,7 +1,7 @@
 // Relay 2's neighbors 1 and 3 never answer, and station 4 sends to it.
 
 import ../wakeup { Address, Reading, Settings, Station }
-import ./support/valley { Valley }
+import ./support/valley { Valley, quick }
 
 type Event = queue(Bool, Bool) | relay(Bool) | move(Bool) | wait(u8)
 type Events = List<Event> where it.size <= 12
@@ -18,15 +18,7 @@ test "whatever is queued, moved or relayed, a lost neighbor has one try outside 
   events: Events,
 ) {
   // The allowance has saved enough for five sweeps, and earns less than one more in this test.
-  settings = Settings {
-    period: 200ms,
-    longest_period: 200ms,
-    hold: 1s,
-    longest_pause: 1s,
-    longest_urgent_pause: 1s,
-    allowance: 1s,
-  }
-
+  settings = Settings { ..quick, longest_pause: 1s, allowance: 1s }
   relay = Station.new(2, [1, 3], 0s, -10, settings, uplink: 1)
   var valley = Valley.staggered([relay, Station.new(4, [2], 0s, -10, settings)], 70ms)
   for _ in 0..30 {

@@ -1,6 +1,8 @@
 import ../src/frame { Message }
 import ../wakeup { Address, MoveError, Settings, Station }
-import ./support/valley { Valley, alarms, depths }
+import ./support/valley { Hop, Valley, alarms, depths }
+
+const hops: List<Hop> = [(2, 1), (2, 3)]
 
 fn collector(address: Address) -> Station { Station.new(address, [], 0s, -10) }
 
@@ -8,26 +10,11 @@ fn sender(settings: Settings = Settings {}, uplink: Address? = none) -> Station 
   Station.new(2, [1, 3], 0s, -10, settings, uplink)
 }
 
-// Each station has a rhythm of its own.
-fn valley_of(stations: [Station], buried: [Address] = []) -> Valley {
-  var valley = Valley.new(stations)
-  for address in buried { valley.host(address).is_buried = true }
-  for station in stations {
-    valley.restart(station)
-    valley.run_for(700ms)
-  }
-
-  valley
-}
-
 // Station 2, with collectors 1 and 3.
 fn fork(buried: [Address] = [], settings: Settings = Settings {}) -> Valley {
-  valley_of([collector(1), sender(settings), collector(3)], buried)
-}
-
-// How many readings wait at station 2 for neighbor 1, and how many for 3.
-fn waiting(valley: Valley) -> (Int?, Int?) {
-  (valley.host(2).station.waiting(1), valley.host(2).station.waiting(3))
+  var valley = Valley.staggered([collector(1), sender(settings), collector(3)], 700ms)
+  valley.bury(buried)
+  valley
 }
 
 fn move_when_asleep(edit valley: Valley, from: Address, to: Address) -> Int {
@@ -40,7 +27,7 @@ test "what waits for a lost neighbor goes by another, and the lost one is left a
   valley.queue(2, 1, depths(0, 30) + alarms(0, 2))
   valley.run_for(2h)
   expect valley.host(2).station.is_lost(1) == true
-  expect move_when_asleep(edit valley, 1, 3) == 32 and waiting(valley) == (0, 32)
+  expect move_when_asleep(edit valley, 1, 3) == 32 and valley.backlogs(hops) == [0, 32]
 
   expect not valley.run_until_lost(10s, message => message.to == 1)
   expect valley.host(3).arrived.first_items(2) == alarms(0, 2)
@@ -55,7 +42,7 @@ test "as many move as fit, behind those that were waiting" {
   valley.queue(2, 1, depths(0, 4) + alarms(0, 1))
   valley.queue(2, 3, depths(10, 12))
   valley.run_for(1m)
-  expect move_when_asleep(edit valley, 1, 3) == 3 and waiting(valley) == (2, 5)
+  expect move_when_asleep(edit valley, 1, 3) == 3 and valley.backlogs(hops) == [2, 5]
   expect move_when_asleep(edit valley, 1, 3) == 0
 
   for edit host in valley.hosts { host.is_buried = false }
@@ -71,7 +58,7 @@ test "a move needs two different neighbors" {
   expect valley.move(2, 1, 9) fails :unknown_neighbor
   expect valley.move(2, 9, 1) fails :unknown_neighbor
   expect valley.move(2, 1, 1) fails :same_neighbor
-  expect waiting(valley) == (1, 0)
+  expect valley.backlogs(hops) == [1, 0]
 }
 
 test "a move that's refused says why, and a stranger counts before the same address twice" {
@@ -85,40 +72,44 @@ test "a move that's refused says why, and a stranger counts before the same addr
 
 test "relayed alarms that are moved fill the capacity for the relay's own" {
   stations = [collector(1), sender(uplink: 1), collector(3), Station.new(5, [2], 0s, -10)]
-  var valley = valley_of(stations, [1])
+  var valley = Valley.staggered(stations, 700ms)
+  valley.bury([1])
   valley.queue(5, 2, alarms(0, 256))
   valley.run_for(1h)
   expect valley.move(2, 1, 3) == 256
   expect valley.queue(2, 3, alarms(256, 257)) fails :full
   valley.queue(2, 3, depths(0, 1))
   valley.queue(2, 1, alarms(256, 257))
-  expect waiting(valley) == (1, 257)
+  expect valley.backlogs(hops) == [1, 257]
 }
 
 test "a move frees a relay's room, and the relay keeps its uplink" {
   relay = sender(Settings { relay_room: 4 }, uplink: 1)
-  var valley = valley_of([collector(1), relay, collector(3), Station.new(5, [2], 0s, -10)], [1])
+  var valley =
+    Valley.staggered([collector(1), relay, collector(3), Station.new(5, [2], 0s, -10)], 700ms)
+  valley.bury([1])
   valley.queue(5, 2, depths(0, 6))
   valley.run_for(1h)
-  expect waiting(valley) == (4, 0)
+  expect valley.backlogs(hops) == [4, 0]
   expect move_when_asleep(edit valley, 1, 3) == 4
 
   valley.run_for(5h)
   expect valley.host(3).arrived == depths(0, 4)
-  expect waiting(valley) == (2, 0) and valley.host(5).station.waiting(2) == 0
+  expect valley.backlogs(hops) == [2, 0] and valley.waiting(5, 2) == 0
 }
 
 test "alarms that a full relay has refused go by another neighbor" {
   relay = Station.new(1, [0], 0s, -10, Settings { relay_room: 4 }, uplink: 0)
-  var valley = valley_of([collector(0), relay, sender(), collector(3)], [0])
+  var valley = Valley.staggered([collector(0), relay, sender(), collector(3)], 700ms)
+  valley.bury([0])
   valley.queue(2, 1, alarms(0, 6))
-  while waiting(valley) == (6, 0) { valley.run_for(1ms) }
-  expect waiting(valley) == (2, 0) and valley.host(2).station.is_full(1, :urgent) == true
+  while valley.backlogs(hops) == [6, 0] { valley.run_for(1ms) }
+  expect valley.backlogs(hops) == [2, 0] and valley.host(2).station.is_full(1, :urgent) == true
   expect move_when_asleep(edit valley, 1, 3) == 2
   expect valley.host(2).station.is_full(1, :urgent) == false
 
   valley.run_for(1h)
-  expect valley.host(3).arrived == alarms(4, 6) and valley.host(1).station.waiting(0) == 4
+  expect valley.host(3).arrived == alarms(4, 6) and valley.waiting(1, 0) == 4
 }
 
 // Runs until station 2's next call has gone unanswered, or until the end.
@@ -157,7 +148,7 @@ test "an alarm that's moved to and fro between lost neighbors keeps within the a
   // A station that makes no tries shows what the listening times take.
   tries = radio_time(valley, 2) - before - (radio_time(valley, 1) - listened_before)
   expect 39m < tries < 41m
-  expect valley.host(2).station.waiting(from) == 1
+  expect valley.waiting(2, from) == 1
 }
 
 fn is_batch_for_1(message: Message) -> Bool { message.to == 1 and message.body is :batch(_) }
@@ -195,7 +186,7 @@ test "a reading that's moved back counts as a new one" {
   valley.lose_next(is_receipt_from_1)
   expect valley.move(2, 1, 3) == 1 and valley.move(2, 3, 1) == 1
   valley.run_for(1m)
-  expect valley.host(1).arrived == alarms(0, 1) + alarms(0, 1) and waiting(valley) == (0, 0)
+  expect valley.host(1).arrived == alarms(0, 1) + alarms(0, 1) and valley.backlogs(hops) == [0, 0]
 }
 
 // Each round leaves one reading of a batch behind, so the skipped numbers would go all the way
@@ -203,8 +194,8 @@ test "a reading that's moved back counts as a new one" {
 test "however many moves split unconfirmed batches, no reading is lost or taken twice" {
   is_heard = each(false, true)
   rounds = each(26..=30)
-  quick = Settings { capacity: 10, longest_urgent_pause: 1s, allowance: 24h }
-  var valley = fork([], quick)
+  settings = Settings { capacity: 10, longest_urgent_pause: 1s, allowance: 24h }
+  var valley = fork([], settings)
   valley.queue(2, 1, alarms(0, 1))
   valley.run_for(1m)
   valley.queue(2, 1, alarms(1, 2))
@@ -217,7 +208,7 @@ test "however many moves split unconfirmed batches, no reading is lost or taken 
         is_batch_for_1(message)
       })
 
-      if waiting(valley).1 == 0 { break }
+      if valley.waiting(2, 3) == 0 { break }
     }
 
     valley.queue(2, 3, alarms(-1, 0))

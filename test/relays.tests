@@ -1,30 +1,21 @@
 import random
 import ../wakeup { Capacity, Kind, Reading, Settings, Station }
-import ./support/valley { Valley, alarms, depths }
+import ./support/valley { Hop, Valley, alarms, depths }
+
+const hops: List<Hop> = [(2, 1), (1, 0)]
 
 // Station 2 sends to relay 1, whose uplink is collector 0. Each has a rhythm of its own.
 fn chain(relay_room: Capacity = 256) -> Valley {
   collector = Station.new(0, [], 0s, -10)
   relay = Station.new(1, [0], 0s, -10, Settings { relay_room }, uplink: 0)
   sender = Station.new(2, [1], 0s, -10)
-  var valley = Valley.new([collector, relay, sender])
-  for station in [relay, sender] {
-    valley.run_for(1300ms)
-    valley.restart(station)
-  }
-
-  valley
+  Valley.staggered([collector, relay, sender], 1300ms)
 }
 
 fn buried_chain(relay_room: Capacity = 256) -> Valley {
   var valley = chain(relay_room)
   valley.host(0).is_buried = true
   valley
-}
-
-// How many readings wait at station 2, and how many at the relay.
-fn waiting(valley: Valley) -> (Int?, Int?) {
-  (valley.host(2).station.waiting(1), valley.host(1).station.waiting(0))
 }
 
 fn full_kinds(valley: Valley) -> List<Kind> {
@@ -46,7 +37,7 @@ fn after_three_days_buried() -> Valley {
 
 test "what a relay has no room for stays with its sender, and arrives once there's room" {
   var valley = after_three_days_buried()
-  expect waiting(valley) == (176, 256) and full_kinds(valley) == [:routine]
+  expect valley.backlogs(hops) == [176, 256] and full_kinds(valley) == [:routine]
   expect valley.host(2).station.is_lost(1) == false
 
   valley.host(0).is_buried = false
@@ -71,10 +62,10 @@ test "a relay takes the oldest of each kind that fit, and its host keeps the who
   var valley = buried_chain(4)
   valley.queue(2, 1, depths(0, 6) + alarms(0, 2))
   valley.run_for(5m)
-  expect waiting(valley) == (2, 6) and full_kinds(valley) == [:routine]
+  expect valley.backlogs(hops) == [2, 6] and full_kinds(valley) == [:routine]
   valley.queue(2, 1, alarms(2, 5))
   valley.run_for(5m)
-  expect waiting(valley) == (3, 8) and full_kinds(valley) == [:urgent, :routine]
+  expect valley.backlogs(hops) == [3, 8] and full_kinds(valley) == [:urgent, :routine]
 
   for own in [depths(100, 356), alarms(100, 356)] {
     valley.queue(1, 0, own)
@@ -96,16 +87,16 @@ test "refused alarms don't keep routine readings from a relay" {
   var valley = buried_chain(4)
   valley.queue(2, 1, alarms(0, 20))
   valley.run_for(1h)
-  expect waiting(valley) == (16, 4)
+  expect valley.backlogs(hops) == [16, 4]
   valley.queue(2, 1, depths(0, 3))
   valley.run_for(1h)
-  expect waiting(valley) == (16, 7) and full_kinds(valley) == [:urgent]
+  expect valley.backlogs(hops) == [16, 7] and full_kinds(valley) == [:urgent]
 }
 
 fn lose_receipt_for_ten(edit valley: Valley) {
   valley.queue(2, 1, depths(0, 10))
   valley.lose_next(message => message.body is :receipt(_))
-  expect waiting(valley) == (10, 10)
+  expect valley.backlogs(hops) == [10, 10]
 }
 
 test "a batch that's made up differently after a lost receipt repeats nothing" {
@@ -119,8 +110,8 @@ test "a batch that's made up differently after a lost receipt repeats nothing" {
 test "a full relay confirms again what it has taken" {
   var valley = buried_chain(10)
   lose_receipt_for_ten(edit valley)
-  while waiting(valley) == (10, 10) and full_kinds(valley) == [] { valley.run_for(1s) }
-  expect waiting(valley) == (0, 10) and full_kinds(valley) == []
+  while valley.backlogs(hops) == [10, 10] and full_kinds(valley) == [] { valley.run_for(1s) }
+  expect valley.backlogs(hops) == [0, 10] and full_kinds(valley) == []
 }
 
 test "two hops that lose a tenth of their frames deliver each reading once" {
@@ -138,7 +129,7 @@ test "a relay queues for its uplink alone, which has to be a neighbor" {
   valley.restart(Station.new(1, [3, 0], 0s, -10, uplink: 0))
   valley.queue(2, 1, alarms(0, 1))
   valley.run_for(1m)
-  expect waiting(valley) == (0, 1) and valley.host(1).station.waiting(3) == 0
+  expect valley.backlogs(hops) == [0, 1] and valley.waiting(1, 3) == 0
 }
 
 test "a relay passes an alarm from its uplink back to it, once" {
@@ -150,5 +141,5 @@ test "a relay passes an alarm from its uplink back to it, once" {
 
   valley.run_for(1h)
   expect valley.host(0).arrived == alarms(0, 1) and valley.host(1).arrived == []
-  expect valley.host(0).station.waiting(1) == 0 and valley.host(1).station.waiting(0) == 0
+  expect valley.waiting(0, 1) == 0 and valley.waiting(1, 0) == 0
 }

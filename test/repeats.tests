@@ -10,7 +10,7 @@ fn after_a_lost_receipt() -> Valley {
   var valley = Valley.new([collector(), sender(7)])
   valley.queue(7, 0, alarms(0, 1))
   valley.lose_next(message => message.body is :receipt(_))
-  expect valley.host(0).arrived == alarms(0, 1) and valley.host(7).station.waiting(0) == 1
+  expect valley.host(0).arrived == alarms(0, 1) and valley.waiting(7, 0) == 1
   valley
 }
 
@@ -21,7 +21,7 @@ test "an equal alarm from a sender that has restarted is a new one" {
   valley.lose_next(message => message.body is :batch(_))
   valley.run_for(5m)
   expect valley.host(0).arrived == alarms(0, 1) + alarms(0, 1)
-  expect valley.host(7).station.waiting(0) == 0
+  expect valley.waiting(7, 0) == 0
 }
 
 test "a collector that has restarted takes an unconfirmed alarm again" {
@@ -29,7 +29,7 @@ test "a collector that has restarted takes an unconfirmed alarm again" {
   valley.restart(collector())
   valley.run_for(5m)
   expect valley.host(0).arrived == alarms(0, 1) + alarms(0, 1)
-  expect valley.host(7).station.waiting(0) == 0
+  expect valley.waiting(7, 0) == 0
 }
 
 test "equal readings that were queued separately all arrive" {
@@ -48,7 +48,7 @@ test "a reading is taken once, however much later the next try comes" {
   valley.run_for(each(0s, 72h))
   valley.host(7).is_buried = false
   valley.run_for(15m)
-  expect valley.host(0).arrived == alarms(0, 1) and valley.host(7).station.waiting(0) == 0
+  expect valley.host(0).arrived == alarms(0, 1) and valley.waiting(7, 0) == 0
 }
 
 test "a repeat only comes from the sender that was forgotten" {

@@ -35,7 +35,7 @@ test "alarms that a full relay refuses don't stop the readings for a healthy nei
   valley.run_for(3h)
   expect valley.host(3).arrived == queued
   expect valley.host(3).delays(:routine)[1..].all(delay => delay < 3h)
-  expect valley.host(2).station.waiting(1) == 2
+  expect valley.waiting(2, 1) == 2
 }
 
 type Millis = Int where 200 <= it <= 2_000

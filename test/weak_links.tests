@@ -3,7 +3,7 @@
 import random
 import ../src/frame { Message }
 import ../wakeup { Reading, Settings, Station }
-import ./support/valley { Valley, alarms, depths }
+import ./support/valley { Valley, alarms, depths, quick }
 
 fn pair(settings: Settings = Settings {}) -> Valley {
   stations = [Station.new(1, [], 0s, -10, settings), Station.new(2, [1], 0s, -10, settings)]
@@ -28,7 +28,7 @@ test "an alarm goes alone once it has failed to get through with routine reading
   run_with_limit(edit valley, 1m, 1)
   valley.queue(2, 1, alarms(0, 1))
   run_with_limit(edit valley, 1m, 1)
-  expect valley.host(1).arrived == alarms(0, 1) and valley.host(2).station.waiting(1) == 5
+  expect valley.host(1).arrived == alarms(0, 1) and valley.waiting(2, 1) == 5
 }
 
 test "on a clear link, routine readings go in the alarm's batch" {
@@ -65,16 +65,7 @@ test "alarms that would get through by themselves do, whatever routine readings 
   most: Count,
   rounds: List<Round>,
 ) {
-  var valley = pair(Settings {
-    period: 200ms,
-    longest_period: 200ms,
-    hold: 1s,
-    longest_pause: 2s,
-    longest_urgent_pause: 1s,
-    allowance: 24h,
-  })
-
-  var raised = 0
+  var valley = pair(quick), raised = 0
   for round in rounds {
     valley.queue(2, 1, depths(0, round.routine)) catch :full {}
     run_with_limit(edit valley, Int(round.ticks) * 10ms, most)

@@ -2,13 +2,10 @@
 
 import ../simulation { Crystal, Outage, Scenario, Site, SiteReport, Weather }
 import ../wakeup { Drift, Settings }
+import ./support/script { check }
 
 const budget_mah = 100.0
 const battery_mah = 2400.0
-
-fn check(holds: Bool, rule: Str) {
-  if not holds { panic("broken: {rule}") }
-}
 
 fn adds_up(site: SiteReport) -> Bool {
   meter = site.meter

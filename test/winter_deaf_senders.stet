@@ -1,11 +1,8 @@
 // Runs a winter in which a relay's six senders no longer hear it, though it still hears them.
 
-import ./support/valley { Valley }
 import ../wakeup { Address, Station }
-
-fn check(holds: Bool, rule: Str) {
-  if not holds { panic("broken: {rule}") }
-}
+import ./support/script { check }
+import ./support/valley { Valley }
 
 fn main() {
   senders = List.filled_by(6, index => Address(index + 2))

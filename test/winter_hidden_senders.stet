@@ -1,12 +1,9 @@
 // Runs winters with long periods, in which a collector's senders can't hear each other.
 
 import random
-import ./support/valley { Valley }
 import ../wakeup { Address, Period, Settings, Station }
-
-fn check(holds: Bool, rule: Str) {
-  if not holds { panic("broken: {rule}") }
-}
+import ./support/script { check }
+import ./support/valley { Valley }
 
 fn the_senders_get_through(count: Int, period: Period, seed: Int) {
   settings = Settings { period, longest_period: period }

@@ -1,15 +1,8 @@
 // Runs stations whose hosts keep moving alarms away from neighbor 1, which is buried.
 
-import ./support/valley { Valley, alarms }
 import ../wakeup { Address, Settings, Station }
-
-fn check(holds: Bool, rule: Str) {
-  if not holds { panic("broken: {rule}") }
-}
-
-fn waiting(valley: Valley, at: Address, to: Address) -> Int {
-  valley.host(at).station.waiting(to) else panic("that's its neighbor")
-}
+import ./support/script { check }
+import ./support/valley { Valley, alarms }
 
 // Each of relays 2 and 3 follows README.md's sample, with the other as its second neighbor.
 fn two_relays_move_an_alarm(interval: Duration, length: Duration, budget_mah: F64) {
@@ -30,7 +23,7 @@ fn two_relays_move_an_alarm(interval: Duration, length: Duration, budget_mah: F6
   Console.print("Moving an alarm every {interval}, a relay used {used.to_fixed(0)} mAh.")
   check(used < budget_mah, "an alarm that comes back earns no more tries")
   check(
-    relays.any(((relay, other)) => waiting(valley, relay, 1) + waiting(valley, relay, other) > 0),
+    relays.any(((relay, other)) => valley.waiting(relay, 1) + valley.waiting(relay, other) > 0),
     "the alarm is still waiting",
   )
 }

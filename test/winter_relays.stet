@@ -2,10 +2,7 @@
 
 import ../simulation { Outage, Report, Scenario, Site }
 import ../wakeup { Capacity, Settings }
-
-fn check(holds: Bool, rule: Str) {
-  if not holds { panic("broken: {rule}") }
-}
+import ./support/script { check }
 
 fn chain(settings: Settings = Settings {}, outage: Outage? = none) -> List<Site> {
   [

@@ -3,7 +3,20 @@
 
 import random { Rng }
 import ../../src/frame { Message, decode }
-import ../../wakeup { Action, Address, Frame, Kind, Reading, Station }
+import ../../wakeup { Action, Address, Frame, Kind, Reading, Settings, Station }
+
+// Everything is much quicker than usual, so that a run is short.
+pub const quick = Settings {
+  period: 200ms,
+  longest_period: 200ms,
+  hold: 1s,
+  longest_pause: 2s,
+  longest_urgent_pause: 1s,
+  allowance: 24h,
+}
+
+// A station, and a neighbor that it sends to.
+pub type Hop = (Address, Address)
 
 pub data Host {
   station: Station,
@@ -61,6 +74,17 @@ pub fn Valley.drawn(stations: [Station], seed: Int) -> Valley {
 
 pub fn Valley.host(self, address: Address) -> edit Host {
   @hosts.first_where(host => host.station.address == address) else panic("there's no such station")
+}
+
+pub fn Valley.waiting(self, at: Address, to: Address) -> Int {
+  @host(at).station.waiting(to) else panic("that isn't its neighbor")
+}
+
+// How many readings wait at each hop.
+pub fn Valley.backlogs(self, hops: [Hop]) -> List<Int> { hops.map(((at, to)) => @waiting(at, to)) }
+
+pub fn Valley.bury(edit self, addresses: [Address]) {
+  for address in addresses { @host(address).is_buried = true }
 }
 
 pub fn Valley.queue(edit self, from: Address, to: Address, readings: [Reading]) {
