@@ -38,6 +38,7 @@
 ### Batches and turns
 - Each hold is cut by a random part of up to a sixteenth. Routine readings are due at once when the
   host's fill half the capacity, or those from others fill half the relay room.
+- Readings of a kind are sent in order, and a full queue never drops an old one for a new one.
 - Alarms get the first places in a frame, and routine readings fill the rest. A kind that's pausing
   after a refusal only fills the spare places in the other's batches.
 - From when a batch with an alarm has had no receipt until that neighbor's next receipt, no batch for
@@ -59,9 +60,9 @@
 - A refusal is followed by such a pause for that kind alone, whose limit starts afresh once any of
   that kind is confirmed. However short it is, that kind causes no further batch in the same try. A new
   reading doesn't end it, and being refused again in the other kind's batches doesn't lengthen it.
-- An alarm ends the pause after a try if it's the only one waiting for that neighbor. Unless it was
-  moved there, it also earns a lost neighbor its extra try, at once or right after a try that's under
-  way. If the alarms all move away before that begins, the extra try is kept for a later one.
+- An alarm ends the pause after a try if it's the only one waiting for that neighbor, even if it was
+  moved there. An extra try that it earns during another follows right after that. If the alarms all
+  move away before the extra try begins, it's kept for a later one.
 - A failed try is charged to the allowance if the neighbor was lost when it began, so the ninth is
   the first. It costs the time from listening for quiet until giving up, even if the host was late.
   That neighbor then waits until the allowance has paid for that try and all earlier ones. A station
@@ -71,16 +72,16 @@
 - A station answers any address, but not from its own call's first frame until its last receipt, or
   while it owes a reply. At each listening moment, a caller gets at most three answers that bring no
   batch, and at most three callers get such answers.
-- A relay queues all that it takes for its uplink, even if it came from the uplink. Of each kind in a
-  batch, it takes the oldest that fit, and refuses the rest. That's a receipt even if it takes none.
-- A station remembers the senders whose last batches were the latest, even if it refused those.
+- A relay passes readings to its uplink even if they came from there. Of each kind in a batch, it
+  takes the oldest that fit, and that's a receipt even if it takes none.
+- A station forgets the sender whose last batch was longest ago. A batch counts even if it's refused.
 
 ### Moves
-- A moved reading joins the end of its new queue, and its hold starts again. It counts as not refused
-  until its new neighbor refuses it, and a neighbor that's left with none of a kind isn't full for it.
+- A moved reading frees the room that it had, joins the end of its new queue, and is held afresh. It
+  counts as not refused until its new neighbor refuses it.
 - A move calls off a call that hasn't begun, if what's left isn't due. One that has begun runs on. If
   that's answered and no batch is left to send, it's no failure, but is charged as if it were.
-- A receipt for readings that have moved only drops those that stayed.
+- A receipt for readings that have moved only drops those that stayed, but still finds a lost neighbor.
 - A reading that's moved out of an unconfirmed batch uses up a number, and each kind has 245 to spare.
   A batch needs one for each reading and holds ten, so once moves have used over 235, batches have
   fewer of that kind, and at 245 they have none. The numbers come back with a receipt, or with the next
