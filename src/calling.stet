@@ -69,6 +69,7 @@ fn Station.rest_until_due(self, now: Uptime) -> Action {
 
   var action = @rest(now)
   for link in @links {
+    // Ending a rest early never makes it miss a listening time.
     invariant @schedule().allows(now, action)
 
     if link.due(@hold) is some(due) and due > now { action = action.ending_by(due) }
